@@ -1,0 +1,188 @@
+// Double-entry bookkeeping for a closing. Each item of a sale is an entry that debits one account
+// and credits another. Both statements and the list of payees are read from the same entries.
+import unicode
+import ./money { Amount, TooLarge, Usd }
+
+// The name of a person or a company, or the label of a line.
+pub type Name = Text where not unicode.trim(it).is_empty(), "can't be blank"
+
+pub type Party = buyer | seller
+
+// An outsider who is debited sends money to the closing, and one who is credited is a payee.
+pub type Account = party(Party) | outsider(Name)
+
+pub type Section = price | deposit | loan
+
+pub data Entry { section: Section, label: Text, amount: Amount, debit: Account, credit: Account }
+
+// One of `debit` and `credit` is zero.
+pub data Line { section: Section, label: Text, debit: Amount, credit: Amount }
+
+// What a party brings to the closing or leaves with. At least one of the two is zero.
+pub data Statement {
+  name: Name,
+  lines: List<Line>,
+  debits: Amount,
+  credits: Amount,
+  brings: Amount,
+  receives: Amount,
+}
+
+// One check or wire, with the labels of the items that it pays for.
+pub data Payment { name: Name, amount: Amount, purposes: List<Text> }
+
+pub data Books {
+  buyer: Statement,
+  seller: Statement,
+  receipts: List<Payment>,
+  payees: List<Payment>,
+}
+
+pub fn Party.other(self) -> Party {
+  match self {
+    :buyer => :seller
+    :seller => :buyer
+  }
+}
+
+pub spec fn total(payments: [Payment]) -> Int { payments.sum(payment => payment.amount.units) }
+
+// The cents that an entry adds to what this party owes, which are negative for a credit.
+pub spec fn Entry.cost_to(self, party: Party) -> Int {
+  (if @debit == :party(party) { @amount.units } else { 0 })
+    - (if @credit == :party(party) { @amount.units } else { 0 })
+}
+
+pub spec fn owed(entries: [Entry], party: Party) -> Int {
+  entries.sum(entry => entry.cost_to(party))
+}
+
+pub spec fn Statement.adds_up(self) -> Bool {
+  @debits.units == @lines.sum(line => line.debit.units)
+    and @credits.units == @lines.sum(line => line.credit.units)
+    and @debits.units + @receives.units == @credits.units + @brings.units
+    and (@brings == 0 or @receives == 0)
+}
+
+pub spec fn Statement.owed(self) -> Int { @brings.units - @receives.units }
+
+pub fn balance(entries: [Entry], buyer_name: Name, seller_name: Name) -> Books fails TooLarge {
+  claim fails == (entries.sum(entry => entry.amount.units) > Int.max_value())
+
+  // The money that comes in equals the money that goes out.
+  claim if succeeds { total(result.receipts) == total(result.payees) }
+
+  // Each party's cash settles their own entries, and is what their statement adds up to.
+  claim if succeeds {
+    result.buyer.adds_up()
+      and result.buyer.owed() == owed(entries, :buyer)
+      and result.seller.adds_up()
+      and result.seller.owed() == owed(entries, :seller)
+  }
+
+  // A payee gets the total of the entries in their name, or is a party who is owed that cash.
+  claim if succeeds {
+    every payee in result.payees {
+      payee.amount.units == outsider_total(entries, :credit, unicode.name_key(payee.name))
+        or payee.name == buyer_name and payee.amount == result.buyer.receives
+        or payee.name == seller_name and payee.amount == result.seller.receives
+    }
+  }
+
+  proof debits_equal_credits(entries)
+
+  // Every total below is a part of this one, so none of them can overflow.
+  _ = money.from_cents(entries.sum(entry => i128(entry.amount.units)))
+
+  buyer = statement(entries, :buyer, buyer_name)
+  seller = statement(entries, :seller, seller_name)
+  receipts = payments(entries, :debit)
+    + cash(buyer.name, buyer.brings, "Cash from buyer")
+    + cash(seller.name, seller.brings, "Cash from seller")
+  payees = payments(entries, :credit)
+    + cash(buyer.name, buyer.receives, "Cash to buyer")
+    + cash(seller.name, seller.receives, "Cash to seller")
+  Books { buyer, seller, receipts, payees }
+}
+
+type Side = debit | credit
+
+fn Entry.account(self, side: Side) -> read Account {
+  match side {
+    :debit => @debit
+    :credit => @credit
+  }
+}
+
+fn Entry.line_for(self, party: Party) -> Line {
+  Line {
+    section: @section,
+    label: @label,
+    debit: if @debit == :party(party) { @amount } else { 0 },
+    credit: if @credit == :party(party) { @amount } else { 0 },
+  }
+}
+
+spec fn Entry.outside(self, side: Side) -> Int {
+  if @account(side) is :outsider(_) { @amount.units } else { 0 }
+}
+
+spec fn outside(entries: [Entry], side: Side) -> Int { entries.sum(entry => entry.outside(side)) }
+
+spec fn outsider_total(entries: [Entry], side: Side, key: Str) -> Int {
+  entries.sum(entry => if entry.account(side) is :outsider(name) and unicode.name_key(name) == key {
+    entry.amount.units
+  } else {
+    0
+  })
+}
+
+proof fn debits_equal_credits(entries: [Entry]) {
+  claim owed(entries, :buyer) + owed(entries, :seller) + outside(entries, :debit)
+    == outside(entries, :credit)
+}
+
+fn statement(entries: [Entry], party: Party, name: Name) -> Statement {
+  claim result.adds_up() and result.owed() == owed(entries, party)
+
+  var lines = List<Line>(), debits: Amount = 0, credits: Amount = 0
+  for entry in entries {
+    line = entry.line_for(party)
+    debits += line.debit
+    credits += line.credit
+    if line.debit > 0 or line.credit > 0 { lines.push(line) }
+  }
+
+  brings = max(debits - credits, 0)
+  receives = max(credits - debits, 0)
+  Statement { name, lines, debits, credits, brings, receives }
+}
+
+// Gathers one payment for each outsider on this side, under the first spelling of their name.
+fn payments(entries: [Entry], side: Side) -> List<Payment> {
+  claim total(result) == outside(entries, side)
+  claim every payment in result {
+    payment.amount.units == outsider_total(entries, side, unicode.name_key(payment.name))
+  }
+
+  var by_name = Map<Text, Payment>()
+  for at, entry in entries {
+    invariant every key, payment in by_name { key == unicode.name_key(payment.name) }
+    invariant every key: Text {
+      (by_name.get(key)?.amount else 0).units == outsider_total(entries[..at], side, key)
+    }
+
+    :outsider(name) = entry.account(side) else continue
+    if entry.amount == 0 { continue }
+    edit payment =
+      by_name.get_or_insert(unicode.name_key(name), Payment { name, amount: 0, purposes: [] })
+    payment.amount += entry.amount
+    payment.purposes.push(entry.label)
+  }
+
+  by_name.values()
+}
+
+fn cash(name: Name, amount: Amount, purpose: Str) -> List<Payment> {
+  if amount > 0 { [Payment { name, amount, purposes: [purpose] }] } else { [] }
+}

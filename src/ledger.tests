@@ -1,0 +1,48 @@
+fn entry(label: Str, amount: Amount, debit: Account, credit: Account) -> Entry {
+  Entry { section: :price, label, amount, debit, credit }
+}
+
+fn amounts(payments: [Payment]) -> List<Text> { payments.map(p => "{p.name} {p.amount}") }
+
+const buyer = Account.party(:buyer)
+const seller = Account.party(:seller)
+
+test "the buyer brings the rest of the price, and the seller receives what isn't paid out" {
+  entries = [
+    entry("Price", 1000, buyer, seller),
+    entry("Loan", 800, :outsider("Bank"), buyer),
+    entry("Fee", 50, seller, :outsider("Title Co")),
+  ]
+  books = balance(entries, "Bo", "Sam")
+  expect books.buyer.lines.map(line => (line.debit, line.credit)) == [(1000, 0), (0, 800)]
+  expect amounts(books.receipts) == ["Bank 800.00", "Bo 200.00"]
+  expect amounts(books.payees) == ["Title Co 50.00", "Sam 950.00"]
+}
+
+test "a seller who is short brings cash, and a buyer who has overpaid gets it back" {
+  entries = [
+    entry("Price", 1000, buyer, seller),
+    entry("Loan", 1010, :outsider("Bank"), buyer),
+    entry("Payoff", 1200, seller, :outsider("Bank")),
+  ]
+  books = balance(entries, "Bo", "Sam")
+  expect amounts(books.receipts) == ["Bank 1010.00", "Sam 200.00"]
+  expect amounts(books.payees) == ["Bank 1200.00", "Bo 10.00"]
+}
+
+test "a payee gets one payment however their name is capitalized, and none for nothing" {
+  entries = [
+    entry("Search", 10, buyer, :outsider("Title Co")),
+    entry("Courier", 0, buyer, :outsider("Post")),
+    entry("Policy", 20, seller, :outsider("TITLE CO ")),
+  ]
+  books = balance(entries, "Bo", "Sam")
+  expect books.payees == [Payment { name: "Title Co", amount: 30, purposes: ["Search", "Policy"] }]
+  expect books.buyer.lines.size == 1
+}
+
+test "amounts that add up to more than can be counted are refused" {
+  most = entry("Price", Usd.units(Int.max_value()), buyer, seller)
+  expect balance([most], "Bo", "Sam").seller.receives == most.amount
+  expect balance([most, entry("Fee", 0.01, buyer, seller)], "Bo", "Sam") fails TooLarge {}
+}
