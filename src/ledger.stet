@@ -143,7 +143,7 @@ proof fn debits_equal_credits(entries: [Entry]) {
 }
 
 fn statement(entries: [Entry], party: Party, name: Name) -> Statement {
-  claim result.adds_up() and result.owed() == owed(entries, party)
+  claim result.name == name and result.adds_up() and result.owed() == owed(entries, party)
 
   var lines = List<Line>(), debits: Amount = 0, credits: Amount = 0
   for entry in entries {

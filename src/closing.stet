@@ -1,0 +1,84 @@
+// The library's front door: `settle` turns a Sale into a Settlement.
+import json { Json }
+import time
+import ./ledger { Entry, Name, Payment, Statement }
+import ./money { Amount, TooLarge }
+
+pub data Sale {
+  property: Name,
+  buyer: Name,
+  seller: Name,
+  closing_date: time.Date,
+  price: Amount,
+  deposits: List<Deposit> = [],
+  loans: List<Loan> = [],
+}
+
+pub data Deposit { label: Name = "Deposit", amount: Amount, held_by: Holder = :escrow }
+pub type Holder = escrow | seller
+
+// A new loan to the buyer, which the lender sends to the closing in full.
+pub data Loan { lender: Name, amount: Amount }
+
+pub data Settlement {
+  property: Name,
+  closing_date: time.Date,
+  buyer: Statement,
+  seller: Statement,
+  receipts: List<Payment>,
+  payees: List<Payment>,
+}
+
+pub Sale is Json
+pub Settlement is Json
+
+pub fn settle(sale: Sale) -> Settlement fails TooLarge {
+  // The money that comes in equals the money that goes out.
+  claim if succeeds { ledger.total(result.receipts) == ledger.total(result.payees) }
+
+  // Each party's cash is what their statement adds up to.
+  claim if succeeds { result.buyer.adds_up() and result.seller.adds_up() }
+
+  books = ledger.balance(purchase_entries(sale), sale.buyer, sale.seller)
+  Settlement {
+    property: sale.property,
+    closing_date: sale.closing_date,
+    buyer: books.buyer,
+    seller: books.seller,
+    receipts: books.receipts,
+    payees: books.payees,
+  }
+}
+
+// The price, and the money that has been put toward it.
+fn purchase_entries(sale: Sale) -> List<Entry> {
+  price = Entry {
+    section: :price,
+    label: "Sale price",
+    amount: sale.price,
+    debit: :party(:buyer),
+    credit: :party(:seller),
+  }
+
+  [price] + sale.deposits.map(deposit => deposit.entry()) + sale.loans.map(loan => loan.entry())
+}
+
+// A seller who already has the deposit gets that much less at the closing.
+fn Deposit.entry(self) -> Entry {
+  debit: ledger.Account = match @held_by {
+    :escrow => :outsider("Escrow account")
+    :seller => :party(:seller)
+  }
+
+  Entry { section: :deposit, label: @label, amount: @amount, debit, credit: :party(:buyer) }
+}
+
+fn Loan.entry(self) -> Entry {
+  Entry {
+    section: :loan,
+    label: "Loan from {@lender}",
+    amount: @amount,
+    debit: :outsider(@lender),
+    credit: :party(:buyer),
+  }
+}
