@@ -21,7 +21,8 @@ fn run_with(piece: Str, replacement: Str) -> CommandResult {
 
 test "a sale is read from a file or from standard input" with scenarios {
   with_tool(() => {
-    expect run_command("sale.json").stdout.contains(`"brings": 300000.50`)
+    expect run_command("sale.json").stdout.starts_with("Closing of 1 Elm St on 2027-06-15\n")
+    expect run_command("--json sale.json").stdout.contains(`"brings": 300000.50`)
     expect run_command("", input: sale) == run_command("sale.json")
   })
 }

@@ -6,7 +6,7 @@ cat > sale.json <<'END'
 {"property": "1 Elm St", "buyer": "Bo", "seller": "Sam", "closing_date": "2027-06-15",
  "price": 300000, "deposits": [{"amount": 9000}]}
 END
-"$PROGRAM" sale.json > out
+"$PROGRAM" --json sale.json > out
 grep -qF '"brings": 291000.00' out
 
 code=0

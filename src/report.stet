@@ -1,0 +1,53 @@
+// Lays a settlement out as text, for people to read.
+import unicode
+import ./closing { Settlement }
+import ./ledger { Payment, Statement }
+import ./money { Usd }
+
+pub fn text(settlement: Settlement) -> Text {
+  sections = [
+    heading("Closing of {settlement.property} on {settlement.closing_date}"),
+    statement_section("Buyer", settlement.buyer),
+    statement_section("Seller", settlement.seller),
+    payments_section("Money in", settlement.receipts),
+    payments_section("Payees", settlement.payees),
+  ]
+  sections.join("\n")
+}
+
+fn statement_section(role: Str, statement: Statement) -> Text {
+  var rows: List<List<Text>> = [["{role}'s statement: {statement.name}", "Debit", "Credit"]]
+  for line in statement.lines {
+    rows.push(["  {line.label}", dollars_or_blank(line.debit), dollars_or_blank(line.credit)])
+  }
+
+  rows.push(["Totals", dollars(statement.debits), dollars(statement.credits)])
+
+  // The cash goes in the column that it brings level with the other.
+  if statement.brings > 0 {
+    rows.push(["{role} brings", "", dollars(statement.brings)])
+  } else {
+    rows.push(["{role} receives", dollars(statement.receives)])
+  }
+
+  unicode.format_table(rows, [:left, :right, :right])
+}
+
+fn payments_section(title: Str, payments: [Payment]) -> Text {
+  var rows = List<List<Text>>()
+  for payment in payments {
+    rows.push(["  {payment.name}", dollars(payment.amount), payment.purposes.join("; ")])
+  }
+
+  rows.push(["Total", dollars(payments.sum(payment => payment.amount))])
+  heading(title) + unicode.format_table(rows, [:left, :right])
+}
+
+// A table of one cell, so that a name can't add a line or a terminal's escape code.
+fn heading(title: Str) -> Text { unicode.format_table([[title]], []) }
+
+fn dollars(amount: Usd) -> Text { amount.text().with_commas() }
+
+fn dollars_or_blank(amount: Usd) -> Text {
+  if amount == 0 { "" } else { dollars(amount) }
+}

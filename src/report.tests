@@ -1,0 +1,42 @@
+import json
+
+fn report_of(sale_json: Str) -> Text {
+  text(closing.settle(json.decode_strict<closing.Sale>(sale_json)))
+}
+
+const sale = `
+  {"property": "1 Elm St", "buyer": "Bo", "seller": "Sam", "closing_date": "2027-06-15",
+   "price": 300000, "deposits": [{"amount": 9000}]}
+  `
+
+test "a report has both statements, the money in and the payees" {
+  expect report_of(sale) == """
+    Closing of 1 Elm St on 2027-06-15
+
+    Buyer's statement: Bo       Debit      Credit
+      Sale price           300,000.00
+      Deposit                            9,000.00
+    Totals                 300,000.00    9,000.00
+    Buyer brings                       291,000.00
+
+    Seller's statement: Sam       Debit      Credit
+      Sale price                         300,000.00
+    Totals                         0.00  300,000.00
+    Seller receives          300,000.00
+
+    Money in
+      Escrow account    9,000.00  Deposit
+      Bo              291,000.00  Cash from buyer
+    Total             300,000.00
+
+    Payees
+      Sam  300,000.00  Cash to seller
+    Total  300,000.00
+
+    """
+}
+
+test "a name can't forge a line" {
+  forged = report_of(sale.replace("Elm", `Elm\nTotal`).replace("Sam", `Sam\n  Eve`))
+  expect forged.lines().size == report_of(sale).lines().size
+}
