@@ -3,6 +3,11 @@
 pub type Usd = Decimal(2)
 pub type Amount = Usd where it >= 0, "can't be negative"
 
+// Rates are published with more places than a cent.
+pub type Precise = Decimal(6)
+pub type Rate = Precise where it >= 0, "can't be negative"
+pub type Percent = Precise where 0 <= it <= 100, "must be from 0 to 100"
+
 // An amount, or the sum of all the amounts in a sale, doesn't fit in 64 bits of cents.
 pub data TooLarge {}
 
@@ -15,4 +20,31 @@ pub fn from_cents(cents: i128) -> Amount fails TooLarge {
   require cents >= 0
 
   Usd.units(Int.of(cents) else fail TooLarge {})
+}
+
+// Says that `cents` is the whole number nearest to the fraction, and that a half goes up.
+pub spec fn is_rounded(cents: Int, numerator: Int, denominator: Int) -> Bool {
+  (2 * cents - 1) * denominator <= 2 * numerator < (2 * cents + 1) * denominator
+}
+
+pub fn rounded_cents(numerator: i128, denominator: i128) -> Amount fails TooLarge {
+  require numerator >= 0, denominator > 0
+  claim if succeeds { is_rounded(result.units, numerator, denominator) }
+
+  from_cents(numerator.div_round(denominator, :half_up) else panic("the divisor is positive"))
+}
+
+pub fn share(amount: Amount, part: Int, whole: Int) -> Amount {
+  require 0 <= part <= whole, whole > 0
+  claim is_rounded(result.units, amount.units * part, whole)
+  claim result <= amount
+
+  amount.mul_div(part, whole, :half_up) else never
+}
+
+pub fn percent_of(amount: Amount, percent: Percent) -> Amount {
+  claim is_rounded(result.units, amount.units * percent.units, 100_000_000)
+  claim result <= amount
+
+  share(amount, percent.units, Precise(100).units)
 }

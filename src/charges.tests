@@ -1,0 +1,90 @@
+import json { Json }
+
+data Wrapper is Json { scale: Scale }
+
+fn scale(fields: Str) -> Charge {
+  :scale(json.decode_strict<Wrapper>("\{\"scale\": \{{fields}}}").scale)
+}
+
+test "a percent is rounded to the nearest cent, and a half goes up" {
+  expect Charge.percent(2.5).on(333_333.33) == 8333.33
+  expect Charge.percent(0.5).on(1) == 0.01
+  expect Charge.percent(0.499999).on(1) == 0
+}
+
+test "a tax on each $500 or part of it" {
+  tax = scale(`"per": 500, "round_up": true, "brackets": [{"rate": 0.55}]`)
+  expect tax.on(0) == 0
+  expect tax.on(300_000) == 330
+  expect tax.on(300_000.01) == 330.55
+}
+
+test "a marginal scale charges each part at its own rate" {
+  premium = scale(`"per": 1000, "brackets": [{"rate": 5.75}, {"from": 100000, "rate": 5}]`)
+  expect premium.on(100_000) == 575
+  expect premium.on(250_000) == 1325
+}
+
+test "a mansion tax begins exactly at its threshold, even when the basis is rounded up" {
+  tax = scale(`"method": "whole", "round_up": true, "brackets": [{"from": 1000000, "rate": 1}]`)
+  expect tax.on(999_999.99) == 0
+  expect tax.on(1_000_000) == 10_000
+}
+
+test "the minimum and the maximum apply after the base is added" {
+  fee = scale(`"base": 50, "minimum": 100, "maximum": 500, "brackets": [{"rate": 1}]`)
+  expect [fee.on(1000), fee.on(10_000), fee.on(100_000)] == [100, 150, 500]
+}
+
+test "a scale that makes no sense is refused" {
+  fields = each(
+    `"brackets": []`,
+    `"brackets": [{"from": 5, "rate": 1}, {"from": 5, "rate": 2}]`,
+    `"brackets": [{"from": 5, "rate": 1}, {"rate": 2}]`,
+    `"brackets": [{"rate": -1}]`,
+    `"brackets": [{"rate": 1}], "per": 0`,
+    `"brackets": [{"rate": 1}], "minimum": 2, "maximum": 1`,
+  )
+  expect scale(fields) fails json.Error { .. }
+}
+
+test "the largest numbers are refused, and don't overflow" {
+  most: Amount = Usd.units(Int.max_value())
+  brackets = [Bracket { rate: money.Precise.units(Int.max_value()) }]
+  largest = Scale { brackets, per: most - 0.01, round_up: true, method: each(Method.all) }
+  expect largest.on(most) == 18_446_744_073_709.55
+  expect Scale { ..largest, per: 0.01 }.on(most) fails TooLarge {}
+}
+
+// The model goes through the basis a cent at a time.
+test "a scale matches a slow model" (
+  steps: List<(u8, u16)>,
+  cents: u8,
+  per: u8,
+  round_up: Bool,
+  method: Method,
+) {
+  var brackets = List<Bracket>(), from = -1
+  for (width, rate) in steps {
+    from += Int(width) % 50 + 1
+    brackets.push(Bracket { from: Usd.units(from), rate: money.Precise.units(Int(rate) * 7) })
+  }
+
+  if brackets.is_empty() { return }
+  step = Int(per) + 1
+  var charged = Int(cents), millionths = 0
+  while round_up and charged % step != 0 { charged += 1 }
+  for cent in 0..charged {
+    position = if method is :whole { Int(cents) } else { cent }
+    var rate = 0
+    for bracket in brackets {
+      if bracket.from.units <= position { rate = bracket.rate.units }
+    }
+
+    millionths += rate
+  }
+
+  expected = (millionths + step * 5000) / (step * 10_000)
+  charge = Charge.scale(Scale { brackets, per: Usd.units(step), round_up, method })
+  expect charge.on(Usd.units(cents)).units == expected
+}
