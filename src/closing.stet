@@ -1,6 +1,7 @@
 // The library's front door: `settle` turns a Sale into a Settlement.
 import json { Json }
 import time
+import ./costs { Fee, TransferTax }
 import ./ledger { Entry, Name, Payment, Statement }
 import ./money { Amount, TooLarge }
 
@@ -12,13 +13,16 @@ pub data Sale {
   price: Amount,
   deposits: List<Deposit> = [],
   loans: List<Loan> = [],
+  fees: List<Fee> = [],
+  transfer_taxes: List<TransferTax> = [],
 }
 
 pub data Deposit { label: Name = "Deposit", amount: Amount, held_by: Holder = :escrow }
 pub type Holder = escrow | seller
 
-// A new loan to the buyer, which the lender sends to the closing in full.
-pub data Loan { lender: Name, amount: Amount }
+// A new loan to the buyer, which the lender sends to the closing in full. Its own fees are worked
+// out on its amount, and all other fees on the price.
+pub data Loan { lender: Name, amount: Amount, fees: List<Fee> = [] }
 
 pub data Settlement {
   property: Name,
@@ -39,7 +43,8 @@ pub fn settle(sale: Sale) -> Settlement fails TooLarge {
   // Each party's cash is what their statement adds up to.
   claim if succeeds { result.buyer.adds_up() and result.seller.adds_up() }
 
-  books = ledger.balance(purchase_entries(sale), sale.buyer, sale.seller)
+  entries = purchase_entries(sale) + cost_entries(sale)
+  books = ledger.balance(entries, sale.buyer, sale.seller)
   Settlement {
     property: sale.property,
     closing_date: sale.closing_date,
@@ -61,6 +66,12 @@ fn purchase_entries(sale: Sale) -> List<Entry> {
   }
 
   [price] + sale.deposits.map(deposit => deposit.entry()) + sale.loans.map(loan => loan.entry())
+}
+
+fn cost_entries(sale: Sale) -> List<Entry> fails TooLarge {
+  sale.loans.flat_map(loan => loan.fees.flat_map(fee => fee.entries(loan.amount)))
+    + sale.fees.flat_map(fee => fee.entries(sale.price))
+    + sale.transfer_taxes.flat_map(tax => tax.entries(sale.price))
 }
 
 // A seller who already has the deposit gets that much less at the closing.

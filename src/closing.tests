@@ -18,3 +18,31 @@ test "a seller who holds the deposit isn't paid it twice" {
   expect amounts(settlement.receipts) == ["Bo 291000.00"]
   expect amounts(settlement.payees) == ["Sam 291000.00"]
 }
+
+test "a loan's fees go by that loan, and other fees by the price" {
+  settlement = settled(`
+    "loans": [
+      {"lender": "Bank", "amount": 200000, "fees": [
+        {"label": "Points", "payee": "Bank", "charge": {"percent": 1}, "paid_by": "buyer"}]},
+      {"lender": "Aunt", "amount": 50000}],
+    "fees": [{"label": "Commission", "payee": "Agent", "charge": {"percent": 5}, "paid_by": "seller"}]
+    `)
+  expect amounts(settlement.payees) == ["Bank 2000.00", "Agent 15000.00", "Sam 285000.00"]
+  expect settlement.buyer.brings == 52_000
+}
+
+test "the seller pays the odd cent of a fee that's split evenly" {
+  settlement = settled(`
+    "fees": [{"label": "Escrow", "payee": "Title Co", "charge": {"flat": 100.01},
+      "paid_by": {"seller_percent": 50}}]
+    `)
+  expect settlement.buyer.brings == 300_050
+  expect settlement.payees[0] == Payment { name: "Title Co", amount: 100.01, purposes: ["Escrow"] }
+}
+
+test "a transfer tax is on the part of the price that isn't exempt" {
+  (exempt, tax) = each((0, 3000), (100_000, 2000), (400_000, 0))
+  fields = `"label": "Tax", "payee": "County", "charge": {"percent": 1}, "paid_by": "seller"`
+  settlement = settled("\"transfer_taxes\": [\{{fields}, \"exempt\": {exempt}}]")
+  expect settlement.seller.debits == Amount(tax)
+}

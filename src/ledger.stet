@@ -11,7 +11,8 @@ pub type Party = buyer | seller
 // An outsider who is debited sends money to the closing, and one who is credited is a payee.
 pub type Account = party(Party) | outsider(Name)
 
-pub type Section = price | deposit | loan
+pub type Section = price | deposit | loan | cost(CostKind)
+pub type CostKind = loan | title | recording | transfer_tax | prepaid | commission | other
 
 pub data Entry { section: Section, label: Text, amount: Amount, debit: Account, credit: Account }
 
@@ -167,6 +168,7 @@ fn payments(entries: [Entry], side: Side) -> List<Payment> {
 
   var by_name = Map<Text, Payment>()
   for at, entry in entries {
+    invariant total(by_name.values()) == outside(entries[..at], side)
     invariant every key, payment in by_name { key == unicode.name_key(payment.name) }
     invariant every key: Text {
       (by_name.get(key)?.amount else 0).units == outsider_total(entries[..at], side, key)
@@ -177,7 +179,9 @@ fn payments(entries: [Entry], side: Side) -> List<Payment> {
     edit payment =
       by_name.get_or_insert(unicode.name_key(name), Payment { name, amount: 0, purposes: [] })
     payment.amount += entry.amount
-    payment.purposes.push(entry.label)
+
+    // The two parts of a split fee are one purpose.
+    if payment.purposes.last() != entry.label { payment.purposes.push(entry.label) }
   }
 
   by_name.values()
