@@ -45,9 +45,6 @@ pub fn Charge.on(self, basis: Amount) -> Amount fails TooLarge {
   }
 }
 
-// A Rate has four more places than an Amount.
-const rate_units_per_cent = 10_000
-
 fn Scale.on(self, basis: Amount) -> Amount fails TooLarge {
   per = i128(@per.units)
   cents = i128(basis.units)
@@ -59,7 +56,7 @@ fn Scale.on(self, basis: Amount) -> Amount fails TooLarge {
     :whole => charged * (@brackets.last_where(bracket => bracket.from <= basis)?.rate else 0).units
   }
 
-  by_rate = money.rounded_cents(weighted, per * rate_units_per_cent)
+  by_rate = money.rounded_cents(weighted, per * money.rate_units_per_cent)
   amount = max(money.from_cents(i128(@base.units) + by_rate.units), @minimum)
   min(amount, @maximum else amount)
 }

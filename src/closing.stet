@@ -4,6 +4,7 @@ import time
 import ./costs { Fee, TransferTax }
 import ./ledger { Entry, Name, Payment, Statement }
 import ./money { Amount, TooLarge }
+import ./payoffs { Payoff }
 
 pub data Sale {
   property: Name,
@@ -13,6 +14,7 @@ pub data Sale {
   price: Amount,
   deposits: List<Deposit> = [],
   loans: List<Loan> = [],
+  payoffs: List<Payoff> = [],
   fees: List<Fee> = [],
   transfer_taxes: List<TransferTax> = [],
 }
@@ -43,7 +45,9 @@ pub fn settle(sale: Sale) -> Settlement fails TooLarge {
   // Each party's cash is what their statement adds up to.
   claim if succeeds { result.buyer.adds_up() and result.seller.adds_up() }
 
-  entries = purchase_entries(sale) + cost_entries(sale)
+  entries = purchase_entries(sale)
+    + sale.payoffs.flat_map(payoff => payoff.entries(sale.closing_date))
+    + cost_entries(sale)
   books = ledger.balance(entries, sale.buyer, sale.seller)
   Settlement {
     property: sale.property,

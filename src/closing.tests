@@ -46,3 +46,21 @@ test "a transfer tax is on the part of the price that isn't exempt" {
   settlement = settled("\"transfer_taxes\": [\{{fields}, \"exempt\": {exempt}}]")
   expect settlement.seller.debits == Amount(tax)
 }
+
+test "a payoff has interest for each day after its quote, rounded once" {
+  (dates, expected) = each(
+    (`"good_through": "2027-05-31"`, "Bank 100307.91"),
+    (`"good_through": "2027-05-31", "days_to_arrive": 2`, "Bank 100348.97"),
+    (`"good_through": "2027-06-15"`, "Bank 100000.00"),
+    (`"good_through": "2027-06-30", "days_to_arrive": 2`, "Bank 100000.00"),
+  )
+  interest = "\"interest\": \{\"per_day\": 20.5274, {dates}}"
+  settlement = settled("\"payoffs\": [\{\"payee\": \"Bank\", \"balance\": 100000, {interest}}]")
+  expect amounts(settlement.payees)[0] == expected
+}
+
+test "a seller who owes more than the price brings the difference" {
+  settlement = settled(`"payoffs": [{"payee": "Bank", "balance": 310000}]`)
+  expect amounts(settlement.receipts) == ["Bo 300000.00", "Sam 10000.00"]
+  expect amounts(settlement.payees) == ["Bank 310000.00"]
+}

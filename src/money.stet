@@ -8,6 +8,9 @@ pub type Precise = Decimal(6)
 pub type Rate = Precise where it >= 0, "can't be negative"
 pub type Percent = Precise where 0 <= it <= 100, "must be from 0 to 100"
 
+// A Rate has four more places than an Amount.
+pub const rate_units_per_cent = 10_000
+
 // An amount, or the sum of all the amounts in a sale, doesn't fit in 64 bits of cents.
 pub data TooLarge {}
 

@@ -1,0 +1,29 @@
+// The seller's mortgages and liens, which are paid from the proceeds.
+import time
+import ./ledger { Entry, Name }
+import ./money { Amount, Rate, TooLarge }
+
+pub data Payoff { payee: Name, balance: Amount, interest: Interest? = none }
+
+// As on a payoff letter, the balance has interest up to and including `good_through`. Each later
+// day adds `per_day`, until the money arrives `days_to_arrive` after the closing.
+pub data Interest { good_through: time.Date, per_day: Rate, days_to_arrive: Size = 0 }
+
+pub fn Payoff.entries(self, closing_date: time.Date) -> List<Entry> fails TooLarge {
+  // The seller pays at least the quoted balance, and the buyer pays none of it.
+  claim if succeeds {
+    ledger.owed(result, :seller) >= @balance.units and ledger.owed(result, :buyer) == 0
+  }
+
+  principal = @entry("Payoff to {@payee}", @balance)
+  interest = @interest else return [principal]
+
+  // A quote that's good past the day of payment is paid as it stands. The lender refunds the rest.
+  days = max(time.days_between(interest.good_through, closing_date) + interest.days_to_arrive, 0)
+  amount = money.rounded_cents(i128(interest.per_day.units) * days, money.rate_units_per_cent)
+  [principal, @entry("Interest to {@payee}, {days.with_noun("day", "days")}", amount)]
+}
+
+fn Payoff.entry(self, label: Str, amount: Amount) -> Entry {
+  Entry { section: :payoff, label, amount, debit: :party(:seller), credit: :outsider(@payee) }
+}
