@@ -1,0 +1,74 @@
+// Runs of days, whose they are, and how each day-count method counts them.
+import json { Json }
+import time { Date, epoch_day }
+import ./ledger { Party }
+
+// Both ends are included.
+pub data Period { first: Date, last: Date } where first <= last, "ends before it begins"
+
+pub type DayCount =
+  | actual    // Every day on the calendar counts.
+  | year_365  // February 29 isn't counted.
+  | year_360  // Each month has 30 days: a 31st isn't counted, and February's last day makes it up.
+
+pub DayCount is Json {
+  year_365 as "365"
+  year_360 as "360"
+}
+
+// The moment that the house changes hands. `day_owner` has the day of the closing itself.
+pub data Handover { date: Date, day_owner: Party }
+
+pub spec fn Handover.owner_on(self, day: Date) -> Party {
+  if day < @date { :seller } else if day > @date { :buyer } else { @day_owner }
+}
+
+pub spec fn has_day(period: Period?, day: Date) -> Bool {
+  period is some(days) and days.first <= day <= days.last
+}
+
+// Returns the seller's days and the buyer's, with none for a party who has no days.
+pub fn Handover.split(self, period: Period) -> (Period?, Period?) {
+  // Each day of the period goes to the party who owns the house that day, and not to the other.
+  claim every day: Date {
+    has_day(result.0, day) == (has_day(period, day) and @owner_on(day) == :seller)
+      and has_day(result.1, day) == (has_day(period, day) and @owner_on(day) == :buyer)
+  }
+
+  buyer_from = @date.day_number() + if @day_owner is :seller { 1 } else { 0 }
+  if buyer_from <= period.first.day_number() { return (none, period) }
+  if buyer_from > period.last.day_number() { return (period, none) }
+  (
+    Period { first: period.first, last: Date.from_day_number(buyer_from - 1) },
+    Period { first: Date.from_day_number(buyer_from), last: period.last },
+  )
+}
+
+pub fn DayCount.count(self, period: Period) -> Int {
+  claim 0 <= result <= 4_000_000
+  claim if self is :actual {
+    result == epoch_day(period.last) - epoch_day(period.first) + 1
+  }
+
+  @days_before(period.last) + @weight(period.last) - @days_before(period.first)
+}
+
+// How many days this one counts as.
+fn DayCount.weight(self, day: Date) -> Int {
+  match self {
+    :actual => 1
+    :year_365 => if day.month == 2 and day.day == 29 { 0 } else { 1 }
+    :year_360 => if day.day == time.days_in_month(day.year, day.month) { 31 - day.day } else { 1 }
+  }
+}
+
+// The days that are counted from a fixed origin up to the start of this one.
+fn DayCount.days_before(self, day: Date) -> Int {
+  match self {
+    :actual => day.day_number()
+    :year_365 => day.year * 365 + days_before_month[day.month - 1] + day.day
+    :year_360 => day.year * 360 + day.month * 30 + day.day
+  }
+}
+
+const days_before_month = [0, 31, 59, 90, 120, 151, 181, 212, 243, 273, 304, 334]
