@@ -1,8 +1,10 @@
 // The library's front door: `settle` turns a Sale into a Settlement.
 import json { Json }
 import time
+import ./bills { Bill, Proration }
 import ./costs { Fee, TransferTax }
-import ./ledger { Entry, Name, Payment, Statement }
+import ./days { DayCount, Handover }
+import ./ledger { Entry, Name, Party, Payment, Statement }
 import ./money { Amount, TooLarge }
 import ./payoffs { Payoff }
 
@@ -17,6 +19,9 @@ pub data Sale {
   payoffs: List<Payoff> = [],
   fees: List<Fee> = [],
   transfer_taxes: List<TransferTax> = [],
+  bills: List<Bill> = [],
+  day_count: DayCount = :actual,
+  closing_day_owner: Party = :buyer,
 }
 
 pub data Deposit { label: Name = "Deposit", amount: Amount, held_by: Holder = :escrow }
@@ -33,6 +38,7 @@ pub data Settlement {
   seller: Statement,
   receipts: List<Payment>,
   payees: List<Payment>,
+  prorations: List<Proration>,  // There's one for each of the sale's bills, in order.
 }
 
 pub Sale is Json
@@ -45,8 +51,22 @@ pub fn settle(sale: Sale) -> Settlement fails TooLarge {
   // Each party's cash is what their statement adds up to.
   claim if succeeds { result.buyer.adds_up() and result.seller.adds_up() }
 
+  // Each bill's days and dollars are divided between the parties, with none lost or shared.
+  claim if succeeds {
+    result.prorations.size == sale.bills.size
+      and every i, bill in sale.bills { result.prorations[i].divides(bill, sale.handover()) }
+  }
+
+  var prorations = List<Proration>(), bill_entries = List<Entry>()
+  for bill in sale.bills {
+    proration = bill.prorate(sale.handover(), sale.day_count)
+    bill_entries.append(bill.entries(proration))
+    prorations.push(proration)
+  }
+
   entries = purchase_entries(sale)
     + sale.payoffs.flat_map(payoff => payoff.entries(sale.closing_date))
+    + bill_entries
     + cost_entries(sale)
   books = ledger.balance(entries, sale.buyer, sale.seller)
   Settlement {
@@ -56,7 +76,12 @@ pub fn settle(sale: Sale) -> Settlement fails TooLarge {
     seller: books.seller,
     receipts: books.receipts,
     payees: books.payees,
+    prorations,
   }
+}
+
+fn Sale.handover(self) -> Handover {
+  Handover { date: @closing_date, day_owner: @closing_day_owner }
 }
 
 // The price, and the money that has been put toward it.

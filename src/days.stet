@@ -35,6 +35,12 @@ pub fn Handover.split(self, period: Period) -> (Period?, Period?) {
       and has_day(result.1, day) == (has_day(period, day) and @owner_on(day) == :buyer)
   }
 
+  claim if result is (some(before), some(after)) {
+    before.first == period.first
+      and after.last == period.last
+      and epoch_day(after.first) == epoch_day(before.last) + 1
+  }
+
   buyer_from = @date.day_number() + if @day_owner is :seller { 1 } else { 0 }
   if buyer_from <= period.first.day_number() { return (none, period) }
   if buyer_from > period.last.day_number() { return (period, none) }
@@ -51,6 +57,22 @@ pub fn DayCount.count(self, period: Period) -> Int {
   }
 
   @days_before(period.last) + @weight(period.last) - @days_before(period.first)
+}
+
+// No method loses or gains a day when a period is split, or counts two days as none.
+pub proof fn counts_add_up(method: DayCount, before: Period, after: Period) {
+  require epoch_day(after.first) == epoch_day(before.last) + 1
+  claim method.count(before) + method.count(after)
+    == method.count(Period { first: before.first, last: after.last })
+  claim method.count(before) + method.count(after) > 0
+
+  next_day_follows(method, before.last, after.first)
+}
+
+proof fn next_day_follows(method: DayCount, day: Date, next: Date) {
+  require epoch_day(next) == epoch_day(day) + 1
+  claim method.days_before(next) == method.days_before(day) + method.weight(day)
+  claim method.weight(day) + method.weight(next) > 0
 }
 
 // How many days this one counts as.

@@ -11,7 +11,7 @@ pub type Party = buyer | seller
 // An outsider who is debited sends money to the closing, and one who is credited is a payee.
 pub type Account = party(Party) | outsider(Name)
 
-pub type Section = price | deposit | loan | payoff | cost(CostKind)
+pub type Section = price | deposit | loan | payoff | proration | cost(CostKind)
 pub type CostKind = loan | title | recording | transfer_tax | prepaid | commission | other
 
 pub data Entry { section: Section, label: Text, amount: Amount, debit: Account, credit: Account }
@@ -37,13 +37,6 @@ pub data Books {
   seller: Statement,
   receipts: List<Payment>,
   payees: List<Payment>,
-}
-
-pub fn Party.other(self) -> Party {
-  match self {
-    :buyer => :seller
-    :seller => :buyer
-  }
 }
 
 pub spec fn total(payments: [Payment]) -> Int { payments.sum(payment => payment.amount.units) }

@@ -1,17 +1,19 @@
 // Lays a settlement out as text, for people to read.
 import unicode
+import ./bills { Proration, Share }
 import ./closing { Settlement }
 import ./ledger { Payment, Statement }
 import ./money { Usd }
 
 pub fn text(settlement: Settlement) -> Text {
-  sections = [
+  var sections: List<Text> = [
     heading("Closing of {settlement.property} on {settlement.closing_date}"),
     statement_section("Buyer", settlement.buyer),
     statement_section("Seller", settlement.seller),
     payments_section("Money in", settlement.receipts),
     payments_section("Payees", settlement.payees),
   ]
+  for proration in settlement.prorations { sections.push(proration_section(proration)) }
   sections.join("\n")
 }
 
@@ -41,6 +43,23 @@ fn payments_section(title: Str, payments: [Payment]) -> Text {
 
   rows.push(["Total", dollars(payments.sum(payment => payment.amount))])
   heading(title) + unicode.format_table(rows, [:left, :right])
+}
+
+fn proration_section(proration: Proration) -> Text {
+  method = match proration.day_count {
+    :actual => "actual days"
+    :year_365 => "a 365-day year"
+    :year_360 => "a 360-day year"
+  }
+
+  rows = [share_row("Seller", proration.seller), share_row("Buyer", proration.buyer)]
+  heading("{proration.label}: {dollars(proration.amount)}, divided by {method}")
+    + unicode.format_table(rows, [:left, :left, :right, :right])
+}
+
+fn share_row(role: Str, share: Share) -> List<Text> {
+  dates = if share.period is some(period) { "{period.first} to {period.last}" } else { "" }
+  ["  {role}", dates, share.days.with_noun("day", "days"), dollars(share.amount)]
 }
 
 // A table of one cell, so that a name can't add a line or a terminal's escape code.

@@ -40,3 +40,16 @@ test "a name can't forge a line" {
   forged = report_of(sale.replace("Elm", `Elm\nTotal`).replace("Sam", `Sam\n  Eve`))
   expect forged.lines().size == report_of(sale).lines().size
 }
+
+test "a report shows how each bill was divided" {
+  bills = `
+    "bills": [{"label": "Dues", "amount": 90, "paid_by": "seller",
+      "period": {"first": "2027-06-01", "last": "2027-06-30"}}], "price"
+    `
+  expect report_of(sale.replace(`"price"`, bills)).ends_with("""
+    Dues: 90.00, divided by actual days
+      Seller  2027-06-01 to 2027-06-14  14 days  42.00
+      Buyer   2027-06-15 to 2027-06-30  16 days  48.00
+
+    """)
+}

@@ -1,0 +1,120 @@
+// Bills that cover a run of days, such as property tax, and how the parties share them.
+import time
+import ./days { DayCount, Handover, Period }
+import ./ledger { Entry, Name, Party }
+import ./money { Amount }
+
+// A bill with no `day_count` goes by the sale's.
+pub data Bill {
+  label: Name,
+  amount: Amount,
+  period: Period,
+  paid_by: BillPayer,
+  day_count: DayCount? = none,
+}
+
+pub type BillPayer =
+  | buyer             // The buyer has paid the whole bill, or will when it falls due.
+  | seller            // The seller has, or will.
+  | closing_to(Name)  // It's paid to this payee out of the closing.
+
+// `days` is what the day-count method makes of `period`.
+pub data Share { period: Period?, days: Int, amount: Amount }
+
+pub data Proration { label: Name, amount: Amount, day_count: DayCount, seller: Share, buyer: Share }
+
+pub spec fn Proration.divides(self, bill: Bill, handover: Handover) -> Bool {
+  // Each of the bill's days is in the share of the party who owns the house that day, and only
+  // there.
+  (every day: time.Date {
+    days.has_day(@seller.period, day)
+        == (days.has_day(bill.period, day) and handover.owner_on(day) == :seller)
+      and days.has_day(@buyer.period, day)
+        == (days.has_day(bill.period, day) and handover.owner_on(day) == :buyer)
+  })
+    and @seller.amount.units + @buyer.amount.units == bill.amount.units
+    and (@seller.period is not none or @seller.amount == 0)
+    and (@buyer.period is not none or @buyer.amount == 0)
+}
+
+pub fn Bill.prorate(self, handover: Handover, usual_count: DayCount) -> Proration {
+  claim result.divides(self, handover)
+
+  // The seller's share is in proportion to their days, to the nearest cent.
+  claim if result.seller.period is not none and result.buyer.period is not none {
+    money.is_rounded(
+      result.seller.amount.units,
+      @amount.units * result.seller.days,
+      result.seller.days + result.buyer.days,
+    )
+  }
+
+  claim result.day_count == (@day_count else usual_count)
+  claim result.seller.days + result.buyer.days == result.day_count.count(@period)
+  claim result.seller.days
+    == if result.seller.period is some(period) { result.day_count.count(period) } else { 0 }
+  claim never panics
+
+  day_count = @day_count else usual_count
+  (sellers_period, buyers_period) = handover.split(@period)
+  sellers_days = sellers_period.map(period => day_count.count(period)) else 0
+  buyers_days = buyers_period.map(period => day_count.count(period)) else 0
+  if (sellers_period, buyers_period) is (some(before), some(after)) {
+    proof days.counts_add_up(day_count, before, after)
+  }
+
+  // A bill for one day that the method doesn't count still has an owner.
+  sellers_amount: Amount = if sellers_period is none {
+    0
+  } else if buyers_period is none {
+    @amount
+  } else {
+    money.share(@amount, sellers_days, sellers_days + buyers_days)
+  }
+
+  Proration {
+    label: @label,
+    amount: @amount,
+    day_count,
+    seller: Share { period: sellers_period, days: sellers_days, amount: sellers_amount },
+    buyer: Share { period: buyers_period, days: buyers_days, amount: @amount - sellers_amount },
+  }
+}
+
+// The cents of this bill that a party pays outside the closing.
+pub spec fn Bill.paid_directly_by(self, party: Party) -> Int {
+  if @paid_by is :buyer and party is :buyer or @paid_by is :seller and party is :seller {
+    @amount.units
+  } else {
+    0
+  }
+}
+
+pub fn Bill.entries(self, proration: Proration) -> List<Entry> {
+  require proration.seller.amount == @amount - proration.buyer.amount
+
+  // Counting what they pay outside the closing, each party ends up paying for just their own days.
+  claim ledger.owed(result, :seller) + @paid_directly_by(:seller) == proration.seller.amount.units
+  claim ledger.owed(result, :buyer) + @paid_directly_by(:buyer) == proration.buyer.amount.units
+
+  match @paid_by {
+    :buyer => [proration.charge(:seller, :party(:buyer))]
+    :seller => [proration.charge(:buyer, :party(:seller))]
+    :closing_to(payee) => [
+      proration.charge(:seller, :outsider(payee)),
+      proration.charge(:buyer, :outsider(payee)),
+    ]
+  }
+}
+
+// Charges a party for their days.
+fn Proration.charge(self, party: Party, credit: ledger.Account) -> Entry {
+  share = if party is :seller { @seller } else { @buyer }
+  label = if share.period is some(period) {
+    "{@label}, {period.first} to {period.last}"
+  } else {
+    @label
+  }
+
+  Entry { section: :proration, label, amount: share.amount, debit: :party(party), credit }
+}
