@@ -2,6 +2,7 @@
 import json { Json }
 import time
 import ./bills { Bill, Proration }
+import ./contribution { Contribution, Offer }
 import ./costs { Fee, TransferTax }
 import ./days { DayCount, Handover }
 import ./ledger { Entry, Name, Party, Payment, Statement }
@@ -22,6 +23,7 @@ pub data Sale {
   bills: List<Bill> = [],
   day_count: DayCount = :actual,
   closing_day_owner: Party = :buyer,
+  seller_contribution: Offer? = none,
 }
 
 pub data Deposit { label: Name = "Deposit", amount: Amount, held_by: Holder = :escrow }
@@ -39,6 +41,7 @@ pub data Settlement {
   receipts: List<Payment>,
   payees: List<Payment>,
   prorations: List<Proration>,  // There's one for each of the sale's bills, in order.
+  seller_contribution: Contribution?,
 }
 
 pub Sale is Json
@@ -64,10 +67,13 @@ pub fn settle(sale: Sale) -> Settlement fails TooLarge {
     prorations.push(proration)
   }
 
-  entries = purchase_entries(sale)
+  var entries = purchase_entries(sale)
     + sale.payoffs.flat_map(payoff => payoff.entries(sale.closing_date))
     + bill_entries
     + cost_entries(sale)
+  seller_contribution = sale.seller_contribution.map(offer => offer.limit(sale.price, entries))
+  if seller_contribution is some(limited) { entries.push(limited.entry()) }
+
   books = ledger.balance(entries, sale.buyer, sale.seller)
   Settlement {
     property: sale.property,
@@ -77,6 +83,7 @@ pub fn settle(sale: Sale) -> Settlement fails TooLarge {
     receipts: books.receipts,
     payees: books.payees,
     prorations,
+    seller_contribution,
   }
 }
 

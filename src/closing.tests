@@ -111,3 +111,44 @@ test "a bill that ends before it begins is refused" {
     ..,
   }
 }
+
+// The buyer's costs are $4,000 for the loan, half of $2,000 for title, and $3,000 of transfer tax.
+fn with_offer(offer: Str) -> Settlement {
+  buyers_costs = `
+    "fees": [
+      {"label": "Points", "payee": "Bank", "kind": "loan", "charge": {"flat": 4000},
+       "paid_by": "buyer"},
+      {"label": "Policy", "payee": "Title Co", "kind": "title", "charge": {"flat": 2000},
+       "paid_by": {"seller_percent": 50}}],
+    "transfer_taxes": [
+      {"label": "Tax", "payee": "State", "charge": {"percent": 1}, "paid_by": "buyer"}]
+    `
+  settled("{buyers_costs}, \"seller_contribution\": \{{offer}}")
+}
+
+test "a contribution is the least of the offer, the cap and the costs that it may cover" {
+  (offer, credited) = each(
+    (`"amount": {"flat": 2500}, "covers": ["loan"]`, "2500.00"),
+    (`"amount": {"flat": 9000}, "covers": ["loan"]`, "4000.00"),
+    (`"amount": {"flat": 9000}, "covers": ["title", "title"]`, "1000.00"),
+    (`"amount": {"percent": 3}, "covers": ["loan", "title", "transfer_tax"]`, "8000.00"),
+    (`"amount": {"flat": 9000}, "covers": []`, "0.00"),
+    (`"amount": {"flat": 9000}, "covers": ["loan"], "cap": {"percent": 1}`, "3000.00"),
+  )
+  settlement = with_offer(offer)
+  expect settlement.buyer.credits.text() == credited
+  expect (settlement.seller.debits - 1000).text() == credited
+}
+
+test "the cap goes by the appraisal if that's lower, and is rounded down" {
+  offer =
+    `"amount": {"flat": 9000}, "covers": ["loan"], "cap": {"percent": 1, "appraised_value": X}`
+  expect with_offer(offer.replace("X", "350000")).buyer.credits == 3000
+  expect with_offer(offer.replace("X", "289999.99")).seller_contribution == Contribution {
+    offered: 9000,
+    cap: 2899.99,
+    allowed_costs: 4000,
+    credited: 2899.99,
+    unused: 6100.01,
+  }
+}

@@ -11,7 +11,7 @@ pub type Party = buyer | seller
 // An outsider who is debited sends money to the closing, and one who is credited is a payee.
 pub type Account = party(Party) | outsider(Name)
 
-pub type Section = price | deposit | loan | payoff | proration | cost(CostKind)
+pub type Section = price | deposit | loan | payoff | proration | cost(CostKind) | contribution
 pub type CostKind = loan | title | recording | transfer_tax | prepaid | commission | other
 
 pub data Entry { section: Section, label: Text, amount: Amount, debit: Account, credit: Account }

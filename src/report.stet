@@ -2,6 +2,7 @@
 import unicode
 import ./bills { Proration, Share }
 import ./closing { Settlement }
+import ./contribution { Contribution }
 import ./ledger { Payment, Statement }
 import ./money { Usd }
 
@@ -14,6 +15,10 @@ pub fn text(settlement: Settlement) -> Text {
     payments_section("Payees", settlement.payees),
   ]
   for proration in settlement.prorations { sections.push(proration_section(proration)) }
+  if settlement.seller_contribution is some(limited) {
+    sections.push(contribution_section(limited))
+  }
+
   sections.join("\n")
 }
 
@@ -60,6 +65,15 @@ fn proration_section(proration: Proration) -> Text {
 fn share_row(role: Str, share: Share) -> List<Text> {
   dates = if share.period is some(period) { "{period.first} to {period.last}" } else { "" }
   ["  {role}", dates, share.days.with_noun("day", "days"), dollars(share.amount)]
+}
+
+fn contribution_section(limited: Contribution) -> Text {
+  var rows: List<List<Text>> = [["  Offered", dollars(limited.offered)]]
+  if limited.cap is some(cap) { rows.push(["  Cap", dollars(cap)]) }
+  rows.push(["  Costs that it may cover", dollars(limited.allowed_costs)])
+  rows.push(["  Credited to the buyer", dollars(limited.credited)])
+  rows.push(["  Unused, and kept by the seller", dollars(limited.unused)])
+  heading("Seller's contribution") + unicode.format_table(rows, [:left, :right])
 }
 
 // A table of one cell, so that a name can't add a line or a terminal's escape code.

@@ -53,3 +53,16 @@ test "a report shows how each bill was divided" {
 
     """)
 }
+
+test "a report shows what limited the contribution" {
+  offer = `"seller_contribution": {"amount": {"flat": 500}, "covers": [], "cap": {"percent": 3}}`
+  expect report_of(sale.replace(`"price"`, offer + `, "price"`)).ends_with("""
+    Seller's contribution
+      Offered                           500.00
+      Cap                             9,000.00
+      Costs that it may cover             0.00
+      Credited to the buyer               0.00
+      Unused, and kept by the seller    500.00
+
+    """)
+}

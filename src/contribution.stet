@@ -1,0 +1,73 @@
+// The seller's contribution toward the buyer's costs.
+import ./charges { Charge }
+import ./ledger { CostKind, Entry, Section }
+import ./money { Amount, Percent, TooLarge }
+
+// What the contract offers. A percent or a scale is worked out on the price.
+pub data Offer { amount: Charge, covers: List<CostKind>, cap: Cap? = none }
+
+// A lender's limit, which is a percent of the price, or of the appraised value if that's lower.
+pub data Cap { percent: Percent, appraised_value: Amount? = none }
+
+// The seller keeps what's `unused`.
+pub data Contribution {
+  offered: Amount,
+  cap: Amount?,
+  allowed_costs: Amount,
+  credited: Amount,
+  unused: Amount,
+}
+
+pub fn Offer.covers_section(self, section: Section) -> Bool {
+  section is :cost(kind) and @covers.has(kind)
+}
+
+// `entries` has to have all of the sale's costs.
+pub fn Offer.limit(self, price: Amount, entries: [Entry]) -> Contribution fails TooLarge {
+  claim if succeeds {
+    result.allowed_costs.units == entries.sum(entry => @allowed_part(entry).units)
+      and result.offered == @amount.on(price)
+      and (result.cap is none) == (@cap is none)
+  }
+
+  // The credit is within all three limits, and is as much as they allow.
+  claim if succeeds {
+    result.credited <= result.allowed_costs
+      and result.credited <= result.offered
+      and (result.credited == result.allowed_costs
+        or result.credited == result.offered
+        or result.credited == result.cap)
+  }
+
+  claim if succeeds and @cap is some(cap) {
+    result.credited.units * 100_000_000
+      <= min(price, cap.appraised_value else price).units * cap.percent.units
+  }
+
+  offered = @amount.on(price)
+  cap = @cap.map(cap => cap.on(price))
+  allowed_costs = money.from_cents(entries.sum(entry => i128(@allowed_part(entry).units)))
+  credited = min(min(offered, allowed_costs), cap else offered)
+  Contribution { offered, cap, allowed_costs, credited, unused: offered - credited }
+}
+
+// Only what the buyer is charged counts, and not the seller's part of a split fee.
+fn Offer.allowed_part(self, entry: Entry) -> Amount {
+  if @covers_section(entry.section) and entry.debit == :party(:buyer) { entry.amount } else { 0 }
+}
+
+// This rounds down, since a lender's limit can't be passed by even part of a cent.
+fn Cap.on(self, price: Amount) -> Amount {
+  value = min(price, @appraised_value else price)
+  value.mul_div(@percent.units, money.Precise(100).units, :down) else never
+}
+
+pub fn Contribution.entry(self) -> Entry {
+  Entry {
+    section: :contribution,
+    label: "Seller's contribution",
+    amount: @credited,
+    debit: :party(:seller),
+    credit: :party(:buyer),
+  }
+}
