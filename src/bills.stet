@@ -96,6 +96,7 @@ pub fn Bill.entries(self, proration: Proration) -> List<Entry> {
   // Counting what they pay outside the closing, each party ends up paying for just their own days.
   claim ledger.owed(result, :seller) + @paid_directly_by(:seller) == proration.seller.amount.units
   claim ledger.owed(result, :buyer) + @paid_directly_by(:buyer) == proration.buyer.amount.units
+  claim every entry in result { entry.section == :proration }
 
   match @paid_by {
     :buyer => [proration.charge(:seller, :party(:buyer))]

@@ -60,17 +60,28 @@ pub fn settle(sale: Sale) -> Settlement fails TooLarge {
       and every i, bill in sale.bills { result.prorations[i].divides(bill, sale.handover()) }
   }
 
-  var prorations = List<Proration>(), bill_entries = List<Entry>()
-  for bill in sale.bills {
-    proration = bill.prorate(sale.handover(), sale.day_count)
-    bill_entries.append(bill.entries(proration))
-    prorations.push(proration)
+  // Counting the bills that they pay outside the closing, each party pays for just their own days.
+  claim if succeeds {
+    result.buyer.owed_for(:proration) + paid_directly(sale.bills, :buyer)
+        == shares(result.prorations, :buyer)
+      and result.seller.owed_for(:proration) + paid_directly(sale.bills, :seller)
+        == shares(result.prorations, :seller)
   }
 
-  var entries = purchase_entries(sale)
-    + sale.payoffs.flat_map(payoff => payoff.entries(sale.closing_date))
-    + bill_entries
-    + cost_entries(sale)
+  // Both statements show the contribution that's reported, and none if none was offered.
+  claim if succeeds {
+    result.seller.owed_for(:contribution) == (result.seller_contribution?.credited else 0).units
+      and result.buyer.owed_for(:contribution) == -result.seller.owed_for(:contribution)
+      and (result.seller_contribution is none) == (sale.seller_contribution is none)
+  }
+
+  // The seller never contributes more than the buyer's statement charges for the allowed costs.
+  claim if succeeds and sale.seller_contribution is some(offer) {
+    result.seller.owed_for(:contribution) <= result.buyer.costs_of(offer.covers)
+  }
+
+  (prorations, bill_entries) = prorate_bills(sale)
+  var entries = all_entries(sale, bill_entries)
   seller_contribution = sale.seller_contribution.map(offer => offer.limit(sale.price, entries))
   if seller_contribution is some(limited) { entries.push(limited.entry()) }
 
@@ -91,8 +102,23 @@ fn Sale.handover(self) -> Handover {
   Handover { date: @closing_date, day_owner: @closing_day_owner }
 }
 
+// Lists everything but the contribution, in the order of a statement.
+fn all_entries(sale: Sale, bill_entries: [Entry]) -> List<Entry> fails TooLarge {
+  proved require every entry in bill_entries { entry.section == :proration }
+  claim if succeeds {
+    every party: Party {
+      ledger.owed_for(result, party, :proration) == ledger.owed(bill_entries, party)
+        and ledger.owed_for(result, party, :contribution) == 0
+    }
+  }
+
+  purchase_entries(sale) + payoff_entries(sale) + bill_entries + cost_entries(sale)
+}
+
 // The price, and the money that has been put toward it.
 fn purchase_entries(sale: Sale) -> List<Entry> {
+  claim every entry in result { entry.section is :price | :deposit | :loan }
+
   price = Entry {
     section: :price,
     label: "Sale price",
@@ -104,10 +130,58 @@ fn purchase_entries(sale: Sale) -> List<Entry> {
   [price] + sale.deposits.map(deposit => deposit.entry()) + sale.loans.map(loan => loan.entry())
 }
 
+fn payoff_entries(sale: Sale) -> List<Entry> fails TooLarge {
+  claim if succeeds {
+    every entry in result { entry.section == :payoff }
+  }
+
+  sale.payoffs.flat_map(payoff => payoff.entries(sale.closing_date))
+}
+
+spec fn paid_directly(bills: [Bill], party: Party) -> Int {
+  bills.sum(bill => bill.paid_directly_by(party))
+}
+
+spec fn shares(prorations: [Proration], party: Party) -> Int {
+  prorations.sum(each => if party is :buyer {
+    each.buyer.amount.units
+  } else {
+    each.seller.amount.units
+  })
+}
+
+fn prorate_bills(sale: Sale) -> (List<Proration>, List<Entry>) {
+  claim result.0.size == sale.bills.size
+  claim every i, bill in sale.bills { result.0[i].divides(bill, sale.handover()) }
+  claim every entry in result.1 { entry.section == :proration }
+  claim ledger.owed(result.1, :buyer) + paid_directly(sale.bills, :buyer)
+    == shares(result.0, :buyer)
+  claim ledger.owed(result.1, :seller) + paid_directly(sale.bills, :seller)
+    == shares(result.0, :seller)
+
+  var prorations = List<Proration>(), entries = List<Entry>()
+  for bill in sale.bills {
+    proration = bill.prorate(sale.handover(), sale.day_count)
+    entries.append(bill.entries(proration))
+    prorations.push(proration)
+  }
+
+  (prorations, entries)
+}
+
 fn cost_entries(sale: Sale) -> List<Entry> fails TooLarge {
-  sale.loans.flat_map(loan => loan.fees.flat_map(fee => fee.entries(loan.amount)))
-    + sale.fees.flat_map(fee => fee.entries(sale.price))
-    + sale.transfer_taxes.flat_map(tax => tax.entries(sale.price))
+  claim if succeeds {
+    every entry in result { entry.section is :cost(_) }
+  }
+
+  var entries = List<Entry>()
+  for loan in sale.loans {
+    for fee in loan.fees { entries.append(fee.entries(loan.amount)) }
+  }
+
+  for fee in sale.fees { entries.append(fee.entries(sale.price)) }
+  for tax in sale.transfer_taxes { entries.append(tax.entries(sale.price)) }
+  entries
 }
 
 // A seller who already has the deposit gets that much less at the closing.

@@ -1,6 +1,6 @@
 // The seller's contribution toward the buyer's costs.
 import ./charges { Charge }
-import ./ledger { CostKind, Entry, Section }
+import ./ledger { CostKind, Entry }
 import ./money { Amount, Percent, TooLarge }
 
 // What the contract offers. A percent or a scale is worked out on the price.
@@ -18,14 +18,10 @@ pub data Contribution {
   unused: Amount,
 }
 
-pub fn Offer.covers_section(self, section: Section) -> Bool {
-  section is :cost(kind) and @covers.has(kind)
-}
-
 // `entries` has to have all of the sale's costs.
 pub fn Offer.limit(self, price: Amount, entries: [Entry]) -> Contribution fails TooLarge {
   claim if succeeds {
-    result.allowed_costs.units == entries.sum(entry => @allowed_part(entry).units)
+    result.allowed_costs.units == ledger.costs_of(entries, :buyer, @covers)
       and result.offered == @amount.on(price)
       and (result.cap is none) == (@cap is none)
   }
@@ -53,7 +49,11 @@ pub fn Offer.limit(self, price: Amount, entries: [Entry]) -> Contribution fails 
 
 // Only what the buyer is charged counts, and not the seller's part of a split fee.
 fn Offer.allowed_part(self, entry: Entry) -> Amount {
-  if @covers_section(entry.section) and entry.debit == :party(:buyer) { entry.amount } else { 0 }
+  if entry.section is :cost(kind) and @covers.has(kind) and entry.debit == :party(:buyer) {
+    entry.amount
+  } else {
+    0
+  }
 }
 
 // This rounds down, since a lender's limit can't be passed by even part of a cent.

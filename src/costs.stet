@@ -52,6 +52,10 @@ fn Fee.entry(self, party: Party, amount: Amount) -> Entry {
 }
 
 pub fn TransferTax.entries(self, price: Amount) -> List<Entry> fails TooLarge {
+  claim if succeeds {
+    every entry in result { entry.section == :cost(:transfer_tax) }
+  }
+
   fee = Fee {
     label: @label,
     payee: @payee,

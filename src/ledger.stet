@@ -60,6 +60,39 @@ pub spec fn Statement.adds_up(self) -> Bool {
 
 pub spec fn Statement.owed(self) -> Int { @brings.units - @receives.units }
 
+pub spec fn owed_for(entries: [Entry], party: Party, section: Section) -> Int {
+  entries.sum(entry => if entry.section == section { entry.cost_to(party) } else { 0 })
+}
+
+pub spec fn Statement.owed_for(self, section: Section) -> Int {
+  @lines.sum(line => if line.section == section { line.debit.units - line.credit.units } else { 0 })
+}
+
+pub spec fn costs_of(entries: [Entry], party: Party, kinds: [CostKind]) -> Int {
+  entries.sum(
+    entry => if entry.section is :cost(kind) and kinds.has(kind) and entry.debit == :party(party) {
+      entry.amount.units
+    } else {
+      0
+    }
+  )
+}
+
+pub spec fn Statement.costs_of(self, kinds: [CostKind]) -> Int {
+  @lines.sum(line => if line.section is :cost(kind) and kinds.has(kind) {
+    line.debit.units
+  } else {
+    0
+  })
+}
+
+// The statement has this party's entries, each in its own section.
+pub spec fn Statement.shows(self, entries: [Entry], party: Party) -> Bool {
+  @owed() == owed(entries, party)
+    and (every section: Section { @owed_for(section) == owed_for(entries, party, section) })
+    and (every kinds: List<CostKind> { @costs_of(kinds) == costs_of(entries, party, kinds) })
+}
+
 pub fn balance(entries: [Entry], buyer_name: Name, seller_name: Name) -> Books fails TooLarge {
   claim fails == (entries.sum(entry => entry.amount.units) > Int.max_value())
 
@@ -69,9 +102,9 @@ pub fn balance(entries: [Entry], buyer_name: Name, seller_name: Name) -> Books f
   // Each party's cash settles their own entries, and is what their statement adds up to.
   claim if succeeds {
     result.buyer.adds_up()
-      and result.buyer.owed() == owed(entries, :buyer)
+      and result.buyer.shows(entries, :buyer)
       and result.seller.adds_up()
-      and result.seller.owed() == owed(entries, :seller)
+      and result.seller.shows(entries, :seller)
   }
 
   // A payee gets the total of the entries in their name, or is a party who is owed that cash.
@@ -137,7 +170,7 @@ proof fn debits_equal_credits(entries: [Entry]) {
 }
 
 fn statement(entries: [Entry], party: Party, name: Name) -> Statement {
-  claim result.name == name and result.adds_up() and result.owed() == owed(entries, party)
+  claim result.name == name and result.adds_up() and result.shows(entries, party)
 
   var lines = List<Line>(), debits: Amount = 0, credits: Amount = 0
   for entry in entries {
