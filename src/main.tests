@@ -58,3 +58,13 @@ test "a reader that goes away ends the tool with 141" with scenarios {
     expect process.wait_for_exit(1m) == 141
   })
 }
+
+const example: [u8] = embed "../examples/elm-street.json"
+const example_report: [u8] = embed "../examples/elm-street.txt"
+
+test "the example, which has every kind of item" with scenarios {
+  with_tool(() => {
+    expect run_command("", input: example.utf8_lossy())
+      == CommandResult { stdout: example_report.utf8_lossy() }
+  })
+}
