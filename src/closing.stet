@@ -80,6 +80,12 @@ pub fn settle(sale: Sale) -> Settlement fails TooLarge {
     result.seller.owed_for(:contribution) <= result.buyer.costs_of(offer.covers)
   }
 
+  // Nor more than was offered, or than the cap.
+  claim if succeeds and sale.seller_contribution is some(offer) {
+    result.seller.owed_for(:contribution) <= offer.amount.on(sale.price).units
+      and offer.is_within_cap(sale.price, result.seller.owed_for(:contribution))
+  }
+
   (prorations, bill_entries) = prorate_bills(sale)
   var entries = all_entries(sale, bill_entries)
   seller_contribution = sale.seller_contribution.map(offer => offer.limit(sale.price, entries))

@@ -18,6 +18,11 @@ pub data Contribution {
   unused: Amount,
 }
 
+pub spec fn Offer.is_within_cap(self, price: Amount, cents: Int) -> Bool {
+  cap = @cap else return true
+  cents * 100_000_000 <= min(price, cap.appraised_value else price).units * cap.percent.units
+}
+
 // `entries` has to have all of the sale's costs.
 pub fn Offer.limit(self, price: Amount, entries: [Entry]) -> Contribution fails TooLarge {
   claim if succeeds {
@@ -35,10 +40,7 @@ pub fn Offer.limit(self, price: Amount, entries: [Entry]) -> Contribution fails 
         or result.credited == result.cap)
   }
 
-  claim if succeeds and @cap is some(cap) {
-    result.credited.units * 100_000_000
-      <= min(price, cap.appraised_value else price).units * cap.percent.units
-  }
+  claim if succeeds { @is_within_cap(price, result.credited.units) }
 
   offered = @amount.on(price)
   cap = @cap.map(cap => cap.on(price))
