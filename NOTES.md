@@ -24,3 +24,23 @@
 5. The seller's contribution is never more than the costs that it may cover, the amount that was
    offered or the cap.
 6. A fee or a transfer tax is what its scale says, rounded once, and is charged once between us.
+
+## Other rules that a user would notice
+
+- Amounts are rounded once, to the nearest cent, and a half goes up. A contribution's cap is
+  rounded down.
+- In a split fee or a shared bill, the seller's part is rounded and the buyer has the rest.
+- No daily rate is rounded, so a share can differ by cents from one worked out with a rounded rate.
+- The 365-day method leaves February 29 out of both parties' counts. It doesn't charge 1/365 of the
+  bill for it, since the two shares would then come to more than the bill.
+- In the 360-day method a 31st counts as nothing, and February's last day fills the month to 30.
+- A bill for a single day that its method doesn't count goes whole to that day's owner.
+- A bill may lie wholly before or after the closing, as last year's unpaid tax does.
+- A bracket includes its `from`, so "over $500,000" in a `whole` scale is `500000.01`. There the
+  basis picks its bracket before it's rounded up.
+- A payoff's interest includes the day that the money arrives. A quote that's good past that day is
+  paid in full, and any refund is the lender's to make.
+- A seller who is short brings cash, and a buyer who has overpaid gets cash back.
+- Payees whose names differ only in case, or in spaces at either end, get one payment. What a lender
+  sends isn't netted against what it's paid, and a party's cash is always a payment of its own.
+- A line or a payment for nothing is left out.
