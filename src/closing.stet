@@ -86,6 +86,14 @@ pub fn settle(sale: Sale) -> Settlement fails TooLarge {
       and offer.is_within_cap(sale.price, result.seller.owed_for(:contribution))
   }
 
+  // Within those three limits, the buyer gets all of it.
+  claim if succeeds
+      and (sale.seller_contribution, result.seller_contribution) is (some(offer), some(limited)) {
+    limited.follows(offer, sale.price)
+      and limited.offered == offer.amount.on(sale.price)
+      and limited.allowed_costs.units == result.buyer.costs_of(offer.covers)
+  }
+
   (prorations, bill_entries) = prorate_bills(sale)
   var entries = all_entries(sale, bill_entries)
   seller_contribution = sale.seller_contribution.map(offer => offer.limit(sale.price, entries))

@@ -23,21 +23,32 @@ pub spec fn Offer.is_within_cap(self, price: Amount, cents: Int) -> Bool {
   cents * 100_000_000 <= min(price, cap.appraised_value else price).units * cap.percent.units
 }
 
+// Says that `cents` is the cap's percent of the price, or of a lower appraisal, rounded down.
+spec fn Cap.comes_to(self, price: Amount, cents: Int) -> Bool {
+  value = min(price.units, (@appraised_value else price).units)
+  cents * 100_000_000 <= value * @percent.units < (cents + 1) * 100_000_000
+}
+
+// The offer and the cap are the contract's, and the credit is the least of the three limits.
+pub spec fn Contribution.follows(self, offer: Offer, price: Amount) -> Bool {
+  is_cap_right = match (offer.cap, @cap) {
+    (some(cap), some(amount)) => cap.comes_to(price, amount.units)
+    (none, none) => true
+    else => false
+  }
+
+  is_cap_right
+    and @credited.units
+      == min(min(@offered.units, @allowed_costs.units), (@cap else @offered).units)
+    and @credited.units + @unused.units == @offered.units
+}
+
 // `entries` has to have all of the sale's costs.
 pub fn Offer.limit(self, price: Amount, entries: [Entry]) -> Contribution fails TooLarge {
   claim if succeeds {
-    result.allowed_costs.units == ledger.costs_of(entries, :buyer, @covers)
+    result.follows(self, price)
       and result.offered == @amount.on(price)
-      and (result.cap is none) == (@cap is none)
-  }
-
-  // The credit is within all three limits, and is as much as they allow.
-  claim if succeeds {
-    result.credited <= result.allowed_costs
-      and result.credited <= result.offered
-      and (result.credited == result.allowed_costs
-        or result.credited == result.offered
-        or result.credited == result.cap)
+      and result.allowed_costs.units == ledger.costs_of(entries, :buyer, @covers)
   }
 
   claim if succeeds { @is_within_cap(price, result.credited.units) }
