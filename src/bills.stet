@@ -37,22 +37,29 @@ pub spec fn Proration.divides(self, bill: Bill, handover: Handover) -> Bool {
     and (@buyer.period is not none or @buyer.amount == 0)
 }
 
+// The days are counted by the bill's method, or else the sale's, and the seller's share is in
+// proportion to their count, to the nearest cent.
+pub spec fn Proration.is_in_proportion(self, bill: Bill, usual_count: DayCount) -> Bool {
+  @day_count == (bill.day_count else usual_count)
+    and @seller.is_counted_by(@day_count)
+    and @buyer.is_counted_by(@day_count)
+    and @seller.days + @buyer.days == @day_count.count(bill.period)
+    and (@seller.period is none
+      or @buyer.period is none
+      or money.is_rounded(
+        @seller.amount.units,
+        bill.amount.units * @seller.days,
+        @seller.days + @buyer.days,
+      ))
+}
+
+spec fn Share.is_counted_by(self, method: DayCount) -> Bool {
+  @days == if @period is some(period) { method.count(period) } else { 0 }
+}
+
 pub fn Bill.prorate(self, handover: Handover, usual_count: DayCount) -> Proration {
-  claim result.divides(self, handover)
-
-  // The seller's share is in proportion to their days, to the nearest cent.
-  claim if result.seller.period is not none and result.buyer.period is not none {
-    money.is_rounded(
-      result.seller.amount.units,
-      @amount.units * result.seller.days,
-      result.seller.days + result.buyer.days,
-    )
-  }
-
-  claim result.day_count == (@day_count else usual_count)
-  claim result.seller.days + result.buyer.days == result.day_count.count(@period)
-  claim result.seller.days
-    == if result.seller.period is some(period) { result.day_count.count(period) } else { 0 }
+  claim result.label == @label and result.amount == @amount
+  claim result.divides(self, handover) and result.is_in_proportion(self, usual_count)
   claim never panics
 
   day_count = @day_count else usual_count

@@ -54,11 +54,9 @@ pub fn settle(sale: Sale) -> Settlement fails TooLarge {
   // Each party's cash is what their statement adds up to.
   claim if succeeds { result.buyer.adds_up() and result.seller.adds_up() }
 
-  // Each bill's days and dollars are divided between the parties, with none lost or shared.
-  claim if succeeds {
-    result.prorations.size == sale.bills.size
-      and every i, bill in sale.bills { result.prorations[i].divides(bill, sale.handover()) }
-  }
+  // Each bill's days and dollars are divided between the parties, with none lost or shared, by the
+  // day count that was chosen.
+  claim if succeeds { sale.is_prorated_as(result.prorations) }
 
   // Counting the bills that they pay outside the closing, each party pays for just their own days.
   claim if succeeds {
@@ -112,10 +110,6 @@ pub fn settle(sale: Sale) -> Settlement fails TooLarge {
   }
 }
 
-fn Sale.handover(self) -> Handover {
-  Handover { date: @closing_date, day_owner: @closing_day_owner }
-}
-
 // Lists everything but the contribution, in the order of a statement.
 fn all_entries(sale: Sale, bill_entries: [Entry]) -> List<Entry> fails TooLarge {
   proved require every entry in bill_entries { entry.section == :proration }
@@ -164,18 +158,28 @@ spec fn shares(prorations: [Proration], party: Party) -> Int {
   })
 }
 
+spec fn Sale.is_prorated_as(self, prorations: [Proration]) -> Bool {
+  handover = Handover { date: @closing_date, day_owner: @closing_day_owner }
+  prorations.size == @bills.size and every i, bill in @bills {
+    prorations[i].label == bill.label
+      and prorations[i].amount == bill.amount
+      and prorations[i].divides(bill, handover)
+      and prorations[i].is_in_proportion(bill, @day_count)
+  }
+}
+
 fn prorate_bills(sale: Sale) -> (List<Proration>, List<Entry>) {
-  claim result.0.size == sale.bills.size
-  claim every i, bill in sale.bills { result.0[i].divides(bill, sale.handover()) }
+  claim sale.is_prorated_as(result.0)
   claim every entry in result.1 { entry.section == :proration }
   claim ledger.owed(result.1, :buyer) + paid_directly(sale.bills, :buyer)
     == shares(result.0, :buyer)
   claim ledger.owed(result.1, :seller) + paid_directly(sale.bills, :seller)
     == shares(result.0, :seller)
 
+  handover = Handover { date: sale.closing_date, day_owner: sale.closing_day_owner }
   var prorations = List<Proration>(), entries = List<Entry>()
   for bill in sale.bills {
-    proration = bill.prorate(sale.handover(), sale.day_count)
+    proration = bill.prorate(handover, sale.day_count)
     entries.append(bill.entries(proration))
     prorations.push(proration)
   }

@@ -59,6 +59,20 @@ pub fn DayCount.count(self, period: Period) -> Int {
   @days_before(period.last) + @weight(period.last) - @days_before(period.first)
 }
 
+// What one day counts as. With `counts_add_up`, this settles the count of every period.
+pub proof fn one_day_counts_as(method: DayCount, day: Date) {
+  spec count = method.count(Period { first: day, last: day })
+  spec is_leap_year = day.year % 4 == 0 and (day.year % 100 != 0 or day.year % 400 == 0)
+
+  claim count == match (method, day.month, day.day) {
+    (:year_365, 2, 29) => 0
+    (:year_360, _, 31) => 0
+    (:year_360, 2, 29) => 2
+    (:year_360, 2, 28) if not is_leap_year => 3
+    else => 1
+  }
+}
+
 // No method loses or gains a day when a period is split, or counts two days as none.
 pub proof fn counts_add_up(method: DayCount, before: Period, after: Period) {
   require epoch_day(after.first) == epoch_day(before.last) + 1
