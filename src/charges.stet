@@ -56,9 +56,10 @@ fn Scale.on(self, basis: Amount) -> Amount fails TooLarge {
     :whole => charged * (@brackets.last_where(bracket => bracket.from <= basis)?.rate else 0).units
   }
 
-  by_rate = money.rounded_cents(weighted, per * money.rate_units_per_cent)
-  amount = max(money.from_cents(i128(@base.units) + by_rate.units), @minimum)
-  min(amount, @maximum else amount)
+  // The limits come first, since a charge that's held to its maximum is never too large.
+  by_rate = money.rounded(weighted, per * money.rate_units_per_cent)
+  at_least = max(by_rate + @base.units, @minimum.units)
+  money.from_cents(if @maximum is some(most) { min(at_least, most.units) } else { at_least })
 }
 
 // Adds up the cents in each bracket times its rate, with nothing rounded.

@@ -56,6 +56,11 @@ test "the largest numbers are refused, and don't overflow" {
   expect Scale { ..largest, per: 0.01 }.on(most) fails TooLarge {}
 }
 
+test "a charge that's held to its maximum isn't too large" {
+  fee = scale(`"per": 0.01, "maximum": 500, "brackets": [{"rate": 0.278986}]`)
+  expect fee.on(3_306_034_007_747_620.25) == 500
+}
+
 // The model goes through the basis a cent at a time.
 test "a scale matches a slow model" (
   steps: List<(u8, u16)>,
@@ -63,6 +68,9 @@ test "a scale matches a slow model" (
   per: u8,
   round_up: Bool,
   method: Method,
+  base: u8,
+  minimum: u8,
+  headroom: u8?,
 ) {
   var brackets = List<Bracket>(), from = -1
   for (width, rate) in steps {
@@ -84,7 +92,20 @@ test "a scale matches a slow model" (
     millionths += rate
   }
 
-  expected = (millionths + step * 5000) / (step * 10_000)
-  charge = Charge.scale(Scale { brackets, per: Usd.units(step), round_up, method })
+  maximum = headroom.map(above => Int(minimum) + above)
+  var expected = base + (millionths + step * 5000) / (step * 10_000)
+  if expected < minimum { expected = minimum }
+  if maximum is some(most) and expected > most { expected = most }
+
+  charge = Charge.scale(Scale {
+    brackets,
+    per: Usd.units(step),
+    round_up,
+    method,
+    base: Usd.units(base),
+    minimum: Usd.units(minimum),
+    maximum: maximum.map(most => Amount(Usd.units(most))),
+  })
+
   expect charge.on(Usd.units(cents)).units == expected
 }

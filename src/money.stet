@@ -30,11 +30,11 @@ pub spec fn is_rounded(cents: Int, numerator: Int, denominator: Int) -> Bool {
   (2 * cents - 1) * denominator <= 2 * numerator < (2 * cents + 1) * denominator
 }
 
-pub fn rounded_cents(numerator: i128, denominator: i128) -> Amount fails TooLarge {
+pub fn rounded(numerator: i128, denominator: i128) -> i128 {
   require numerator >= 0, denominator > 0
-  claim if succeeds { is_rounded(result.units, numerator, denominator) }
+  claim is_rounded(result, numerator, denominator)
 
-  from_cents(numerator.div_round(denominator, :half_up) else panic("the divisor is positive"))
+  numerator.div_round(denominator, :half_up) else never
 }
 
 pub fn share(amount: Amount, part: Int, whole: Int) -> Amount {

@@ -20,7 +20,8 @@ pub fn Payoff.entries(self, closing_date: time.Date) -> List<Entry> fails TooLar
 
   // A quote that's good past the day of payment is paid as it stands. The lender refunds the rest.
   days = max(time.days_between(interest.good_through, closing_date) + interest.days_to_arrive, 0)
-  amount = money.rounded_cents(i128(interest.per_day.units) * days, money.rate_units_per_cent)
+  cents = money.rounded(i128(interest.per_day.units) * days, money.rate_units_per_cent)
+  amount = money.from_cents(cents)
   [principal, @entry("Interest to {@payee}, {days.with_noun("day", "days")}", amount)]
 }
 
