@@ -28,7 +28,46 @@ pub type Method =
   | marginal  // Each rate applies to the part of the basis that's in its bracket.
   | whole  // The highest bracket that's reached sets the rate for all of it, as in a mansion tax.
 
+// What the charge comes to on a basis, in cents, however large that is.
+pub spec fn Charge.cents_on(self, basis: Int) -> Int {
+  match self {
+    :flat(amount) => amount.units
+    :percent(percent) => money.nearest(basis * percent.units, 100_000_000)
+    :scale(scale) => scale.cents_on(basis)
+  }
+}
+
+spec fn Scale.cents_on(self, basis: Int) -> Int {
+  per = @per.units
+  charged = if @round_up { basis.ceil_div(per) * per } else { basis }
+  weighted = match @method {
+    :marginal => by_parts(@brackets, charged)
+    :whole => charged * rate_reached(@brackets, basis)
+  }
+
+  cents = max(@base.units + money.nearest(weighted, per * 10_000), @minimum.units)
+  if @maximum is some(most) { min(cents, most.units) } else { cents }
+}
+
+// Each bracket's rate, times the cents that lie between its `from` and the next one's.
+spec fn by_parts(brackets: [Bracket], cents: Int) -> Int {
+  if brackets.is_empty() { return 0 }
+  top = if brackets.size > 1 { min(cents, brackets[1].from.units) } else { cents }
+  max(top - brackets[0].from.units, 0) * brackets[0].rate.units + by_parts(brackets[1..], cents)
+}
+
+// The rate of the highest bracket that the basis reaches, or 0 if it's below them all.
+spec fn rate_reached(brackets: [Bracket], basis: Int) -> Int {
+  highest = brackets.last() else return 0
+  if highest.from.units <= basis { return highest.rate.units }
+  rate_reached(brackets[..brackets.size - 1], basis)
+}
+
 pub fn Charge.on(self, basis: Amount) -> Amount fails TooLarge {
+  claim fails == (@cents_on(basis.units) > Int.max_value())
+  claim if succeeds { result.units == @cents_on(basis.units) }
+  claim never panics
+
   claim if self is :flat(amount) { succeeds and result == amount }
   claim if self is :percent(percent) {
     succeeds and money.is_rounded(result.units, basis.units * percent.units, 100_000_000)
@@ -46,14 +85,19 @@ pub fn Charge.on(self, basis: Amount) -> Amount fails TooLarge {
 }
 
 fn Scale.on(self, basis: Amount) -> Amount fails TooLarge {
+  claim fails == (@cents_on(basis.units) > Int.max_value())
+  claim if succeeds { result.units == @cents_on(basis.units) }
+
   per = i128(@per.units)
   cents = i128(basis.units)
   charged = if @round_up { (cents + per - 1) / per * per } else { cents }
 
+  prove 0 <= charged < 1 << 64
+
   // With `whole`, the true basis picks the bracket, so that rounding can't push it over a cliff.
   weighted = match @method {
     :marginal => marginal_sum(@brackets, charged)
-    :whole => charged * (@brackets.last_where(bracket => bracket.from <= basis)?.rate else 0).units
+    :whole => charged * rate_at(@brackets, basis).units
   }
 
   // The limits come first, since a charge that's held to its maximum is never too large.
@@ -63,13 +107,26 @@ fn Scale.on(self, basis: Amount) -> Amount fails TooLarge {
 }
 
 // Adds up the cents in each bracket times its rate, with nothing rounded.
-fn marginal_sum(brackets: [Bracket], cents: i128) -> i128 {
+fn marginal_sum(brackets: Brackets, cents: i128) -> i128 {
+  proved require 0 <= cents < 1 << 64
+  claim result == by_parts(brackets, cents) and result >= 0
+
   var sum: i128 = 0, left = cents
-  for bracket in reverse brackets {
+  for at, bracket in reverse brackets {
+    invariant left == if at < brackets.size { min(cents, brackets[at].from.units) } else { cents }
+    invariant sum == by_parts(brackets[at..], cents)
+    invariant 0 <= sum <= (cents - left) * Int.max_value()
+
     if left <= bracket.from.units { continue }
     sum += (left - bracket.from.units) * bracket.rate.units
     left = bracket.from.units
   }
 
   sum
+}
+
+fn rate_at(brackets: [Bracket], basis: Amount) -> Rate {
+  claim result.units == rate_reached(brackets, basis.units)
+
+  brackets.last_where(bracket => bracket.from <= basis)?.rate else 0
 }

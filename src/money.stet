@@ -30,9 +30,17 @@ pub spec fn is_rounded(cents: Int, numerator: Int, denominator: Int) -> Bool {
   (2 * cents - 1) * denominator <= 2 * numerator < (2 * cents + 1) * denominator
 }
 
+// The one number that `is_rounded` allows.
+pub spec fn nearest(numerator: Int, denominator: Int) -> Int {
+  claim if denominator > 0 { is_rounded(result, numerator, denominator) }
+  claim if numerator >= 0 { result >= 0 }
+
+  if denominator > 0 { (2 * numerator + denominator).floor_div(2 * denominator) } else { 0 }
+}
+
 pub fn rounded(numerator: i128, denominator: i128) -> i128 {
   require numerator >= 0, denominator > 0
-  claim is_rounded(result, numerator, denominator)
+  claim result == nearest(numerator, denominator)
 
   numerator.div_round(denominator, :half_up) else never
 }
@@ -46,7 +54,7 @@ pub fn share(amount: Amount, part: Int, whole: Int) -> Amount {
 }
 
 pub fn percent_of(amount: Amount, percent: Percent) -> Amount {
-  claim is_rounded(result.units, amount.units * percent.units, 100_000_000)
+  claim result.units == nearest(amount.units * percent.units, 100_000_000)
   claim result <= amount
 
   share(amount, percent.units, Precise(100).units)
