@@ -5,7 +5,8 @@ import ./bills { Bill, Proration }
 import ./contribution { Contribution, Offer }
 import ./costs { Fee, TransferTax }
 import ./days { DayCount, Handover }
-import ./ledger { Entry, Name, Party, Payment, Statement }
+import ./dues
+import ./ledger { Entry, Name, Party, Payment, Section, Statement, Total }
 import ./money { Amount, TooLarge }
 import ./payoffs { Payoff }
 
@@ -54,6 +55,11 @@ pub fn settle(sale: Sale) -> Settlement fails TooLarge {
   // Each party's cash is what their statement adds up to.
   claim if succeeds { result.buyer.adds_up() and result.seller.adds_up() }
 
+  // The price and each deposit, loan, payoff, fee and tax is on the right statement, once, in the
+  // right section and column. Those sections have nothing else.
+  claim if succeeds { dues.is_shown(sale, :buyer, result.buyer) }
+  claim if succeeds { dues.is_shown(sale, :seller, result.seller) }
+
   // Each bill's days and dollars are divided between the parties, with none lost or shared, by the
   // day count that was chosen.
   claim if succeeds { sale.is_prorated_as(result.prorations) }
@@ -97,6 +103,14 @@ pub fn settle(sale: Sale) -> Settlement fails TooLarge {
   seller_contribution = sale.seller_contribution.map(offer => offer.limit(sale.price, entries))
   if seller_contribution is some(limited) { entries.push(limited.entry()) }
 
+  prove every party: Party, section: Section {
+    if section is not :proration | :contribution {
+      ledger.tally(entries, :debits(party, section)) == dues.of_sale(sale, :debits(party, section))
+        and ledger.tally(entries, :credits(party, section))
+          == dues.of_sale(sale, :credits(party, section))
+    }
+  }
+
   books = ledger.balance(entries, sale.buyer, sale.seller)
   Settlement {
     property: sale.property,
@@ -120,12 +134,19 @@ fn all_entries(sale: Sale, bill_entries: [Entry]) -> List<Entry> fails TooLarge 
     }
   }
 
+  claim if succeeds {
+    every total: Total {
+      ledger.tally(result, total) == dues.of_sale(sale, total) + ledger.tally(bill_entries, total)
+    }
+  }
+
   purchase_entries(sale) + payoff_entries(sale) + bill_entries + cost_entries(sale)
 }
 
 // The price, and the money that has been put toward it.
 fn purchase_entries(sale: Sale) -> List<Entry> {
   claim every entry in result { entry.section is :price | :deposit | :loan }
+  claim every total: Total { ledger.tally(result, total) == dues.of_purchase(sale, total) }
 
   price = Entry {
     section: :price,
@@ -141,6 +162,13 @@ fn purchase_entries(sale: Sale) -> List<Entry> {
 fn payoff_entries(sale: Sale) -> List<Entry> fails TooLarge {
   claim if succeeds {
     every entry in result { entry.section == :payoff }
+  }
+
+  claim if succeeds {
+    every total: Total {
+      ledger.tally(result, total)
+        == sale.payoffs.sum(payoff => dues.of_payoff(payoff, sale.closing_date, total))
+    }
   }
 
   sale.payoffs.flat_map(payoff => payoff.entries(sale.closing_date))
@@ -192,13 +220,52 @@ fn cost_entries(sale: Sale) -> List<Entry> fails TooLarge {
     every entry in result { entry.section is :cost(_) }
   }
 
-  var entries = List<Entry>()
-  for loan in sale.loans {
-    for fee in loan.fees { entries.append(fee.entries(loan.amount)) }
+  claim if succeeds {
+    every total: Total { ledger.tally(result, total) == dues.of_costs(sale, total) }
   }
 
-  for fee in sale.fees { entries.append(fee.entries(sale.price)) }
-  for tax in sale.transfer_taxes { entries.append(tax.entries(sale.price)) }
+  var entries = List<Entry>()
+  for at, loan in sale.loans {
+    invariant every entry in entries { entry.section is :cost(_) }
+    invariant every total: Total {
+      ledger.tally(entries, total) == dues.of_loan_fees(sale.loans[..at], total)
+    }
+
+    entries.append(fee_entries(loan.fees, loan.amount))
+  }
+
+  entries + fee_entries(sale.fees, sale.price) + tax_entries(sale.transfer_taxes, sale.price)
+}
+
+fn fee_entries(fees: [Fee], basis: Amount) -> List<Entry> fails TooLarge {
+  claim if succeeds {
+    every entry in result { entry.section is :cost(_) }
+  }
+
+  claim if succeeds {
+    every total: Total {
+      ledger.tally(result, total) == dues.of_fees(fees, basis, total)
+    }
+  }
+
+  var entries = List<Entry>()
+  for fee in fees { entries.append(fee.entries(basis)) }
+  entries
+}
+
+fn tax_entries(taxes: [TransferTax], price: Amount) -> List<Entry> fails TooLarge {
+  claim if succeeds {
+    every entry in result { entry.section is :cost(_) }
+  }
+
+  claim if succeeds {
+    every total: Total {
+      ledger.tally(result, total) == dues.of_taxes(taxes, price, total)
+    }
+  }
+
+  var entries = List<Entry>()
+  for tax in taxes { entries.append(tax.entries(price)) }
   entries
 }
 

@@ -1,6 +1,7 @@
 // Fees and transfer taxes: what each comes to, and how the parties share it.
 import ./charges { Charge }
-import ./ledger { CostKind, Entry, Name, Party }
+import ./dues
+import ./ledger { CostKind, Entry, Name, Party, Total }
 import ./money { Amount, Percent, TooLarge }
 
 pub data Fee { label: Name, payee: Name, kind: CostKind = :other, charge: Charge, paid_by: Payer }
@@ -19,6 +20,12 @@ pub type Payer = buyer | seller | seller_percent(Percent)
 
 // Returns the buyer's entry and the seller's, either of which may be for nothing.
 pub fn Fee.entries(self, basis: Amount) -> List<Entry> fails TooLarge {
+  claim if succeeds {
+    every total: Total {
+      ledger.tally(result, total) == dues.of_fee(self, basis, total)
+    }
+  }
+
   // The fee is charged once between them, and all of it goes to its payee.
   claim if succeeds {
     ledger.owed(result, :buyer) + ledger.owed(result, :seller) == @charge.on(basis).units
@@ -54,6 +61,12 @@ fn Fee.entry(self, party: Party, amount: Amount) -> Entry {
 pub fn TransferTax.entries(self, price: Amount) -> List<Entry> fails TooLarge {
   claim if succeeds {
     every entry in result { entry.section == :cost(:transfer_tax) }
+  }
+
+  claim if succeeds {
+    every total: Total {
+      ledger.tally(result, total) == dues.of_tax(self, price, total)
+    }
   }
 
   fee = Fee {

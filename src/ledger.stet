@@ -86,10 +86,40 @@ pub spec fn Statement.costs_of(self, kinds: [CostKind]) -> Int {
   })
 }
 
+// One of the sums that can be read from the books. A claim about every Total covers them all.
+pub spec type Total =
+  | debits(Party, Section)  // A column of one section of a party's statement.
+  | credits(Party, Section)
+
+pub spec fn Entry.toward(self, sum: Total) -> Int {
+  is_counted = match sum {
+    :debits(party, section) => @debit == :party(party) and @section == section
+    :credits(party, section) => @credit == :party(party) and @section == section
+  }
+
+  if is_counted { @amount.units } else { 0 }
+}
+
+pub spec fn tally(entries: [Entry], sum: Total) -> Int { entries.sum(entry => entry.toward(sum)) }
+
+pub spec fn Statement.debits_for(self, section: Section) -> Int {
+  @lines.sum(line => if line.section == section { line.debit.units } else { 0 })
+}
+
+pub spec fn Statement.credits_for(self, section: Section) -> Int {
+  @lines.sum(line => if line.section == section { line.credit.units } else { 0 })
+}
+
 // The statement has this party's entries, each in its own section.
 pub spec fn Statement.shows(self, entries: [Entry], party: Party) -> Bool {
   @owed() == owed(entries, party)
     and (every section: Section { @owed_for(section) == owed_for(entries, party, section) })
+    and (every section: Section {
+      @debits_for(section) == tally(entries, :debits(party, section))
+    })
+    and (every section: Section {
+      @credits_for(section) == tally(entries, :credits(party, section))
+    })
     and (every kinds: List<CostKind> { @costs_of(kinds) == costs_of(entries, party, kinds) })
 }
 

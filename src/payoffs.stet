@@ -1,6 +1,7 @@
 // The seller's mortgages and liens, which are paid from the proceeds.
 import time
-import ./ledger { Entry, Name }
+import ./dues
+import ./ledger { Entry, Name, Total }
 import ./money { Amount, Rate, TooLarge }
 
 pub data Payoff { payee: Name, balance: Amount, interest: Interest? = none }
@@ -10,6 +11,12 @@ pub data Payoff { payee: Name, balance: Amount, interest: Interest? = none }
 pub data Interest { good_through: time.Date, per_day: Rate, days_to_arrive: Size = 0 }
 
 pub fn Payoff.entries(self, closing_date: time.Date) -> List<Entry> fails TooLarge {
+  claim if succeeds {
+    every total: Total {
+      ledger.tally(result, total) == dues.of_payoff(self, closing_date, total)
+    }
+  }
+
   // The seller pays at least the quoted balance, and the buyer pays none of it.
   claim if succeeds {
     ledger.owed(result, :seller) >= @balance.units and ledger.owed(result, :buyer) == 0

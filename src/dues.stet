@@ -1,0 +1,114 @@
+// What each item of a sale adds to each total, in exact cents. `settle` is proved to agree with
+// this. It's worked out from the sale alone, and no code calls it.
+import time { Date, epoch_day }
+import ./closing { Deposit, Loan, Sale }
+import ./costs { Fee, Payer, TransferTax }
+import ./ledger { CostKind, Party, Section, Statement, Total }
+import ./money { Amount }
+import ./payoffs { Payoff }
+
+// Bills and the contribution have claims of their own.
+pub spec fn is_shown(sale: Sale, party: Party, statement: Statement) -> Bool {
+  every section: Section {
+    if section is not :proration | :contribution {
+      statement.debits_for(section) == of_sale(sale, :debits(party, section))
+        and statement.credits_for(section) == of_sale(sale, :credits(party, section))
+    }
+  }
+}
+
+// Each item is counted once.
+pub spec fn of_sale(sale: Sale, total: Total) -> Int {
+  opaque
+
+  of_purchase(sale, total)
+    + sale.payoffs.sum(payoff => of_payoff(payoff, sale.closing_date, total))
+    + of_costs(sale, total)
+}
+
+pub spec fn of_purchase(sale: Sale, total: Total) -> Int {
+  of_price(sale.price, total)
+    + sale.deposits.sum(deposit => of_deposit(deposit, total))
+    + sale.loans.sum(loan => of_loan(loan, total))
+}
+
+pub spec fn of_costs(sale: Sale, total: Total) -> Int {
+  of_loan_fees(sale.loans, total)
+    + of_fees(sale.fees, sale.price, total)
+    + of_taxes(sale.transfer_taxes, sale.price, total)
+}
+
+// A loan's fees are worked out on that loan, and not on the price.
+pub spec fn of_loan_fees(loans: [Loan], total: Total) -> Int {
+  loans.sum(loan => of_fees(loan.fees, loan.amount, total))
+}
+
+pub spec fn of_fees(fees: [Fee], basis: Amount, total: Total) -> Int {
+  fees.sum(fee => of_fee(fee, basis, total))
+}
+
+pub spec fn of_taxes(taxes: [TransferTax], price: Amount, total: Total) -> Int {
+  taxes.sum(tax => of_tax(tax, price, total))
+}
+
+spec fn of_price(price: Amount, total: Total) -> Int {
+  match total {
+    :debits(:buyer, :price) | :credits(:seller, :price) => price.units
+    else => 0
+  }
+}
+
+spec fn of_deposit(deposit: Deposit, total: Total) -> Int {
+  match total {
+    :credits(:buyer, :deposit) => deposit.amount.units
+    :debits(:seller, :deposit) if deposit.held_by is :seller => deposit.amount.units
+    else => 0
+  }
+}
+
+spec fn of_loan(loan: Loan, total: Total) -> Int {
+  match total {
+    :credits(:buyer, :loan) => loan.amount.units
+    else => 0
+  }
+}
+
+pub spec fn of_payoff(payoff: Payoff, closing_date: Date, total: Total) -> Int {
+  cents = payoff.balance.units + interest_on(payoff, closing_date)
+  match total {
+    :debits(:seller, :payoff) => cents
+    else => 0
+  }
+}
+
+// Interest is due for each day after the quote, up to and including the one that the money arrives.
+spec fn interest_on(payoff: Payoff, closing_date: Date) -> Int {
+  interest = payoff.interest else return 0
+  arrives = epoch_day(closing_date) + interest.days_to_arrive
+  late_days = max(arrives - epoch_day(interest.good_through), 0)
+  money.nearest(interest.per_day.units * late_days, 10_000)
+}
+
+pub spec fn of_fee(fee: Fee, basis: Amount, total: Total) -> Int {
+  of_cost(fee.charge.cents_on(basis.units), fee.kind, fee.paid_by, total)
+}
+
+pub spec fn of_tax(tax: TransferTax, price: Amount, total: Total) -> Int {
+  cents = tax.charge.cents_on(max(price.units - tax.exempt.units, 0))
+  of_cost(cents, :transfer_tax, tax.paid_by, total)
+}
+
+// The seller's part is rounded, and the buyer has the rest.
+spec fn of_cost(cents: Int, kind: CostKind, paid_by: Payer, total: Total) -> Int {
+  sellers_part = match paid_by {
+    :buyer => 0
+    :seller => cents
+    :seller_percent(percent) => money.nearest(cents * percent.units, 100_000_000)
+  }
+
+  match total {
+    :debits(:seller, section) if section == :cost(kind) => sellers_part
+    :debits(:buyer, section) if section == :cost(kind) => cents - sellers_part
+    else => 0
+  }
+}
