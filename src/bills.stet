@@ -1,6 +1,7 @@
 // Bills that cover a run of days, such as property tax, and how the parties share them.
 import time
 import ./days { DayCount, Handover, Period }
+import ./dues
 import ./ledger { Entry, Name, Party }
 import ./money { Amount }
 
@@ -104,6 +105,12 @@ pub fn Bill.entries(self, proration: Proration) -> List<Entry> {
   claim ledger.owed(result, :seller) + @paid_directly_by(:seller) == proration.seller.amount.units
   claim ledger.owed(result, :buyer) + @paid_directly_by(:buyer) == proration.buyer.amount.units
   claim every entry in result { entry.section == :proration }
+
+  // A bill that the closing pays goes whole to its payee, and no other bill involves an outsider.
+  claim every key: Text {
+    ledger.tally(result, :paid_to(key)) == dues.bill_to(self, key)
+      and ledger.tally(result, :sent_by(key)) == 0
+  }
 
   match @paid_by {
     :buyer => [proration.charge(:seller, :party(:buyer))]

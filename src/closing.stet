@@ -1,6 +1,7 @@
 // The library's front door: `settle` turns a Sale into a Settlement.
 import json { Json }
 import time
+import unicode
 import ./bills { Bill, Proration }
 import ./contribution { Contribution, Offer }
 import ./costs { Fee, TransferTax }
@@ -52,13 +53,46 @@ pub fn settle(sale: Sale) -> Settlement fails TooLarge {
   // The money that comes in equals the money that goes out.
   claim if succeeds { ledger.total(result.receipts) == ledger.total(result.payees) }
 
-  // Each party's cash is what their statement adds up to.
+  // Each statement is headed with its own party's name, and their cash is what it adds up to.
+  claim if succeeds {
+    result.buyer.name == sale.buyer and result.seller.name == sale.seller
+  }
+
   claim if succeeds { result.buyer.adds_up() and result.seller.adds_up() }
 
   // The price and each deposit, loan, payoff, fee and tax is on the right statement, once, in the
   // right section and column. Those sections have nothing else.
   claim if succeeds { dues.is_shown(sale, :buyer, result.buyer) }
   claim if succeeds { dues.is_shown(sale, :seller, result.seller) }
+
+  // Each name is paid what the sale's items charge for it, and any cash that it's owed as a party.
+  claim if succeeds {
+    every key: Text {
+      ledger.total_named(result.payees, key)
+        == dues.to_payee(sale, key)
+          + ledger.if_named(sale.buyer, key, result.buyer.receives.units)
+          + ledger.if_named(sale.seller, key, result.seller.receives.units)
+    }
+  }
+
+  // That comes as one payment, apart from a party's cash.
+  claim if succeeds {
+    every payee in result.payees {
+      payee.amount.units == dues.to_payee(sale, unicode.name_key(payee.name))
+        or payee.name == sale.buyer and payee.amount == result.buyer.receives
+        or payee.name == sale.seller and payee.amount == result.seller.receives
+    }
+  }
+
+  // Each lender sends their loans, the escrow account its deposits, and each party their cash.
+  claim if succeeds {
+    every key: Text {
+      ledger.total_named(result.receipts, key)
+        == dues.of_sale(sale, :sent_by(key))
+          + ledger.if_named(sale.buyer, key, result.buyer.brings.units)
+          + ledger.if_named(sale.seller, key, result.seller.brings.units)
+    }
+  }
 
   // Each bill's days and dollars are divided between the parties, with none lost or shared, by the
   // day count that was chosen.
@@ -111,6 +145,11 @@ pub fn settle(sale: Sale) -> Settlement fails TooLarge {
     }
   }
 
+  prove every key: Text {
+    ledger.tally(entries, :paid_to(key)) == dues.to_payee(sale, key)
+      and ledger.tally(entries, :sent_by(key)) == dues.of_sale(sale, :sent_by(key))
+  }
+
   books = ledger.balance(entries, sale.buyer, sale.seller)
   Settlement {
     property: sale.property,
@@ -156,7 +195,18 @@ fn purchase_entries(sale: Sale) -> List<Entry> {
     credit: :party(:seller),
   }
 
-  [price] + sale.deposits.map(deposit => deposit.entry()) + sale.loans.map(loan => loan.entry())
+  deposits = sale.deposits.map(deposit => deposit.entry())
+  loans = sale.loans.map(loan => loan.entry())
+  prove every total: Total { price.toward(total) == dues.of_price(sale.price, total) }
+  prove every total: Total {
+    ledger.tally(deposits, total) == sale.deposits.sum(deposit => dues.of_deposit(deposit, total))
+  }
+
+  prove every total: Total {
+    ledger.tally(loans, total) == sale.loans.sum(loan => dues.of_loan(loan, total))
+  }
+
+  [price] + deposits + loans
 }
 
 fn payoff_entries(sale: Sale) -> List<Entry> fails TooLarge {
@@ -166,12 +216,20 @@ fn payoff_entries(sale: Sale) -> List<Entry> fails TooLarge {
 
   claim if succeeds {
     every total: Total {
-      ledger.tally(result, total)
-        == sale.payoffs.sum(payoff => dues.of_payoff(payoff, sale.closing_date, total))
+      ledger.tally(result, total) == dues.of_payoffs(sale.payoffs, sale.closing_date, total)
     }
   }
 
-  sale.payoffs.flat_map(payoff => payoff.entries(sale.closing_date))
+  var entries = List<Entry>()
+  for at, payoff in sale.payoffs {
+    invariant every total: Total {
+      ledger.tally(entries, total) == dues.of_payoffs(sale.payoffs[..at], sale.closing_date, total)
+    }
+
+    entries.append(payoff.entries(sale.closing_date))
+  }
+
+  entries
 }
 
 spec fn paid_directly(bills: [Bill], party: Party) -> Int {
@@ -203,12 +261,28 @@ fn prorate_bills(sale: Sale) -> (List<Proration>, List<Entry>) {
     == shares(result.0, :buyer)
   claim ledger.owed(result.1, :seller) + paid_directly(sale.bills, :seller)
     == shares(result.0, :seller)
+  claim every key: Text {
+    ledger.tally(result.1, :paid_to(key)) == dues.bills_to(sale.bills, key)
+      and ledger.tally(result.1, :sent_by(key)) == 0
+  }
 
   handover = Handover { date: sale.closing_date, day_owner: sale.closing_day_owner }
   var prorations = List<Proration>(), entries = List<Entry>()
-  for bill in sale.bills {
+  for at, bill in sale.bills {
+    invariant every key: Text {
+      ledger.tally(entries, :paid_to(key)) == dues.bills_to(sale.bills[..at], key)
+        and ledger.tally(entries, :sent_by(key)) == 0
+    }
+
     proration = bill.prorate(handover, sale.day_count)
-    entries.append(bill.entries(proration))
+    added = bill.entries(proration)
+    proof ledger.tallies_add(entries, added)
+    entries.append(added)
+    prove every key: Text {
+      dues.bills_to(sale.bills[..at + 1], key)
+        == dues.bills_to(sale.bills[..at], key) + dues.bill_to(bill, key)
+    }
+
     prorations.push(proration)
   }
 
@@ -271,6 +345,8 @@ fn tax_entries(taxes: [TransferTax], price: Amount) -> List<Entry> fails TooLarg
 
 // A seller who already has the deposit gets that much less at the closing.
 fn Deposit.entry(self) -> Entry {
+  claim every total: Total { result.toward(total) == dues.of_deposit(self, total) }
+
   debit: ledger.Account = match @held_by {
     :escrow => :outsider("Escrow account")
     :seller => :party(:seller)
@@ -280,6 +356,8 @@ fn Deposit.entry(self) -> Entry {
 }
 
 fn Loan.entry(self) -> Entry {
+  claim every total: Total { result.toward(total) == dues.of_loan(self, total) }
+
   Entry {
     section: :loan,
     label: "Loan from {@lender}",

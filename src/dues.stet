@@ -1,9 +1,10 @@
 // What each item of a sale adds to each total, in exact cents. `settle` is proved to agree with
 // this. It's worked out from the sale alone, and no code calls it.
 import time { Date, epoch_day }
+import ./bills { Bill }
 import ./closing { Deposit, Loan, Sale }
 import ./costs { Fee, Payer, TransferTax }
-import ./ledger { CostKind, Party, Section, Statement, Total }
+import ./ledger { CostKind, Party, Section, Statement, Total, if_named }
 import ./money { Amount }
 import ./payoffs { Payoff }
 
@@ -17,12 +18,23 @@ pub spec fn is_shown(sale: Sale, party: Party, statement: Statement) -> Bool {
   }
 }
 
+// All that the closing owes to the outsider whose name has this key.
+pub spec fn to_payee(sale: Sale, key: Text) -> Int {
+  of_sale(sale, :paid_to(key)) + bills_to(sale.bills, key)
+}
+
+pub spec fn bills_to(bills: [Bill], key: Str) -> Int { bills.sum(bill => bill_to(bill, key)) }
+
+pub spec fn bill_to(bill: Bill, key: Str) -> Int {
+  if bill.paid_by is :closing_to(payee) { if_named(payee, key, bill.amount.units) } else { 0 }
+}
+
 // Each item is counted once.
 pub spec fn of_sale(sale: Sale, total: Total) -> Int {
   opaque
 
   of_purchase(sale, total)
-    + sale.payoffs.sum(payoff => of_payoff(payoff, sale.closing_date, total))
+    + of_payoffs(sale.payoffs, sale.closing_date, total)
     + of_costs(sale, total)
 }
 
@@ -30,6 +42,10 @@ pub spec fn of_purchase(sale: Sale, total: Total) -> Int {
   of_price(sale.price, total)
     + sale.deposits.sum(deposit => of_deposit(deposit, total))
     + sale.loans.sum(loan => of_loan(loan, total))
+}
+
+pub spec fn of_payoffs(payoffs: [Payoff], closing_date: Date, total: Total) -> Int {
+  payoffs.sum(payoff => of_payoff(payoff, closing_date, total))
 }
 
 pub spec fn of_costs(sale: Sale, total: Total) -> Int {
@@ -51,24 +67,27 @@ pub spec fn of_taxes(taxes: [TransferTax], price: Amount, total: Total) -> Int {
   taxes.sum(tax => of_tax(tax, price, total))
 }
 
-spec fn of_price(price: Amount, total: Total) -> Int {
+pub spec fn of_price(price: Amount, total: Total) -> Int {
   match total {
     :debits(:buyer, :price) | :credits(:seller, :price) => price.units
     else => 0
   }
 }
 
-spec fn of_deposit(deposit: Deposit, total: Total) -> Int {
+pub spec fn of_deposit(deposit: Deposit, total: Total) -> Int {
   match total {
     :credits(:buyer, :deposit) => deposit.amount.units
     :debits(:seller, :deposit) if deposit.held_by is :seller => deposit.amount.units
+    :sent_by(key) if deposit.held_by is :escrow =>
+      if_named("Escrow account", key, deposit.amount.units)
     else => 0
   }
 }
 
-spec fn of_loan(loan: Loan, total: Total) -> Int {
+pub spec fn of_loan(loan: Loan, total: Total) -> Int {
   match total {
     :credits(:buyer, :loan) => loan.amount.units
+    :sent_by(key) => if_named(loan.lender, key, loan.amount.units)
     else => 0
   }
 }
@@ -77,6 +96,7 @@ pub spec fn of_payoff(payoff: Payoff, closing_date: Date, total: Total) -> Int {
   cents = payoff.balance.units + interest_on(payoff, closing_date)
   match total {
     :debits(:seller, :payoff) => cents
+    :paid_to(key) => if_named(payoff.payee, key, cents)
     else => 0
   }
 }
@@ -90,16 +110,16 @@ spec fn interest_on(payoff: Payoff, closing_date: Date) -> Int {
 }
 
 pub spec fn of_fee(fee: Fee, basis: Amount, total: Total) -> Int {
-  of_cost(fee.charge.cents_on(basis.units), fee.kind, fee.paid_by, total)
+  of_cost(fee.charge.cents_on(basis.units), fee.kind, fee.paid_by, fee.payee, total)
 }
 
 pub spec fn of_tax(tax: TransferTax, price: Amount, total: Total) -> Int {
   cents = tax.charge.cents_on(max(price.units - tax.exempt.units, 0))
-  of_cost(cents, :transfer_tax, tax.paid_by, total)
+  of_cost(cents, :transfer_tax, tax.paid_by, tax.payee, total)
 }
 
 // The seller's part is rounded, and the buyer has the rest.
-spec fn of_cost(cents: Int, kind: CostKind, paid_by: Payer, total: Total) -> Int {
+spec fn of_cost(cents: Int, kind: CostKind, paid_by: Payer, payee: Str, total: Total) -> Int {
   sellers_part = match paid_by {
     :buyer => 0
     :seller => cents
@@ -109,6 +129,7 @@ spec fn of_cost(cents: Int, kind: CostKind, paid_by: Payer, total: Total) -> Int
   match total {
     :debits(:seller, section) if section == :cost(kind) => sellers_part
     :debits(:buyer, section) if section == :cost(kind) => cents - sellers_part
+    :paid_to(key) => if_named(payee, key, cents)
     else => 0
   }
 }

@@ -41,6 +41,15 @@ pub data Books {
 
 pub spec fn total(payments: [Payment]) -> Int { payments.sum(payment => payment.amount.units) }
 
+// `key` is a `unicode.name_key`, which ignores case and the spaces at either end.
+pub spec fn if_named(name: Str, key: Str, cents: Int) -> Int {
+  if unicode.name_key(name) == key { cents } else { 0 }
+}
+
+pub spec fn total_named(payments: [Payment], key: Str) -> Int {
+  payments.sum(payment => if_named(payment.name, key, payment.amount.units))
+}
+
 // The cents that an entry adds to what this party owes, which are negative for a credit.
 pub spec fn Entry.cost_to(self, party: Party) -> Int {
   (if @debit == :party(party) { @amount.units } else { 0 })
@@ -90,11 +99,15 @@ pub spec fn Statement.costs_of(self, kinds: [CostKind]) -> Int {
 pub spec type Total =
   | debits(Party, Section)  // A column of one section of a party's statement.
   | credits(Party, Section)
+  | paid_to(Text)  // What goes to the outsider whose name has this key.
+  | sent_by(Text)
 
 pub spec fn Entry.toward(self, sum: Total) -> Int {
   is_counted = match sum {
     :debits(party, section) => @debit == :party(party) and @section == section
     :credits(party, section) => @credit == :party(party) and @section == section
+    :paid_to(key) => @credit is :outsider(name) and unicode.name_key(name) == key
+    :sent_by(key) => @debit is :outsider(name) and unicode.name_key(name) == key
   }
 
   if is_counted { @amount.units } else { 0 }
@@ -129,6 +142,10 @@ pub fn balance(entries: [Entry], buyer_name: Name, seller_name: Name) -> Books f
   // The money that comes in equals the money that goes out.
   claim if succeeds { total(result.receipts) == total(result.payees) }
 
+  claim if succeeds {
+    result.buyer.name == buyer_name and result.seller.name == seller_name
+  }
+
   // Each party's cash settles their own entries, and is what their statement adds up to.
   claim if succeeds {
     result.buyer.adds_up()
@@ -140,9 +157,28 @@ pub fn balance(entries: [Entry], buyer_name: Name, seller_name: Name) -> Books f
   // A payee gets the total of the entries in their name, or is a party who is owed that cash.
   claim if succeeds {
     every payee in result.payees {
-      payee.amount.units == outsider_total(entries, :credit, unicode.name_key(payee.name))
+      payee.amount.units == tally(entries, :paid_to(unicode.name_key(payee.name)))
         or payee.name == buyer_name and payee.amount == result.buyer.receives
         or payee.name == seller_name and payee.amount == result.seller.receives
+    }
+  }
+
+  // Nobody is left out or listed twice, among the payees or among those who send money.
+  claim if succeeds {
+    every key: Text {
+      total_named(result.payees, key)
+        == tally(entries, :paid_to(key))
+          + if_named(buyer_name, key, result.buyer.receives.units)
+          + if_named(seller_name, key, result.seller.receives.units)
+    }
+  }
+
+  claim if succeeds {
+    every key: Text {
+      total_named(result.receipts, key)
+        == tally(entries, :sent_by(key))
+          + if_named(buyer_name, key, result.buyer.brings.units)
+          + if_named(seller_name, key, result.seller.brings.units)
     }
   }
 
@@ -186,12 +222,14 @@ spec fn Entry.outside(self, side: Side) -> Int {
 
 spec fn outside(entries: [Entry], side: Side) -> Int { entries.sum(entry => entry.outside(side)) }
 
-spec fn outsider_total(entries: [Entry], side: Side, key: Str) -> Int {
-  entries.sum(entry => if entry.account(side) is :outsider(name) and unicode.name_key(name) == key {
-    entry.amount.units
-  } else {
-    0
-  })
+spec fn outsider_total(entries: [Entry], side: Side, key: Text) -> Int {
+  tally(entries, if side is :debit { :sent_by(key) } else { :paid_to(key) })
+}
+
+pub proof fn tallies_add(first: [Entry], second: [Entry]) {
+  claim every sum: Total {
+    tally(first + second, sum) == tally(first, sum) + tally(second, sum)
+  }
 }
 
 proof fn debits_equal_credits(entries: [Entry]) {
@@ -222,12 +260,20 @@ fn payments(entries: [Entry], side: Side) -> List<Payment> {
     payment.amount.units == outsider_total(entries, side, unicode.name_key(payment.name))
   }
 
+  claim every key: Text {
+    total_named(result, key) == outsider_total(entries, side, key)
+  }
+
   var by_name = Map<Text, Payment>()
   for at, entry in entries {
     invariant total(by_name.values()) == outside(entries[..at], side)
     invariant every key, payment in by_name { key == unicode.name_key(payment.name) }
     invariant every key: Text {
       (by_name.get(key)?.amount else 0).units == outsider_total(entries[..at], side, key)
+    }
+
+    invariant every key: Text {
+      total_named(by_name.values(), key) == outsider_total(entries[..at], side, key)
     }
 
     :outsider(name) = entry.account(side) else continue
