@@ -105,6 +105,7 @@ pub fn Bill.entries(self, proration: Proration) -> List<Entry> {
   claim ledger.owed(result, :seller) + @paid_directly_by(:seller) == proration.seller.amount.units
   claim ledger.owed(result, :buyer) + @paid_directly_by(:buyer) == proration.buyer.amount.units
   claim every entry in result { entry.section == :proration }
+  claim ledger.tally(result, :everything) <= @amount.units
 
   // A bill that the closing pays goes whole to its payee, and no other bill involves an outsider.
   claim every key: Text {

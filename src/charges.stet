@@ -30,6 +30,8 @@ pub type Method =
 
 // What the charge comes to on a basis, in cents, however large that is.
 pub spec fn Charge.cents_on(self, basis: Int) -> Int {
+  claim if basis >= 0 { result >= 0 }
+
   match self {
     :flat(amount) => amount.units
     :percent(percent) => money.nearest(basis * percent.units, 100_000_000)

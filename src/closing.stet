@@ -50,6 +50,9 @@ pub Sale is Json
 pub Settlement is Json
 
 pub fn settle(sale: Sale) -> Settlement fails TooLarge {
+  // A sale is only refused if its amounts add up to more than 64 bits of cents.
+  claim if fails { dues.gross(sale) > Int.max_value() }
+
   // The money that comes in equals the money that goes out.
   claim if succeeds { ledger.total(result.receipts) == ledger.total(result.payees) }
 
@@ -166,6 +169,7 @@ pub fn settle(sale: Sale) -> Settlement fails TooLarge {
 // Lists everything but the contribution, in the order of a statement.
 fn all_entries(sale: Sale, bill_entries: [Entry]) -> List<Entry> fails TooLarge {
   proved require every entry in bill_entries { entry.section == :proration }
+  claim if fails { dues.of_sale(sale, :everything) > Int.max_value() }
   claim if succeeds {
     every party: Party {
       ledger.owed_for(result, party, :proration) == ledger.owed(bill_entries, party)
@@ -210,6 +214,10 @@ fn purchase_entries(sale: Sale) -> List<Entry> {
 }
 
 fn payoff_entries(sale: Sale) -> List<Entry> fails TooLarge {
+  claim if fails {
+    dues.of_payoffs(sale.payoffs, sale.closing_date, :everything) > Int.max_value()
+  }
+
   claim if succeeds {
     every entry in result { entry.section == :payoff }
   }
@@ -261,6 +269,7 @@ fn prorate_bills(sale: Sale) -> (List<Proration>, List<Entry>) {
     == shares(result.0, :buyer)
   claim ledger.owed(result.1, :seller) + paid_directly(sale.bills, :seller)
     == shares(result.0, :seller)
+  claim ledger.tally(result.1, :everything) <= dues.billed(sale.bills)
   claim every key: Text {
     ledger.tally(result.1, :paid_to(key)) == dues.bills_to(sale.bills, key)
       and ledger.tally(result.1, :sent_by(key)) == 0
@@ -269,6 +278,7 @@ fn prorate_bills(sale: Sale) -> (List<Proration>, List<Entry>) {
   handover = Handover { date: sale.closing_date, day_owner: sale.closing_day_owner }
   var prorations = List<Proration>(), entries = List<Entry>()
   for at, bill in sale.bills {
+    invariant ledger.tally(entries, :everything) <= dues.billed(sale.bills[..at])
     invariant every key: Text {
       ledger.tally(entries, :paid_to(key)) == dues.bills_to(sale.bills[..at], key)
         and ledger.tally(entries, :sent_by(key)) == 0
@@ -290,6 +300,7 @@ fn prorate_bills(sale: Sale) -> (List<Proration>, List<Entry>) {
 }
 
 fn cost_entries(sale: Sale) -> List<Entry> fails TooLarge {
+  claim if fails { dues.of_costs(sale, :everything) > Int.max_value() }
   claim if succeeds {
     every entry in result { entry.section is :cost(_) }
   }
@@ -312,6 +323,7 @@ fn cost_entries(sale: Sale) -> List<Entry> fails TooLarge {
 }
 
 fn fee_entries(fees: [Fee], basis: Amount) -> List<Entry> fails TooLarge {
+  claim if fails { dues.of_fees(fees, basis, :everything) > Int.max_value() }
   claim if succeeds {
     every entry in result { entry.section is :cost(_) }
   }
@@ -328,6 +340,7 @@ fn fee_entries(fees: [Fee], basis: Amount) -> List<Entry> fails TooLarge {
 }
 
 fn tax_entries(taxes: [TransferTax], price: Amount) -> List<Entry> fails TooLarge {
+  claim if fails { dues.of_taxes(taxes, price, :everything) > Int.max_value() }
   claim if succeeds {
     every entry in result { entry.section is :cost(_) }
   }

@@ -45,6 +45,10 @@ pub spec fn Contribution.follows(self, offer: Offer, price: Amount) -> Bool {
 
 // `entries` has to have all of the sale's costs.
 pub fn Offer.limit(self, price: Amount, entries: [Entry]) -> Contribution fails TooLarge {
+  claim if fails {
+    max(@amount.cents_on(price.units), ledger.tally(entries, :everything)) > Int.max_value()
+  }
+
   claim if succeeds {
     result.follows(self, price)
       and result.offered == @amount.on(price)

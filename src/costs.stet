@@ -20,6 +20,7 @@ pub type Payer = buyer | seller | seller_percent(Percent)
 
 // Returns the buyer's entry and the seller's, either of which may be for nothing.
 pub fn Fee.entries(self, basis: Amount) -> List<Entry> fails TooLarge {
+  claim if fails { dues.of_fee(self, basis, :everything) > Int.max_value() }
   claim if succeeds {
     every total: Total {
       ledger.tally(result, total) == dues.of_fee(self, basis, total)
@@ -59,6 +60,7 @@ fn Fee.entry(self, party: Party, amount: Amount) -> Entry {
 }
 
 pub fn TransferTax.entries(self, price: Amount) -> List<Entry> fails TooLarge {
+  claim if fails { dues.of_tax(self, price, :everything) > Int.max_value() }
   claim if succeeds {
     every entry in result { entry.section == :cost(:transfer_tax) }
   }

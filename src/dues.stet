@@ -29,9 +29,24 @@ pub spec fn bill_to(bill: Bill, key: Str) -> Int {
   if bill.paid_by is :closing_to(payee) { if_named(payee, key, bill.amount.units) } else { 0 }
 }
 
+// The price and every deposit, loan, payoff, fee, tax, bill and offer, added up.
+pub spec fn gross(sale: Sale) -> Int {
+  offered = if sale.seller_contribution is some(offer) {
+    offer.amount.cents_on(sale.price.units)
+  } else {
+    0
+  }
+
+  of_sale(sale, :everything) + billed(sale.bills) + offered
+}
+
+pub spec fn billed(bills: [Bill]) -> Int { bills.sum(bill => bill.amount.units) }
+
 // Each item is counted once.
 pub spec fn of_sale(sale: Sale, total: Total) -> Int {
   opaque
+
+  claim if total is :everything { result >= 0 }
 
   of_purchase(sale, total)
     + of_payoffs(sale.payoffs, sale.closing_date, total)
@@ -39,16 +54,22 @@ pub spec fn of_sale(sale: Sale, total: Total) -> Int {
 }
 
 pub spec fn of_purchase(sale: Sale, total: Total) -> Int {
+  claim if total is :everything { result >= 0 }
+
   of_price(sale.price, total)
     + sale.deposits.sum(deposit => of_deposit(deposit, total))
     + sale.loans.sum(loan => of_loan(loan, total))
 }
 
 pub spec fn of_payoffs(payoffs: [Payoff], closing_date: Date, total: Total) -> Int {
+  claim if total is :everything { result >= 0 }
+
   payoffs.sum(payoff => of_payoff(payoff, closing_date, total))
 }
 
 pub spec fn of_costs(sale: Sale, total: Total) -> Int {
+  claim if total is :everything { result >= 0 }
+
   of_loan_fees(sale.loans, total)
     + of_fees(sale.fees, sale.price, total)
     + of_taxes(sale.transfer_taxes, sale.price, total)
@@ -56,27 +77,33 @@ pub spec fn of_costs(sale: Sale, total: Total) -> Int {
 
 // A loan's fees are worked out on that loan, and not on the price.
 pub spec fn of_loan_fees(loans: [Loan], total: Total) -> Int {
+  claim if total is :everything { result >= 0 }
+
   loans.sum(loan => of_fees(loan.fees, loan.amount, total))
 }
 
 pub spec fn of_fees(fees: [Fee], basis: Amount, total: Total) -> Int {
+  claim if total is :everything { result >= 0 }
+
   fees.sum(fee => of_fee(fee, basis, total))
 }
 
 pub spec fn of_taxes(taxes: [TransferTax], price: Amount, total: Total) -> Int {
+  claim if total is :everything { result >= 0 }
+
   taxes.sum(tax => of_tax(tax, price, total))
 }
 
 pub spec fn of_price(price: Amount, total: Total) -> Int {
   match total {
-    :debits(:buyer, :price) | :credits(:seller, :price) => price.units
+    :debits(:buyer, :price) | :credits(:seller, :price) | :everything => price.units
     else => 0
   }
 }
 
 pub spec fn of_deposit(deposit: Deposit, total: Total) -> Int {
   match total {
-    :credits(:buyer, :deposit) => deposit.amount.units
+    :credits(:buyer, :deposit) | :everything => deposit.amount.units
     :debits(:seller, :deposit) if deposit.held_by is :seller => deposit.amount.units
     :sent_by(key) if deposit.held_by is :escrow =>
       if_named("Escrow account", key, deposit.amount.units)
@@ -86,16 +113,18 @@ pub spec fn of_deposit(deposit: Deposit, total: Total) -> Int {
 
 pub spec fn of_loan(loan: Loan, total: Total) -> Int {
   match total {
-    :credits(:buyer, :loan) => loan.amount.units
+    :credits(:buyer, :loan) | :everything => loan.amount.units
     :sent_by(key) => if_named(loan.lender, key, loan.amount.units)
     else => 0
   }
 }
 
 pub spec fn of_payoff(payoff: Payoff, closing_date: Date, total: Total) -> Int {
+  claim if total is :everything { result >= 0 }
+
   cents = payoff.balance.units + interest_on(payoff, closing_date)
   match total {
-    :debits(:seller, :payoff) => cents
+    :debits(:seller, :payoff) | :everything => cents
     :paid_to(key) => if_named(payoff.payee, key, cents)
     else => 0
   }
@@ -110,10 +139,14 @@ spec fn interest_on(payoff: Payoff, closing_date: Date) -> Int {
 }
 
 pub spec fn of_fee(fee: Fee, basis: Amount, total: Total) -> Int {
+  claim if total is :everything { result >= 0 }
+
   of_cost(fee.charge.cents_on(basis.units), fee.kind, fee.paid_by, fee.payee, total)
 }
 
 pub spec fn of_tax(tax: TransferTax, price: Amount, total: Total) -> Int {
+  claim if total is :everything { result >= 0 }
+
   cents = tax.charge.cents_on(max(price.units - tax.exempt.units, 0))
   of_cost(cents, :transfer_tax, tax.paid_by, tax.payee, total)
 }
@@ -130,6 +163,7 @@ spec fn of_cost(cents: Int, kind: CostKind, paid_by: Payer, payee: Str, total: T
     :debits(:seller, section) if section == :cost(kind) => sellers_part
     :debits(:buyer, section) if section == :cost(kind) => cents - sellers_part
     :paid_to(key) => if_named(payee, key, cents)
+    :everything => cents
     else => 0
   }
 }

@@ -101,6 +101,7 @@ pub spec type Total =
   | credits(Party, Section)
   | paid_to(Text)  // What goes to the outsider whose name has this key.
   | sent_by(Text)
+  | everything
 
 pub spec fn Entry.toward(self, sum: Total) -> Int {
   is_counted = match sum {
@@ -108,6 +109,7 @@ pub spec fn Entry.toward(self, sum: Total) -> Int {
     :credits(party, section) => @credit == :party(party) and @section == section
     :paid_to(key) => @credit is :outsider(name) and unicode.name_key(name) == key
     :sent_by(key) => @debit is :outsider(name) and unicode.name_key(name) == key
+    :everything => true
   }
 
   if is_counted { @amount.units } else { 0 }
@@ -137,7 +139,7 @@ pub spec fn Statement.shows(self, entries: [Entry], party: Party) -> Bool {
 }
 
 pub fn balance(entries: [Entry], buyer_name: Name, seller_name: Name) -> Books fails TooLarge {
-  claim fails == (entries.sum(entry => entry.amount.units) > Int.max_value())
+  claim fails == (tally(entries, :everything) > Int.max_value())
 
   // The money that comes in equals the money that goes out.
   claim if succeeds { total(result.receipts) == total(result.payees) }

@@ -11,6 +11,10 @@ pub data Payoff { payee: Name, balance: Amount, interest: Interest? = none }
 pub data Interest { good_through: time.Date, per_day: Rate, days_to_arrive: Size = 0 }
 
 pub fn Payoff.entries(self, closing_date: time.Date) -> List<Entry> fails TooLarge {
+  claim if fails {
+    dues.of_payoff(self, closing_date, :everything) > Int.max_value()
+  }
+
   claim if succeeds {
     every total: Total {
       ledger.tally(result, total) == dues.of_payoff(self, closing_date, total)
