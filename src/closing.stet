@@ -52,6 +52,7 @@ pub Settlement is Json
 pub fn settle(sale: Sale) -> Settlement fails TooLarge {
   // A sale is only refused if its amounts add up to more than 64 bits of cents.
   claim if fails { dues.gross(sale) > Int.max_value() }
+  claim never panics
 
   // The money that comes in equals the money that goes out.
   claim if succeeds { ledger.total(result.receipts) == ledger.total(result.payees) }

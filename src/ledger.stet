@@ -240,10 +240,15 @@ proof fn debits_equal_credits(entries: [Entry]) {
 }
 
 fn statement(entries: [Entry], party: Party, name: Name) -> Statement {
+  proved require tally(entries, :everything) <= Int.max_value()
+  claim never panics
   claim result.name == name and result.adds_up() and result.shows(entries, party)
 
   var lines = List<Line>(), debits: Amount = 0, credits: Amount = 0
-  for entry in entries {
+  for at, entry in entries {
+    invariant max(debits.units, credits.units) <= tally(entries[..at], :everything)
+
+    prove tally(entries[..at], :everything) + entry.amount.units <= tally(entries, :everything)
     line = entry.line_for(party)
     debits += line.debit
     credits += line.credit
@@ -257,6 +262,8 @@ fn statement(entries: [Entry], party: Party, name: Name) -> Statement {
 
 // Gathers one payment for each outsider on this side, under the first spelling of their name.
 fn payments(entries: [Entry], side: Side) -> List<Payment> {
+  proved require tally(entries, :everything) <= Int.max_value()
+  claim never panics
   claim total(result) == outside(entries, side)
   claim every payment in result {
     payment.amount.units == outsider_total(entries, side, unicode.name_key(payment.name))
@@ -278,6 +285,11 @@ fn payments(entries: [Entry], side: Side) -> List<Payment> {
       total_named(by_name.values(), key) == outsider_total(entries[..at], side, key)
     }
 
+    invariant every _, payment in by_name {
+      payment.amount.units <= tally(entries[..at], :everything)
+    }
+
+    prove tally(entries[..at], :everything) + entry.amount.units <= tally(entries, :everything)
     :outsider(name) = entry.account(side) else continue
     if entry.amount == 0 { continue }
     edit payment =
