@@ -1,205 +1,241 @@
-// Compares `settle` with a slow model, which keeps each person's cash in cents and goes through a
-// bill a day at a time. The model calls none of the library's code.
+// Compares `settle` with a slow model, which writes each statement by hand and goes through a bill
+// a day at a time. The model uses the library's types, but calls none of its code.
 import json
 import time { Date }
-import ./bills { Bill, BillPayer }
-import ./closing { Sale }
-import ./contribution { Cap, Offer }
-import ./costs { Fee, TransferTax }
+import ./bills { Bill, Proration, Share }
+import ./charge_model { cents_charged, nearest }
+import ./closing { Sale, Settlement }
+import ./contribution { Contribution, Offer }
+import ./costs { Fee }
 import ./days { DayCount, Period }
-import ./ledger { CostKind, Party }
-import ./money { Precise, TooLarge, Usd }
-import ./payoffs { Interest, Payoff }
+import ./ledger { Line, Party, Payment, Section, Statement }
+import ./money { Amount, TooLarge, Usd }
+import ./payoffs { Payoff }
 import ./report
+import ./samples { Sample }
 
-type Cents = Int where 0 <= it <= 100_000_000
-type WholePercent = Int where 0 <= it <= 100
-type Offset = Int where 0 <= it <= 500  // Days from the start of 2028, which is a leap year.
-type Firm = acme | zenith
+fn dollars(cents: i128) -> Amount { Usd.units(Int(cents)) }
 
-type Item =
-  | deposit(Cents, closing.Holder)
-  | loan(Cents, points: WholePercent, Firm)
-  | payoff(Cents, per_day: u16, good_through: Offset, Firm)
-  | fee(Cents, CostKind, seller_percent: WholePercent, Firm)
-  | tax(WholePercent, exempt: Cents, seller_percent: WholePercent, Firm)
-  | bill(Cents, Offset, Offset, paid_by: Party?, Firm)
+fn next_day(day: Date) -> Date { day.plus_days(1) else panic("that's in the calendar") }
 
-data Terms { price: Cents, closing: Offset, day_owner: Party, day_count: DayCount }
-data Promise { cents: Cents, covers: List<CostKind>, cap: WholePercent? }
-
-fn date(offset: Int) -> Date {
-  Date { year: 2028, month: 1, day: 1 }.plus_days(offset) else panic("that's in the calendar")
-}
-
-fn sale_of(terms: Terms, items: [Item], promise: Promise) -> Sale {
-  var sale = Sale {
-    property: "1 Elm St",
-    buyer: "Bo",
-    seller: "Sam",
-    closing_date: date(terms.closing),
-    price: Usd.units(terms.price),
-    day_count: terms.day_count,
-    closing_day_owner: terms.day_owner,
-    seller_contribution: Offer {
-      amount: :flat(Usd.units(promise.cents)),
-      covers: promise.covers,
-      cap: promise.cap.map(percent => Cap { percent: Precise(percent) }),
-    },
-  }
-
-  for item in items {
-    match item {
-      :deposit(cents, held_by) =>
-        sale.deposits.push(closing.Deposit { amount: Usd.units(cents), held_by })
-      :loan(cents, points, firm) => {
-        fee = Fee {
-          label: "Points",
-          payee: firm.name,
-          kind: :loan,
-          charge: :percent(Precise(points)),
-          paid_by: :buyer,
-        }
-
-        sale.loans.push(closing.Loan { lender: firm.name, amount: Usd.units(cents), fees: [fee] })
-      }
-      :payoff(cents, per_day, through, firm) => {
-        interest = Interest {
-          good_through: date(through),
-          per_day: Precise.units(Int(per_day) * 100),
-        }
-
-        sale.payoffs.push(Payoff { payee: firm.name, balance: Usd.units(cents), interest })
-      }
-      :fee(cents, kind, split, firm) => sale.fees.push(Fee {
-        label: "Fee",
-        payee: firm.name,
-        kind,
-        charge: :flat(Usd.units(cents)),
-        paid_by: :seller_percent(Precise(split)),
-      })
-      :tax(percent, exempt, split, firm) => sale.transfer_taxes.push(TransferTax {
-        label: "Tax",
-        payee: firm.name,
-        charge: :percent(Precise(percent)),
-        paid_by: :seller_percent(Precise(split)),
-        exempt: Usd.units(exempt),
-      })
-      :bill(cents, a, b, payer, firm) => {
-        paid_by: BillPayer = match payer {
-          some(:buyer) => :buyer
-          some(:seller) => :seller
-          none => :closing_to(firm.name)
-        }
-
-        period = Period { first: date(min(a, b)), last: date(max(a, b)) }
-        sale.bills.push(Bill { label: "Bill", amount: Usd.units(cents), period, paid_by })
-      }
-    }
-  }
-
-  sale
-}
-
-fn nearest(numerator: Int, denominator: Int) -> Int {
-  (2 * numerator + denominator) / (2 * denominator)
-}
-
-fn counts_as(offset: Int, method: DayCount) -> Int {
-  day = date(offset)
+fn counts_as(day: Date, method: DayCount) -> Int {
   if method is :year_365 and day.month == 2 and day.day == 29 { return 0 }
   if method is :year_360 and day.day == 31 { return 0 }
-  if method is :year_360 and day.month == 2 and date(offset + 1).month == 3 {
+  if method is :year_360 and day.month == 2 and next_day(day).month == 3 {
     return if day.day == 28 { 3 } else { 2 }
   }
 
   1
 }
 
-fn sellers_share(terms: Terms, cents: Int, first: Int, last: Int) -> Int {
-  var sellers = 0, all = 0
-  for day in first..=last {
-    weight = if first == last { 1 } else { counts_as(day, terms.day_count) }
-    all += weight
-    if day < terms.closing or day == terms.closing and terms.day_owner is :seller {
-      sellers += weight
+fn proration_of(bill: Bill, sale: Sale) -> Proration {
+  day_count = bill.day_count else sale.day_count
+  var seller = Share { period: none, days: 0, amount: 0 }, buyer = copy seller
+  for day in bill.period.first.through(bill.period.last) {
+    is_sellers =
+      day < sale.closing_date or day == sale.closing_date and sale.closing_day_owner is :seller
+    edit share = if is_sellers { seller } else { buyer }
+    share.period = Period { first: share.period?.first else day, last: day }
+    share.days += counts_as(day, day_count)
+  }
+
+  if seller.days + buyer.days > 0 {
+    seller.amount = dollars(nearest(bill.amount.units * seller.days, seller.days + buyer.days))
+  } else if seller.period is not none {
+    seller.amount = bill.amount
+  }
+
+  buyer.amount = bill.amount - seller.amount
+  Proration { label: bill.label, amount: bill.amount, day_count, seller, buyer }
+}
+
+fn add_payment(edit payments: List<Payment>, name: Str, amount: Amount, purpose: Str) {
+  if amount == 0 { return }
+  for edit payment in payments {
+    if not payment.name.trim().equals_no_case_ascii(name.trim()) { continue }
+    payment.amount += amount
+    payment.purposes.push(purpose)
+    payment.purposes.dedup()
+    return
+  }
+
+  payments.push(Payment { name, amount, purposes: [purpose] })
+}
+
+data Model {
+  lines: [List<Line>; 2] = [[], []],  // The buyer's and the seller's.
+  receipts: List<Payment> = [],
+  payees: List<Payment> = [],
+}
+
+fn Model.debit(edit self, party: Party, section: Section, label: Str, amount: Amount) {
+  if amount > 0 {
+    @lines[Int(party)].push(Line { section, label, debit: amount, credit: 0 })
+  }
+}
+
+fn Model.credit(edit self, party: Party, section: Section, label: Str, amount: Amount) {
+  if amount > 0 {
+    @lines[Int(party)].push(Line { section, label, debit: 0, credit: amount })
+  }
+}
+
+fn Model.pay(edit self, party: Party, payee: Str, section: Section, label: Str, amount: Amount) {
+  @debit(party, section, label, amount)
+  add_payment(edit @payees, payee, amount, label)
+}
+
+fn Model.add_purchase(edit self, sale: Sale) {
+  @debit(:buyer, :price, "Sale price", sale.price)
+  @credit(:seller, :price, "Sale price", sale.price)
+  for deposit in sale.deposits {
+    @credit(:buyer, :deposit, deposit.label, deposit.amount)
+    match deposit.held_by {
+      :escrow => add_payment(edit @receipts, "Escrow account", deposit.amount, deposit.label)
+      :seller => @debit(:seller, :deposit, deposit.label, deposit.amount)
     }
   }
 
-  nearest(cents * sellers, all)
+  for loan in sale.loans {
+    @credit(:buyer, :loan, "Loan from {loan.lender}", loan.amount)
+    add_payment(edit @receipts, loan.lender, loan.amount, "Loan from {loan.lender}")
+  }
 }
 
-// What each person leaves with, which is negative if they bring it.
-data Model { buyer: Int, seller: Int, firms: [Int; 2] = [0, 0], covered: Int = 0 }
+fn Model.add_payoff(edit self, payoff: Payoff, closing_date: Date) {
+  @pay(:seller, payoff.payee, :payoff, "Payoff to {payoff.payee}", payoff.balance)
+  interest = payoff.interest else return
+  var arrives = closing_date, paid_through = interest.good_through, late_days = 0
+  for _ in 0..interest.days_to_arrive { arrives = next_day(arrives) }
+  while paid_through < arrives {
+    paid_through = next_day(paid_through)
+    late_days += 1
+  }
 
-fn Model.pay(edit self, firm: Firm, cents: Int, sellers: Int, is_covered: Bool) {
-  @firms[Int(firm)] += cents
-  @seller -= sellers
-  @buyer -= cents - sellers
-  if is_covered { @covered += cents - sellers }
+  label = "Interest to {payoff.payee}, {late_days} {if late_days == 1 { "day" } else { "days" }}"
+  amount = dollars(nearest(interest.per_day.units * late_days, 10_000))
+  @pay(:seller, payoff.payee, :payoff, label, amount)
 }
 
-fn model_of(terms: Terms, items: [Item], promise: Promise) -> Model {
-  var model = Model { buyer: -terms.price, seller: terms.price }
-  for item in items {
-    match item {
-      :deposit(cents, holder) => {
-        model.buyer += cents
-        if holder is :seller { model.seller -= cents }
-      }
-      :loan(cents, points, firm) => {
-        model.buyer += cents
-        model.pay(firm, nearest(cents * points, 100), 0, promise.covers.has(:loan))
-      }
-      :payoff(cents, per_day, through, firm) => {
-        owed = cents + nearest(Int(per_day) * max(terms.closing - through, 0), 100)
-        model.pay(firm, owed, owed, false)
-      }
-      :fee(cents, kind, split, firm) =>
-        model.pay(firm, cents, nearest(cents * split, 100), promise.covers.has(kind))
-      :tax(percent, exempt, split, firm) => {
-        tax = nearest(max(terms.price - exempt, 0) * percent, 100)
-        model.pay(firm, tax, nearest(tax * split, 100), promise.covers.has(:transfer_tax))
-      }
-      :bill(cents, a, b, payer, firm) => {
-        sellers = sellers_share(terms, cents, min(a, b), max(a, b))
-        if payer is some(party) {
-          to_buyer = if party is :buyer { sellers } else { sellers - cents }
-          model.buyer += to_buyer
-          model.seller -= to_buyer
-        } else {
-          model.pay(firm, cents, sellers, false)
-        }
-      }
+fn Model.add_share(edit self, bill: Bill, owner: Party, share: Share) {
+  period = share.period else return
+  label = "{bill.label}, {period.first} to {period.last}"
+  payer: Party = match bill.paid_by {
+    :buyer => :buyer
+    :seller => :seller
+    :closing_to(payee) => return @pay(owner, payee, :proration, label, share.amount)
+  }
+
+  if payer != owner {
+    @debit(owner, :proration, label, share.amount)
+    @credit(payer, :proration, label, share.amount)
+  }
+}
+
+fn Model.add_fee(edit self, fee: Fee, basis: Usd) {
+  cents = cents_charged(fee.charge, basis.units)
+  sellers: i128 = match fee.paid_by {
+    :buyer => 0
+    :seller => cents
+    :seller_percent(percent) => nearest(cents * percent.units, 100_000_000)
+  }
+
+  @pay(:buyer, fee.payee, :cost(fee.kind), fee.label, dollars(cents - sellers))
+  @pay(:seller, fee.payee, :cost(fee.kind), fee.label, dollars(sellers))
+}
+
+fn Model.add_offer(edit self, offer: Offer, price: Amount) -> Contribution {
+  offered = dollars(cents_charged(offer.amount, price.units))
+  var allowed_costs: Amount = 0, cap: Amount? = none
+  for line in @lines[Int(Party.buyer)] {
+    if line.section is :cost(kind) and offer.covers.has(kind) { allowed_costs += line.debit }
+  }
+
+  var credited = min(offered, allowed_costs)
+  if offer.cap is some(limit) {
+    value = if limit.appraised_value is some(appraisal) and appraisal < price {
+      appraisal
+    } else {
+      price
     }
+
+    most = dollars(value.units * limit.percent.units / 100_000_000)
+    cap = most
+    credited = min(credited, most)
   }
 
-  var credit: Int = min(promise.cents, model.covered)
-  if promise.cap is some(percent) { credit = min(credit, terms.price * percent / 100) }
-  model.buyer += credit
-  model.seller -= credit
-  model
+  @debit(:seller, :contribution, "Seller's contribution", credited)
+  @credit(:buyer, :contribution, "Seller's contribution", credited)
+  Contribution { offered, cap, allowed_costs, credited, unused: offered - credited }
 }
 
-fn cents_of(payments: [ledger.Payment], name: Str) -> List<Int> {
-  payments.filter(payment => payment.name == name).map(payment => payment.amount.units)
-}
-
-fn one_payment(cents: Int) -> List<Int> {
-  if cents > 0 { [cents] } else { [] }
-}
-
-test "everyone's cash matches the model" (terms: Terms, items: List<Item>, promise: Promise) {
-  settlement = closing.settle(sale_of(terms, items, promise))
-  model = model_of(terms, items, promise)
-  for (name, cents) in [("Bo", model.buyer), ("Sam", model.seller)] {
-    expect cents_of(settlement.payees, name) == one_payment(cents)
-    expect cents_of(settlement.receipts, name) == one_payment(-cents)
+// Adds up a party's lines, and lists their cash as a payment of its own.
+fn Model.close(edit self, party: Party, name: Str) -> Statement {
+  lines = copy @lines[Int(party)]
+  debits = lines.sum(line => line.debit)
+  credits = lines.sum(line => line.credit)
+  var statement = Statement { name, lines, debits, credits, brings: 0, receives: 0 }
+  if debits > credits {
+    statement.brings = debits - credits
+    @receipts.push(Payment { name, amount: statement.brings, purposes: ["Cash from {party}"] })
+  } else if credits > debits {
+    statement.receives = credits - debits
+    @payees.push(Payment { name, amount: statement.receives, purposes: ["Cash to {party}"] })
   }
 
-  for firm in Firm.all {
-    expect cents_of(settlement.payees, firm.name) == one_payment(model.firms[Int(firm)])
+  statement
+}
+
+fn settled_by_hand(sale: Sale) -> Settlement {
+  var model = Model {}
+  model.add_purchase(sale)
+  for payoff in sale.payoffs { model.add_payoff(payoff, sale.closing_date) }
+
+  prorations = sale.bills.map(bill => proration_of(bill, sale))
+  for at, bill in sale.bills {
+    model.add_share(bill, :seller, prorations[at].seller)
+    model.add_share(bill, :buyer, prorations[at].buyer)
   }
+
+  for loan in sale.loans {
+    for fee in loan.fees { model.add_fee(fee, loan.amount) }
+  }
+
+  for fee in sale.fees { model.add_fee(fee, sale.price) }
+  for tax in sale.transfer_taxes {
+    fee = Fee {
+      label: tax.label,
+      payee: tax.payee,
+      kind: :transfer_tax,
+      charge: tax.charge,
+      paid_by: tax.paid_by,
+    }
+
+    model.add_fee(fee, max(sale.price - tax.exempt, 0))
+  }
+
+  var seller_contribution: Contribution? = none
+  if sale.seller_contribution is some(offer) {
+    seller_contribution = model.add_offer(offer, sale.price)
+  }
+
+  buyer = model.close(:buyer, sale.buyer)
+  seller = model.close(:seller, sale.seller)
+  Settlement {
+    property: sale.property,
+    closing_date: sale.closing_date,
+    buyer,
+    seller,
+    receipts: model.receipts,
+    payees: model.payees,
+    prorations,
+    seller_contribution,
+  }
+}
+
+test "every line, payment, proration and limit matches the model" (sample: Sample) {
+  sale = sample.sale()
+  expect closing.settle(sale) == settled_by_hand(sale)
 }
 
 test "any sale is settled and printed, or is refused as too large" (sale: Sale) {

@@ -1,0 +1,133 @@
+// Generated sales of the sizes that real ones have, with dates and names that often meet.
+import time { Date }
+import ./bills { Bill, BillPayer }
+import ./charge_model { Card, Cents, Millionths }
+import ./charges { Charge }
+import ./closing { Deposit, Holder, Loan, Sale }
+import ./contribution { Cap, Offer }
+import ./costs { Fee, Payer, TransferTax }
+import ./days { DayCount, Period }
+import ./ledger { CostKind, Party }
+import ./money { Amount, Percent, Precise, Usd }
+import ./payoffs { Interest, Payoff }
+
+pub type Offset = Int where 0 <= it <= 500  // Days from the start of 2028, which is a leap year.
+
+// Two of these are one payee, and one has the buyer's name.
+pub table Firm | spelling: Str {
+  acme         | "Acme"
+  acme_shouted | " ACME "
+  zenith       | "Zenith"
+  namesake     | "Bo"
+}
+
+pub type Pricing = flat(Cents) | percent(Millionths) | scale(Card)
+pub data Cost { pricing: Pricing, kind: CostKind, paid_by: Payer, firm: Firm }
+pub data Quote { per_day: Millionths, good_through: Offset, days_to_arrive: u8 }
+
+pub type Item =
+  | deposit(Cents, Holder)
+  | loan(Cents, Firm, List<Cost>)
+  | payoff(Cents, Firm, Quote?)
+  | fee(Cost)
+  | tax(Cost, exempt: Cents)
+  | bill(Cents, Offset, Offset, paid_by: Party?, Firm, DayCount?)
+
+pub data Promise { pricing: Pricing, covers: List<CostKind>, cap: Millionths?, appraisal: Cents? }
+
+pub data Sample {
+  price: Cents,
+  closing: Offset,
+  day_owner: Party,
+  day_count: DayCount,
+  items: List<Item>,
+  promise: Promise?,
+}
+
+// Each item has a label of its own, so that one can't pass for another.
+pub fn Sample.sale(self) -> Sale {
+  var sale = Sale {
+    property: "1 Elm St",
+    buyer: "Bo",
+    seller: "Sam",
+    closing_date: date(@closing),
+    price: amount(@price),
+    day_count: @day_count,
+    closing_day_owner: @day_owner,
+    seller_contribution: @promise.map(promise => promise.offer()),
+  }
+
+  for at, item in @items { add_item(edit sale, item, "Item {at}") }
+  sale
+}
+
+fn add_item(edit sale: Sale, item: Item, label: Str) {
+  match item {
+    :deposit(cents, held_by) =>
+      sale.deposits.push(Deposit { label, amount: amount(cents), held_by })
+    :loan(cents, firm, loan_costs) => {
+      fees = loan_costs.map(cost => cost.fee("{label}, {cost.kind}"))
+      sale.loans.push(Loan { lender: firm.spelling, amount: amount(cents), fees })
+    }
+    :payoff(cents, firm, quote) => sale.payoffs.push(Payoff {
+      payee: firm.spelling,
+      balance: amount(cents),
+      interest: quote.map(terms => terms.interest()),
+    })
+    :fee(cost) => sale.fees.push(cost.fee(label))
+    :tax(cost, exempt) => sale.transfer_taxes.push(TransferTax {
+      label,
+      payee: cost.firm.spelling,
+      charge: cost.pricing.charge(),
+      paid_by: cost.paid_by,
+      exempt: amount(exempt),
+    })
+    :bill(cents, a, b, payer, firm, day_count) => {
+      paid_by: BillPayer = match payer {
+        some(:buyer) => :buyer
+        some(:seller) => :seller
+        none => :closing_to(firm.spelling)
+      }
+
+      period = Period { first: date(min(a, b)), last: date(max(a, b)) }
+      sale.bills.push(Bill { label, amount: amount(cents), period, paid_by, day_count })
+    }
+  }
+}
+
+fn Pricing.charge(self) -> Charge {
+  match self {
+    :flat(cents) => :flat(amount(cents))
+    :percent(millionths) => :percent(percent(millionths))
+    :scale(card) => :scale(card.scale())
+  }
+}
+
+fn Cost.fee(self, label: Str) -> Fee {
+  Fee { label, payee: @firm.spelling, kind: @kind, charge: @pricing.charge(), paid_by: @paid_by }
+}
+
+fn Quote.interest(self) -> Interest {
+  Interest {
+    good_through: date(@good_through),
+    per_day: Precise.units(@per_day),
+    days_to_arrive: @days_to_arrive,
+  }
+}
+
+fn Promise.offer(self) -> Offer {
+  appraised_value = @appraisal.map(cents => amount(cents))
+  Offer {
+    amount: @pricing.charge(),
+    covers: @covers,
+    cap: @cap.map(millionths => Cap { percent: percent(millionths), appraised_value }),
+  }
+}
+
+fn amount(cents: Cents) -> Amount { Usd.units(cents) }
+
+fn percent(millionths: Millionths) -> Percent { Precise.units(millionths) }
+
+fn date(offset: Offset) -> Date {
+  Date { year: 2028, month: 1, day: 1 }.plus_days(offset) else panic("that's in the calendar")
+}
