@@ -62,6 +62,14 @@ test "a reader that goes away ends the tool with 141" with scenarios {
 const example: [u8] = embed "../examples/elm-street.json"
 const example_report: [u8] = embed "../examples/elm-street.txt"
 
+test "--json prints all that the library returns" with scenarios {
+  with_tool(() => {
+    printed = run_command("--json", input: example.utf8_lossy()).stdout
+    expect json.decode_strict<closing.Settlement>(printed)
+      == closing.settle(json.decode_strict<closing.Sale>(example))
+  })
+}
+
 test "the example, which has every kind of item" with scenarios {
   with_tool(() => {
     expect run_command("", input: example.utf8_lossy())

@@ -66,3 +66,63 @@ test "a report shows what limited the contribution" {
 
     """)
 }
+
+test "a seller who is short brings cash, and a buyer who has overpaid receives it" {
+  items = `
+    "loans": [{"lender": "Bank", "amount": 292000}],
+    "payoffs": [{"payee": "Bank", "balance": 302000}], "price"
+    `
+  expect report_of(sale.replace(`"price"`, items)) == """
+    Closing of 1 Elm St on 2027-06-15
+
+    Buyer's statement: Bo       Debit      Credit
+      Sale price           300,000.00
+      Deposit                            9,000.00
+      Loan from Bank                   292,000.00
+    Totals                 300,000.00  301,000.00
+    Buyer receives           1,000.00
+
+    Seller's statement: Sam       Debit      Credit
+      Sale price                         300,000.00
+      Payoff to Bank         302,000.00
+    Totals                   302,000.00  300,000.00
+    Seller brings                          2,000.00
+
+    Money in
+      Escrow account    9,000.00  Deposit
+      Bank            292,000.00  Loan from Bank
+      Sam               2,000.00  Cash from seller
+    Total             303,000.00
+
+    Payees
+      Bank  302,000.00  Payoff to Bank
+      Bo      1,000.00  Cash to buyer
+    Total   303,000.00
+
+    """
+}
+
+test "a report names the 365-day method, and has no dates for a party with no days" {
+  bills = `
+    "bills": [{"label": "Tax", "amount": 730, "paid_by": "buyer", "day_count": "365",
+      "period": {"first": "2024-01-01", "last": "2024-12-31"}}], "price"
+    `
+  expect report_of(sale.replace(`"price"`, bills)).ends_with("""
+    Tax: 730.00, divided by a 365-day year
+      Seller  2024-01-01 to 2024-12-31  365 days  730.00
+      Buyer                               0 days    0.00
+
+    """)
+}
+
+test "a report leaves out the cap if there's none" {
+  offer = `"seller_contribution": {"amount": {"percent": 1}, "covers": []}`
+  expect report_of(sale.replace(`"price"`, offer + `, "price"`)).ends_with("""
+    Seller's contribution
+      Offered                         3,000.00
+      Costs that it may cover             0.00
+      Credited to the buyer               0.00
+      Unused, and kept by the seller  3,000.00
+
+    """)
+}

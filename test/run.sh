@@ -14,3 +14,11 @@ echo '{}' | "$PROGRAM" > out 2> err || code=$?
 test "$code" = 1
 test ! -s out
 grep -qF 'property' err
+
+# Output that's lost mustn't pass for a whole statement.
+if test -w /dev/full; then
+  code=0
+  "$PROGRAM" sale.json > /dev/full 2> err || code=$?
+  test "$code" = 3
+  grep -qF 'the output is incomplete' err
+fi
