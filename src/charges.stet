@@ -116,7 +116,11 @@ fn marginal_sum(brackets: Brackets, cents: i128) -> i128 {
   var sum: i128 = 0, left = cents
   for at, bracket in reverse brackets {
     invariant left == if at < brackets.size { min(cents, brackets[at].from.units) } else { cents }
+
+    // The brackets from here up have been charged, and `left` is what lies below them.
     invariant sum == by_parts(brackets[at..], cents)
+
+    // No rate is more than an Int, so the sum fits in 128 bits.
     invariant 0 <= sum <= (cents - left) * Int.max_value()
 
     if left <= bracket.from.units { continue }

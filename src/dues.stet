@@ -94,7 +94,7 @@ pub spec fn of_taxes(taxes: [TransferTax], price: Amount, total: Total) -> Int {
   taxes.sum(tax => of_tax(tax, price, total))
 }
 
-pub spec fn of_price(price: Amount, total: Total) -> Int {
+spec fn of_price(price: Amount, total: Total) -> Int {
   match total {
     :debits(:buyer, :price) | :credits(:seller, :price) | :everything => price.units
     else => 0

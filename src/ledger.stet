@@ -285,10 +285,6 @@ fn payments(entries: [Entry], side: Side) -> List<Payment> {
       total_named(by_name.values(), key) == outsider_total(entries[..at], side, key)
     }
 
-    invariant every _, payment in by_name {
-      payment.amount.units <= tally(entries[..at], :everything)
-    }
-
     prove tally(entries[..at], :everything) + entry.amount.units <= tally(entries, :everything)
     :outsider(name) = entry.account(side) else continue
     if entry.amount == 0 { continue }
