@@ -37,7 +37,8 @@
 - A bill for a single day that its method doesn't count goes whole to that day's owner.
 - A bill may lie wholly before or after the closing, as last year's unpaid tax does.
 - A bracket includes its `from`, so "over $500,000" in a `whole` scale is `500000.01`. There the
-  basis picks its bracket before it's rounded up.
+  basis picks its bracket before it's rounded up. In a `marginal` scale, the part that's added by
+  rounding up is charged at the rate of the bracket that it falls in.
 - A payoff's interest includes the day that the money arrives. A quote that's good past that day is
   paid in full, and any refund is the lender's to make.
 - A seller who is short brings cash, and a buyer who has overpaid gets cash back.

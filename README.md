@@ -73,31 +73,53 @@ unknown one is refused. Amounts are dollars with up to two places, and rates hav
 
 ## What's proved
 
-For every settlement that `settle` returns:
+`settle` never panics, and only refuses a sale whose price, deposits, loans, payoffs, fees, taxes,
+bills and offer add up to more than 64 bits of cents. For every settlement that it returns:
 
-- The money in equals the money out, to the cent.
-- Each party's cash is what the lines of their statement add up to.
-- Every day of a bill is in the share of the party who owns the house that day, and not in the
-  other's. The two shares add up to the bill, and a party with no days has no share.
-- Counting the bills that they pay outside the closing, each party pays exactly the total of their
-  own shares. So whoever pays for the other's days is credited for them.
-- The seller's contribution is the same on both statements. It's never more than the offer, the cap,
-  or what the buyer's statement charges for the kinds of cost that it covers.
+- **The books.** The money in equals the money out, to the cent. Each party's cash is what the lines
+  of their statement add up to.
+- **The statements.** The price and each deposit, loan and payoff is counted once, on the right
+  statement and in the right column. A payoff includes its interest up to the day that it arrives.
+- **Fees and taxes.** Each is exactly what its amount, percent or scale says, rounded once. It's
+  worked out on its loan, the price or the part of the price that's taxed, and each party is charged
+  their agreed part of it, once.
+- **Payees.** Each gets one payment, of exactly the payoffs, fees, taxes and bills that the sale has
+  in their name. Nobody else is paid, apart from the parties' cash. Each lender sends their loans,
+  and the escrow account the deposits that it holds.
+- **Bills.** Every day of a bill is in the share of the party who owns the house that day, and not in
+  the other's. The shares add up to the bill, and are in proportion to the days, to the nearest cent.
+  The days are counted by the bill's method, or else the sale's, and each method counts them as
+  this page and NOTES.md say.
+- **Credit for bills.** Counting the bills that they pay outside the closing, each party pays exactly
+  the total of their own shares. So whoever pays for the other's days is credited for them.
+- **The seller's contribution** is the same on both statements. It's the least of the offer, the cap,
+  and what the buyer's statement charges for the kinds of cost that it covers. The cap is its percent
+  of the price, or of a lower appraisal, rounded down. The rest of the offer is reported as unused.
 
-For the functions that `settle` is made of:
+The claims are at the top of `settle`, and src/dues.stet says what they expect of each item.
 
-- A bill's shares are in proportion to the days counted, to the nearest cent, and splitting a period
-  never changes its count.
-- A percent is right to the nearest cent, and a scale stays within its minimum and maximum.
-- The two parts of a fee add up to it, and a party who isn't to pay it is charged nothing.
-- A contribution is as large as its three limits allow.
-- Each payee gets the total of the ledger's entries in their name, or is a party getting their cash.
+### Where the proofs stop
+
+- They're about totals: each column of each section of a statement, with a section for each kind of
+  cost, and each name that's paid. For bills and the contribution, they're about a section's debits
+  less its credits. How a total is broken into lines is only tested.
+- They begin at a `Sale` and end at a `Settlement`, so they don't cover the command.
+- Two names are one payee if Stet's `unicode.name_key` says so. The proofs take that function's
+  answer as given.
+- Running out of memory isn't ruled out.
+
+## What's checked at run time
+
+A sale's own limits are checked when it's built or read: no blank name or negative amount, no percent
+over 100, no period that ends before it begins, brackets in rising order, a `per` above 0, and no
+minimum above its maximum. The command reports a mistake, and code that builds such a value panics
+before `settle` is called.
 
 ## What's only tested
 
-- That each deposit, loan, payoff, fee and tax reaches the right statement and payee, on the right
-  basis. Generated sales are compared with a separate, slow model.
-- The arithmetic of a scale's brackets, a payoff's interest, and which days the 365-day and 360-day
-  methods count.
-- Reading JSON, and the text and JSON that are printed.
-- That nothing crashes. Arithmetic that isn't proved to fit is checked as it runs.
+- The statements' separate lines, with their labels and order, each payment's purposes, that nothing
+  is listed for a zero amount, that each sender has one receipt, and that the property and the date
+  are copied. Generated sales, with every kind of item and term, are compared in full with a
+  separate, slow model (src/model.tests).
+- Reading JSON, the text and JSON that are printed, the exit codes, and that none of those crashes.
+- Size: a sale with 100,000 fees and 100,000 bills goes through the built program (test/large.sh).
