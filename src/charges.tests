@@ -25,6 +25,14 @@ test "a marginal scale charges each part at its own rate" {
   expect premium.on(250_000) == 1325
 }
 
+test "a fee of $400, and $20 for each $10,000 or part of it over $25,000" {
+  fee = scale(`
+    "base": 400, "per": 10000, "round_up": true, "brackets": [{"from": 25000, "rate": 20}]
+    `)
+  expect [fee.on(21_000), fee.on(25_000), fee.on(25_000.01)] == [400, 400, 420]
+  expect [fee.on(300_000), fee.on(305_000), fee.on(305_000.01)] == [960, 960, 980]
+}
+
 test "a mansion tax begins exactly at its threshold, even when the basis is rounded up" {
   tax = scale(`"method": "whole", "round_up": true, "brackets": [{"from": 1000000, "rate": 1}]`)
   expect tax.on(999_999.99) == 0
