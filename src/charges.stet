@@ -79,6 +79,11 @@ pub fn Charge.on(self, basis: Amount) -> Amount fails TooLarge {
     scale.minimum <= result and result <= (scale.maximum else result)
   }
 
+  // Nobody pays a scale's rates on a basis that's below all of its brackets.
+  claim if succeeds and self is :scale(scale) and basis < scale.brackets[0].from {
+    result <= max(scale.base, scale.minimum)
+  }
+
   match self {
     :flat(amount) => amount
     :percent(percent) => money.percent_of(basis, percent)

@@ -69,6 +69,29 @@ test "a charge that's held to its maximum isn't too large" {
   expect fee.on(3_306_034_007_747_620.25) == 500
 }
 
+// Reads a card as a clerk would, a step at a time. Its first bracket may begin anywhere, and each
+// tier is a count of steps and the cents that one of them costs.
+test "a marginal scale that rounds up charges in full for each step that the basis enters" (
+  start: u16,
+  per: u8,
+  tiers: List<(u8, u8)>,
+  cents: u16,
+) {
+  step = Int(per) + 1
+  var brackets = List<Bracket>(), at = Int(start), expected = 0
+  for (steps, cost) in tiers {
+    brackets.push(Bracket { from: Usd.units(at), rate: money.Precise.units(Int(cost) * 10_000) })
+    for _ in 0..=steps {
+      if cents > at { expected += cost }
+      at += step
+    }
+  }
+
+  brackets.push(Bracket { from: Usd.units(at), rate: 0 })
+  charge = Charge.scale(Scale { brackets, per: Usd.units(step), round_up: true })
+  expect charge.on(Usd.units(cents)).units == expected
+}
+
 // The model goes through the basis a cent at a time.
 test "a scale matches a slow model" (
   steps: List<(u8, u16)>,
