@@ -24,6 +24,7 @@
 5. The seller's contribution is never more than the costs that it may cover, the amount that was
    offered or the cap.
 6. A fee or a transfer tax is what its scale says, rounded once, and is charged once between us.
+7. I never pay a scale's rates on an amount that's below all of its brackets.
 
 ## Other rules that a user would notice
 

@@ -65,11 +65,11 @@ unknown one is refused. Amounts are dollars with up to two places, and rates hav
 
 | Field | What it holds |
 |-|-|
-| `brackets` | Each has a `rate` and begins at [`from`], in rising order. Nothing is charged below the first |
+| `brackets` | Each has a `rate` and begins at [`from`], in rising order. No rate is charged below the first |
 | [`per`] | A rate is the dollars for this much. The default is 100, which makes it a percent |
-| [`round_up`] | If true, a part of `per` is charged as a whole one |
+| [`round_up`] | If true, a part of `per` is charged as a whole one. A marginal scale counts these steps from its first bracket |
 | [`method`] | `"marginal"` (the default) charges each part at its bracket's rate. `"whole"` charges it all at the highest bracket reached |
-| [`base`], [`minimum`], [`maximum`] | An amount to add, and then limits on the result |
+| [`base`], [`minimum`], [`maximum`] | An amount to add, and then limits on the result. They apply below the first bracket too |
 
 ## What's proved
 

@@ -57,7 +57,8 @@ pub fn cents_charged(charge: Charge, basis: Int) -> i128 {
 fn cents_by_scale(scale: Scale, basis: Int) -> i128 {
   per = i128(scale.per.units)
   var charged = i128(basis), weighted: i128 = 0, rate = 0
-  if scale.round_up and charged % per != 0 { charged += per - charged % per }
+  over = if scale.method is :whole { basis } else { max(basis - scale.brackets[0].from.units, 0) }
+  if scale.round_up and over % per != 0 { charged += per - over % per }
   for bracket in scale.brackets {
     if scale.method is :whole and basis >= bracket.from.units {
       weighted = charged * bracket.rate.units

@@ -17,7 +17,7 @@ pub data Scale {
 
 pub type Step = Usd where it > 0, "must be more than 0"
 
-// A bracket runs up to the next one's `from`. Nothing is charged below the first.
+// A bracket runs up to the next one's `from`. No rate is charged below the first.
 pub data Bracket { from: Amount = 0, rate: Rate }
 
 pub type Brackets = List<Bracket>
@@ -41,7 +41,8 @@ pub spec fn Charge.cents_on(self, basis: Int) -> Int {
 
 spec fn Scale.cents_on(self, basis: Int) -> Int {
   per = @per.units
-  charged = if @round_up { basis.ceil_div(per) * per } else { basis }
+  start = if @method is :marginal { min(@brackets[0].from.units, basis) } else { 0 }
+  charged = if @round_up { start + (basis - start).ceil_div(per) * per } else { basis }
   weighted = match @method {
     :marginal => by_parts(@brackets, charged)
     :whole => charged * rate_reached(@brackets, basis)
@@ -97,7 +98,10 @@ fn Scale.on(self, basis: Amount) -> Amount fails TooLarge {
 
   per = i128(@per.units)
   cents = i128(basis.units)
-  charged = if @round_up { (cents + per - 1) / per * per } else { cents }
+
+  // Steps are counted from where the charging begins, as in "each $500 or part of it over $100".
+  free: i128 = if @method is :marginal { min(@brackets[0].from, basis).units } else { 0 }
+  charged = if @round_up { free + (cents - free + per - 1) / per * per } else { cents }
 
   prove 0 <= charged < 1 << 64
 

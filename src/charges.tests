@@ -112,7 +112,8 @@ test "a scale matches a slow model" (
   if brackets.is_empty() { return }
   step = Int(per) + 1
   var charged = Int(cents), millionths = 0
-  while round_up and charged % step != 0 { charged += 1 }
+  start = if method is :whole { 0 } else { brackets[0].from.units }
+  while round_up and charged > start and (charged - start) % step != 0 { charged += 1 }
   for cent in 0..charged {
     position = if method is :whole { Int(cents) } else { cent }
     var rate = 0
