@@ -42,6 +42,13 @@ test "a mistake in the sale is named, and nothing is printed" with scenarios {
   })
 }
 
+test "a name that prints as nothing is refused" with scenarios {
+  invisible = each(`\u200e`, `\u200b`, ` \ufeff `)
+  with_tool(() => {
+    expect run_with("Sam", invisible) == refusal(`"seller": can't be blank`)
+  })
+}
+
 test "a missing file or a wrong option exits with 2" with scenarios {
   with_tool(() => {
     expect run_command("x")
