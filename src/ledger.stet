@@ -4,7 +4,11 @@ import unicode
 import ./money { Amount, TooLarge, Usd }
 
 // The name of a person or a company, or the label of a line.
-pub type Name = Text where not unicode.trim(it).is_empty(), "can't be blank"
+pub type Name = Text where it.chars.any(is_visible), "can't be blank"
+
+fn is_visible(char: Char) -> Bool {
+  unicode.char_width(char) > 0 and not char.is_space() and not unicode.is_default_ignorable(char)
+}
 
 pub type Party = buyer | seller
 
