@@ -80,6 +80,7 @@ bills and offer add up to more than 64 bits of cents. For every settlement that 
   of their statement add up to.
 - **The statements.** The price and each deposit, loan and payoff is counted once, on the right
   statement and in the right column. A payoff includes its interest up to the day that it arrives.
+  The property, the date and the parties' names are the sale's.
 - **Fees and taxes.** Each is exactly what its amount, percent or scale says, rounded once. It's
   worked out on its loan, the price or the part of the price that's taxed, and each party is charged
   their agreed part of it, once.
@@ -118,8 +119,7 @@ before `settle` is called.
 ## What's only tested
 
 - The statements' separate lines, with their labels and order, each payment's purposes, that nothing
-  is listed for a zero amount, that each sender has one receipt, and that the property and the date
-  are copied. Generated sales, with every kind of item and term, are compared in full with a
-  separate, slow model (src/model.tests).
+  is listed for a zero amount, and that each sender has one receipt. Generated sales, with every
+  kind of item and term, are compared in full with a separate, slow model (src/model.tests).
 - Reading JSON, the text and JSON that are printed, the exit codes, and that none of those crashes.
 - Size: a sale with 100,000 fees and 100,000 bills goes through the built program (test/large.sh).

@@ -57,6 +57,11 @@ pub fn settle(sale: Sale) -> Settlement fails TooLarge {
   // The money that comes in equals the money that goes out.
   claim if succeeds { ledger.total(result.receipts) == ledger.total(result.payees) }
 
+  // The settlement is headed with the sale's property and date.
+  claim if succeeds {
+    result.property == sale.property and result.closing_date == sale.closing_date
+  }
+
   // Each statement is headed with its own party's name, and their cash is what it adds up to.
   claim if succeeds {
     result.buyer.name == sale.buyer and result.seller.name == sale.seller
