@@ -12,6 +12,19 @@
   and never the price or the buyer's share of a bill.
 - **What happens to a contribution that isn't used up?** The seller keeps it, and the statement
   says how much that was.
+- **What if a later bracket begins in the middle of a step?** In a `marginal` scale with `round_up`,
+  that step is shared between the two rates, even if the basis stops short of the later bracket. At
+  $10 for each $10,000, and $20 from $25,000, a basis of $21,000 costs $35. Rounding each bracket up
+  by itself would give $30, but would overcharge by a step on a card that's typed as "from 100,001".
+  Such a scale could also be refused.
+- **What does `exempt` take away?** It lowers the price before the tax is worked out, and does
+  nothing else. So a wholly exempt sale still pays a flat tax, a base or a minimum, and a $1,050,000
+  sale with $100,000 exempt escapes a mansion tax that begins at $1,000,000. The other choices are to
+  charge nothing when nothing is taxed, and to pick the bracket by the full price.
+- **When are two names one payee?** It goes by spelling alone. Two people with the same name share
+  a payment, as do "Weiß" and "Weiss", and two loans that are paid off to one lender. "Lake Title"
+  gets two if one copy has a doubled space, a no-break space or an invisible mark. An id or an
+  account number for each payee would settle it.
 
 ## Rules that must always hold
 
@@ -46,3 +59,4 @@
 - Payees whose names differ only in case, or in spaces at either end, get one payment. What a lender
   sends isn't netted against what it's paid, and a party's cash is always a payment of its own.
 - A line or a payment for nothing is left out.
+- A name or a label is blank, and so refused, if it has only spaces and invisible characters.

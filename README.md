@@ -83,7 +83,8 @@ bills and offer add up to more than 64 bits of cents. For every settlement that 
   The property, the date and the parties' names are the sale's.
 - **Fees and taxes.** Each is exactly what its amount, percent or scale says, rounded once. It's
   worked out on its loan, the price or the part of the price that's taxed, and each party is charged
-  their agreed part of it, once.
+  their agreed part of it, once. Below its first bracket, a scale charges only its base, within its
+  minimum and maximum.
 - **Payees.** Each gets one payment, of exactly the payoffs, fees, taxes and bills that the sale has
   in their name. Nobody else is paid, apart from the parties' cash. Each lender sends their loans,
   and the escrow account the deposits that it holds.
@@ -106,7 +107,7 @@ The claims are at the top of `settle`, and src/dues.stet says what they expect o
   less its credits. How a total is broken into lines is only tested.
 - They begin at a `Sale` and end at a `Settlement`, so they don't cover the command.
 - Two names are one payee if Stet's `unicode.name_key` says so. The proofs take that function's
-  answer as given.
+  answer as given, and assume that it doesn't panic.
 - Running out of memory isn't ruled out.
 
 ## What's checked at run time
@@ -121,5 +122,7 @@ before `settle` is called.
 - The statements' separate lines, with their labels and order, each payment's purposes, that nothing
   is listed for a zero amount, and that each sender has one receipt. Generated sales, with every
   kind of item and term, are compared in full with a separate, slow model (src/model.tests).
+- That a marginal scale with `round_up` charges only whole steps, if its brackets are a whole number
+  of steps apart. If they aren't, it can charge for part of one (see NOTES.md).
 - Reading JSON, the text and JSON that are printed, the exit codes, and that none of those crashes.
 - Size: a sale with 100,000 fees and 100,000 bills goes through the built program (test/large.sh).
