@@ -33,6 +33,34 @@ test "a fee of $400, and $20 for each $10,000 or part of it over $25,000" {
   expect [fee.on(300_000), fee.on(305_000), fee.on(305_000.01)] == [960, 960, 980]
 }
 
+test "$1 for each $100 or part of it, and $2 from $100,001" {
+  tax = scale(`"round_up": true, "brackets": [{"rate": 1}, {"from": 100000, "rate": 2}]`)
+  expect [tax.on(100_000), tax.on(100_000.01), tax.on(425_000)] == [1000, 1002, 7500]
+}
+
+test "later brackets are whole steps above the first, which may begin anywhere" {
+  card = `
+    "base": 400, "per": 10000, "round_up": true,
+    "brackets": [{"from": 25000, "rate": 20}, {"from": 105000, "rate": 10}]
+    `
+  fee = scale(card)
+  expect [fee.on(21_000), fee.on(96_000), fee.on(105_000)] == [400, 560, 560]
+  expect [fee.on(105_000.01), fee.on(300_000)] == [570, 760]
+  expect scale(card.replace("105000", "100000")) fails json.Error { path: "scale", .. }
+  expect scale(card.replace("]", `, {"from": 500000, "rate": 5}]`)) fails json.Error {
+    path: "scale",
+    ..,
+  }
+}
+
+test "a whole scale, or one that doesn't round up, may have its brackets anywhere" {
+  card = `"per": 10000, "brackets": [{"rate": 10}, {"from": 25000, "rate": 20}]`
+  expect scale(card).on(26_000) == 27
+
+  whole = scale(card + `, "round_up": true, "method": "whole"`)
+  expect [whole.on(21_000), whole.on(26_000)] == [30, 60]
+}
+
 test "a mansion tax begins exactly at its threshold, even when the basis is rounded up" {
   tax = scale(`"method": "whole", "round_up": true, "brackets": [{"from": 1000000, "rate": 1}]`)
   expect tax.on(999_999.99) == 0

@@ -42,6 +42,43 @@ test "a mistake in the sale is named, and nothing is printed" with scenarios {
   })
 }
 
+// The refusal of a scale, at this place in the sale, with a step that two brackets share.
+fn shared_step_refusal(place: Str) -> CommandResult {
+  rule = "is marginal and rounds up, so its brackets must be whole steps of `per` apart"
+  refusal("\"{place}\": {rule} (\"from 100,001\" is typed as 100000)")
+}
+
+test "a card that's typed as from 100001 is refused" with scenarios {
+  tax = `
+    425000, "transfer_taxes": [{"label": "Tax", "payee": "County", "paid_by": "seller",
+    "charge": {"scale": {"per": 100, "round_up": true,
+      "brackets": [{"rate": 1}, {"from": 100001, "rate": 2}]}}}]
+    `
+  with_tool(() => {
+    expect run_with("300000.50", tax) == shared_step_refusal("transfer_taxes[0].charge.scale")
+    expect run_with("300000.50", tax.replace("100001", "100000")).stdout.contains(" 7,500.00")
+  })
+}
+
+test "a step that two brackets share is refused at any price, wherever the scale is"
+    with scenarios {
+  charge = `
+    {"scale": {"per": 10000, "round_up": true,
+    "brackets": [{"rate": 10}, {"from": 25000, "rate": 20}]}}
+    `
+  fees = `"fees": [{"label": "Fee", "payee": "Acme", "paid_by": "buyer", "charge": CHARGE}]`
+  price = each(21_000, 15_000)
+  (field, place) = each(
+    (`FEES`, "fees[0].charge.scale"),
+    (`"loans": [{"lender": "Bank", "amount": 9000, FEES}]`, "loans[0].fees[0].charge.scale"),
+    (`"seller_contribution": {"amount": CHARGE, "covers": []}`, "seller_contribution.amount.scale"),
+  )
+  item = field.replace("FEES", fees).replace("CHARGE", charge)
+  with_tool(() => {
+    expect run_with("300000.50", "{price}, {item}") == shared_step_refusal(place)
+  })
+}
+
 test "a name that prints as nothing is refused" with scenarios {
   invisible = each(`\u200e`, `\u200b`, ` \ufeff `)
   with_tool(() => {
