@@ -66,6 +66,26 @@ spec fn rate_reached(brackets: [Bracket], basis: Int) -> Int {
   rate_reached(brackets[..brackets.size - 1], basis)
 }
 
+// What a clerk would charge, in cents, by counting the steps that the basis enters and giving each
+// one rate. A marginal scale goes by where the step begins, and a whole one by the basis.
+spec fn Scale.cents_by_steps(self, basis: Int) -> Int {
+  rates = match @method {
+    :marginal => @step_rates(@brackets[0].from.units, basis)
+    :whole => basis.ceil_div(@per.units) * rate_reached(@brackets, basis)
+  }
+
+  cents = max(@base.units + money.nearest(rates, 10_000), @minimum.units)
+  if @maximum is some(most) { min(cents, most.units) } else { cents }
+}
+
+// Adds up one rate for each step from `start` on that begins below the basis.
+spec fn Scale.step_rates(self, start: Int, basis: Int) -> Int {
+  decreases basis - start
+
+  if start >= basis { return 0 }
+  rate_reached(@brackets, start) + @step_rates(start + @per.units, basis)
+}
+
 pub fn Charge.on(self, basis: Amount) -> Amount fails TooLarge {
   claim fails == (@cents_on(basis.units) > Int.max_value())
   claim if succeeds { result.units == @cents_on(basis.units) }
@@ -83,6 +103,12 @@ pub fn Charge.on(self, basis: Amount) -> Amount fails TooLarge {
   // Nobody pays a scale's rates on a basis that's below all of its brackets.
   claim if succeeds and self is :scale(scale) and basis < scale.brackets[0].from {
     result <= max(scale.base, scale.minimum)
+  }
+
+  // With `round_up`, only whole steps are charged, each at the rate of one bracket that was
+  // reached.
+  claim if succeeds and self is :scale(scale) and scale.round_up {
+    result.units == scale.cents_by_steps(basis.units)
   }
 
   match self {

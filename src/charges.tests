@@ -120,6 +120,32 @@ test "a marginal scale that rounds up charges in full for each step that the bas
   expect charge.on(Usd.units(cents)).units == expected
 }
 
+type FewCents = Int where 1 <= it <= 6  // So small that brackets often begin on a step.
+
+test "a scale is refused if two of its rates would share a step, and only then" (
+  start: u8,
+  widths: List<FewCents>,
+  per: FewCents,
+  round_up: Bool,
+  method: Method,
+) {
+  var brackets: List<Text> = [], from = Int(start), next_step = Int(start), shares_a_step = false
+  for width in [0] + widths.map(cents => Int(cents)) {
+    from += width
+    while next_step < from { next_step += per }
+    if next_step != from { shares_a_step = true }
+    brackets.push("\{\"from\": {Usd.units(from)}, \"rate\": {brackets.size}}")
+  }
+
+  terms = "\"per\": {Usd.units(per)}, \"round_up\": {round_up}, \"method\": \"{method}\""
+  card = "{terms}, \"brackets\": [{brackets.join(", ")}]"
+  if shares_a_step and round_up and method is :marginal {
+    expect scale(card) fails json.Error { path: "scale", .. }
+  } else {
+    expect scale(card) succeeds
+  }
+}
+
 // The model goes through the basis a cent at a time.
 test "a scale matches a slow model" (
   steps: List<(u8, u16)>,
