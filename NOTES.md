@@ -12,11 +12,6 @@
   and never the price or the buyer's share of a bill.
 - **What happens to a contribution that isn't used up?** The seller keeps it, and the statement
   says how much that was.
-- **What if a later bracket begins in the middle of a step?** In a `marginal` scale with `round_up`,
-  that step is shared between the two rates, even if the basis stops short of the later bracket. At
-  $10 for each $10,000, and $20 from $25,000, a basis of $21,000 costs $35. Rounding each bracket up
-  by itself would give $30, but would overcharge by a step on a card that's typed as "from 100,001".
-  Such a scale could also be refused.
 - **What does `exempt` take away?** It lowers the price before the tax is worked out, and does
   nothing else. So a wholly exempt sale still pays a flat tax, a base or a minimum, and a $1,050,000
   sale with $100,000 exempt escapes a mansion tax that begins at $1,000,000. The other choices are to
@@ -38,6 +33,8 @@
    offered or the cap.
 6. A fee or a transfer tax is what its scale says, rounded once, and is charged once between us.
 7. I never pay a scale's rates on an amount that's below all of its brackets.
+8. With `round_up`, I'm charged only for whole steps, each at one rate, and never at the rate of a
+   bracket that my amount didn't reach.
 
 ## Other rules that a user would notice
 
@@ -51,8 +48,7 @@
 - A bill for a single day that its method doesn't count goes whole to that day's owner.
 - A bill may lie wholly before or after the closing, as last year's unpaid tax does.
 - A bracket includes its `from`, so "over $500,000" in a `whole` scale is `500000.01`. There the
-  basis picks its bracket before it's rounded up. In a `marginal` scale, the part that's added by
-  rounding up is charged at the rate of the bracket that it falls in.
+  basis picks its bracket before it's rounded up.
 - A payoff's interest includes the day that the money arrives. A quote that's good past that day is
   paid in full, and any refund is the lender's to make.
 - A seller who is short brings cash, and a buyer who has overpaid gets cash back.

@@ -71,6 +71,14 @@ unknown one is refused. Amounts are dollars with up to two places, and rates hav
 | [`method`] | `"marginal"` (the default) charges each part at its bracket's rate. `"whole"` charges it all at the highest bracket reached |
 | [`base`], [`minimum`], [`maximum`] | An amount to add, and then limits on the result. They apply below the first bracket too |
 
+In a marginal scale with `round_up`, the first bracket may begin anywhere, and every later one must
+begin a whole number of `per` above it. Otherwise two rates would share a step, so the scale is
+refused, whatever the price. A `whole` scale, or one without `round_up`, may have its brackets anywhere.
+
+In a marginal scale, type "from $100,001" or "over $100,000" as `"from": 100000`, since the rate
+applies to what's above that. Do so for the first bracket too. There `100001` isn't refused by itself,
+but every step would begin a dollar late.
+
 ## What's proved
 
 `settle` never panics, and only refuses a sale whose price, deposits, loans, payoffs, fees, taxes,
@@ -84,7 +92,8 @@ bills and offer add up to more than 64 bits of cents. For every settlement that 
 - **Fees and taxes.** Each is exactly what its amount, percent or scale says, rounded once. It's
   worked out on its loan, the price or the part of the price that's taxed, and each party is charged
   their agreed part of it, once. Below its first bracket, a scale charges only its base, within its
-  minimum and maximum.
+  minimum and maximum. With `round_up`, it charges only for whole steps, each at one rate, and never
+  at the rate of a bracket that the amount didn't reach.
 - **Payees.** Each gets one payment, of exactly the payoffs, fees, taxes and bills that the sale has
   in their name. Nobody else is paid, apart from the parties' cash. Each lender sends their loans,
   and the escrow account the deposits that it holds.
@@ -113,16 +122,15 @@ The claims are at the top of `settle`, and src/dues.stet says what they expect o
 ## What's checked at run time
 
 A sale's own limits are checked when it's built or read: no blank name or negative amount, no percent
-over 100, no period that ends before it begins, brackets in rising order, a `per` above 0, and no
-minimum above its maximum. The command reports a mistake, and code that builds such a value panics
-before `settle` is called.
+over 100, no period that ends before it begins, brackets in rising order, a `per` above 0, no
+minimum above its maximum, and brackets whole steps apart in a marginal scale with `round_up`. The
+command reports a mistake, and code that builds such a value panics before `settle` is called.
 
 ## What's only tested
 
 - The statements' separate lines, with their labels and order, each payment's purposes, that nothing
   is listed for a zero amount, and that each sender has one receipt. Generated sales, with every
   kind of item and term, are compared in full with a separate, slow model (src/model.tests).
-- That a marginal scale with `round_up` charges only whole steps, if its brackets are a whole number
-  of steps apart. If they aren't, it can charge for part of one (see NOTES.md).
+- That a scale is refused for its steps only if two brackets would share one.
 - Reading JSON, the text and JSON that are printed, the exit codes, and that none of those crashes.
 - Size: a sale with 100,000 fees and 100,000 bills goes through the built program (test/large.sh).

@@ -24,9 +24,11 @@ pub table Per  | dollars: Int {
 }
 
 pub fn Card.scale(self) -> Scale {
+  // A marginal scale that rounds up has to have its brackets whole steps apart.
+  grain = if @round_up and @method is :marginal { @per.dollars * 100 } else { 1 }
   var brackets = List<Bracket>(), from = -1
-  for (distance, rate) in [@first] + @later {
-    from += distance + 1
+  for at, (distance, rate) in [@first] + @later {
+    from += (distance + 1).round_up(if at == 0 { 1 } else { grain })
     brackets.push(Bracket { from: Usd.units(from), rate: Precise.units(rate) })
   }
 

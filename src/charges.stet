@@ -13,7 +13,12 @@ pub data Scale {
   base: Amount = 0,  // This is added to what the brackets charge.
   minimum: Amount = 0,
   maximum: Amount? = none,
-} where minimum <= (maximum else minimum), "has a minimum above its maximum"
+}
+  where minimum <= (maximum else minimum), "has a minimum above its maximum",
+    // Nothing says which rate a card means for a step that two brackets share.
+    not round_up or method is :whole or every bracket in brackets {
+      (bracket.from.units - brackets[0].from.units) % per.units == 0
+    }, "rounds up, so its brackets must be whole steps apart (\"from 100,001\" is typed as 100000)"
 
 pub type Step = Usd where it > 0, "must be more than 0"
 
@@ -114,7 +119,10 @@ pub fn Charge.on(self, basis: Amount) -> Amount fails TooLarge {
   match self {
     :flat(amount) => amount
     :percent(percent) => money.percent_of(basis, percent)
-    :scale(scale) => scale.on(basis)
+    :scale(scale) => {
+      proof steps_are_whole(scale, basis.units)
+      scale.on(basis)
+    }
   }
 }
 
@@ -170,4 +178,89 @@ fn rate_at(brackets: [Bracket], basis: Amount) -> Rate {
   claim result.units == rate_reached(brackets, basis.units)
 
   brackets.last_where(bracket => bracket.from <= basis)?.rate else 0
+}
+
+// Rounding the basis up and charging it by brackets comes to the same as counting its steps.
+proof fn steps_are_whole(scale: Scale, basis: Int) {
+  require basis >= 0
+  claim if scale.round_up { scale.cents_on(basis) == scale.cents_by_steps(basis) }
+
+  spec per = scale.per.units
+  spec first = scale.brackets[0].from.units
+  if scale.round_up and scale.method is :marginal {
+    if basis > first {
+      steps_add_up(scale, 0, (basis - first).ceil_div(per), basis)
+      per_cancels(scale.step_rates(first, basis), per)
+    }
+
+    nothing_below(scale.brackets, min(first, basis))
+  } else {
+    per_cancels(basis.ceil_div(per) * rate_reached(scale.brackets, basis), per)
+  }
+}
+
+proof fn per_cancels(rates: Int, per: Int) {
+  require per > 0
+  claim money.nearest(rates * per, per * 10_000) == money.nearest(rates, 10_000)
+}
+
+proof fn nothing_below(brackets: [Bracket], cents: Int) {
+  require every bracket in brackets { cents <= bracket.from.units }
+  claim by_parts(brackets, cents) == 0
+}
+
+// Of the `count` steps that the basis enters, those after the first `done` cost one rate each.
+proof fn steps_add_up(scale: Scale, done: Int, count: Int, basis: Int) {
+  spec per = scale.per.units
+  spec first = scale.brackets[0].from.units
+
+  require scale.round_up, scale.method is :marginal, 0 <= done <= count
+  require first + (count - 1) * per < basis <= first + count * per
+  decreases count - done
+
+  claim by_parts(scale.brackets, first + count * per) - by_parts(scale.brackets, first + done * per)
+    == scale.step_rates(first + done * per, basis) * per
+
+  if done < count {
+    spec start = first + done * per
+    prove every bracket in scale.brackets { not start < bracket.from.units < start + per } by {
+      begins_outside_step(bracket.from.units - first, done, per)
+    }
+
+    has_one_rate(scale.brackets, start, per)
+    steps_add_up(scale, done + 1, count, basis)
+  }
+}
+
+// A bracket that's whole steps above the first doesn't begin inside any step.
+proof fn begins_outside_step(offset: Int, done: Int, per: Int) {
+  require per > 0, offset % per == 0
+  claim not done * per < offset < done * per + per
+}
+
+// A stretch that no bracket begins inside is all charged at the rate of its start.
+proof fn has_one_rate(brackets: [Bracket], start: Int, width: Int) {
+  require width > 0, every i in 1..brackets.size { brackets[i - 1].from < brackets[i].from }
+  require every bracket in brackets { not start < bracket.from.units < start + width }
+  claim by_parts(brackets, start + width) - by_parts(brackets, start)
+    == rate_reached(brackets, start) * width
+
+  if not brackets.is_empty() {
+    has_one_rate(brackets[1..], start, width)
+    rate_from_front(brackets, start)
+  }
+}
+
+// `rate_reached` goes down from the last bracket, and `by_parts` goes up from the first.
+proof fn rate_from_front(brackets: [Bracket], basis: Int) {
+  require brackets.size > 0, every i in 1..brackets.size { brackets[i - 1].from < brackets[i].from }
+  claim if brackets.size > 1 and brackets[1].from.units <= basis {
+    rate_reached(brackets, basis) == rate_reached(brackets[1..], basis)
+  } else {
+    rate_reached(brackets[1..], basis) == 0
+      and rate_reached(brackets, basis)
+        == if brackets[0].from.units <= basis { brackets[0].rate.units } else { 0 }
+  }
+
+  if brackets.size > 1 { rate_from_front(brackets[..brackets.size - 1], basis) }
 }

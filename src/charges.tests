@@ -1,4 +1,6 @@
 import json { Json }
+import sim
+import tasks
 
 data Wrapper is Json { scale: Scale }
 
@@ -53,6 +55,17 @@ test "later brackets are whole steps above the first, which may begin anywhere" 
   }
 }
 
+test "code can't build a scale with a step that two brackets share" {
+  sim.allow_panics(1)
+  from: Amount = each(25_000, 100_001)
+  brackets = [Bracket { rate: 10 }, Bracket { from, rate: 20 }]
+  expect tasks.isolated(() => Scale {
+    brackets,
+    per: 10_000,
+    round_up: true,
+  }) fails tasks.StopReport { .. }
+}
+
 test "a whole scale, or one that doesn't round up, may have its brackets anywhere" {
   card = `"per": 10000, "brackets": [{"rate": 10}, {"from": 25000, "rate": 20}]`
   expect scale(card).on(26_000) == 27
@@ -79,6 +92,8 @@ test "a scale that makes no sense is refused" {
     `"brackets": [{"from": 5, "rate": 1}, {"rate": 2}]`,
     `"brackets": [{"rate": -1}]`,
     `"brackets": [{"rate": 1}], "per": 0`,
+    `"brackets": [{"rate": 1}, {"from": 5, "rate": 2}], "per": 0, "round_up": true`,
+    `"brackets": [], "round_up": true`,
     `"brackets": [{"rate": 1}], "minimum": 2, "maximum": 1`,
   )
   expect scale(fields) fails json.Error { .. }
@@ -157,14 +172,16 @@ test "a scale matches a slow model" (
   minimum: u8,
   headroom: u8?,
 ) {
+  // A marginal scale that rounds up has to have its brackets whole steps apart.
+  step = Int(per) + 1
+  grain = if round_up and method is :marginal { step } else { 1 }
   var brackets = List<Bracket>(), from = -1
-  for (width, rate) in steps {
-    from += Int(width) % 50 + 1
+  for at, (width, rate) in steps {
+    from += (Int(width) % 50 + 1).round_up(if at == 0 { 1 } else { grain })
     brackets.push(Bracket { from: Usd.units(from), rate: money.Precise.units(Int(rate) * 7) })
   }
 
   if brackets.is_empty() { return }
-  step = Int(per) + 1
   var charged = Int(cents), millionths = 0
   start = if method is :whole { 0 } else { brackets[0].from.units }
   while round_up and charged > start and (charged - start) % step != 0 { charged += 1 }

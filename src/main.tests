@@ -44,7 +44,7 @@ test "a mistake in the sale is named, and nothing is printed" with scenarios {
 
 // The refusal of a scale, at this place in the sale, with a step that two brackets share.
 fn shared_step_refusal(place: Str) -> CommandResult {
-  rule = "is marginal and rounds up, so its brackets must be whole steps of `per` apart"
+  rule = "rounds up, so its brackets must be whole steps apart"
   refusal("\"{place}\": {rule} (\"from 100,001\" is typed as 100000)")
 }
 
