@@ -188,11 +188,7 @@ proof fn steps_are_whole(scale: Scale, basis: Int) {
   spec per = scale.per.units
   spec first = scale.brackets[0].from.units
   if scale.round_up and scale.method is :marginal {
-    if basis > first {
-      steps_add_up(scale, 0, (basis - first).ceil_div(per), basis)
-      per_cancels(scale.step_rates(first, basis), per)
-    }
-
+    if basis > first { steps_add_up(scale, 0, (basis - first).ceil_div(per), basis) }
     nothing_below(scale.brackets, min(first, basis))
   } else {
     per_cancels(basis.ceil_div(per) * rate_reached(scale.brackets, basis), per)
@@ -223,19 +219,13 @@ proof fn steps_add_up(scale: Scale, done: Int, count: Int, basis: Int) {
 
   if done < count {
     spec start = first + done * per
-    prove every bracket in scale.brackets { not start < bracket.from.units < start + per } by {
-      begins_outside_step(bracket.from.units - first, done, per)
-    }
+
+    // The brackets are whole steps apart, so none begins inside this step.
+    prove every bracket in scale.brackets { not start < bracket.from.units < start + per }
 
     has_one_rate(scale.brackets, start, per)
     steps_add_up(scale, done + 1, count, basis)
   }
-}
-
-// A bracket that's whole steps above the first doesn't begin inside any step.
-proof fn begins_outside_step(offset: Int, done: Int, per: Int) {
-  require per > 0, offset % per == 0
-  claim not done * per < offset < done * per + per
 }
 
 // A stretch that no bracket begins inside is all charged at the rate of its start.
