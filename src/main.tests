@@ -79,6 +79,51 @@ test "a step that two brackets share is refused at any price, wherever the scale
   })
 }
 
+test "a day count of 360 needs no quotes" with scenarios {
+  bill = `
+    , "day_count": 360, "bills": [{"label": "Dues", "amount": 450, "paid_by": "seller",
+      "period": {"first": "2027-04-01", "last": "2027-06-30"}}]}
+    `
+  bare = sale.replace("}", bill)
+  quoted = bare.replace("360", `"360"`)
+  with_tool(() => {
+    printed = run_command("", input: bare)
+    expect printed.stdout.contains("  Seller  2027-04-01 to 2027-06-14  74 days  370.00\n")
+    expect printed.stdout.contains("  Buyer   2027-06-15 to 2027-06-30  16 days   80.00\n")
+    expect printed == run_command("", input: quoted)
+
+    as_json = run_command("--json", input: bare)
+    expect as_json.stdout.contains(`"day_count": "360"`)
+    expect as_json == run_command("--json", input: quoted)
+  })
+}
+
+test "a bill's own day count of 365 needs no quotes" with scenarios {
+  bill = `
+    , "day_count": 360, "bills": [{"label": "Tax", "amount": 3650, "paid_by": "seller",
+      "period": {"first": "2028-01-01", "last": "2028-12-31"}, "day_count": 365}]}
+    `
+  with_tool(() => {
+    printed = run_command("", input: sale.replace("2027-06-15", "2028-03-01").replace("}", bill))
+    expect printed.stdout.contains("  Seller  2028-01-01 to 2028-02-29   59 days    590.00\n")
+    expect printed.stdout.contains("  Buyer   2028-03-01 to 2028-12-31  306 days  3,060.00\n")
+  })
+}
+
+test "any other day count is refused, on a sale and on a bill" with scenarios {
+  count = each("364", `"364"`, "-360", "360.5", `"year_360"`, "true", "[360]")
+  bill = `
+    , "bills": [{"label": "Tax", "amount": 1, "paid_by": "seller",
+      "period": {"first": "2027-01-01", "last": "2027-12-31"}, "day_count": COUNT}]}
+    `
+  with_tool(() => {
+    expect run_with("}", ", \"day_count\": {count}}")
+      == refusal(`"day_count": must be actual, 365 or 360`)
+    expect run_with("}", bill.replace("COUNT", count))
+      == refusal(`"bills[0].day_count": must be actual, 365 or 360`)
+  })
+}
+
 test "a name that prints as nothing is refused" with scenarios {
   invisible = each(`\u200e`, `\u200b`, ` \ufeff `)
   with_tool(() => {
