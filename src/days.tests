@@ -42,3 +42,18 @@ test "wherever a period is split, the two counts add up to its own" {
     expect method.count(before) + method.count(after) == method.count(whole)
   }
 }
+
+fn read_count(written: Str) -> DayCount? { json.try_decode<DayCount>(written) }
+
+test "each method is printed in quotes, and is read back without them if it's a number" {
+  method = each(DayCount.all)
+  printed = json.encode(method)
+  name = json.unquote(printed) else panic("that's in quotes")
+  expect read_count(printed) == method
+  if name.to_int() is not none { expect read_count(name) == method }
+}
+
+test "quotes don't change which day count a number is, or whether it's one" (drawn: Int) {
+  expect read_count("{drawn}") == read_count("\"{drawn}\"")
+  for days in 0..1000 { expect read_count("{days}") == read_count("\"{days}\"") }
+}
