@@ -45,6 +45,7 @@
 - The 365-day method leaves February 29 out of both parties' counts. It doesn't charge 1/365 of the
   bill for it, since the two shares would then come to more than the bill.
 - In the 360-day method a 31st counts as nothing, and February's last day fills the month to 30.
+- A day count is spelled just as it would be in quotes, so `360.0` is refused, as `"360.0"` is.
 - A bill for a single day that its method doesn't count goes whole to that day's owner.
 - A bill may lie wholly before or after the closing, as last year's unpaid tax does.
 - A bracket includes its `from`, so "over $500,000" in a `whole` scale is `500000.01`. There the

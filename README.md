@@ -52,7 +52,7 @@ unknown one is refused. Amounts are dollars with up to two places, and rates hav
 | [`fees`] | Each has `label`, `payee`, `charge`, `paid_by` and [`kind`], and is worked out on the price |
 | [`transfer_taxes`] | Each has `label`, `payee`, `charge`, `paid_by` and [`exempt`], the part of the price that isn't taxed |
 | [`bills`] | Each has `label`, `amount`, `period` (`first` and `last`, both included), `paid_by` and [`day_count`] |
-| [`day_count`] | `"actual"` (the default), `"365"`, which skips February 29, or `"360"`, where each month has 30 days |
+| [`day_count`] | `"actual"` (the default), `"365"`, which skips February 29, or `"360"`, where each month has 30 days. Here and on a bill, the numbers may be typed without quotes. `--json` prints them in quotes |
 | [`closing_day_owner`] | `"buyer"` (the default) or `"seller"` |
 | [`seller_contribution`] | `amount` (a charge on the price), `covers` (a list of kinds) and [`cap`]: a `percent` of the price, or of a lower [`appraised_value`] |
 

@@ -100,6 +100,11 @@ test "the sale chooses the day count and the closing day's owner, and a bill may
   expect settled(own_count + `, "day_count": "360"`).seller.debits == 1650
 }
 
+test "a bill whose day count is null goes by the sale's" {
+  bill = tax_bill("2027-01-01", "2027-12-31", `"buyer", "day_count": null`)
+  expect settled(bill + `, "day_count": 360`).prorations[0].day_count == :year_360
+}
+
 test "a bill for one day that isn't counted goes to that day's owner" {
   settlement = settled(tax_bill("2027-05-31", "2027-05-31", `"buyer", "day_count": "360"`))
   expect settlement.seller.debits == 3650

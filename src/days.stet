@@ -1,4 +1,5 @@
 // Runs of days, whose they are, and how each day-count method counts them.
+import format
 import json { Json }
 import time { Date, epoch_day }
 import ./ledger { Party }
@@ -11,9 +12,22 @@ pub type DayCount =
   | year_365  // February 29 isn't counted.
   | year_360  // Each month has 30 days: a 31st isn't counted, and February's last day makes it up.
 
+table json_name(method: DayCount) -> Str {
+  :actual   => "actual"
+  :year_365 => "365"
+  :year_360 => "360"
+}
+
+// A day count is always written in quotes, but 365 and 360 may be typed without them.
 pub DayCount is Json {
-  year_365 as "365"
-  year_360 as "360"
+  fn put_to(self, edit out: json.Out, _: format.Levels) { out.put_text(json_name(self)) }
+
+  fn get_from<I: format.Reader of json.In>(edit input: I, _: format.Levels) -> DayCount? {
+    if input.is_null() { return input.read_or_unfit(none, "is null") }
+    typed = try input.json(value => json.unquote(value) else Text(value))
+    method = DayCount.all.first_where(method => json_name(method) == typed)
+    input.read_or_unfit(method, "must be actual, 365 or 360")
+  }
 }
 
 // The moment that the house changes hands. `day_owner` has the day of the closing itself.

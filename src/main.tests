@@ -34,6 +34,7 @@ test "a mistake in the sale is named, and nothing is printed" with scenarios {
       == refusal(`"price": must have at most 2 digits after the point`)
     expect run_with("06-15", "02-29")
       == refusal(`"closing_date": must be a date, such as 2026-01-02`)
+    expect run_with("}", `, "day_count": null}`) == refusal(`"day_count": is null`)
     expect run_with("Bo", " ") == refusal(`"buyer": can't be blank`)
     expect run_with("}", `, "deposit": 5}`)
       == refusal("line 2: deposit isn't allowed here. Did you mean deposits?")
