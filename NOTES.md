@@ -2,24 +2,7 @@
 
 ## Open questions about the spec
 
-- **Which day-count methods?** The spec names none. There are three: calendar days, a 365-day year
-  and a 360-day year. Each divides a bill by the days that it counts in that bill's own period, so
-  the two shares always add up to the bill.
-- **Who owns the day of closing?** Custom differs by state. The buyer does, unless the sale says
-  otherwise.
-- **Which costs may the seller's contribution cover?** That depends on the contract and the loan,
-  so the sale has to list the kinds. Only the buyer's part of fees and transfer taxes can count,
-  and never the price or the buyer's share of a bill.
-- **What happens to a contribution that isn't used up?** The seller keeps it, and the statement
-  says how much that was.
-- **What does `exempt` take away?** It lowers the price before the tax is worked out, and does
-  nothing else. So a wholly exempt sale still pays a flat tax, a base or a minimum, and a $1,050,000
-  sale with $100,000 exempt escapes a mansion tax that begins at $1,000,000. The other choices are to
-  charge nothing when nothing is taxed, and to pick the bracket by the full price.
-- **When are two names one payee?** It goes by spelling alone. Two people with the same name share
-  a payment, as do "Weiß" and "Weiss", and two loans that are paid off to one lender. "Lake Title"
-  gets two if one copy has a doubled space, a no-break space or an invisible mark. An id or an
-  account number for each payee would settle it.
+There are none.
 
 ## Rules that must always hold
 
@@ -41,6 +24,9 @@
 - Amounts are rounded once, to the nearest cent, and a half goes up. A contribution's cap is
   rounded down.
 - In a split fee or a shared bill, the seller's part is rounded and the buyer has the rest.
+- There are three day counts: calendar days, a 365-day year and a 360-day year. Each divides a bill
+  by the days that it counts in that bill's own period.
+- The buyer owns the day of closing, unless the sale says otherwise.
 - No daily rate is rounded, so a share can differ by cents from one worked out with a rounded rate.
 - The 365-day method leaves February 29 out of both parties' counts. It doesn't charge 1/365 of the
   bill for it, since the two shares would then come to more than the bill.
@@ -50,10 +36,18 @@
 - A bill may lie wholly before or after the closing, as last year's unpaid tax does.
 - A bracket includes its `from`, so "over $500,000" in a `whole` scale is `500000.01`. There the
   basis picks its bracket before it's rounded up.
+- `exempt` only lowers the price that a tax is worked out on. So a wholly exempt sale still pays a
+  flat tax, a base or a minimum, and an exemption can take a sale under a mansion tax's threshold.
+- The sale lists the kinds of cost that the seller's contribution covers. Only the buyer's part of
+  fees and transfer taxes can count, and never the price or the buyer's share of a bill.
+- The seller keeps any of the contribution that's unused, and the statement says how much that was.
 - A payoff's interest includes the day that the money arrives. A quote that's good past that day is
   paid in full, and any refund is the lender's to make.
 - A seller who is short brings cash, and a buyer who has overpaid gets cash back.
-- Payees whose names differ only in case, or in spaces at either end, get one payment. What a lender
-  sends isn't netted against what it's paid, and a party's cash is always a payment of its own.
+- Payees go by spelling. Names that differ only in case, or in spaces at either end, get one payment,
+  as do namesakes, and "Weiß" and "Weiss". A doubled space, a no-break space or an invisible mark
+  inside a name makes two.
+- What a lender sends isn't netted against what it's paid, and a party's cash is always a payment of
+  its own.
 - A line or a payment for nothing is left out.
 - A name or a label is blank, and so refused, if it has only spaces and invisible characters.

@@ -59,6 +59,11 @@ unknown one is refused. Amounts are dollars with up to two places, and rates hav
 - A fee or a tax is **paid by** `"buyer"`, `"seller"` or both, as in `{"seller_percent": 50}`.
 - A bill is **paid by** `"buyer"` or `"seller"` if that party has paid or will pay all of it
   outside the closing. With `{"closing_to": "County"}`, the closing pays it.
+- **`exempt`** only lowers the price that a tax is worked out on, so a flat tax, a base or a minimum
+  is still charged. Leave a tax that isn't owed at all out of the sale.
+- **Payees** go by spelling, and all that's owed to one name is one payment. For separate payments,
+  as for two loans that are paid off to one lender, put the loan number in the name:
+  `"Harbor Mortgage, loan 1042"` and `"Harbor Mortgage, loan 2210"`.
 - A **kind** is `loan`, `title`, `recording`, `transfer_tax`, `prepaid`, `commission` or `other`
   (the default).
 - A **charge** is `{"flat": 900}`, `{"percent": 2.5}` or `{"scale": {…}}`, where a scale has:
@@ -76,8 +81,8 @@ begin a whole number of `per` above it. Otherwise two rates would share a step, 
 refused, whatever the price. A `whole` scale, or one without `round_up`, may have its brackets anywhere.
 
 In a marginal scale, type "from $100,001" or "over $100,000" as `"from": 100000`, since the rate
-applies to what's above that. Do so for the first bracket too. There `100001` isn't refused by itself,
-but every step would begin a dollar late.
+applies to what's above that. Do so for the first bracket too: it may begin anywhere, so `100001`
+isn't refused there, but the charging would begin a dollar late.
 
 ## What's proved
 

@@ -47,6 +47,23 @@ test "a transfer tax is on the part of the price that isn't exempt" {
   expect settlement.seller.debits == Amount(tax)
 }
 
+test "a wholly exempt sale still pays a flat tax" {
+  settlement = settled(`
+    "transfer_taxes": [
+      {"label": "Tax", "payee": "County", "charge": {"flat": 25}, "paid_by": "seller",
+       "exempt": 300000}]
+    `)
+  expect settlement.seller.debits == 25
+}
+
+test "two payoffs to one lender are one payment, unless their names have the loan numbers" {
+  payoffs = `"payoffs": [{"payee": "Bank@1", "balance": 100}, {"payee": "Bank@2", "balance": 20}]`
+  expect amounts(settled(payoffs.replace("@1", "").replace("@2", "")).payees)
+    == ["Bank 120.00", "Sam 299880.00"]
+  expect amounts(settled(payoffs.replace("@", ", loan ")).payees)
+    == ["Bank, loan 1 100.00", "Bank, loan 2 20.00", "Sam 299880.00"]
+}
+
 test "a payoff has interest for each day after its quote, rounded once" {
   (dates, expected) = each(
     (`"good_through": "2027-05-31"`, "Bank 100307.91"),
