@@ -113,6 +113,7 @@ bills and offer add up to more than 64 bits of cents. For every settlement that 
   of the price, or of a lower appraisal, rounded down. The rest of the offer is reported as unused.
 
 The claims are at the top of `settle`, and src/dues.stet says what they expect of each item.
+Those about a scale's steps and its first bracket are on `Charge.on`, in src/charges.stet.
 
 ### Where the proofs stop
 
