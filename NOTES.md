@@ -8,7 +8,8 @@ There are none.
 
 1. The money that comes in equals the money that goes out, to the cent.
 2. I bring or receive exactly what the lines of my statement add up to, and each payee gets exactly
-   what the two statements charge for them.
+   what the two statements charge for them, less the credits that they give as an agent. A fee that
+   was paid before the closing is owed to the party who paid it, and not to its payee.
 3. Every day of a shared bill is either mine or the other party's, never both and never neither,
    and our two shares add up to the bill.
 4. If I paid for the other party's days, I get the credit. I never pay for days that aren't mine.
@@ -18,6 +19,12 @@ There are none.
 7. I never pay a scale's rates on an amount that's below all of its brackets.
 8. With `round_up`, I'm charged only for whole steps, each at one rate, and never at the rate of a
    bracket that my amount didn't reach.
+9. No dollar of my costs is covered twice, or by a credit or a contribution that may not cover it,
+   and no credit is cut while its limits leave room.
+10. The seller and the agents together never give more than the cap, nor an agent more than the
+    commission that the closing would pay them.
+11. A fee is paid once, and counting what we paid before the closing, each of us is charged exactly
+    our agreed part.
 
 ## Other rules that a user would notice
 
@@ -38,9 +45,18 @@ There are none.
   basis picks its bracket before it's rounded up.
 - `exempt` only lowers the price that a tax is worked out on. So a wholly exempt sale still pays a
   flat tax, a base or a minimum, and an exemption can take a sale under a mansion tax's threshold.
-- The sale lists the kinds of cost that the seller's contribution covers. Only the buyer's part of
-  fees and transfer taxes can count, and never the price or the buyer's share of a bill.
+- The sale lists the kinds of cost that the seller's contribution and each credit cover. Only the
+  buyer's part of fees and transfer taxes can count, and never the price or the buyer's share of a bill.
 - The seller keeps any of the contribution that's unused, and the statement says how much that was.
+- A credit's `from` is reported as it was typed, while a payment keeps the first spelling that had
+  money in it.
+- A loan for nothing still makes its lender one who may give a credit. A `commission` fee makes its
+  payee an agent even if it's for nothing, is a loan's fee or is the buyer's to pay.
+- A credit from an unknown lender or agent is refused even if it offers nothing. The message names
+  the first such credit.
+- A credit that gets nothing adds no purpose to a receipt or a payment.
+- A credit may cover a fee that the buyer has already paid, even if the buyer then gets cash back.
+- Only a fee can be paid before the closing, so `paid_before` on a transfer tax is refused.
 - A payoff's interest includes the day that the money arrives. A quote that's good past that day is
   paid in full, and any refund is the lender's to make.
 - A seller who is short brings cash, and a buyer who has overpaid gets cash back.
