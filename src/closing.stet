@@ -4,10 +4,10 @@ import time
 import unicode
 import ./bills { Bill, Proration }
 import ./contribution { Contribution, Offer }
-import ./costs { Fee, TransferTax }
+import ./costs { Fee, PaidFee, TransferTax }
 import ./days { DayCount, Handover }
 import ./dues
-import ./ledger { Entry, Name, Party, Payment, Section, Statement, Total }
+import ./ledger { CostKind, Entry, Name, Party, Payment, Section, Statement, Total }
 import ./money { Amount, TooLarge }
 import ./payoffs { Payoff }
 
@@ -44,6 +44,7 @@ pub data Settlement {
   payees: List<Payment>,
   prorations: List<Proration>,  // There's one for each of the sale's bills, in order.
   seller_contribution: Contribution?,
+  paid_before: List<PaidFee> = [],
 }
 
 pub Sale is Json
@@ -73,6 +74,10 @@ pub fn settle(sale: Sale) -> Settlement fails TooLarge {
   // right section and column. Those sections have nothing else.
   claim if succeeds { dues.is_shown(sale, :buyer, result.buyer) }
   claim if succeeds { dues.is_shown(sale, :seller, result.seller) }
+
+  // Counting what they paid before the closing, each party is charged just their agreed part.
+  claim if succeeds { dues.is_charged_their_part(sale, :buyer, result.buyer) }
+  claim if succeeds { dues.is_charged_their_part(sale, :seller, result.seller) }
 
   // Each name is paid what the sale's items charge for it, and any cash that it's owed as a party.
   claim if succeeds {
@@ -122,9 +127,9 @@ pub fn settle(sale: Sale) -> Settlement fails TooLarge {
       and (result.seller_contribution is none) == (sale.seller_contribution is none)
   }
 
-  // The seller never contributes more than the buyer's statement charges for the allowed costs.
+  // The seller never contributes more than the buyer's part of the allowed costs.
   claim if succeeds and sale.seller_contribution is some(offer) {
-    result.seller.owed_for(:contribution) <= result.buyer.costs_of(offer.covers)
+    result.seller.owed_for(:contribution) <= dues.buyers_costs(sale, offer.covers)
   }
 
   // Nor more than was offered, or than the cap.
@@ -138,7 +143,7 @@ pub fn settle(sale: Sale) -> Settlement fails TooLarge {
       and (sale.seller_contribution, result.seller_contribution) is (some(offer), some(limited)) {
     limited.follows(offer, sale.price)
       and limited.offered == offer.amount.on(sale.price)
-      and limited.allowed_costs.units == result.buyer.costs_of(offer.covers)
+      and limited.allowed_costs.units == dues.buyers_costs(sale, offer.covers)
   }
 
   (prorations, bill_entries) = prorate_bills(sale)
@@ -164,6 +169,7 @@ pub fn settle(sale: Sale) -> Settlement fails TooLarge {
     payees: books.payees,
     prorations,
     seller_contribution,
+    paid_before: fees_paid_before(sale),
   }
 }
 
@@ -350,6 +356,14 @@ fn tax_entries(taxes: [TransferTax], price: Amount) -> List<Entry> fails TooLarg
   var entries = List<Entry>()
   for tax in taxes { entries.append(tax.entries(price)) }
   entries
+}
+
+fn fees_paid_before(sale: Sale) -> List<PaidFee> fails TooLarge {
+  claim if fails { dues.of_sale(sale, :everything) > Int.max_value() }
+
+  var paid = List<PaidFee>()
+  for loan in sale.loans { paid.append(costs.paid_before(loan.fees, loan.amount)) }
+  paid + costs.paid_before(sale.fees, sale.price)
 }
 
 // A seller who already has the deposit gets that much less at the closing.

@@ -4,7 +4,17 @@ import ./dues
 import ./ledger { CostKind, Entry, Name, Party, Total }
 import ./money { Amount, Percent, TooLarge }
 
-pub data Fee { label: Name, payee: Name, kind: CostKind = :other, charge: Charge, paid_by: Payer }
+pub data Fee {
+  label: Name,
+  payee: Name,
+  kind: CostKind = :other,
+  charge: Charge,
+  paid_by: Payer,              // Whose cost it is.
+  paid_before: Party? = none,  // Who has already paid all of it.
+}
+
+// A fee that was paid before the closing, with its whole amount.
+pub data PaidFee { label: Name, payee: Name, by: Party, amount: Amount }
 
 // `exempt` is the part of the price that isn't taxed.
 pub data TransferTax {
@@ -27,17 +37,25 @@ pub fn Fee.entries(self, basis: Amount) -> List<Entry> fails TooLarge {
     }
   }
 
-  // The fee is charged once between them, and all of it goes to its payee.
   claim if succeeds {
-    ledger.owed(result, :buyer) + ledger.owed(result, :seller) == @charge.on(basis).units
-      and every entry in result {
-        entry.credit == :outsider(@payee) and entry.section == :cost(@kind)
-      }
+    every entry in result { entry.section == :cost(@kind) }
   }
 
-  // Nobody is charged for a fee that the other party agreed to pay.
-  claim if succeeds and @paid_by is :buyer { ledger.owed(result, :seller) == 0 }
-  claim if succeeds and @paid_by is :seller { ledger.owed(result, :buyer) == 0 }
+  // Counting what they've already paid, the fee is charged once between them.
+  claim if succeeds {
+    @outlay(:buyer, basis, result) + @outlay(:seller, basis, result) == @charge.on(basis).units
+  }
+
+  // All of it goes to its payee, or none if they've been paid.
+  claim if succeeds {
+    every entry in result {
+      (entry.credit == :outsider(@payee)) == (@paid_before is none)
+    }
+  }
+
+  // Nobody is left paying for a fee that the other party agreed to pay.
+  claim if succeeds and @paid_by is :buyer { @outlay(:seller, basis, result) == 0 }
+  claim if succeeds and @paid_by is :seller { @outlay(:buyer, basis, result) == 0 }
 
   amount = @charge.on(basis)
   sellers_part: Amount = match @paid_by {
@@ -49,14 +67,37 @@ pub fn Fee.entries(self, basis: Amount) -> List<Entry> fails TooLarge {
   [@entry(:buyer, amount - sellers_part), @entry(:seller, sellers_part)]
 }
 
+// What a party pays for the fee in all, before the closing and by these entries.
+spec fn Fee.outlay(self, party: Party, basis: Amount, entries: [Entry]) -> Int {
+  ledger.owed(entries, party)
+    + if @paid_before == party { @charge.cents_on(basis.units) } else { 0 }
+}
+
+// A party who has already paid the fee takes its payee's place. They owe their own part to
+// themselves, which keeps it a cost of theirs but puts it on no statement.
 fn Fee.entry(self, party: Party, amount: Amount) -> Entry {
   Entry {
     section: :cost(@kind),
     label: @label,
     amount,
     debit: :party(party),
-    credit: :outsider(@payee),
+    credit: if @paid_before is some(payer) { :party(payer) } else { :outsider(@payee) },
   }
+}
+
+pub fn paid_before(fees: [Fee], basis: Amount) -> List<PaidFee> fails TooLarge {
+  claim if fails { dues.of_fees(fees, basis, :everything) > Int.max_value() }
+
+  var paid = List<PaidFee>()
+  for fee in fees {
+    payer = fee.paid_before else continue
+    amount = fee.charge.on(basis)
+    if amount > 0 {
+      paid.push(PaidFee { label: fee.label, payee: fee.payee, by: payer, amount })
+    }
+  }
+
+  paid
 }
 
 pub fn TransferTax.entries(self, price: Amount) -> List<Entry> fails TooLarge {

@@ -18,9 +18,21 @@ pub spec fn is_shown(sale: Sale, party: Party, statement: Statement) -> Bool {
   }
 }
 
+pub spec fn is_charged_their_part(sale: Sale, party: Party, statement: Statement) -> Bool {
+  every kind: CostKind {
+    statement.owed_for(:cost(kind)) + of_sale(sale, :paid_before(party, kind))
+      == of_sale(sale, :part_of(party, kind))
+  }
+}
+
 // All that the closing owes to the outsider whose name has this key.
 pub spec fn to_payee(sale: Sale, key: Text) -> Int {
   of_sale(sale, :paid_to(key)) + bills_to(sale.bills, key)
+}
+
+// The buyer's agreed part of these kinds of cost, whoever paid it.
+pub spec fn buyers_costs(sale: Sale, kinds: [CostKind]) -> Int {
+  CostKind.all.sum(kind => if kinds.has(kind) { of_sale(sale, :part_of(:buyer, kind)) } else { 0 })
 }
 
 pub spec fn bills_to(bills: [Bill], key: Str) -> Int { bills.sum(bill => bill_to(bill, key)) }
@@ -141,28 +153,48 @@ spec fn interest_on(payoff: Payoff, closing_date: Date) -> Int {
 pub spec fn of_fee(fee: Fee, basis: Amount, total: Total) -> Int {
   claim if total is :everything { result >= 0 }
 
-  of_cost(fee.charge.cents_on(basis.units), fee.kind, fee.paid_by, fee.payee, total)
+  of_cost(
+    fee.charge.cents_on(basis.units),
+    fee.kind,
+    fee.paid_by,
+    fee.paid_before,
+    fee.payee,
+    total,
+  )
 }
 
 pub spec fn of_tax(tax: TransferTax, price: Amount, total: Total) -> Int {
   claim if total is :everything { result >= 0 }
 
   cents = tax.charge.cents_on(max(price.units - tax.exempt.units, 0))
-  of_cost(cents, :transfer_tax, tax.paid_by, tax.payee, total)
+  of_cost(cents, :transfer_tax, tax.paid_by, none, tax.payee, total)
 }
 
 // The seller's part is rounded, and the buyer has the rest.
-spec fn of_cost(cents: Int, kind: CostKind, paid_by: Payer, payee: Str, total: Total) -> Int {
+spec fn of_cost(
+  cents: Int,
+  kind: CostKind,
+  paid_by: Payer,
+  paid_before: Party?,
+  payee: Str,
+  total: Total,
+) -> Int {
   sellers_part = match paid_by {
     :buyer => 0
     :seller => cents
     :seller_percent(percent) => money.nearest(cents * percent.units, 100_000_000)
   }
 
+  buyers_part = cents - sellers_part
   match total {
-    :debits(:seller, section) if section == :cost(kind) => sellers_part
-    :debits(:buyer, section) if section == :cost(kind) => cents - sellers_part
-    :paid_to(key) => if_named(payee, key, cents)
+    :part_of(:seller, asked) if asked == kind => sellers_part
+    :part_of(:buyer, asked) if asked == kind => buyers_part
+    :paid_before(party, asked) if asked == kind and paid_before == party => cents
+    :debits(:seller, :cost(asked)) if asked == kind and paid_before != :seller => sellers_part
+    :debits(:buyer, :cost(asked)) if asked == kind and paid_before != :buyer => buyers_part
+    :credits(:seller, :cost(asked)) if asked == kind and paid_before == :seller => buyers_part
+    :credits(:buyer, :cost(asked)) if asked == kind and paid_before == :buyer => sellers_part
+    :paid_to(key) if paid_before is none => if_named(payee, key, cents)
     :everything => cents
     else => 0
   }

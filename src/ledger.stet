@@ -18,6 +18,7 @@ pub type Account = party(Party) | outsider(Name)
 pub type Section = price | deposit | loan | payoff | proration | cost(CostKind) | contribution
 pub type CostKind = loan | title | recording | transfer_tax | prepaid | commission | other
 
+// An entry that debits and credits the same party is in neither column of their statement.
 pub data Entry { section: Section, label: Text, amount: Amount, debit: Account, credit: Account }
 
 // One of `debit` and `credit` is zero.
@@ -82,35 +83,26 @@ pub spec fn Statement.owed_for(self, section: Section) -> Int {
 }
 
 pub spec fn costs_of(entries: [Entry], party: Party, kinds: [CostKind]) -> Int {
-  entries.sum(
-    entry => if entry.section is :cost(kind) and kinds.has(kind) and entry.debit == :party(party) {
-      entry.amount.units
-    } else {
-      0
-    }
-  )
-}
-
-pub spec fn Statement.costs_of(self, kinds: [CostKind]) -> Int {
-  @lines.sum(line => if line.section is :cost(kind) and kinds.has(kind) {
-    line.debit.units
-  } else {
-    0
-  })
+  CostKind.all.sum(kind => if kinds.has(kind) { tally(entries, :part_of(party, kind)) } else { 0 })
 }
 
 // One of the sums that can be read from the books. A claim about every Total covers them all.
 pub spec type Total =
   | debits(Party, Section)  // A column of one section of a party's statement.
   | credits(Party, Section)
-  | paid_to(Text)  // What goes to the outsider whose name has this key.
+  | part_of(Party, CostKind)      // A party's agreed part of one kind of cost, whoever paid it.
+  | paid_before(Party, CostKind)  // What a party paid for one kind before the closing.
+  | paid_to(Text)                 // What goes to the outsider whose name has this key.
   | sent_by(Text)
   | everything
 
 pub spec fn Entry.toward(self, sum: Total) -> Int {
   is_counted = match sum {
-    :debits(party, section) => @debit == :party(party) and @section == section
-    :credits(party, section) => @credit == :party(party) and @section == section
+    :debits(party, section) => @debit == :party(party) and @credit != @debit and @section == section
+    :credits(party, section) =>
+      @credit == :party(party) and @debit != @credit and @section == section
+    :part_of(party, kind) => @debit == :party(party) and @section == :cost(kind)
+    :paid_before(party, kind) => @credit == :party(party) and @section == :cost(kind)
     :paid_to(key) => @credit is :outsider(name) and unicode.name_key(name) == key
     :sent_by(key) => @debit is :outsider(name) and unicode.name_key(name) == key
     :everything => true
@@ -139,7 +131,6 @@ pub spec fn Statement.shows(self, entries: [Entry], party: Party) -> Bool {
     and (every section: Section {
       @credits_for(section) == tally(entries, :credits(party, section))
     })
-    and (every kinds: List<CostKind> { @costs_of(kinds) == costs_of(entries, party, kinds) })
 }
 
 pub fn balance(entries: [Entry], buyer_name: Name, seller_name: Name) -> Books fails TooLarge {
@@ -214,11 +205,13 @@ fn Entry.account(self, side: Side) -> read Account {
 }
 
 fn Entry.line_for(self, party: Party) -> Line {
+  is_debited = @debit == :party(party)
+  is_credited = @credit == :party(party)
   Line {
     section: @section,
     label: @label,
-    debit: if @debit == :party(party) { @amount } else { 0 },
-    credit: if @credit == :party(party) { @amount } else { 0 },
+    debit: if is_debited and not is_credited { @amount } else { 0 },
+    credit: if is_credited and not is_debited { @amount } else { 0 },
   }
 }
 

@@ -6,9 +6,9 @@ import ./bills { Bill, Proration, Share }
 import ./charge_model { cents_charged, nearest }
 import ./closing { Sale, Settlement }
 import ./contribution { Contribution, Offer }
-import ./costs { Fee }
+import ./costs { Fee, PaidFee }
 import ./days { DayCount, Period }
-import ./ledger { Line, Party, Payment, Section, Statement }
+import ./ledger { CostKind, Line, Party, Payment, Section, Statement }
 import ./money { Amount, TooLarge, Usd }
 import ./payoffs { Payoff }
 import ./report
@@ -66,6 +66,8 @@ data Model {
   lines: [List<Line>; 2] = [[], []],  // The buyer's and the seller's.
   receipts: List<Payment> = [],
   payees: List<Payment> = [],
+  buyers_costs: List<(CostKind, Amount)> = [],
+  paid_before: List<PaidFee> = [],
 }
 
 fn Model.debit(edit self, party: Party, section: Section, label: Str, amount: Amount) {
@@ -140,15 +142,34 @@ fn Model.add_fee(edit self, fee: Fee, basis: Usd) {
     :seller_percent(percent) => nearest(cents * percent.units, 100_000_000)
   }
 
-  @pay(:buyer, fee.payee, :cost(fee.kind), fee.label, dollars(cents - sellers))
-  @pay(:seller, fee.payee, :cost(fee.kind), fee.label, dollars(sellers))
+  section = Section.cost(fee.kind)
+  @buyers_costs.push((fee.kind, dollars(cents - sellers)))
+  match fee.paid_before {
+    none => {
+      @pay(:buyer, fee.payee, section, fee.label, dollars(cents - sellers))
+      @pay(:seller, fee.payee, section, fee.label, dollars(sellers))
+    }
+    some(:buyer) => {
+      @debit(:seller, section, fee.label, dollars(sellers))
+      @credit(:buyer, section, fee.label, dollars(sellers))
+    }
+    some(:seller) => {
+      @debit(:buyer, section, fee.label, dollars(cents - sellers))
+      @credit(:seller, section, fee.label, dollars(cents - sellers))
+    }
+  }
+
+  if fee.paid_before is some(payer) and cents > 0 {
+    paid = PaidFee { label: fee.label, payee: fee.payee, by: payer, amount: dollars(cents) }
+    @paid_before.push(paid)
+  }
 }
 
 fn Model.add_offer(edit self, offer: Offer, price: Amount) -> Contribution {
   offered = dollars(cents_charged(offer.amount, price.units))
   var allowed_costs: Amount = 0, cap: Amount? = none
-  for line in @lines[Int(Party.buyer)] {
-    if line.section is :cost(kind) and offer.covers.has(kind) { allowed_costs += line.debit }
+  for (kind, amount) in @buyers_costs {
+    if offer.covers.has(kind) { allowed_costs += amount }
   }
 
   var credited = min(offered, allowed_costs)
@@ -230,6 +251,7 @@ fn settled_by_hand(sale: Sale) -> Settlement {
     payees: model.payees,
     prorations,
     seller_contribution,
+    paid_before: model.paid_before,
   }
 }
 

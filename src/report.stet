@@ -3,6 +3,7 @@ import unicode
 import ./bills { Proration, Share }
 import ./closing { Settlement }
 import ./contribution { Contribution }
+import ./costs { PaidFee }
 import ./ledger { Payment, Statement }
 import ./money { Usd }
 
@@ -17,6 +18,10 @@ pub fn text(settlement: Settlement) -> Text {
   for proration in settlement.prorations { sections.push(proration_section(proration)) }
   if settlement.seller_contribution is some(limited) {
     sections.push(contribution_section(limited))
+  }
+
+  if not settlement.paid_before.is_empty() {
+    sections.push(paid_before_section(settlement.paid_before))
   }
 
   sections.join("\n")
@@ -74,6 +79,15 @@ fn contribution_section(limited: Contribution) -> Text {
   rows.push(["  Credited to the buyer", dollars(limited.credited)])
   rows.push(["  Unused, and kept by the seller", dollars(limited.unused)])
   heading("Seller's contribution") + unicode.format_table(rows, [:left, :right])
+}
+
+fn paid_before_section(fees: [PaidFee]) -> Text {
+  var rows = List<List<Text>>()
+  for fee in fees {
+    rows.push(["  {fee.label}", dollars(fee.amount), "Paid by the {fee.by} to {fee.payee}"])
+  }
+
+  heading("Paid before the closing") + unicode.format_table(rows, [:left, :right])
 }
 
 // A table of one cell, so that a name can't add a line or a terminal's escape code.

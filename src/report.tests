@@ -126,3 +126,20 @@ test "a report leaves out the cap if there's none" {
 
     """)
 }
+
+test "a report ends with the fees that were paid before the closing" {
+  fees = `
+    "fees": [
+      {"label": "Appraisal", "payee": "Valley", "charge": {"flat": 600}, "paid_by": "buyer",
+       "paid_before": "buyer"},
+      {"label": "Survey", "payee": "Acme", "charge": {"flat": 1200}, "paid_by": "buyer",
+       "paid_before": "seller"}], "price"
+    `
+  expect report_of(sale.replace(`"price"`, fees)).ends_with("""
+
+    Paid before the closing
+      Appraisal    600.00  Paid by the buyer to Valley
+      Survey     1,200.00  Paid by the seller to Acme
+
+    """)
+}

@@ -22,7 +22,7 @@ pub table Firm | spelling: Str {
 }
 
 pub type Pricing = flat(Cents) | percent(Millionths) | scale(Card)
-pub data Cost { pricing: Pricing, kind: CostKind, paid_by: Payer, firm: Firm }
+pub data Cost { pricing: Pricing, kind: CostKind, paid_by: Payer, paid_before: Party?, firm: Firm }
 pub data Quote { per_day: Millionths, good_through: Offset, days_to_arrive: u8 }
 
 pub type Item =
@@ -104,7 +104,14 @@ fn Pricing.charge(self) -> Charge {
 }
 
 fn Cost.fee(self, label: Str) -> Fee {
-  Fee { label, payee: @firm.spelling, kind: @kind, charge: @pricing.charge(), paid_by: @paid_by }
+  Fee {
+    label,
+    payee: @firm.spelling,
+    kind: @kind,
+    charge: @pricing.charge(),
+    paid_by: @paid_by,
+    paid_before: @paid_before,
+  }
 }
 
 fn Quote.interest(self) -> Interest {
