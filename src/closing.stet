@@ -5,6 +5,7 @@ import unicode
 import ./bills { Bill, Proration }
 import ./contribution { Contribution, Offer }
 import ./costs { Fee, PaidFee, TransferTax }
+import ./coverage { Coverage }
 import ./days { DayCount, Handover }
 import ./dues
 import ./ledger { CostKind, Entry, Name, Party, Payment, Section, Statement, Total }
@@ -148,7 +149,9 @@ pub fn settle(sale: Sale) -> Settlement fails TooLarge {
 
   (prorations, bill_entries) = prorate_bills(sale)
   var entries = all_entries(sale, bill_entries)
-  seller_contribution = sale.seller_contribution.map(offer => offer.limit(sale.price, entries))
+  uncovered = Coverage.new(entries)
+  seller_contribution =
+    sale.seller_contribution.map(offer => offer.limit(sale.price, uncovered.room_for(offer.covers)))
   if seller_contribution is some(limited) { entries.push(limited.entry()) }
 
   prove every party: Party, section: Section {

@@ -43,34 +43,20 @@ pub spec fn Contribution.follows(self, offer: Offer, price: Amount) -> Bool {
     and @credited.units + @unused.units == @offered.units
 }
 
-// `entries` has to have all of the sale's costs.
-pub fn Offer.limit(self, price: Amount, entries: [Entry]) -> Contribution fails TooLarge {
-  claim if fails {
-    max(@amount.cents_on(price.units), ledger.tally(entries, :everything)) > Int.max_value()
-  }
-
+pub fn Offer.limit(self, price: Amount, allowed_costs: Amount) -> Contribution fails TooLarge {
+  claim if fails { @amount.cents_on(price.units) > Int.max_value() }
   claim if succeeds {
     result.follows(self, price)
       and result.offered == @amount.on(price)
-      and result.allowed_costs.units == ledger.costs_of(entries, :buyer, @covers)
+      and result.allowed_costs == allowed_costs
   }
 
   claim if succeeds { @is_within_cap(price, result.credited.units) }
 
   offered = @amount.on(price)
   cap = @cap.map(cap => cap.on(price))
-  allowed_costs = money.from_cents(entries.sum(entry => i128(@allowed_part(entry).units)))
   credited = min(min(offered, allowed_costs), cap else offered)
   Contribution { offered, cap, allowed_costs, credited, unused: offered - credited }
-}
-
-// Only what the buyer is charged counts, and not the seller's part of a split fee.
-fn Offer.allowed_part(self, entry: Entry) -> Amount {
-  if entry.section is :cost(kind) and @covers.has(kind) and entry.debit == :party(:buyer) {
-    entry.amount
-  } else {
-    0
-  }
 }
 
 // This rounds down, since a lender's limit can't be passed by even part of a cent.

@@ -82,10 +82,6 @@ pub spec fn Statement.owed_for(self, section: Section) -> Int {
   @lines.sum(line => if line.section == section { line.debit.units - line.credit.units } else { 0 })
 }
 
-pub spec fn costs_of(entries: [Entry], party: Party, kinds: [CostKind]) -> Int {
-  CostKind.all.sum(kind => if kinds.has(kind) { tally(entries, :part_of(party, kind)) } else { 0 })
-}
-
 // One of the sums that can be read from the books. A claim about every Total covers them all.
 pub spec type Total =
   | debits(Party, Section)  // A column of one section of a party's statement.
