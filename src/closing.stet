@@ -5,12 +5,13 @@ import unicode
 import ./bills { Bill, Proration }
 import ./contribution { Contribution, Offer }
 import ./costs { Fee, PaidFee, TransferTax }
-import ./coverage { Coverage }
+import ./credits { Credit, Grant, UnknownGiver }
 import ./days { DayCount, Handover }
 import ./dues
 import ./ledger { CostKind, Entry, Name, Party, Payment, Section, Statement, Total }
 import ./money { Amount, TooLarge }
 import ./payoffs { Payoff }
+import ./turns
 
 pub data Sale {
   property: Name,
@@ -27,6 +28,7 @@ pub data Sale {
   day_count: DayCount = :actual,
   closing_day_owner: Party = :buyer,
   seller_contribution: Offer? = none,
+  credits: List<Credit> = [],
 }
 
 pub data Deposit { label: Name = "Deposit", amount: Amount, held_by: Holder = :escrow }
@@ -45,15 +47,16 @@ pub data Settlement {
   payees: List<Payment>,
   prorations: List<Proration>,  // There's one for each of the sale's bills, in order.
   seller_contribution: Contribution?,
+  credits: List<Grant> = [],  // There's one for each of the sale's credits, in order.
   paid_before: List<PaidFee> = [],
 }
 
 pub Sale is Json
 pub Settlement is Json
 
-pub fn settle(sale: Sale) -> Settlement fails TooLarge {
-  // A sale is only refused if its amounts add up to more than 64 bits of cents.
-  claim if fails { dues.gross(sale) > Int.max_value() }
+pub fn settle(sale: Sale) -> Settlement fails TooLarge | UnknownGiver {
+  // A sale is only refused as too large if its amounts add up to more than 64 bits of cents.
+  claim if fails TooLarge(_) { dues.gross(sale) > Int.max_value() }
   claim never panics
 
   // The money that comes in equals the money that goes out.
@@ -147,15 +150,15 @@ pub fn settle(sale: Sale) -> Settlement fails TooLarge {
       and limited.allowed_costs.units == dues.buyers_costs(sale, offer.covers)
   }
 
+  credits.check_givers(sale)
   (prorations, bill_entries) = prorate_bills(sale)
   var entries = all_entries(sale, bill_entries)
-  uncovered = Coverage.new(entries)
-  seller_contribution =
-    sale.seller_contribution.map(offer => offer.limit(sale.price, uncovered.room_for(offer.covers)))
+  (seller_contribution, grants) = turns.take_all(sale, entries)
   if seller_contribution is some(limited) { entries.push(limited.entry()) }
+  entries.append(grants.map(grant => grant.entry()))
 
   prove every party: Party, section: Section {
-    if section is not :proration | :contribution {
+    if section is not :proration | :contribution | :credit {
       ledger.tally(entries, :debits(party, section)) == dues.of_sale(sale, :debits(party, section))
         and ledger.tally(entries, :credits(party, section))
           == dues.of_sale(sale, :credits(party, section))
@@ -172,11 +175,12 @@ pub fn settle(sale: Sale) -> Settlement fails TooLarge {
     payees: books.payees,
     prorations,
     seller_contribution,
+    credits: grants,
     paid_before: fees_paid_before(sale),
   }
 }
 
-// Lists everything but the contribution, in the order of a statement.
+// Lists everything but the contribution and the credits, in the order of a statement.
 fn all_entries(sale: Sale, bill_entries: [Entry]) -> List<Entry> fails TooLarge {
   proved require every entry in bill_entries { entry.section == :proration }
   claim if fails { dues.of_sale(sale, :everything) > Int.max_value() }

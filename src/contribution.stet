@@ -60,7 +60,7 @@ pub fn Offer.limit(self, price: Amount, allowed_costs: Amount) -> Contribution f
 }
 
 // This rounds down, since a lender's limit can't be passed by even part of a cent.
-fn Cap.on(self, price: Amount) -> Amount {
+pub fn Cap.on(self, price: Amount) -> Amount {
   value = min(price, @appraised_value else price)
   value.mul_div(@percent.units, money.Precise(100).units, :down) else never
 }

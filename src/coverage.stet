@@ -5,7 +5,7 @@
 // that can cover nothing outside it add up to no more than its costs. So this keeps what's left of
 // each set, of which there are 128.
 import ./ledger { CostKind, Entry }
-import ./money { Amount, TooLarge }
+import ./money { Amount }
 
 const kind_count = CostKind.all.size
 const set_count = 1 << kind_count
@@ -24,18 +24,19 @@ fn is_within(part: Kinds, whole: Kinds) -> Bool { (part & whole) == part }
 pub type Coverage { left: [Amount; set_count] }
 
 // `entries` has to have all of the sale's costs.
-pub fn Coverage.new(entries: [Entry]) -> Coverage fails TooLarge {
-  var by_kind: [i128; kind_count] = [0; kind_count]
+pub fn Coverage.new(entries: [Entry]) -> Coverage {
+  proved require ledger.tally(entries, :everything) <= Int.max_value()
+
+  var by_kind: [Amount; kind_count] = [0; kind_count]
   for entry in entries {
     if entry.section is :cost(kind) and entry.debit == :party(:buyer) {
-      by_kind[Int(kind)] += entry.amount.units
+      by_kind[Int(kind)] += entry.amount
     }
   }
 
   var left: [Amount; set_count] = [0; set_count]
   for set in 0..set_count {
-    cents = CostKind.all.sum(kind => if has(set, kind) { by_kind[Int(kind)] } else { 0 })
-    left[set] = money.from_cents(cents)
+    left[set] = CostKind.all.sum(kind => if has(set, kind) { by_kind[Int(kind)] } else { 0 })
   }
 
   Coverage { left }

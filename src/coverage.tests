@@ -2,13 +2,16 @@ import ./money { Usd }
 import ./spread_model { Spread }
 
 fn coverage_of(costs: [(CostKind, Amount)]) -> Coverage {
-  Coverage.new(costs.map(((kind, amount)) => Entry {
+  entries = costs.map(((kind, amount)) => Entry {
     section: :cost(kind),
     label: "Fee",
     amount,
     debit: :party(:buyer),
     credit: :outsider("Acme"),
-  }))
+  })
+
+  ledger.check_size(entries)
+  Coverage.new(entries)
 }
 
 test "earlier credits make way, even if one has to move for another to" {

@@ -8,10 +8,10 @@ import ./ledger { CostKind, Party, Section, Statement, Total, if_named }
 import ./money { Amount }
 import ./payoffs { Payoff }
 
-// Bills and the contribution have claims of their own.
+// Bills, the contribution and credits have claims of their own.
 pub spec fn is_shown(sale: Sale, party: Party, statement: Statement) -> Bool {
   every section: Section {
-    if section is not :proration | :contribution {
+    if section is not :proration | :contribution | :credit {
       statement.debits_for(section) == of_sale(sale, :debits(party, section))
         and statement.credits_for(section) == of_sale(sale, :credits(party, section))
     }

@@ -15,7 +15,16 @@ pub type Party = buyer | seller
 // An outsider who is debited sends money to the closing, and one who is credited is a payee.
 pub type Account = party(Party) | outsider(Name)
 
-pub type Section = price | deposit | loan | payoff | proration | cost(CostKind) | contribution
+pub type Section =
+  | price
+  | deposit
+  | loan
+  | payoff
+  | proration
+  | cost(CostKind)
+  | contribution
+  | credit
+
 pub type CostKind = loan | title | recording | transfer_tax | prepaid | commission | other
 
 // An entry that debits and credits the same party is in neither column of their statement.
@@ -177,9 +186,7 @@ pub fn balance(entries: [Entry], buyer_name: Name, seller_name: Name) -> Books f
 
   proof debits_equal_credits(entries)
 
-  // Every total below is a part of this one, so none of them can overflow.
-  _ = money.from_cents(entries.sum(entry => i128(entry.amount.units)))
-
+  check_size(entries)
   buyer = statement(entries, :buyer, buyer_name)
   seller = statement(entries, :seller, seller_name)
   receipts = payments(entries, :debit)
@@ -189,6 +196,27 @@ pub fn balance(entries: [Entry], buyer_name: Name, seller_name: Name) -> Books f
     + cash(buyer.name, buyer.receives, "Cash to buyer")
     + cash(seller.name, seller.receives, "Cash to seller")
   Books { buyer, seller, receipts, payees }
+}
+
+// Every other total of the entries is a part of this one, so then none of them can overflow.
+pub fn check_size(entries: [Entry]) fails TooLarge {
+  claim fails == (tally(entries, :everything) > Int.max_value())
+
+  _ = money.from_cents(entries.sum(entry => i128(entry.amount.units)))
+}
+
+// Its keys are from `unicode.name_key`.
+pub fn loans_by_lender(entries: [Entry]) -> Map<Text, Amount> {
+  proved require tally(entries, :everything) <= Int.max_value()
+
+  var by_name = Map<Text, Amount>()
+  for entry in entries {
+    if entry.section is :loan and entry.debit is :outsider(name) {
+      by_name.get_or_insert(unicode.name_key(name), 0) += entry.amount
+    }
+  }
+
+  by_name
 }
 
 type Side = debit | credit

@@ -125,6 +125,19 @@ test "any other day count is refused, on a sale and on a bill" with scenarios {
   })
 }
 
+test "a credit from a lender with no loan is refused" with scenarios {
+  items = `
+    , "loans": [{"lender": "Prairie Bank", "amount": 240000}], "credits": [
+      {"label": "Repairs", "from": "seller", "amount": {"flat": 1}, "covers": []},
+      {"label": "Rebate", "from": {"lender": "Prarie Bank"}, "amount": {"flat": 0}, "covers": []}]}
+    `
+  with_tool(() => {
+    expect run_with("}", items)
+      == refusal(`"credits[1].from": the lender "Prarie Bank" has no loan in the sale`)
+    expect run_with("}", items.replace("Prarie", " PRAIRIE").replace("240000", "0")).exit_code == 0
+  })
+}
+
 test "a name that prints as nothing is refused" with scenarios {
   invisible = each(`\u200e`, `\u200b`, ` \ufeff `)
   with_tool(() => {

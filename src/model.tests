@@ -7,12 +7,14 @@ import ./charge_model { cents_charged, nearest }
 import ./closing { Sale, Settlement }
 import ./contribution { Contribution, Offer }
 import ./costs { Fee, PaidFee }
+import ./credits { Credit, Giver, Grant, Limit }
 import ./days { DayCount, Period }
 import ./ledger { CostKind, Line, Party, Payment, Section, Statement }
 import ./money { Amount, TooLarge, Usd }
 import ./payoffs { Payoff }
 import ./report
 import ./samples { Sample }
+import ./spread_model { Spread }
 
 fn dollars(cents: i128) -> Amount { Usd.units(Int(cents)) }
 
@@ -49,10 +51,12 @@ fn proration_of(bill: Bill, sale: Sale) -> Proration {
   Proration { label: bill.label, amount: bill.amount, day_count, seller, buyer }
 }
 
+fn is_same(a: Str, b: Str) -> Bool { a.trim().equals_no_case_ascii(b.trim()) }
+
 fn add_payment(edit payments: List<Payment>, name: Str, amount: Amount, purpose: Str) {
   if amount == 0 { return }
   for edit payment in payments {
-    if not payment.name.trim().equals_no_case_ascii(name.trim()) { continue }
+    if not is_same(payment.name, name) { continue }
     payment.amount += amount
     payment.purposes.push(purpose)
     payment.purposes.dedup()
@@ -68,6 +72,7 @@ data Model {
   payees: List<Payment> = [],
   buyers_costs: List<(CostKind, Amount)> = [],
   paid_before: List<PaidFee> = [],
+  given: List<(Giver, Amount)> = [],
 }
 
 fn Model.debit(edit self, party: Party, section: Section, label: Str, amount: Amount) {
@@ -165,29 +170,80 @@ fn Model.add_fee(edit self, fee: Fee, basis: Usd) {
   }
 }
 
-fn Model.add_offer(edit self, offer: Offer, price: Amount) -> Contribution {
-  offered = dollars(cents_charged(offer.amount, price.units))
-  var allowed_costs: Amount = 0, cap: Amount? = none
-  for (kind, amount) in @buyers_costs {
-    if offer.covers.has(kind) { allowed_costs += amount }
+fn cap_of(sale: Sale) -> Amount? {
+  limit = try sale.seller_contribution?.cap
+  value = if limit.appraised_value is some(appraisal) and appraisal < sale.price {
+    appraisal
+  } else {
+    sale.price
   }
 
-  var credited = min(offered, allowed_costs)
-  if offer.cap is some(limit) {
-    value = if limit.appraised_value is some(appraisal) and appraisal < price {
-      appraisal
-    } else {
-      price
-    }
+  dollars(value.units * limit.percent.units / 100_000_000)
+}
 
-    most = dollars(value.units * limit.percent.units / 100_000_000)
-    cap = most
-    credited = min(credited, most)
-  }
-
+fn Model.add_offer(edit self, offer: Offer, sale: Sale, edit spread: Spread) -> Contribution {
+  offered = dollars(cents_charged(offer.amount, sale.price.units))
+  cap = cap_of(sale)
+  allowed_costs = spread.room_for(offer.covers)
+  credited = spread.place(offer.covers, min(offered, cap else offered))
+  @given.push((:seller, credited))
   @debit(:seller, :contribution, "Seller's contribution", credited)
   @credit(:buyer, :contribution, "Seller's contribution", credited)
   Contribution { offered, cap, allowed_costs, credited, unused: offered - credited }
+}
+
+fn Model.take_turn(edit self, credit: Credit, sale: Sale, edit spread: Spread) -> Grant {
+  var basis = sale.price
+  var limits: List<(Limit, Amount)> = [(:costs, spread.room_for(credit.covers))]
+  if credit.from is :lender(name) {
+    basis = sale.loans.filter(loan => is_same(loan.lender, name)).sum(loan => loan.amount)
+  } else if cap_of(sale) is some(cap) {
+    capped = @given.filter(((from, _)) => from is not :lender(_))
+    limits.push((:cap, cap - capped.sum(((_, amount)) => amount)))
+  }
+
+  offered = dollars(cents_charged(credit.amount, basis.units))
+  var credited = offered, limited_by: Limit? = none
+  for (limit, left) in limits {
+    if left >= credited { continue }
+    credited = left
+    limited_by = limit
+  }
+
+  _ = spread.place(credit.covers, credited)
+  @given.push((credit.from, credited))
+  Grant {
+    label: credit.label,
+    from: credit.from,
+    offered,
+    credited,
+    unused: offered - credited,
+    limited_by,
+  }
+}
+
+fn Model.add_credits(edit self, sale: Sale) -> (Contribution?, List<Grant>) {
+  var spread = Spread.new(@buyers_costs), taken = List<(Int, Grant)>()
+  for at, credit in sale.credits {
+    if credit.from is :lender(_) { taken.push((at, @take_turn(credit, sale, edit spread))) }
+  }
+
+  var limited: Contribution? = none
+  if sale.seller_contribution is some(offer) { limited = @add_offer(offer, sale, edit spread) }
+  for at, credit in sale.credits {
+    if credit.from is :seller { taken.push((at, @take_turn(credit, sale, edit spread))) }
+  }
+
+  grants = taken.sorted_by(((at, _)) => at).map(((_, grant)) => grant)
+  for grant in grants {
+    @credit(:buyer, :credit, grant.label, grant.credited)
+    match grant.from {
+      :lender(name) => add_payment(edit @receipts, name, grant.credited, grant.label)
+      :seller => @debit(:seller, :credit, grant.label, grant.credited)
+    }
+  }
+
+  (limited, grants)
 }
 
 // Adds up a party's lines, and lists their cash as a payment of its own.
@@ -235,11 +291,7 @@ fn settled_by_hand(sale: Sale) -> Settlement {
     model.add_fee(fee, max(sale.price - tax.exempt, 0))
   }
 
-  var seller_contribution: Contribution? = none
-  if sale.seller_contribution is some(offer) {
-    seller_contribution = model.add_offer(offer, sale.price)
-  }
-
+  (seller_contribution, grants) = model.add_credits(sale)
   buyer = model.close(:buyer, sale.buyer)
   seller = model.close(:seller, sale.seller)
   Settlement {
@@ -251,6 +303,7 @@ fn settled_by_hand(sale: Sale) -> Settlement {
     payees: model.payees,
     prorations,
     seller_contribution,
+    credits: grants,
     paid_before: model.paid_before,
   }
 }
@@ -260,7 +313,11 @@ test "every line, payment, proration and limit matches the model" (sample: Sampl
   expect closing.settle(sale) == settled_by_hand(sale)
 }
 
-test "any sale is settled and printed, or is refused as too large" (sale: Sale) {
+test "any sale is settled and printed, or is refused as too large" (drawn: Sale) {
+  // A drawn giver would seldom be in the sale, and then nothing else would be tried.
+  allowed = samples.givers(drawn)
+  var sale = drawn
+  for at in 0..sale.credits.size { sale.credits[at].from = allowed[at % allowed.size] }
   settlement = closing.settle(sale) catch TooLarge(_) { return }
   expect report.text(settlement).starts_with("Closing of ")
   expect json.decode_strict<closing.Settlement>(json.encode(settlement)) == settlement

@@ -6,6 +6,7 @@ import ./charges { Charge }
 import ./closing { Deposit, Holder, Loan, Sale }
 import ./contribution { Cap, Offer }
 import ./costs { Fee, Payer, TransferTax }
+import ./credits { Credit, Giver }
 import ./days { DayCount, Period }
 import ./ledger { CostKind, Party }
 import ./money { Amount, Percent, Precise, Usd }
@@ -35,6 +36,9 @@ pub type Item =
 
 pub data Promise { pricing: Pricing, covers: List<CostKind>, cap: Millionths?, appraisal: Cents? }
 
+// `giver` picks one of those who may give a credit in the sale.
+pub data Gift { giver: u8, is_shouted: Bool, pricing: Pricing, covers: List<CostKind> }
+
 pub data Sample {
   price: Cents,
   closing: Offset,
@@ -42,6 +46,7 @@ pub data Sample {
   day_count: DayCount,
   items: List<Item>,
   promise: Promise?,
+  gifts: List<Gift>,
 }
 
 // Each item has a label of its own, so that one can't pass for another.
@@ -58,7 +63,28 @@ pub fn Sample.sale(self) -> Sale {
   }
 
   for at, item in @items { add_item(edit sale, item, "Item {at}") }
+  for at, gift in @gifts {
+    allowed = givers(sale, gift.is_shouted)
+    from = allowed[gift.giver % allowed.size]
+    sale.credits.push(Credit {
+      label: "Credit {at}",
+      from,
+      amount: gift.pricing.charge(),
+      covers: gift.covers,
+    })
+  }
+
   sale
+}
+
+pub fn givers(sale: Sale, is_shouted: Bool = false) -> List<Giver> {
+  var found: List<Giver> = [:seller]
+  for loan in sale.loans { found.push(:lender(spelled(loan.lender, is_shouted))) }
+  found
+}
+
+fn spelled(name: Str, is_shouted: Bool) -> Text {
+  if is_shouted { name.upper_ascii() } else { name }
 }
 
 fn add_item(edit sale: Sale, item: Item, label: Str) {
