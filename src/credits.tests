@@ -4,6 +4,7 @@ import ./ledger { Line, Payment }
 import ./prairie { amounts, cash, offer }
 
 const bank = Giver.lender("Prairie Bank")
+const oak = Giver.agent("Oak Realty")
 
 fn credit(from: Giver, amount: Charge, covers: List<CostKind> = [:loan, :title]) -> Credit {
   Credit { label: "Credit", from, amount, covers }
@@ -72,4 +73,69 @@ test "a contribution of 0 caps the seller's credits, but not a lender's" {
 
   expect outcomes(settlement) == [(200, 0, none), (100, 100, :cap), (900, 0, none)]
   expect cash(settlement) == (63_300, 296_200)
+}
+
+test "the cap is shared by the contribution, the seller and then the agents" {
+  settlement = settle(Sale {
+    ..prairie.sale(),
+    credits: [credit(oak, :flat(1000)), credit(:seller, :flat(600)), credit(bank, :flat(500))],
+    seller_contribution: Offer { ..offer(2000), cap: Cap { percent: 1 } },
+  })
+
+  expect settlement.seller_contribution?.credited == 2000
+  expect outcomes(settlement) == [(400, 600, :cap), (600, 0, none), (500, 0, none)]
+  expect settlement.payees[3]
+    == Payment { name: "Oak Realty", amount: 2600, purposes: ["Commission", "Less Credit"] }
+  expect settlement.seller.lines[2]
+    == Line { section: :cost(:commission), label: "Commission", debit: 3000, credit: 0 }
+  expect settlement.buyer.lines.last_items(4).map(line => line.credit) == [2000, 400, 600, 500]
+  expect cash(settlement) == (61_000, 293_900)
+}
+
+test "an agent gives no more than their commission, however they're spelled" {
+  var sale = prairie.sale()
+  sale.credits = [credit(oak, :flat(2000)), credit(:agent("OAK REALTY"), :flat(2000))]
+  settlement = settle(sale)
+  expect outcomes(settlement) == [(2000, 0, none), (1000, 1000, :commission)]
+  expect settlement.payees.map(payee => payee.name)
+    == ["Prairie Bank", "Valley Appraisal", "Lake Title", "Sam"]
+  expect cash(settlement) == (61_500, 296_500)
+
+  sale.fees.push(Fee { label: "Sign", payee: "Oak Realty", charge: :flat(250), paid_by: :seller })
+  expect settle(sale).credits == settlement.credits
+  expect amounts(settle(sale).payees)[3] == "Oak Realty 250.00"
+}
+
+test "an agent who has already been paid has nothing to give" {
+  var sale = Sale { ..prairie.sale(), credits: [credit(oak, :flat(500))] }
+  for edit fee in sale.fees { fee.paid_before = :seller }
+  settlement = settle(sale)
+  expect outcomes(settlement) == [(0, 500, :commission)]
+  expect settlement.buyer.lines.last()
+    == Line { section: :cost(:title), label: "Title", debit: 1500, credit: 0 }
+  expect settlement.seller.lines[1..]
+    == [Line { section: :cost(:title), label: "Title", debit: 0, credit: 1500 }]
+  expect cash(settlement) == (64_500, 301_500)
+}
+
+// The `loan` costs, the cap and the commission are each $3,000.
+test "in a tie, the costs are named before the cap, and the cap before the commission" {
+  var sale = Sale {
+    ..prairie.sale(),
+    credits: [credit(oak, :flat(4000), [:loan])],
+    seller_contribution: Offer { ..offer(0), cap: Cap { percent: 1 } },
+  }
+
+  expect outcomes(settle(sale)) == [(3000, 1000, :costs)]
+  sale.credits[0].covers.push(:title)
+  expect outcomes(settle(sale)) == [(3000, 1000, :cap)]
+  sale.credits[0].amount = :flat(3000)
+  expect outcomes(settle(sale)) == [(3000, 0, none)]
+}
+
+test "a giver who has no loan or no commission in the sale is refused" {
+  var sale = Sale { ..prairie.sale(), credits: [credit(:lender("Prarie Bank"), :flat(1))] }
+  expect settle(sale) fails :lender(0, "Prarie Bank")
+  sale.credits[0].from = :agent("Lake Title")
+  expect settle(sale) fails :agent(0, "Lake Title")
 }

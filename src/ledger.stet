@@ -13,7 +13,8 @@ fn is_visible(char: Char) -> Bool {
 pub type Party = buyer | seller
 
 // An outsider who is debited sends money to the closing, and one who is credited is a payee.
-pub type Account = party(Party) | outsider(Name)
+// What's debited as `withheld` comes out of that payee's payment.
+pub type Account = party(Party) | outsider(Name) | withheld(Name)
 
 pub type Section =
   | price
@@ -29,6 +30,7 @@ pub type CostKind = loan | title | recording | transfer_tax | prepaid | commissi
 
 // An entry that debits and credits the same party is in neither column of their statement.
 pub data Entry { section: Section, label: Text, amount: Amount, debit: Account, credit: Account }
+  where credit is not :withheld(_)
 
 // One of `debit` and `credit` is zero.
 pub data Line { section: Section, label: Text, debit: Amount, credit: Amount }
@@ -99,6 +101,7 @@ pub spec type Total =
   | paid_before(Party, CostKind)  // What a party paid for one kind before the closing.
   | paid_to(Text)                 // What goes to the outsider whose name has this key.
   | sent_by(Text)
+  | withheld_from(Text)
   | everything
 
 pub spec fn Entry.toward(self, sum: Total) -> Int {
@@ -110,6 +113,7 @@ pub spec fn Entry.toward(self, sum: Total) -> Int {
     :paid_before(party, kind) => @credit == :party(party) and @section == :cost(kind)
     :paid_to(key) => @credit is :outsider(name) and unicode.name_key(name) == key
     :sent_by(key) => @debit is :outsider(name) and unicode.name_key(name) == key
+    :withheld_from(key) => @debit is :withheld(name) and unicode.name_key(name) == key
     :everything => true
   }
 
@@ -138,7 +142,15 @@ pub spec fn Statement.shows(self, entries: [Entry], party: Party) -> Bool {
     })
 }
 
+// No more is withheld from a payee than they're owed.
+pub spec fn can_withhold(entries: [Entry]) -> Bool {
+  every key: Text {
+    tally(entries, :withheld_from(key)) <= tally(entries, :paid_to(key))
+  }
+}
+
 pub fn balance(entries: [Entry], buyer_name: Name, seller_name: Name) -> Books fails TooLarge {
+  proved require can_withhold(entries)
   claim fails == (tally(entries, :everything) > Int.max_value())
 
   // The money that comes in equals the money that goes out.
@@ -189,10 +201,10 @@ pub fn balance(entries: [Entry], buyer_name: Name, seller_name: Name) -> Books f
   check_size(entries)
   buyer = statement(entries, :buyer, buyer_name)
   seller = statement(entries, :seller, seller_name)
-  receipts = payments(entries, :debit)
+  receipts = payments(entries, :debit).values()
     + cash(buyer.name, buyer.brings, "Cash from buyer")
     + cash(seller.name, seller.brings, "Cash from seller")
-  payees = payments(entries, :credit)
+  payees = less_withheld(payments(entries, :credit), entries)
     + cash(buyer.name, buyer.receives, "Cash to buyer")
     + cash(seller.name, seller.receives, "Cash to seller")
   Books { buyer, seller, receipts, payees }
@@ -212,6 +224,20 @@ pub fn loans_by_lender(entries: [Entry]) -> Map<Text, Amount> {
   var by_name = Map<Text, Amount>()
   for entry in entries {
     if entry.section is :loan and entry.debit is :outsider(name) {
+      by_name.get_or_insert(unicode.name_key(name), 0) += entry.amount
+    }
+  }
+
+  by_name
+}
+
+// The commissions that the closing pays, before anything is withheld.
+pub fn commissions_by_payee(entries: [Entry]) -> Map<Text, Amount> {
+  proved require tally(entries, :everything) <= Int.max_value()
+
+  var by_name = Map<Text, Amount>()
+  for entry in entries {
+    if entry.section is :cost(:commission) and entry.credit is :outsider(name) {
       by_name.get_or_insert(unicode.name_key(name), 0) += entry.amount
     }
   }
@@ -282,16 +308,16 @@ fn statement(entries: [Entry], party: Party, name: Name) -> Statement {
 }
 
 // Gathers one payment for each outsider on this side, under the first spelling of their name.
-fn payments(entries: [Entry], side: Side) -> List<Payment> {
+fn payments(entries: [Entry], side: Side) -> Map<Text, Payment> {
   proved require tally(entries, :everything) <= Int.max_value()
   claim never panics
-  claim total(result) == outside(entries, side)
-  claim every payment in result {
+  claim total(result.values()) == outside(entries, side)
+  claim every _, payment in result {
     payment.amount.units == outsider_total(entries, side, unicode.name_key(payment.name))
   }
 
   claim every key: Text {
-    total_named(result, key) == outsider_total(entries, side, key)
+    total_named(result.values(), key) == outsider_total(entries, side, key)
   }
 
   var by_name = Map<Text, Payment>()
@@ -312,12 +338,30 @@ fn payments(entries: [Entry], side: Side) -> List<Payment> {
     edit payment =
       by_name.get_or_insert(unicode.name_key(name), Payment { name, amount: 0, purposes: [] })
     payment.amount += entry.amount
-
-    // The two parts of a split fee are one purpose.
-    if payment.purposes.last() != entry.label { payment.purposes.push(entry.label) }
+    payment.add_purpose(entry.label)
   }
 
-  by_name.values()
+  by_name
+}
+
+// A payee who has nothing left isn't listed.
+fn less_withheld(take by_name: Map<Text, Payment>, entries: [Entry]) -> List<Payment> {
+  for entry in entries {
+    :withheld(name) = entry.debit else continue
+    if entry.amount == 0 { continue }
+    edit payment = by_name[unicode.name_key(name)]
+    payment.amount -= entry.amount
+    payment.add_purpose("Less {entry.label}")
+  }
+
+  var left = by_name.values()
+  left.retain(payment => payment.amount > 0)
+  left
+}
+
+// The two parts of a split fee are one purpose.
+fn Payment.add_purpose(edit self, purpose: Str) {
+  if @purposes.last() != purpose { @purposes.push(purpose) }
 }
 
 fn cash(name: Name, amount: Amount, purpose: Str) -> List<Payment> {

@@ -138,6 +138,18 @@ test "a credit from a lender with no loan is refused" with scenarios {
   })
 }
 
+test "a credit from an agent with no commission is refused" with scenarios {
+  items = `
+    , "fees": [{"label": "Title", "payee": "Lake Title", "kind": "title", "paid_by": "buyer",
+      "charge": {"flat": 2000}}], "credits": [
+      {"label": "Rebate", "from": {"agent": "Lake Title"}, "amount": {"flat": 1}, "covers": []}]}
+    `
+  with_tool(() => {
+    expect run_with("}", items)
+      == refusal(`"credits[0].from": the agent "Lake Title" isn't the payee of a commission fee`)
+  })
+}
+
 test "a name that prints as nothing is refused" with scenarios {
   invisible = each(`\u200e`, `\u200b`, ` \ufeff `)
   with_tool(() => {

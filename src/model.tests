@@ -13,7 +13,7 @@ import ./ledger { CostKind, Line, Party, Payment, Section, Statement }
 import ./money { Amount, TooLarge, Usd }
 import ./payoffs { Payoff }
 import ./report
-import ./samples { Sample }
+import ./samples { Contest, Sample }
 import ./spread_model { Spread }
 
 fn dollars(cents: i128) -> Amount { Usd.units(Int(cents)) }
@@ -72,6 +72,7 @@ data Model {
   payees: List<Payment> = [],
   buyers_costs: List<(CostKind, Amount)> = [],
   paid_before: List<PaidFee> = [],
+  commissions: List<(Text, Amount)> = [],  // Those that the closing pays.
   given: List<(Giver, Amount)> = [],
 }
 
@@ -153,6 +154,7 @@ fn Model.add_fee(edit self, fee: Fee, basis: Usd) {
     none => {
       @pay(:buyer, fee.payee, section, fee.label, dollars(cents - sellers))
       @pay(:seller, fee.payee, section, fee.label, dollars(sellers))
+      if fee.kind is :commission { @commissions.push((fee.payee, dollars(cents))) }
     }
     some(:buyer) => {
       @debit(:seller, section, fee.label, dollars(sellers))
@@ -202,6 +204,14 @@ fn Model.take_turn(edit self, credit: Credit, sale: Sale, edit spread: Spread) -
     limits.push((:cap, cap - capped.sum(((_, amount)) => amount)))
   }
 
+  if credit.from is :agent(name) {
+    earned = @commissions.filter(((payee, _)) => is_same(payee, name))
+    own = @given.filter(((from, _)) => from is :agent(other) and is_same(other, name))
+    limits.push(
+      (:commission, earned.sum(((_, amount)) => amount) - own.sum(((_, amount)) => amount))
+    )
+  }
+
   offered = dollars(cents_charged(credit.amount, basis.units))
   var credited = offered, limited_by: Limit? = none
   for (limit, left) in limits {
@@ -234,16 +244,32 @@ fn Model.add_credits(edit self, sale: Sale) -> (Contribution?, List<Grant>) {
     if credit.from is :seller { taken.push((at, @take_turn(credit, sale, edit spread))) }
   }
 
+  for at, credit in sale.credits {
+    if credit.from is :agent(_) { taken.push((at, @take_turn(credit, sale, edit spread))) }
+  }
+
   grants = taken.sorted_by(((at, _)) => at).map(((_, grant)) => grant)
   for grant in grants {
     @credit(:buyer, :credit, grant.label, grant.credited)
     match grant.from {
       :lender(name) => add_payment(edit @receipts, name, grant.credited, grant.label)
       :seller => @debit(:seller, :credit, grant.label, grant.credited)
+      :agent(name) => @pay_less(name, grant)
     }
   }
 
   (limited, grants)
+}
+
+fn Model.pay_less(edit self, agent: Str, grant: Grant) {
+  for edit payment in @payees {
+    if grant.credited == 0 or not is_same(payment.name, agent) { continue }
+    payment.amount -= grant.credited
+    payment.purposes.push("Less {grant.label}")
+    payment.purposes.dedup()
+  }
+
+  @payees.retain(payment => payment.amount > 0)
 }
 
 // Adds up a party's lines, and lists their cash as a payment of its own.
@@ -310,6 +336,11 @@ fn settled_by_hand(sale: Sale) -> Settlement {
 
 test "every line, payment, proration and limit matches the model" (sample: Sample) {
   sale = sample.sale()
+  expect closing.settle(sale) == settled_by_hand(sale)
+}
+
+test "credits that compete for a few dollars match the model" (contest: Contest) {
+  sale = contest.sale()
   expect closing.settle(sale) == settled_by_hand(sale)
 }
 

@@ -77,9 +77,60 @@ pub fn Sample.sale(self) -> Sale {
   sale
 }
 
+// A sale with so few dollars and kinds of cost that the credits' limits are often reached, and tie.
+pub data Contest {
+  fees: [(Few, Contested, Firm, Party?); 6],
+  offer: (Few, [Contested; 2], Few?)?,  // The last part is its cap.
+  gifts: [(u8, Few, [Contested; 2]); 5],
+}
+
+pub type Few = Int where 0 <= it <= 6
+
+pub table Contested | kind: CostKind {
+  loan              | :loan
+  title             | :title
+  commission        | :commission
+}
+
+pub fn Contest.sale(self) -> Sale {
+  var items: List<Item> = [:loan(100, :acme, [])]
+  for (dollars, contested, firm, paid_before) in @fees {
+    pricing = Pricing.flat(dollars * 100)
+    items.push(:fee(Cost { pricing, kind: contested.kind, paid_by: :buyer, paid_before, firm }))
+  }
+
+  promise = @offer.map(((dollars, kinds, cap)) => Promise {
+    pricing: :flat(dollars * 50),
+    covers: kinds.map(contested => contested.kind),
+    cap: cap.map(most => most * 1_000_000),
+    appraisal: none,
+  })
+
+  gifts = @gifts.map(((giver, dollars, kinds)) => Gift {
+    giver,
+    is_shouted: false,
+    pricing: :flat(dollars * 100),
+    covers: kinds.map(contested => contested.kind),
+  })
+
+  Sample {
+    price: 100_00,
+    closing: 0,
+    day_owner: :buyer,
+    day_count: :actual,
+    items,
+    promise,
+    gifts,
+  }.sale()
+}
+
 pub fn givers(sale: Sale, is_shouted: Bool = false) -> List<Giver> {
   var found: List<Giver> = [:seller]
   for loan in sale.loans { found.push(:lender(spelled(loan.lender, is_shouted))) }
+  for fee in sale.loans.flat_map(loan => loan.fees) + sale.fees {
+    if fee.kind is :commission { found.push(:agent(spelled(fee.payee, is_shouted))) }
+  }
+
   found
 }
 

@@ -8,27 +8,33 @@ import ./ledger { Entry }
 import ./money { Amount, TooLarge }
 
 // Each round has the credits of one sort of giver, in the order listed.
-type Round = lenders | seller
+type Round = lenders | seller | agents
 
 table round_of(giver: Giver) -> Round {
   :lender(_) => :lenders
   :seller    => :seller
+  :agent(_)  => :agents
 }
 
 // What's left of each limit.
-type Room { costs: Coverage, cap: Amount? }
+type Room { costs: Coverage, cap: Amount?, commissions: Map<Text, Amount> }
 
 // `entries` has to have all of the sale's loans and costs.
 pub fn take_all(sale: Sale, entries: [Entry]) -> (Contribution?, List<Grant>) fails TooLarge {
   ledger.check_size(entries)
   var grants = offers(sale, ledger.loans_by_lender(entries))
   cap = sale.seller_contribution?.cap.map(cap => cap.on(sale.price))
-  var room = Room { costs: Coverage.new(entries), cap }
+  var room = Room {
+    costs: Coverage.new(entries),
+    cap,
+    commissions: ledger.commissions_by_payee(entries),
+  }
 
   room.take_round(:lenders, sale.credits, edit grants)
   var limited: Contribution? = none
   if sale.seller_contribution is some(offer) { limited = room.contribute(offer, sale.price) }
   room.take_round(:seller, sale.credits, edit grants)
+  room.take_round(:agents, sale.credits, edit grants)
   (limited, grants)
 }
 
@@ -65,17 +71,29 @@ fn Room.take_round(edit self, round: Round, listed: [Credit], edit grants: List<
 fn Room.grant(edit self, credit: Credit, offered: Amount) -> Grant {
   costs = @costs.room_for(credit.covers)
   cap: Amount? = if credit.from is :lender(_) { none } else { @cap }
-  credited = min(min(offered, costs), cap else offered)
+  commission: Amount? = if credit.from is :agent(name) {
+    @commissions.get(unicode.name_key(name)) else 0
+  } else {
+    none
+  }
+
+  credited = min(min(offered, costs), min(cap else offered, commission else offered))
   limited_by: Limit? = if credited == offered {
     none
   } else if credited == costs {
     :costs
-  } else {
+  } else if credited == cap {
     :cap
+  } else {
+    :commission
   }
 
   @costs.cover(credit.covers, credited)
   if cap is some(left) { @cap = left - credited }
+  if credit.from is :agent(name) and commission is some(left) {
+    @commissions[unicode.name_key(name)] = left - credited
+  }
+
   Grant {
     label: credit.label,
     from: credit.from,
