@@ -185,9 +185,51 @@ test "--json prints all that the library returns" with scenarios {
   })
 }
 
-test "the example, which has every kind of item" with scenarios {
+test "the example with no credits and nothing paid before" with scenarios {
   with_tool(() => {
     expect run_command("", input: example.utf8_lossy())
       == CommandResult { stdout: example_report.utf8_lossy() }
+  })
+}
+
+test "a sale with no credits and nothing paid before has two empty lists" with scenarios {
+  with_tool(() => {
+    printed = run_command("--json sale.json").stdout
+    lists = ",\n  \"credits\": [],\n  \"paid_before\": []"
+    expect printed.ends_with("{lists}\n}\n")
+
+    // A settlement that was printed before there were such lists can still be read.
+    expect json.decode_strict<closing.Settlement>(printed.replace(lists, ""))
+      == json.decode_strict<closing.Settlement>(printed)
+  })
+}
+
+const credits_example: [u8] = embed "../examples/prairie-lane.json"
+const credits_report: [u8] = embed "../examples/prairie-lane.txt"
+
+test "the example with credits and fees paid before the closing" with scenarios {
+  with_tool(() => {
+    expect run_command("", input: credits_example.utf8_lossy())
+      == CommandResult { stdout: credits_report.utf8_lossy() }
+  })
+}
+
+test "--json has each credit and paid fee, with `limited_by` only if some is unused"
+    with scenarios {
+  with_tool(() => {
+    printed = run_command("--json", input: credits_example.utf8_lossy()).stdout
+    ending = `
+      "credits": [
+        {"label": "Agent's rebate", "from": {"agent": "Oak Realty"},
+         "offered": 1000.00, "credited": 400.00, "unused": 600.00, "limited_by": "cap"},
+        {"label": "Repair credit", "from": "seller",
+         "offered": 600.00, "credited": 600.00, "unused": 0.00},
+        {"label": "Lender's credit", "from": {"lender": "Prairie Bank"},
+         "offered": 1200.00, "credited": 1200.00, "unused": 0.00}],
+      "paid_before": [
+        {"label": "Appraisal", "payee": "Valley Appraisal", "by": "buyer", "amount": 600.00},
+        {"label": "Title", "payee": "Lake Title", "by": "seller", "amount": 2000.00}]}
+      `
+    expect printed.words().list().join("").ends_with(ending.words().list().join(""))
   })
 }

@@ -4,6 +4,7 @@ import ./bills { Proration, Share }
 import ./closing { Settlement }
 import ./contribution { Contribution }
 import ./costs { PaidFee }
+import ./credits { Grant }
 import ./ledger { Payment, Statement }
 import ./money { Usd }
 
@@ -20,6 +21,7 @@ pub fn text(settlement: Settlement) -> Text {
     sections.push(contribution_section(limited))
   }
 
+  if not settlement.credits.is_empty() { sections.push(credits_section(settlement.credits)) }
   if not settlement.paid_before.is_empty() {
     sections.push(paid_before_section(settlement.paid_before))
   }
@@ -79,6 +81,28 @@ fn contribution_section(limited: Contribution) -> Text {
   rows.push(["  Credited to the buyer", dollars(limited.credited)])
   rows.push(["  Unused, and kept by the seller", dollars(limited.unused)])
   heading("Seller's contribution") + unicode.format_table(rows, [:left, :right])
+}
+
+fn credits_section(grants: [Grant]) -> Text {
+  var rows: List<List<Text>> = [["", "From", "Offered", "Credited", "Unused", "Limited by"]]
+  for grant in grants {
+    giver: Text = match grant.from {
+      :lender(name) => "{name} (lender)"
+      :seller => "The seller"
+      :agent(name) => "{name} (agent)"
+    }
+
+    rows.push([
+      "  {grant.label}",
+      giver,
+      dollars(grant.offered),
+      dollars(grant.credited),
+      dollars(grant.unused),
+      grant.limited_by?.name else "",
+    ])
+  }
+
+  heading("Credits") + unicode.format_table(rows, [:left, :left, :right, :right, :right])
 }
 
 fn paid_before_section(fees: [PaidFee]) -> Text {
