@@ -5,12 +5,14 @@ import unicode
 import ./bills { Bill, Proration }
 import ./contribution { Contribution, Offer }
 import ./costs { Fee, PaidFee, TransferTax }
+import ./coverage { Kinds, set_of }
 import ./credits { Credit, Grant, UnknownGiver }
 import ./days { DayCount, Handover }
 import ./dues
 import ./ledger { CostKind, Entry, Name, Party, Payment, Section, Statement, Total }
 import ./money { Amount, TooLarge }
 import ./payoffs { Payoff }
+import ./pools
 import ./turns
 
 pub data Sale {
@@ -59,6 +61,9 @@ pub fn settle(sale: Sale) -> Settlement fails TooLarge | UnknownGiver {
   claim if fails TooLarge(_) { dues.gross(sale) > Int.max_value() }
   claim never panics
 
+  // A credit from a lender with no loan, or from an agent with no commission fee, is refused.
+  claim (fails UnknownGiver(_)) == not credits.are_givers_known(sale)
+
   // The money that comes in equals the money that goes out.
   claim if succeeds { ledger.total(result.receipts) == ledger.total(result.payees) }
 
@@ -74,20 +79,21 @@ pub fn settle(sale: Sale) -> Settlement fails TooLarge | UnknownGiver {
 
   claim if succeeds { result.buyer.adds_up() and result.seller.adds_up() }
 
-  // The price and each deposit, loan, payoff, fee and tax is on the right statement, once, in the
-  // right section and column. Those sections have nothing else.
-  claim if succeeds { dues.is_shown(sale, :buyer, result.buyer) }
-  claim if succeeds { dues.is_shown(sale, :seller, result.seller) }
+  // The price and each deposit, loan, payoff, fee, tax and credit is on the right statement, once,
+  // in the right section and column. Those sections have nothing else.
+  claim if succeeds { dues.is_shown(sale, result.credits, :buyer, result.buyer) }
+  claim if succeeds { dues.is_shown(sale, result.credits, :seller, result.seller) }
 
   // Counting what they paid before the closing, each party is charged just their agreed part.
   claim if succeeds { dues.is_charged_their_part(sale, :buyer, result.buyer) }
   claim if succeeds { dues.is_charged_their_part(sale, :seller, result.seller) }
 
-  // Each name is paid what the sale's items charge for it, and any cash that it's owed as a party.
+  // Each name is paid what the sale's items charge for it, less its credits as an agent, and any
+  // cash that it's owed as a party.
   claim if succeeds {
     every key: Text {
       ledger.total_named(result.payees, key)
-        == dues.to_payee(sale, key)
+        == dues.to_payee(sale, result.credits, key)
           + ledger.if_named(sale.buyer, key, result.buyer.receives.units)
           + ledger.if_named(sale.seller, key, result.seller.receives.units)
     }
@@ -96,17 +102,19 @@ pub fn settle(sale: Sale) -> Settlement fails TooLarge | UnknownGiver {
   // That comes as one payment, apart from a party's cash.
   claim if succeeds {
     every payee in result.payees {
-      payee.amount.units == dues.to_payee(sale, unicode.name_key(payee.name))
+      payee.amount.units == dues.to_payee(sale, result.credits, unicode.name_key(payee.name))
         or payee.name == sale.buyer and payee.amount == result.buyer.receives
         or payee.name == sale.seller and payee.amount == result.seller.receives
     }
   }
 
-  // Each lender sends their loans, the escrow account its deposits, and each party their cash.
+  // Each lender sends their loans and credits, the escrow account its deposits, and each party
+  // their cash.
   claim if succeeds {
     every key: Text {
       ledger.total_named(result.receipts, key)
         == dues.of_sale(sale, :sent_by(key))
+          + dues.of_grants(result.credits, :sent_by(key))
           + ledger.if_named(sale.buyer, key, result.buyer.brings.units)
           + ledger.if_named(sale.seller, key, result.seller.brings.units)
     }
@@ -133,7 +141,7 @@ pub fn settle(sale: Sale) -> Settlement fails TooLarge | UnknownGiver {
 
   // The seller never contributes more than the buyer's part of the allowed costs.
   claim if succeeds and sale.seller_contribution is some(offer) {
-    result.seller.owed_for(:contribution) <= dues.buyers_costs(sale, offer.covers)
+    result.seller.owed_for(:contribution) <= dues.buyers_costs(sale, set_of(offer.covers))
   }
 
   // Nor more than was offered, or than the cap.
@@ -142,27 +150,69 @@ pub fn settle(sale: Sale) -> Settlement fails TooLarge | UnknownGiver {
       and offer.is_within_cap(sale.price, result.seller.owed_for(:contribution))
   }
 
-  // Within those three limits, the buyer gets all of it.
+  // Within those limits, and what the lenders' credits leave of the costs, the buyer gets all of
+  // it.
   claim if succeeds
       and (sale.seller_contribution, result.seller_contribution) is (some(offer), some(limited)) {
     limited.follows(offer, sale.price)
       and limited.offered == offer.amount.on(sale.price)
-      and limited.allowed_costs.units == dues.buyers_costs(sale, offer.covers)
+      and pools.has_allowed_costs(sale, offer, limited, result.credits)
+  }
+
+  // Each credit gets as much of its offer as its limits leave at its turn.
+  claim if succeeds { pools.are_offered(sale, result.credits) }
+  claim if succeeds {
+    every at in 0..sale.credits.size {
+      pools.is_cut_fairly(sale, result.seller_contribution, result.credits, at)
+    }
+  }
+
+  // Whichever kinds are picked, the credits and the contribution that can cover only those never
+  // add up to more than the buyer's part of them.
+  claim if succeeds {
+    every set: Kinds {
+      pools.drawn_in_all(sale, result.seller_contribution, result.credits, :costs(set))
+        <= dues.buyers_costs(sale, set)
+    }
+  }
+
+  // The seller and the agents together never give more than the cap.
+  claim if succeeds and sale.seller_contribution is some(offer) {
+    offer.is_within_cap(
+      sale.price,
+      result.seller.owed_for(:contribution) + dues.capped(result.credits),
+    )
+  }
+
+  // An agent never gives more than the commission that the closing would pay them.
+  claim if succeeds {
+    every key: Text {
+      dues.of_grants(result.credits, :withheld_from(key)) <= dues.of_sale(sale, :commission_to(key))
+    }
   }
 
   credits.check_givers(sale)
   (prorations, bill_entries) = prorate_bills(sale)
   var entries = all_entries(sale, bill_entries)
   (seller_contribution, grants) = turns.take_all(sale, entries)
-  if seller_contribution is some(limited) { entries.push(limited.entry()) }
-  entries.append(grants.map(grant => grant.entry()))
+  proof pools.limits_hold(sale, seller_contribution, grants)
+  proof ledger.commissions_are_paid(entries)
+  entries = with_credits(entries, seller_contribution, grants)
+  proof dues.nothing_is_withheld(sale)
 
   prove every party: Party, section: Section {
-    if section is not :proration | :contribution | :credit {
-      ledger.tally(entries, :debits(party, section)) == dues.of_sale(sale, :debits(party, section))
+    if section is not :proration | :contribution {
+      ledger.tally(entries, :debits(party, section))
+          == dues.of_sale(sale, :debits(party, section))
+            + dues.of_grants(grants, :debits(party, section))
         and ledger.tally(entries, :credits(party, section))
           == dues.of_sale(sale, :credits(party, section))
+            + dues.of_grants(grants, :credits(party, section))
     }
+  }
+
+  prove every key: Text {
+    ledger.payable(entries, key) == dues.to_payee(sale, grants, key)
   }
 
   books = ledger.balance(entries, sale.buyer, sale.seller)
@@ -197,7 +247,54 @@ fn all_entries(sale: Sale, bill_entries: [Entry]) -> List<Entry> fails TooLarge 
     }
   }
 
-  purchase_entries(sale) + payoff_entries(sale) + bill_entries + cost_entries(sale)
+  claim if succeeds { turns.has_limits_of(result, sale) }
+  claim if succeeds {
+    every party: Party, kind: CostKind {
+      ledger.owed_for(result, party, :cost(kind)) + dues.of_sale(sale, :paid_before(party, kind))
+        == dues.of_sale(sale, :part_of(party, kind))
+    }
+  }
+
+  entries = purchase_entries(sale) + payoff_entries(sale) + bill_entries + cost_entries(sale)
+  proof dues.only_loans_are_lent(sale)
+  proof ledger.parts_are_owed_or_paid(entries)
+  prove every total: Total {
+    if total is :part_of(_, _) | :paid_before(_, _) | :lent_by(_) | :commission_to(_) {
+      ledger.tally(bill_entries, total) == 0
+    }
+  }
+
+  entries
+}
+
+fn with_credits(take entries: List<Entry>, limited: Contribution?, grants: [Grant]) -> List<Entry> {
+  spec contributed = (limited?.credited else 0).units
+
+  claim every total: Total {
+    ledger.tally(result, total)
+      == ledger.tally(old entries, total)
+        + dues.of_grants(grants, total)
+        + if limited is some(given) { given.entry().toward(total) } else { 0 }
+  }
+
+  claim every party: Party, section: Section {
+    if section is not :contribution | :credit {
+      ledger.owed_for(result, party, section) == ledger.owed_for(old entries, party, section)
+    }
+  }
+
+  claim ledger.owed_for(result, :seller, :contribution)
+    == ledger.owed_for(old entries, :seller, :contribution) + contributed
+  claim ledger.owed_for(result, :buyer, :contribution)
+    == ledger.owed_for(old entries, :buyer, :contribution) - contributed
+
+  if limited is some(given) { entries.push(given.entry()) }
+  granted = grants.map(grant => grant.entry())
+  prove every total: Total {
+    ledger.tally(granted, total) == dues.of_grants(grants, total)
+  }
+
+  entries + granted
 }
 
 // The price, and the money that has been put toward it.
@@ -283,6 +380,7 @@ fn prorate_bills(sale: Sale) -> (List<Proration>, List<Entry>) {
   claim every key: Text {
     ledger.tally(result.1, :paid_to(key)) == dues.bills_to(sale.bills, key)
       and ledger.tally(result.1, :sent_by(key)) == 0
+      and ledger.tally(result.1, :withheld_from(key)) == 0
   }
 
   handover = Handover { date: sale.closing_date, day_owner: sale.closing_day_owner }
@@ -292,6 +390,7 @@ fn prorate_bills(sale: Sale) -> (List<Proration>, List<Entry>) {
     invariant every key: Text {
       ledger.tally(entries, :paid_to(key)) == dues.bills_to(sale.bills[..at], key)
         and ledger.tally(entries, :sent_by(key)) == 0
+        and ledger.tally(entries, :withheld_from(key)) == 0
     }
 
     proration = bill.prorate(handover, sale.day_count)

@@ -29,6 +29,13 @@ spec fn Cap.comes_to(self, price: Amount, cents: Int) -> Bool {
   cents * 100_000_000 <= value * @percent.units < (cents + 1) * 100_000_000
 }
 
+// The one number that `comes_to` allows.
+pub spec fn Cap.cents_on(self, price: Amount) -> Int {
+  claim @comes_to(price, result)
+
+  (min(price.units, (@appraised_value else price).units) * @percent.units).floor_div(100_000_000)
+}
+
 // The offer and the cap are the contract's, and the credit is the least of the three limits.
 pub spec fn Contribution.follows(self, offer: Offer, price: Amount) -> Bool {
   is_cap_right = match (offer.cap, @cap) {
@@ -61,6 +68,8 @@ pub fn Offer.limit(self, price: Amount, allowed_costs: Amount) -> Contribution f
 
 // This rounds down, since a lender's limit can't be passed by even part of a cent.
 pub fn Cap.on(self, price: Amount) -> Amount {
+  claim result.units == @cents_on(price)
+
   value = min(price, @appraised_value else price)
   value.mul_div(@percent.units, money.Precise(100).units, :down) else never
 }

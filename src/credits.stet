@@ -3,7 +3,8 @@ import unicode
 import ./charges { Charge }
 import ./closing { Sale }
 import ./costs { Fee }
-import ./ledger { CostKind, Entry, Name }
+import ./dues
+import ./ledger { CostKind, Entry, Name, Total }
 import ./money { Amount }
 
 // A lender's is worked out on all of their loans, and any other on the price.
@@ -37,10 +38,41 @@ UnknownGiver is Shown {
   }
 }
 
+pub spec fn are_givers_known(sale: Sale) -> Bool {
+  every credit in sale.credits { is_known(sale, credit.from) }
+}
+
+spec fn is_known(sale: Sale, giver: Giver) -> Bool {
+  match giver {
+    :lender(name) => any loan in sale.loans {
+      unicode.name_key(loan.lender) == unicode.name_key(name)
+    }
+    :seller => true
+    :agent(name) => has_commission(sale.fees, unicode.name_key(name))
+      or any loan in sale.loans { has_commission(loan.fees, unicode.name_key(name)) }
+  }
+}
+
+spec fn has_commission(fees: [Fee], key: Text) -> Bool {
+  any fee in fees {
+    fee.kind is :commission and unicode.name_key(fee.payee) == key
+  }
+}
+
 pub fn check_givers(sale: Sale) fails UnknownGiver {
+  claim never panics
+  claim succeeds == are_givers_known(sale)
+
   lenders = Set.of(sale.loans.map(loan => unicode.name_key(loan.lender)))
   var agents = Set<Text>()
-  for loan in sale.loans { add_agents(edit agents, loan.fees) }
+  for at, loan in sale.loans {
+    invariant every key: Text {
+      agents.has(key) == any done in sale.loans[..at] { has_commission(done.fees, key) }
+    }
+
+    add_agents(edit agents, loan.fees)
+  }
+
   add_agents(edit agents, sale.fees)
   for at, credit in sale.credits {
     match credit.from {
@@ -53,12 +85,18 @@ pub fn check_givers(sale: Sale) fails UnknownGiver {
 
 // A commission that was paid before the closing still makes its payee an agent.
 fn add_agents(edit agents: Set<Text>, fees: [Fee]) {
+  claim every key: Text {
+    agents.has(key) == ((old agents).has(key) or has_commission(fees, key))
+  }
+
   for fee in fees {
     if fee.kind is :commission { agents.add(unicode.name_key(fee.payee)) }
   }
 }
 
 pub fn Grant.entry(self) -> Entry {
+  claim every total: Total { result.toward(total) == dues.of_grant(self, total) }
+
   debit: ledger.Account = match @from {
     :lender(name) => :outsider(name)
     :seller => :party(:seller)

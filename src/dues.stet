@@ -1,19 +1,24 @@
 // What each item of a sale adds to each total, in exact cents. `settle` is proved to agree with
 // this. It's worked out from the sale alone, and no code calls it.
 import time { Date, epoch_day }
+import unicode
 import ./bills { Bill }
 import ./closing { Deposit, Loan, Sale }
 import ./costs { Fee, Payer, TransferTax }
+import ./coverage { Kinds }
+import ./credits { Credit, Grant }
 import ./ledger { CostKind, Party, Section, Statement, Total, if_named }
 import ./money { Amount }
 import ./payoffs { Payoff }
 
-// Bills, the contribution and credits have claims of their own.
-pub spec fn is_shown(sale: Sale, party: Party, statement: Statement) -> Bool {
+// Bills and the contribution have claims of their own.
+pub spec fn is_shown(sale: Sale, grants: [Grant], party: Party, statement: Statement) -> Bool {
   every section: Section {
-    if section is not :proration | :contribution | :credit {
-      statement.debits_for(section) == of_sale(sale, :debits(party, section))
-        and statement.credits_for(section) == of_sale(sale, :credits(party, section))
+    if section is not :proration | :contribution {
+      statement.debits_for(section)
+          == of_sale(sale, :debits(party, section)) + of_grants(grants, :debits(party, section))
+        and statement.credits_for(section)
+          == of_sale(sale, :credits(party, section)) + of_grants(grants, :credits(party, section))
     }
   }
 }
@@ -25,14 +30,19 @@ pub spec fn is_charged_their_part(sale: Sale, party: Party, statement: Statement
   }
 }
 
-// All that the closing owes to the outsider whose name has this key.
-pub spec fn to_payee(sale: Sale, key: Text) -> Int {
-  of_sale(sale, :paid_to(key)) + bills_to(sale.bills, key)
+// All that the closing owes to the outsider whose name has this key, less their credits as an
+// agent.
+pub spec fn to_payee(sale: Sale, grants: [Grant], key: Text) -> Int {
+  of_sale(sale, :paid_to(key)) + bills_to(sale.bills, key) - of_grants(grants, :withheld_from(key))
 }
 
 // The buyer's agreed part of these kinds of cost, whoever paid it.
-pub spec fn buyers_costs(sale: Sale, kinds: [CostKind]) -> Int {
-  CostKind.all.sum(kind => if kinds.has(kind) { of_sale(sale, :part_of(:buyer, kind)) } else { 0 })
+pub spec fn buyers_costs(sale: Sale, set: Kinds) -> Int {
+  CostKind.all.sum(kind => if coverage.is_in(kind, set) {
+    of_sale(sale, :part_of(:buyer, kind))
+  } else {
+    0
+  })
 }
 
 pub spec fn bills_to(bills: [Bill], key: Str) -> Int { bills.sum(bill => bill_to(bill, key)) }
@@ -43,13 +53,55 @@ pub spec fn bill_to(bill: Bill, key: Str) -> Int {
 
 // The price and every deposit, loan, payoff, fee, tax, bill and offer, added up.
 pub spec fn gross(sale: Sale) -> Int {
-  offered = if sale.seller_contribution is some(offer) {
+  contribution = if sale.seller_contribution is some(offer) {
     offer.amount.cents_on(sale.price.units)
   } else {
     0
   }
 
-  of_sale(sale, :everything) + billed(sale.bills) + offered
+  of_sale(sale, :everything)
+    + billed(sale.bills)
+    + contribution
+    + sale.credits.sum(credit => offered(sale, credit))
+}
+
+pub spec fn offered(sale: Sale, credit: Credit) -> Int {
+  opaque
+
+  claim result >= 0
+
+  basis = if credit.from is :lender(name) {
+    lent_by(sale, unicode.name_key(name))
+  } else {
+    sale.price.units
+  }
+
+  credit.amount.cents_on(basis)
+}
+
+pub spec fn lent_by(sale: Sale, key: Text) -> Int {
+  claim result >= 0
+
+  sale.loans.sum(loan => of_loan(loan, :lent_by(key)))
+}
+
+pub spec fn of_grants(grants: [Grant], total: Total) -> Int {
+  grants.sum(grant => of_grant(grant, total))
+}
+
+pub spec fn of_grant(grant: Grant, total: Total) -> Int {
+  cents = grant.credited.units
+  match (total, grant.from) {
+    (:credits(:buyer, :credit) | :everything, _) | (:debits(:seller, :credit), :seller) => cents
+    (:sent_by(key), :lender(name)) | (:withheld_from(key), :agent(name)) =>
+      if_named(name, key, cents)
+    else => 0
+  }
+}
+
+// What the seller's and the agents' credits come to.
+pub spec fn capped(grants: [Grant]) -> Int {
+  grants.sum(grant => if grant.from is :seller | :agent(_) { grant.credited.units } else { 0 })
 }
 
 pub spec fn billed(bills: [Bill]) -> Int { bills.sum(bill => bill.amount.units) }
@@ -126,7 +178,7 @@ pub spec fn of_deposit(deposit: Deposit, total: Total) -> Int {
 pub spec fn of_loan(loan: Loan, total: Total) -> Int {
   match total {
     :credits(:buyer, :loan) | :everything => loan.amount.units
-    :sent_by(key) => if_named(loan.lender, key, loan.amount.units)
+    :sent_by(key) | :lent_by(key) => if_named(loan.lender, key, loan.amount.units)
     else => 0
   }
 }
@@ -195,7 +247,17 @@ spec fn of_cost(
     :credits(:seller, :cost(asked)) if asked == kind and paid_before == :seller => buyers_part
     :credits(:buyer, :cost(asked)) if asked == kind and paid_before == :buyer => sellers_part
     :paid_to(key) if paid_before is none => if_named(payee, key, cents)
+    :commission_to(key) if paid_before is none and kind is :commission =>
+      if_named(payee, key, cents)
     :everything => cents
     else => 0
   }
+}
+
+pub proof fn nothing_is_withheld(sale: Sale) {
+  claim every key: Text { of_sale(sale, :withheld_from(key)) == 0 }
+}
+
+pub proof fn only_loans_are_lent(sale: Sale) {
+  claim every key: Text { of_sale(sale, :lent_by(key)) == lent_by(sale, key) }
 }

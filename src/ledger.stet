@@ -102,6 +102,8 @@ pub spec type Total =
   | paid_to(Text)                 // What goes to the outsider whose name has this key.
   | sent_by(Text)
   | withheld_from(Text)
+  | lent_by(Text)
+  | commission_to(Text)
   | everything
 
 pub spec fn Entry.toward(self, sum: Total) -> Int {
@@ -114,6 +116,11 @@ pub spec fn Entry.toward(self, sum: Total) -> Int {
     :paid_to(key) => @credit is :outsider(name) and unicode.name_key(name) == key
     :sent_by(key) => @debit is :outsider(name) and unicode.name_key(name) == key
     :withheld_from(key) => @debit is :withheld(name) and unicode.name_key(name) == key
+    :lent_by(key) =>
+      @section is :loan and @debit is :outsider(name) and unicode.name_key(name) == key
+    :commission_to(key) => @section is :cost(:commission)
+      and @credit is :outsider(name)
+      and unicode.name_key(name) == key
     :everything => true
   }
 
@@ -142,11 +149,13 @@ pub spec fn Statement.shows(self, entries: [Entry], party: Party) -> Bool {
     })
 }
 
+pub spec fn payable(entries: [Entry], key: Text) -> Int {
+  tally(entries, :paid_to(key)) - tally(entries, :withheld_from(key))
+}
+
 // No more is withheld from a payee than they're owed.
 pub spec fn can_withhold(entries: [Entry]) -> Bool {
-  every key: Text {
-    tally(entries, :withheld_from(key)) <= tally(entries, :paid_to(key))
-  }
+  every key: Text { payable(entries, key) >= 0 }
 }
 
 pub fn balance(entries: [Entry], buyer_name: Name, seller_name: Name) -> Books fails TooLarge {
@@ -168,10 +177,11 @@ pub fn balance(entries: [Entry], buyer_name: Name, seller_name: Name) -> Books f
       and result.seller.shows(entries, :seller)
   }
 
-  // A payee gets the total of the entries in their name, or is a party who is owed that cash.
+  // A payee gets the entries in their name less what's withheld, or is a party who is owed that
+  // cash.
   claim if succeeds {
     every payee in result.payees {
-      payee.amount.units == tally(entries, :paid_to(unicode.name_key(payee.name)))
+      payee.amount.units == payable(entries, unicode.name_key(payee.name))
         or payee.name == buyer_name and payee.amount == result.buyer.receives
         or payee.name == seller_name and payee.amount == result.seller.receives
     }
@@ -181,7 +191,7 @@ pub fn balance(entries: [Entry], buyer_name: Name, seller_name: Name) -> Books f
   claim if succeeds {
     every key: Text {
       total_named(result.payees, key)
-        == tally(entries, :paid_to(key))
+        == payable(entries, key)
           + if_named(buyer_name, key, result.buyer.receives.units)
           + if_named(seller_name, key, result.seller.receives.units)
     }
@@ -220,9 +230,22 @@ pub fn check_size(entries: [Entry]) fails TooLarge {
 // Its keys are from `unicode.name_key`.
 pub fn loans_by_lender(entries: [Entry]) -> Map<Text, Amount> {
   proved require tally(entries, :everything) <= Int.max_value()
+  claim never panics
+  claim every key: Text {
+    (result.get(key) else 0).units == tally(entries, :lent_by(key))
+  }
 
   var by_name = Map<Text, Amount>()
-  for entry in entries {
+  for at, entry in entries {
+    invariant every key: Text {
+      (by_name.get(key) else 0).units == tally(entries[..at], :lent_by(key))
+    }
+
+    invariant every key: Text {
+      (by_name.get(key) else 0).units <= tally(entries[..at], :everything)
+    }
+
+    prove tally(entries[..at], :everything) + entry.amount.units <= tally(entries, :everything)
     if entry.section is :loan and entry.debit is :outsider(name) {
       by_name.get_or_insert(unicode.name_key(name), 0) += entry.amount
     }
@@ -234,9 +257,22 @@ pub fn loans_by_lender(entries: [Entry]) -> Map<Text, Amount> {
 // The commissions that the closing pays, before anything is withheld.
 pub fn commissions_by_payee(entries: [Entry]) -> Map<Text, Amount> {
   proved require tally(entries, :everything) <= Int.max_value()
+  claim never panics
+  claim every key: Text {
+    (result.get(key) else 0).units == tally(entries, :commission_to(key))
+  }
 
   var by_name = Map<Text, Amount>()
-  for entry in entries {
+  for at, entry in entries {
+    invariant every key: Text {
+      (by_name.get(key) else 0).units == tally(entries[..at], :commission_to(key))
+    }
+
+    invariant every key: Text {
+      (by_name.get(key) else 0).units <= tally(entries[..at], :everything)
+    }
+
+    prove tally(entries[..at], :everything) + entry.amount.units <= tally(entries, :everything)
     if entry.section is :cost(:commission) and entry.credit is :outsider(name) {
       by_name.get_or_insert(unicode.name_key(name), 0) += entry.amount
     }
@@ -271,6 +307,10 @@ spec fn Entry.outside(self, side: Side) -> Int {
 
 spec fn outside(entries: [Entry], side: Side) -> Int { entries.sum(entry => entry.outside(side)) }
 
+spec fn withheld(entries: [Entry]) -> Int {
+  entries.sum(entry => if entry.debit is :withheld(_) { entry.amount.units } else { 0 })
+}
+
 spec fn outsider_total(entries: [Entry], side: Side, key: Text) -> Int {
   tally(entries, if side is :debit { :sent_by(key) } else { :paid_to(key) })
 }
@@ -281,9 +321,22 @@ pub proof fn tallies_add(first: [Entry], second: [Entry]) {
   }
 }
 
+pub proof fn commissions_are_paid(entries: [Entry]) {
+  claim every key: Text {
+    tally(entries, :commission_to(key)) <= tally(entries, :paid_to(key))
+  }
+}
+
+pub proof fn parts_are_owed_or_paid(entries: [Entry]) {
+  claim every party: Party, kind: CostKind {
+    owed_for(entries, party, :cost(kind)) + tally(entries, :paid_before(party, kind))
+      == tally(entries, :part_of(party, kind))
+  }
+}
+
 proof fn debits_equal_credits(entries: [Entry]) {
   claim owed(entries, :buyer) + owed(entries, :seller) + outside(entries, :debit)
-    == outside(entries, :credit)
+    == outside(entries, :credit) - withheld(entries)
 }
 
 fn statement(entries: [Entry], party: Party, name: Name) -> Statement {
@@ -312,8 +365,9 @@ fn payments(entries: [Entry], side: Side) -> Map<Text, Payment> {
   proved require tally(entries, :everything) <= Int.max_value()
   claim never panics
   claim total(result.values()) == outside(entries, side)
-  claim every _, payment in result {
-    payment.amount.units == outsider_total(entries, side, unicode.name_key(payment.name))
+  claim every key, payment in result { key == unicode.name_key(payment.name) }
+  claim every key: Text {
+    (result.get(key)?.amount else 0).units == outsider_total(entries, side, key)
   }
 
   claim every key: Text {
@@ -344,19 +398,58 @@ fn payments(entries: [Entry], side: Side) -> Map<Text, Payment> {
   by_name
 }
 
-// A payee who has nothing left isn't listed.
 fn less_withheld(take by_name: Map<Text, Payment>, entries: [Entry]) -> List<Payment> {
-  for entry in entries {
+  proved require can_withhold(entries)
+  proved require every key, payment in by_name { key == unicode.name_key(payment.name) }
+  proved require every key: Text {
+    (by_name.get(key)?.amount else 0).units == tally(entries, :paid_to(key))
+  }
+
+  proved require every key: Text {
+    total_named(by_name.values(), key) == tally(entries, :paid_to(key))
+  }
+
+  claim never panics
+  claim total(result) == total((old by_name).values()) - withheld(entries)
+  claim every payment in result {
+    payment.amount.units == payable(entries, unicode.name_key(payment.name))
+  }
+
+  claim every key: Text { total_named(result, key) == payable(entries, key) }
+
+  for at, entry in entries {
+    invariant total(by_name.values()) == total((old by_name).values()) - withheld(entries[..at])
+    invariant every key, payment in by_name { key == unicode.name_key(payment.name) }
+    invariant every key: Text {
+      (by_name.get(key)?.amount else 0).units
+        == tally(entries, :paid_to(key)) - tally(entries[..at], :withheld_from(key))
+    }
+
+    invariant every key: Text {
+      total_named(by_name.values(), key)
+        == tally(entries, :paid_to(key)) - tally(entries[..at], :withheld_from(key))
+    }
+
     :withheld(name) = entry.debit else continue
     if entry.amount == 0 { continue }
+    spec theirs = Total.withheld_from(unicode.name_key(name))
+    prove tally(entries[..at], theirs) + entry.amount.units <= tally(entries, theirs)
+    prove payable(entries, unicode.name_key(name)) >= 0
     edit payment = by_name[unicode.name_key(name)]
     payment.amount -= entry.amount
     payment.add_purpose("Less {entry.label}")
   }
 
-  var left = by_name.values()
-  left.retain(payment => payment.amount > 0)
-  left
+  without_zeros(by_name.values())
+}
+
+fn without_zeros(take listed: List<Payment>) -> List<Payment> {
+  claim total(result) == total(old listed)
+  claim every key: Text { total_named(result, key) == total_named(old listed, key) }
+  claim every payment in result { (old listed).has(payment) }
+
+  listed.retain(payment => payment.amount > 0)
+  listed
 }
 
 // The two parts of a split fee are one purpose.

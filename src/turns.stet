@@ -2,10 +2,12 @@
 import unicode
 import ./closing { Sale }
 import ./contribution { Contribution, Offer }
-import ./coverage { Coverage }
+import ./coverage { Coverage, Kinds, is_confined }
 import ./credits { Credit, Giver, Grant, Limit }
-import ./ledger { Entry }
+import ./dues
+import ./ledger { CostKind, Entry }
 import ./money { Amount, TooLarge }
+import ./pools { Pool }
 
 // Each round has the credits of one sort of giver, in the order listed.
 type Round = lenders | seller | agents
@@ -19,29 +21,77 @@ table round_of(giver: Giver) -> Round {
 // What's left of each limit.
 type Room { costs: Coverage, cap: Amount?, commissions: Map<Text, Amount> }
 
-// `entries` has to have all of the sale's loans and costs.
+// Says that the entries have all of the sale's loans and costs.
+pub spec fn has_limits_of(entries: [Entry], sale: Sale) -> Bool {
+  (every kind: CostKind {
+    ledger.tally(entries, :part_of(:buyer, kind)) == dues.of_sale(sale, :part_of(:buyer, kind))
+  })
+    and (every key: Text {
+      ledger.tally(entries, :commission_to(key)) == dues.of_sale(sale, :commission_to(key))
+    })
+    and (every key: Text {
+      ledger.tally(entries, :lent_by(key)) == dues.lent_by(sale, key)
+    })
+}
+
 pub fn take_all(sale: Sale, entries: [Entry]) -> (Contribution?, List<Grant>) fails TooLarge {
-  ledger.check_size(entries)
-  var grants = offers(sale, ledger.loans_by_lender(entries))
-  cap = sale.seller_contribution?.cap.map(cap => cap.on(sale.price))
-  var room = Room {
-    costs: Coverage.new(entries),
-    cap,
-    commissions: ledger.commissions_by_payee(entries),
+  proved require has_limits_of(entries, sale)
+  claim never panics
+  claim if fails {
+    max(ledger.tally(entries, :everything), dues.gross(sale)) > Int.max_value()
   }
 
-  room.take_round(:lenders, sale.credits, edit grants)
+  claim if succeeds { (result.0 is none) == (sale.seller_contribution is none) }
+  claim if succeeds and (sale.seller_contribution, result.0) is (some(offer), some(limited)) {
+    limited.follows(offer, sale.price)
+      and limited.offered == offer.amount.on(sale.price)
+      and pools.has_allowed_costs(sale, offer, limited, result.1)
+  }
+
+  claim if succeeds { pools.are_offered(sale, result.1) }
+  claim if succeeds {
+    every at in 0..sale.credits.size { pools.is_cut_fairly(sale, result.0, result.1, at) }
+  }
+
+  claim if succeeds { pools.none_is_overdrawn(sale, result.0, result.1) }
+
+  ledger.check_size(entries)
+  var grants = offers(sale, ledger.loans_by_lender(entries))
+  var room = Room.new(sale, entries)
   var limited: Contribution? = none
-  if sale.seller_contribution is some(offer) { limited = room.contribute(offer, sale.price) }
-  room.take_round(:seller, sale.credits, edit grants)
-  room.take_round(:agents, sale.credits, edit grants)
+
+  proof pools.begin_full(sale, grants)
+  room.take_round(:lenders, sale, proof_only(limited), edit grants)
+  spec lenders = grants
+  if sale.seller_contribution is some(offer) {
+    given = room.contribute(sale, offer)
+    prove pools.has_allowed_costs(sale, offer, given, lenders)
+    limited = given
+  }
+
+  proof pools.contribution_takes_its_turn(sale, limited, grants)
+  room.take_round(:seller, sale, proof_only(limited), edit grants)
+  room.take_round(:agents, sale, proof_only(limited), edit grants)
+  proof pools.allowed_costs_stay(sale, limited, lenders, grants)
+  proof pools.all_have_drawn(sale, limited, grants)
   (limited, grants)
 }
 
 // Each credit has nothing until its turn.
 fn offers(sale: Sale, loans: Map<Text, Amount>) -> List<Grant> fails TooLarge {
+  proved require every key: Text { (loans.get(key) else 0).units == dues.lent_by(sale, key) }
+  claim never panics
+  claim if fails {
+    sale.credits.sum(credit => dues.offered(sale, credit)) > Int.max_value()
+  }
+
+  claim if succeeds { pools.are_offered(sale, result) }
+
   var grants = List<Grant>()
-  for credit in sale.credits {
+  for at, credit in sale.credits {
+    invariant grants.size == at
+    invariant every done in 0..at { pools.is_offered(sale, sale.credits[done], grants[done]) }
+
     basis = if credit.from is :lender(name) {
       loans.get(unicode.name_key(name)) else 0
     } else {
@@ -62,13 +112,72 @@ fn offers(sale: Sale, loans: Map<Text, Amount>) -> List<Grant> fails TooLarge {
   grants
 }
 
-fn Room.take_round(edit self, round: Round, listed: [Credit], edit grants: List<Grant>) {
-  for at, credit in listed {
-    if round_of(credit.from) == round { grants[at] = @grant(credit, grants[at].offered) }
+fn Room.new(sale: Sale, entries: [Entry]) -> Room {
+  proved require has_limits_of(entries, sale), ledger.tally(entries, :everything) <= Int.max_value()
+  claim never panics
+  claim result.is_for(sale)
+  claim every pool: Pool { result.left_of(pool) == pools.size(sale, pool) }
+
+  prove every set: Kinds {
+    coverage.costs_in(entries, set) == dues.buyers_costs(sale, set)
+  }
+
+  Room {
+    costs: Coverage.new(entries),
+    cap: sale.seller_contribution?.cap.map(cap => cap.on(sale.price)),
+    commissions: ledger.commissions_by_payee(entries),
   }
 }
 
-fn Room.grant(edit self, credit: Credit, offered: Amount) -> Grant {
+fn Room.take_round(
+  edit self,
+  round: Round,
+  sale: Sale,
+  limited: ProofOnly<Contribution?>,
+  edit grants: List<Grant>,
+) {
+  spec first = first_turn(sale, round)
+
+  proved require @is_at(first, sale, limited, grants)
+  claim never panics
+  claim @is_at(first + sale.credits.size, sale, limited, grants)
+  claim pools.agree_before(sale, old grants, grants, first)
+
+  for at, credit in sale.credits {
+    invariant @is_at(first + at, sale, limited, grants)
+    invariant pools.agree_before(sale, old grants, grants, first)
+
+    spec before = grants
+    if round_of(credit.from) == round {
+      grants[at] = @grant(proof_only(sale), credit, grants[at].offered)
+    }
+
+    proof pools.earlier_turns_stand(sale, limited, before, grants, first + at)
+    proof pools.credit_takes_its_turn(sale, limited, grants, first, at)
+    prove every pool: Pool {
+      @left_of(pool) == pools.left(sale, limited, grants, pool, first + at + 1)
+    }
+
+    prove if round_of(credit.from) == round { pools.is_cut_fairly(sale, limited, grants, at) } by {
+      explains_fairly(self, sale, limited, grants, at)
+    }
+  }
+}
+
+fn Room.grant(edit self, sale: ProofOnly<Sale>, credit: Credit, offered: Amount) -> Grant {
+  proved require @is_for(sale), offered.units == dues.offered(sale, credit)
+  claim never panics
+  claim @is_for(sale) and pools.is_offered(sale, credit, result) and @explains(credit, result)
+  claim every pool: Pool {
+    @left_of(pool)
+      == (old self).left_of(pool)
+        - if pools.draws_on(sale, credit.from, credit.covers, pool) {
+          result.credited.units
+        } else {
+          0
+        }
+  }
+
   costs = @costs.room_for(credit.covers)
   cap: Amount? = if credit.from is :lender(_) { none } else { @cap }
   commission: Amount? = if credit.from is :agent(name) {
@@ -105,9 +214,95 @@ fn Room.grant(edit self, credit: Credit, offered: Amount) -> Grant {
 }
 
 // The contribution is the first to count toward the cap, so it has all of it.
-fn Room.contribute(edit self, offer: Offer, price: Amount) -> Contribution fails TooLarge {
-  limited = offer.limit(price, @costs.room_for(offer.covers))
+fn Room.contribute(edit self, sale: Sale, offer: Offer) -> Contribution fails TooLarge {
+  proved require sale.seller_contribution == offer,
+    @is_for(sale),
+    @left_of(:cap) == pools.size(sale, :cap)
+  claim never panics
+  claim if fails { offer.amount.cents_on(sale.price.units) > Int.max_value() }
+  claim if succeeds {
+    @is_for(sale)
+      and result.follows(offer, sale.price)
+      and result.offered == offer.amount.on(sale.price)
+  }
+
+  claim if succeeds {
+    every set: Kinds {
+      if is_confined(offer.covers, set) {
+        result.allowed_costs.units <= (old self).left_of(:costs(set))
+      }
+    }
+  }
+
+  claim if succeeds {
+    any set: Kinds {
+      is_confined(offer.covers, set)
+        and result.allowed_costs.units == (old self).left_of(:costs(set))
+    }
+  }
+
+  claim if succeeds {
+    every pool: Pool {
+      @left_of(pool) == (old self).left_of(pool) - pools.contributed(sale, result, pool)
+    }
+  }
+
+  limited = offer.limit(sale.price, @costs.room_for(offer.covers))
   @costs.cover(offer.covers, limited.credited)
   if @cap is some(left) { @cap = left - limited.credited }
   limited
+}
+
+spec fn first_turn(sale: Sale, round: Round) -> Int {
+  match round {
+    :lenders => 0
+    :seller => sale.credits.size + 1
+    :agents => 2 * sale.credits.size + 1
+  }
+}
+
+spec fn Room.is_for(self, sale: Sale) -> Bool { (@cap is not none) == pools.has_cap(sale) }
+
+spec fn Room.left_of(self, pool: Pool) -> Int {
+  claim result >= 0
+
+  match pool {
+    :costs(set) => @costs.left_of(set)
+    :cap => (@cap else 0).units
+    :commission(key) => (@commissions.get(key) else 0).units
+  }
+}
+
+// Says that every turn before this one has been taken fairly, and that this is what they left.
+spec fn Room.is_at(self, turn: Int, sale: Sale, limited: Contribution?, grants: [Grant]) -> Bool {
+  @is_for(sale)
+    and pools.are_offered(sale, grants)
+    and pools.is_fair_before(sale, limited, grants, turn)
+    and every pool: Pool {
+      @left_of(pool) == pools.left(sale, limited, grants, pool, turn)
+    }
+}
+
+// Says that the grant names the first of its limits that has nothing left.
+spec fn Room.explains(self, credit: Credit, grant: Grant) -> Bool {
+  opaque
+
+  pools.names_its_limit(
+    grant,
+    any set: Kinds {
+      is_confined(credit.covers, set) and @left_of(:costs(set)) == 0
+    },
+    credit.from is not :lender(_) and @cap == 0,
+    credit.from is :agent(name) and @left_of(:commission(unicode.name_key(name))) == 0,
+  )
+}
+
+proof fn explains_fairly(room: Room, sale: Sale, limited: Contribution?, grants: [Grant], at: Int) {
+  require 0 <= at < sale.credits.size, grants.size == sale.credits.size
+  require room.is_for(sale), room.explains(sale.credits[at], grants[at])
+  require every pool: Pool {
+    room.left_of(pool) == pools.left(sale, limited, grants, pool, pools.turn_of(sale, at) + 1)
+  }
+
+  claim pools.is_cut_fairly(sale, limited, grants, at)
 }
