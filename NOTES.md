@@ -54,7 +54,8 @@ There are none.
   payee an agent even if it's for nothing, is a loan's fee or is the buyer's to pay.
 - A credit from an unknown lender or agent is refused even if it offers nothing. The message names
   the first such credit.
-- A credit that gets nothing adds no purpose to a receipt or a payment.
+- A credit that gets nothing adds no purpose to a receipt or a payment. Two in a row with the same
+  label are one purpose, as two such fees are.
 - A credit may cover a fee that the buyer has already paid, even if the buyer then gets cash back.
 - Only a fee can be paid before the closing, so `paid_before` on a transfer tax is refused.
 - A payoff's interest includes the day that the money arrives. A quote that's good past that day is

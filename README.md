@@ -1,7 +1,8 @@
 # Home sale closing statement
 
-A library that turns a sale's price, deposits, loans, payoffs, fees, transfer taxes and shared bills
-into the buyer's statement, the seller's statement and a list of payees. A small command drives it.
+A library that turns a sale's price, deposits, loans, payoffs, fees, transfer taxes, shared bills and
+credits into the buyer's statement, the seller's statement and a list of payees. A small command
+drives it.
 
 ## The command
 
@@ -9,14 +10,16 @@ into the buyer's statement, the seller's statement and a list of payees. A small
     tmp/main examples/elm-street.json
     tmp/main --json < examples/elm-street.json
 
-[That sale](examples/elm-street.json) has every kind of item, and
-[this](examples/elm-street.txt) is what it prints. The command exits with 1 for a mistake in the
-sale, 2 for a wrong option or a file that can't be read, and 3 if the output was lost.
+[That sale](examples/elm-street.json) has most kinds of item, and
+[this](examples/elm-street.txt) is what it prints. [Another](examples/prairie-lane.json) has credits
+and fees paid before the closing, and prints [this](examples/prairie-lane.txt). The command exits
+with 1 for a mistake in the sale, 2 for a wrong option or a file that can't be read, and 3 if the
+output was lost.
 
 ## The library
 
-Call `settle` in src/closing.stet. It fails only with `TooLarge`, if the amounts don't fit in 64
-bits of cents. From a file in src/:
+Call `settle` in src/closing.stet. It fails with `TooLarge`, if the amounts don't fit in 64 bits of
+cents, or with `UnknownGiver`, if a credit's lender or agent isn't in the sale. From a file in src/:
 
 ```stet
 import time
@@ -49,14 +52,19 @@ unknown one is refused. Amounts are dollars with up to two places, and rates hav
 | [`deposits`] | Each has `amount`, [`label`] and [`held_by`]: `"escrow"` (the default) or `"seller"` |
 | [`loans`] | Each has `lender`, `amount` and [`fees`], which are worked out on that loan |
 | [`payoffs`] | Each has `payee`, `balance` and [`interest`]: `good_through`, `per_day` and [`days_to_arrive`] after the closing |
-| [`fees`] | Each has `label`, `payee`, `charge`, `paid_by` and [`kind`], and is worked out on the price |
+| [`fees`] | Each has `label`, `payee`, `charge`, `paid_by`, [`kind`] and [`paid_before`], and is worked out on the price |
 | [`transfer_taxes`] | Each has `label`, `payee`, `charge`, `paid_by` and [`exempt`], the part of the price that isn't taxed |
 | [`bills`] | Each has `label`, `amount`, `period` (`first` and `last`, both included), `paid_by` and [`day_count`] |
 | [`day_count`] | `"actual"` (the default), `"365"`, which skips February 29, or `"360"`, where each month has 30 days. Here and on a bill, the numbers may be typed without quotes. `--json` prints them in quotes |
 | [`closing_day_owner`] | `"buyer"` (the default) or `"seller"` |
 | [`seller_contribution`] | `amount` (a charge on the price), `covers` (a list of kinds) and [`cap`]: a `percent` of the price, or of a lower [`appraised_value`] |
+| [`credits`] | Each has `label`, `from`, `amount` (a charge) and `covers` (a list of kinds). See [Credits](#credits) |
 
 - A fee or a tax is **paid by** `"buyer"`, `"seller"` or both, as in `{"seller_percent": 50}`.
+- A fee is **paid before** the closing by `"buyer"` or `"seller"` if that party has already paid all
+  of it. `paid_by` still says whose cost it is. The closing pays its payee nothing, and the other
+  party's part is debited to them and credited to the payer. Credits and the contribution may still
+  cover the buyer's part. The settlement's `paid_before` has each one's `label`, `payee`, `by` and `amount`.
 - A bill is **paid by** `"buyer"` or `"seller"` if that party has paid or will pay all of it
   outside the closing. With `{"closing_to": "County"}`, the closing pays it.
 - **`exempt`** only lowers the price that a tax is worked out on, so a flat tax, a base or a minimum
@@ -84,10 +92,37 @@ In a marginal scale, type "from $100,001" or "over $100,000" as `"from": 100000`
 applies to what's above that. Do so for the first bracket too: it may begin anywhere, so `100001`
 isn't refused there, but the charging would begin a dollar late.
 
+## Credits
+
+| `from` | It's worked out on | It comes from |
+|-|-|-|
+| `{"lender": NAME}` | That lender's loans, added together | The lender, in their one receipt |
+| `"seller"` | The price | A debit to the seller |
+| `{"agent": NAME}` | The price | That name's one payment. The statements still charge the whole commission |
+
+Names match as payees' do. A lender must have a loan in the sale, and an agent must be the payee of a
+`commission` fee, or the sale is refused.
+
+Credits take turns: the lenders', the seller's contribution, the seller's, and then the agents'. Like
+ones go in the order listed. Each gets as much of its offer as these limits allow:
+
+- **`costs`.** It covers only the buyer's part of the kinds that it lists, and no dollar is covered
+  twice. Earlier credits keep their amounts, but are spread over their own kinds in whatever way
+  leaves it the most. The contribution reports this limit as its `allowed_costs`.
+- **`cap`.** The contribution's cap limits the total of the contribution and the seller's and agents'
+  credits. A cap with no contribution is typed as a contribution of 0:
+  `"seller_contribution": {"amount": {"flat": 0}, "covers": [], "cap": {"percent": 3}}`.
+- **`commission`.** An agent's credits together can't pass the `commission` fees that the closing
+  would pay them, so one that was paid before doesn't count.
+
+The settlement's `credits` has each one's `label`, `from`, `offered`, `credited` and `unused`, which
+the giver keeps. If any is unused, `limited_by` names the limit, and the first of those above in a tie.
+
 ## What's proved
 
-`settle` never panics, and only refuses a sale whose price, deposits, loans, payoffs, fees, taxes,
-bills and offer add up to more than 64 bits of cents. For every settlement that it returns:
+`settle` never panics. It refuses a credit from a lender with no loan or an agent with no commission
+fee. Otherwise it only refuses a sale whose price, deposits, loans, payoffs, fees, taxes, bills and
+offers add up to more than 64 bits of cents. For every settlement that it returns:
 
 - **The books.** The money in equals the money out, to the cent. Each party's cash is what the lines
   of their statement add up to.
@@ -99,9 +134,12 @@ bills and offer add up to more than 64 bits of cents. For every settlement that 
   their agreed part of it, once. Below its first bracket, a scale charges only its base, within its
   minimum and maximum. With `round_up`, it charges only for whole steps, each at one rate, and never
   at the rate of a bracket that the amount didn't reach.
-- **Payees.** Each gets one payment, of exactly the payoffs, fees, taxes and bills that the sale has
-  in their name. Nobody else is paid, apart from the parties' cash. Each lender sends their loans,
-  and the escrow account the deposits that it holds.
+- **Fees paid before the closing.** The closing doesn't pay one again. The other party's part is
+  debited to them and credited to the payer, whose own part is in neither column. Counting what they
+  paid before, each party is charged exactly their agreed part of each kind of cost.
+- **Payees.** Each gets one payment, of exactly the payoffs, unpaid fees, taxes and bills that the
+  sale has in their name, less their credits as an agent. Nobody else is paid, apart from the parties'
+  cash. Each lender sends their loans and credits, and the escrow account the deposits that it holds.
 - **Bills.** Every day of a bill is in the share of the party who owns the house that day, and not in
   the other's. The shares add up to the bill, and are in proportion to the days, to the nearest cent.
   The days are counted by the bill's method, or else the sale's, and each method counts them as
@@ -109,17 +147,28 @@ bills and offer add up to more than 64 bits of cents. For every settlement that 
 - **Credit for bills.** Counting the bills that they pay outside the closing, each party pays exactly
   the total of their own shares. So whoever pays for the other's days is credited for them.
 - **The seller's contribution** is the same on both statements. It's the least of the offer, the cap,
-  and what the buyer's statement charges for the kinds of cost that it covers. The cap is its percent
-  of the price, or of a lower appraisal, rounded down. The rest of the offer is reported as unused.
+  and what the lenders' credits leave of the buyer's part of the kinds of cost that it covers. The cap
+  is its percent of the price, or of a lower appraisal, rounded down. The rest of the offer is
+  reported as unused.
+- **Credits.** Each offer is worked out on the lender's loans or the price, and what's reported as
+  credited goes from its giver to the buyer. Whichever kinds of cost you pick, the credits and the
+  contribution that can cover only those add up to no more than the buyer's part of them. The seller
+  and the agents together never give more than the cap, nor an agent more than their commission. A
+  credit is only cut if its turn leaves nothing of one of those limits, and `limited_by` names the
+  first such limit.
 
 The claims are at the top of `settle`, and src/dues.stet says what they expect of each item.
-Those about a scale's steps and its first bracket are on `Charge.on`, in src/charges.stet.
+src/pools.stet does that for the credits' turns and limits. The claims about a scale's steps and its
+first bracket are on `Charge.on`, in src/charges.stet.
 
 ### Where the proofs stop
 
 - They're about totals: each column of each section of a statement, with a section for each kind of
   cost, and each name that's paid. For bills and the contribution, they're about a section's debits
   less its credits. How a total is broken into lines is only tested.
+- "No dollar is covered twice" is proved as the limit above on every set of kinds. That this holds
+  exactly when the credits can be spread over the costs is Hall's theorem, which is only tested here,
+  against a model that puts every cent on a kind of cost (src/spread_model.tests).
 - They begin at a `Sale` and end at a `Settlement`, so they don't cover the command.
 - Two names are one payee if Stet's `unicode.name_key` says so. The proofs take that function's
   answer as given, and assume that it doesn't panic.
@@ -137,6 +186,8 @@ command reports a mistake, and code that builds such a value panics before `sett
 - The statements' separate lines, with their labels and order, each payment's purposes, that nothing
   is listed for a zero amount, and that each sender has one receipt. Generated sales, with every
   kind of item and term, are compared in full with a separate, slow model (src/model.tests).
+- The settlement's `paid_before` list, against the same model, and which credit a refusal names.
 - That a scale is refused for its steps only if two brackets would share one.
 - Reading JSON, the text and JSON that are printed, the exit codes, and that none of those crashes.
-- Size: a sale with 100,000 fees and 100,000 bills goes through the built program (test/large.sh).
+- Size: a sale with 100,000 fees and 100,000 bills goes through the built program (test/large.sh),
+  and so does one with 90,000 credits (test/many_credits.sh).
