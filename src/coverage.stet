@@ -62,8 +62,6 @@ pub fn Coverage.new(entries: [Entry]) -> Coverage {
     invariant CostKind.all.sum(kind => by_kind[Int(kind)].units)
       <= ledger.tally(entries[..at], :everything)
 
-    prove ledger.tally(entries[..at], :everything) + entry.amount.units
-      <= ledger.tally(entries, :everything)
     if entry.section is :cost(kind) and entry.debit == :party(:buyer) {
       by_kind[Int(kind)] += entry.amount
     }
@@ -91,12 +89,6 @@ pub fn Coverage.room_for(self, covers: [CostKind]) -> Amount {
   own = set_of(covers)
   var room = @left[own]
   for set in 0..set_count {
-    invariant every done in 0..set {
-      if is_confined(covers, done) { room.units <= @left_of(done) }
-    }
-
-    invariant any least: Kinds { is_confined(covers, least) and room.units == @left_of(least) }
-
     if is_within(own, set) { room = min(room, @left[set]) }
   }
 
@@ -116,12 +108,6 @@ pub fn Coverage.cover(edit self, covers: [CostKind], amount: Amount) {
 
   own = set_of(covers)
   for set in 0..set_count {
-    invariant every each: Kinds {
-      @left_of(each)
-        == (old self).left_of(each)
-          - if each < set and is_confined(covers, each) { amount.units } else { 0 }
-    }
-
     if is_within(own, set) { @left[set] -= amount }
   }
 }

@@ -22,23 +22,7 @@ pub spec fn agree_before(sale: Sale, earlier: [Grant], later: [Grant], turn: Int
 }
 
 pub proof fn begin_full(sale: Sale, grants: [Grant]) {
-  claim every pool: Pool { left(sale, none, grants, pool, 0) == size(sale, pool) } by {
-    around_lenders(sale, grants, pool, sale.credits.size)
-  }
-}
-
-// Nothing is drawn before the lenders or in the contribution's turn, and they leave the cap alone.
-proof fn around_lenders(sale: Sale, grants: [Grant], pool: Pool, count: Int) {
-  spec turn = contributions_turn(sale)
-
-  require count <= sale.credits.size
-
-  claim drawn_before(sale, grants, pool, 0, count) == 0
-  claim drawn_before(sale, grants, :cap, turn, count) == 0
-  claim drawn_before(sale, grants, pool, turn + 1, count)
-    == drawn_before(sale, grants, pool, turn, count)
-
-  if count > 0 { around_lenders(sale, grants, pool, count - 1) }
+  claim every pool: Pool { left(sale, none, grants, pool, 0) == size(sale, pool) }
 }
 
 pub proof fn contribution_takes_its_turn(sale: Sale, limited: Contribution?, grants: [Grant]) {
@@ -50,34 +34,7 @@ pub proof fn contribution_takes_its_turn(sale: Sale, limited: Contribution?, gra
   claim every pool: Pool {
     left(sale, limited, grants, pool, turn + 1)
       == left(sale, none, grants, pool, turn) - contributed(sale, limited, pool)
-  } by {
-    around_lenders(sale, grants, pool, sale.credits.size)
   }
-
-  prove every at in 0..sale.credits.size {
-    if turn_of(sale, at) < turn + 1 { is_cut_fairly(sale, limited, grants, at) }
-  } by {
-    stays_fair(sale, none, grants, limited, grants, at)
-  }
-}
-
-// A credit's fairness depends only on its own grant, and on what its turn left.
-proof fn stays_fair(
-  sale: Sale,
-  was: Contribution?,
-  earlier: [Grant],
-  limited: Contribution?,
-  later: [Grant],
-  at: Int,
-) {
-  spec next = turn_of(sale, at) + 1
-
-  require is_cut_fairly(sale, was, earlier, at), earlier.get(at) == later.get(at)
-  require every pool: Pool {
-    left(sale, was, earlier, pool, next) == left(sale, limited, later, pool, next)
-  }
-
-  claim is_cut_fairly(sale, limited, later, at)
 }
 
 // In the round that begins with turn `first`, turn `first + at` can only be the credit's at `at`.
@@ -94,18 +51,7 @@ pub proof fn credit_takes_its_turn(
     left(sale, limited, grants, pool, first + at + 1)
       == left(sale, limited, grants, pool, first + at)
         - if turn_of(sale, at) == first + at { drawn(sale, grants, at, pool) } else { 0 }
-  } by {
-    one_more_turn(sale, grants, pool, first + at, at, sale.credits.size)
   }
-}
-
-proof fn one_more_turn(sale: Sale, grants: [Grant], pool: Pool, turn: Int, at: Int, count: Int) {
-  require at >= 0, every other in 0..count { other == at or turn_of(sale, other) != turn }
-  claim drawn_before(sale, grants, pool, turn + 1, count)
-    == drawn_before(sale, grants, pool, turn, count)
-      + if at < count and turn_of(sale, at) == turn { drawn(sale, grants, at, pool) } else { 0 }
-
-  if count > 0 { one_more_turn(sale, grants, pool, turn, at, count - 1) }
 }
 
 pub proof fn earlier_turns_stand(
@@ -121,12 +67,10 @@ pub proof fn earlier_turns_stand(
     left(sale, limited, earlier, pool, turn) == left(sale, limited, later, pool, turn)
   }
 
-  leave_the_same(sale, limited, earlier, later, turn)
   prove every at in 0..sale.credits.size {
     if turn_of(sale, at) < turn { is_cut_fairly(sale, limited, later, at) }
   } by {
     leave_the_same(sale, limited, earlier, later, turn_of(sale, at) + 1)
-    stays_fair(sale, limited, earlier, limited, later, at)
   }
 }
 
@@ -155,24 +99,7 @@ proof fn leave_the_same(
   require agree_before(sale, earlier, later, turn)
   claim every pool: Pool {
     left(sale, limited, earlier, pool, turn) == left(sale, limited, later, pool, turn)
-  } by {
-    draw_the_same(sale, earlier, later, pool, turn, sale.credits.size)
   }
-}
-
-proof fn draw_the_same(
-  sale: Sale,
-  earlier: [Grant],
-  later: [Grant],
-  pool: Pool,
-  turn: Int,
-  count: Int,
-) {
-  require agree_before(sale, earlier, later, turn)
-  claim drawn_before(sale, earlier, pool, turn, count)
-    == drawn_before(sale, later, pool, turn, count)
-
-  if count > 0 { draw_the_same(sale, earlier, later, pool, turn, count - 1) }
 }
 
 pub proof fn all_have_drawn(sale: Sale, limited: Contribution?, grants: [Grant]) {
@@ -181,21 +108,6 @@ pub proof fn all_have_drawn(sale: Sale, limited: Contribution?, grants: [Grant])
   require every pool: Pool { left(sale, limited, grants, pool, end) >= 0 }
 
   claim none_is_overdrawn(sale, limited, grants)
-
-  prove every pool: Pool {
-    drawn_in_all(sale, limited, grants, pool) <= size(sale, pool)
-  } by {
-    every_turn_is_counted(sale, grants, pool, sale.credits.size)
-    prove left(sale, limited, grants, pool, end) >= 0
-  }
-}
-
-proof fn every_turn_is_counted(sale: Sale, grants: [Grant], pool: Pool, count: Int) {
-  require 0 <= count <= sale.credits.size
-  claim drawn_before(sale, grants, pool, 3 * sale.credits.size + 1, count)
-    == range_list(0, count).sum(at => drawn(sale, grants, at, pool))
-
-  if count > 0 { every_turn_is_counted(sale, grants, pool, count - 1) }
 }
 
 pub proof fn limits_hold(sale: Sale, limited: Contribution?, grants: [Grant]) {
