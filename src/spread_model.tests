@@ -1,7 +1,7 @@
 // A model of how credits cover costs. Unlike the library, it puts every cent of every credit on a
 // cost, and moves earlier credits out of a later one's way.
 import ./ledger { CostKind }
-import ./money { Amount }
+import ./money { Amount, Usd }
 
 data Placed { covers: List<CostKind>, on_kind: List<Amount> }
 
@@ -20,15 +20,16 @@ pub fn Spread.room_for(self, covers: [CostKind]) -> Amount {
   trial.place(covers, @uncovered.sum())
 }
 
-// Places as much of a new credit as it can, and returns how much that was.
+// Places as much of a new credit as it can, and returns how much that was. Large pieces go first,
+// or a stray cent could be moved back and forth once for each cent that's placed.
 pub fn Spread.place(edit self, covers: [CostKind], amount: Amount) -> Amount {
-  var on_kind = nothing_by_kind()
-  for kind in covers {
-    loop {
-      var tried = List<CostKind>()
-      freed = @free(kind, amount - on_kind.sum(), edit tried)
-      if freed == 0 { break }
-      on_kind[Int(kind)] += freed
+  var on_kind = nothing_by_kind(), piece = amount
+  while piece > 0 {
+    var tried = List<CostKind>()
+    if on_kind.sum() + piece <= amount and @free(covers, piece, edit tried) is some(kind) {
+      on_kind[Int(kind)] += piece
+    } else {
+      piece = Usd.units(piece.units / 2)
     }
   }
 
@@ -36,25 +37,29 @@ pub fn Spread.place(edit self, covers: [CostKind], amount: Amount) -> Amount {
   on_kind.sum()
 }
 
-// Frees up to `wanted` of a kind: what's uncovered, or else what some credit can cover elsewhere.
-fn Spread.free(edit self, kind: CostKind, wanted: Amount, edit tried: List<CostKind>) -> Amount {
-  if wanted == 0 or tried.has(kind) { return 0 }
-  tried.push(kind)
-  uncovered = min(wanted, @uncovered[Int(kind)])
-  if uncovered > 0 {
-    @uncovered[Int(kind)] -= uncovered
-    return uncovered
-  }
+// Frees a piece of one of the kinds: one that's uncovered, or else whose credit can go elsewhere.
+fn Spread.free(
+  edit self,
+  kinds: [CostKind],
+  piece: Amount,
+  edit tried: List<CostKind>,
+) -> CostKind? {
+  for kind in kinds {
+    if tried.has(kind) { continue }
+    tried.push(kind)
+    if @uncovered[Int(kind)] >= piece {
+      @uncovered[Int(kind)] -= piece
+      return kind
+    }
 
-  for at in 0..@credits.size {
-    for other in copy @credits[at].covers {
-      moved = @free(other, min(wanted, @credits[at].on_kind[Int(kind)]), edit tried)
-      if moved == 0 { continue }
-      @credits[at].on_kind[Int(kind)] -= moved
-      @credits[at].on_kind[Int(other)] += moved
-      return moved
+    for at in 0..@credits.size {
+      if @credits[at].on_kind[Int(kind)] < piece { continue }
+      moved_to = @free(@credits[at].covers, piece, edit tried) else continue
+      @credits[at].on_kind[Int(kind)] -= piece
+      @credits[at].on_kind[Int(moved_to)] += piece
+      return kind
     }
   }
 
-  0
+  none
 }
