@@ -2,14 +2,20 @@
 
 ## Open questions about the spec
 
-There are none.
+- **What if a net-funded lender's fees come to more than it sends,** as on a credit line with nothing
+  drawn? A wire can't be negative, so for now it keeps back all of its one receipt, its other loans
+  and its credits included, and the closing pays it the rest.
+- **What if that lender also gives a credit as an agent, out of a commission that it would keep
+  back?** Cutting the credit would break rule 12, and a payment can't be negative. So for now the
+  credit comes out of whatever else that name is paid, and the lender keeps back less by any shortfall.
 
 ## Rules that must always hold
 
 1. The money that comes in equals the money that goes out, to the cent.
 2. I bring or receive exactly what the lines of my statement add up to, and each payee gets exactly
    what the two statements charge for them, less the credits that they give as an agent. A fee that
-   was paid before the closing is owed to the party who paid it, and not to its payee.
+   was paid before the closing is owed to the party who paid it, and not to its payee. What a lender
+   keeps back counts as paid to it.
 3. Every day of a shared bill is either mine or the other party's, never both and never neither,
    and our two shares add up to the bill.
 4. If I paid for the other party's days, I get the credit. I never pay for days that aren't mine.
@@ -22,9 +28,11 @@ There are none.
 9. No dollar of my costs is covered twice, or by a credit or a contribution that may not cover it,
    and no credit is cut while its limits leave room.
 10. The seller and the agents together never give more than the cap, nor an agent more than the
-    commission that the closing would pay them.
+    commission that the closing would pay them, counting any that they keep back as a lender.
 11. A fee is paid once, and counting what we paid before the closing, each of us is charged exactly
     our agreed part.
+12. Neither party's statement or cash changes because a loan is net funded.
+13. A lender keeps back only its own fees on a loan that's net funded.
 
 ## Other rules that a user would notice
 
@@ -64,7 +72,12 @@ There are none.
 - Payees go by spelling. Names that differ only in case, or in spaces at either end, get one payment,
   as do namesakes, and "Weiß" and "Weiss". A doubled space, a no-break space or an invisible mark
   inside a name makes two.
-- What a lender sends isn't netted against what it's paid, and a party's cash is always a payment of
-  its own.
+- Only its own fees on a net-funded loan are netted against what a lender sends, and a party's cash is
+  always a payment of its own.
+- A fee that was paid before the closing isn't kept back, since it would then be paid twice.
+- A lender that can't keep back all of its fees keeps them in the statements' order. A fee that's
+  kept in part is a purpose of both its receipt and its payment, whichever isn't for nothing.
+- A fee of which nothing is kept back adds no "Less " purpose, and two that are kept back in a row
+  with the same label add one.
 - A line or a payment for nothing is left out.
 - A name or a label is blank, and so refused, if it has only spaces and invisible characters.
