@@ -29,8 +29,14 @@ pub type Section =
 pub type CostKind = loan | title | recording | transfer_tax | prepaid | commission | other
 
 // An entry that debits and credits the same party is in neither column of their statement.
-pub data Entry { section: Section, label: Text, amount: Amount, debit: Account, credit: Account }
-  where credit is not :withheld(_)
+pub data Entry {
+  section: Section,
+  label: Text,
+  amount: Amount,
+  debit: Account,
+  credit: Account,
+  is_netted: Bool = false,  // Its payee keeps it back from what they send, as far as they can.
+} where credit is not :withheld(_)
 
 // One of `debit` and `credit` is zero.
 pub data Line { section: Section, label: Text, debit: Amount, credit: Amount }
@@ -158,7 +164,8 @@ pub spec fn can_withhold(entries: [Entry]) -> Bool {
   every key: Text { payable(entries, key) >= 0 }
 }
 
-pub fn balance(entries: [Entry], buyer_name: Name, seller_name: Name) -> Books fails TooLarge {
+pub fn balance(take entries: List<Entry>, buyer_name: Name, seller_name: Name) -> Books
+    fails TooLarge {
   proved require can_withhold(entries)
   claim fails == (tally(entries, :everything) > Int.max_value())
 
@@ -211,10 +218,12 @@ pub fn balance(entries: [Entry], buyer_name: Name, seller_name: Name) -> Books f
   check_size(entries)
   buyer = statement(entries, :buyer, buyer_name)
   seller = statement(entries, :seller, seller_name)
-  receipts = payments(entries, :debit).values()
+  var sent = payments(entries, :debit)
+  keep_back(edit sent, edit entries)
+  receipts = without_zeros(sent.values())
     + cash(buyer.name, buyer.brings, "Cash from buyer")
     + cash(seller.name, seller.brings, "Cash from seller")
-  payees = less_withheld(payments(entries, :credit), entries)
+  payees = without_zeros(payouts(entries).values())
     + cash(buyer.name, buyer.receives, "Cash to buyer")
     + cash(seller.name, seller.receives, "Cash to seller")
   Books { buyer, seller, receipts, payees }
@@ -390,27 +399,20 @@ fn payments(entries: [Entry], side: Side) -> Map<Text, Payment> {
   by_name
 }
 
-fn less_withheld(take by_name: Map<Text, Payment>, entries: [Entry]) -> List<Payment> {
-  proved require can_withhold(entries)
-  proved require every key, payment in by_name { key == unicode.name_key(payment.name) }
-  proved require every key: Text {
-    (by_name.get(key)?.amount else 0).units == tally(entries, :paid_to(key))
-  }
-
-  proved require every key: Text {
-    total_named(by_name.values(), key) == tally(entries, :paid_to(key))
-  }
-
+// Gathers one payment for each payee, less what's withheld from them.
+fn payouts(entries: [Entry]) -> Map<Text, Payment> {
+  proved require can_withhold(entries), tally(entries, :everything) <= Int.max_value()
   claim never panics
-  claim total(result) == total((old by_name).values()) - withheld(entries)
-  claim every payment in result {
+  claim total(result.values()) == outside(entries, :credit) - withheld(entries)
+  claim every payment in result.values() {
     payment.amount.units == payable(entries, unicode.name_key(payment.name))
   }
 
-  claim every key: Text { total_named(result, key) == payable(entries, key) }
+  claim every key: Text { total_named(result.values(), key) == payable(entries, key) }
 
+  var by_name = payments(entries, :credit)
   for at, entry in entries {
-    invariant total(by_name.values()) == total((old by_name).values()) - withheld(entries[..at])
+    invariant total(by_name.values()) == outside(entries, :credit) - withheld(entries[..at])
     invariant every key, payment in by_name { key == unicode.name_key(payment.name) }
     invariant every key: Text {
       (by_name.get(key)?.amount else 0).units
@@ -432,7 +434,27 @@ fn less_withheld(take by_name: Map<Text, Payment>, entries: [Entry]) -> List<Pay
     payment.add_purpose("Less {entry.label}")
   }
 
-  without_zeros(by_name.values())
+  by_name
+}
+
+// Takes each netted entry out of its payee's receipt, and leaves in it only what's still to be
+// paid. Nobody keeps back more than they'd send, or than they'd be paid after what's withheld.
+fn keep_back(edit receipts: Map<Text, Payment>, edit entries: List<Entry>) {
+  if not entries.any(entry => entry.is_netted) { return }
+  var unpaid = payouts(entries)
+  for edit entry in entries {
+    if not entry.is_netted { continue }
+    :outsider(name) = entry.credit else continue
+    key = unicode.name_key(name)
+    edit receipt = receipts.get(key) else continue
+    edit payment = unpaid.get(key) else continue
+    kept = min(entry.amount, min(receipt.amount, payment.amount))
+    if kept == 0 { continue }
+    entry.amount -= kept
+    payment.amount -= kept
+    receipt.amount -= kept
+    receipt.add_purpose("Less {entry.label}")
+  }
 }
 
 fn without_zeros(take listed: List<Payment>) -> List<Payment> {

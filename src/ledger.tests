@@ -41,6 +41,46 @@ test "a payee gets one payment however their name is capitalized, and none for n
   expect books.buyer.lines.size == 1
 }
 
+fn netted(label: Str, amount: Amount) -> Entry {
+  Entry { ..entry(label, amount, buyer, :outsider("BANK")), is_netted: true }
+}
+
+test "a netted entry comes out of its payee's receipt, and stays on the statement" {
+  entries = [
+    entry("Loan", 800, :outsider("Bank"), buyer),
+    netted("Points", 8),
+    entry("Wire", 3, buyer, :outsider("bank")),
+  ]
+  books = balance(entries, "Bo", "Sam")
+  expect books.receipts
+    == [Payment { name: "Bank", amount: 792, purposes: ["Loan", "Less Points"] }]
+  expect books.payees[0] == Payment { name: "bank", amount: 3, purposes: ["Wire"] }
+  expect books.buyer.lines.map(line => (line.debit, line.credit)) == [(0, 800), (8, 0), (3, 0)]
+}
+
+test "netted entries are kept back in order until the receipt runs out, and the rest is paid" {
+  entries = [
+    entry("Loan", 10, :outsider("Bank"), buyer),
+    netted("Points", 8),
+    netted("Review", 5),
+    netted("Wire", 3),
+  ]
+  books = balance(entries, "Bo", "Sam")
+  expect amounts(books.receipts) == ["Bo 6.00"]
+  expect books.payees == [Payment { name: "BANK", amount: 6, purposes: ["Review", "Wire"] }]
+}
+
+test "what's withheld from a payee can't also be kept back" {
+  entries = [
+    entry("Loan", 800, :outsider("Bank"), buyer),
+    netted("Commission", 8),
+    entry("Rebate", 3, :withheld("Bank"), buyer),
+  ]
+  books = balance(entries, "Bo", "Sam")
+  expect amounts(books.receipts) == ["Bank 795.00"]
+  expect amounts(books.payees) == ["Bo 795.00"]
+}
+
 test "amounts that add up to more than can be counted are refused" {
   most = entry("Price", Usd.units(Int.max_value()), buyer, seller)
   expect balance([most], "Bo", "Sam").seller.receives == most.amount
