@@ -36,9 +36,9 @@ pub data Sale {
 pub data Deposit { label: Name = "Deposit", amount: Amount, held_by: Holder = :escrow }
 pub type Holder = escrow | seller
 
-// A new loan to the buyer, which the lender sends to the closing in full. Its own fees are worked
-// out on its amount, and all other fees on the price.
-pub data Loan { lender: Name, amount: Amount, fees: List<Fee> = [] }
+// A new loan to the buyer. Its own fees are worked out on its amount, and all other fees on the
+// price. If it's net funded, the lender keeps back those that it would be paid, and sends the rest.
+pub data Loan { lender: Name, amount: Amount, fees: List<Fee> = [], net_funded: Bool = false }
 
 pub data Settlement {
   property: Name,
@@ -424,10 +424,22 @@ fn cost_entries(sale: Sale) -> List<Entry> fails TooLarge {
       ledger.tally(entries, total) == dues.of_loan_fees(sale.loans[..at], total)
     }
 
-    entries.append(fee_entries(loan.fees, loan.amount))
+    entries.append(loan_fee_entries(loan))
   }
 
   entries + fee_entries(sale.fees, sale.price) + tax_entries(sale.transfer_taxes, sale.price)
+}
+
+// A fee that was paid before the closing is credited to a party, so it's never netted.
+fn loan_fee_entries(loan: Loan) -> List<Entry> fails TooLarge {
+  var entries = fee_entries(loan.fees, loan.amount)
+  if not loan.net_funded { return entries }
+  lender = unicode.name_key(loan.lender)
+  for edit entry in entries {
+    entry.is_netted = entry.credit is :outsider(payee) and unicode.name_key(payee) == lender
+  }
+
+  entries
 }
 
 fn fee_entries(fees: [Fee], basis: Amount) -> List<Entry> fails TooLarge {

@@ -150,6 +150,25 @@ test "a credit from an agent with no commission is refused" with scenarios {
   })
 }
 
+test "`net_funded` is true or false, and false if it's left out" with scenarios {
+  loan = `
+    , "loans": [{"lender": "Prairie Bank", "amount": 240000, "net_funded": true, "fees": [
+      {"label": "Points", "payee": "Prairie Bank", "paid_by": "buyer", "charge": {"percent": 1}}]}]}
+    `
+  with_tool(() => {
+    net = run_with("}", loan).stdout
+    expect net.contains("  Prairie Bank  237,600.00  Loan from Prairie Bank; Less Points\n")
+    expect net.contains("Payees\n  Sam  300,000.50  Cash to seller\n")
+
+    in_full = run_with("}", loan.replace("true", "false"))
+    expect in_full.stdout.contains("  Prairie Bank  240,000.00  Loan from Prairie Bank\n")
+    expect in_full.stdout.contains("Payees\n  Prairie Bank    2,400.00  Points\n")
+    expect run_with("}", loan.replace(`"net_funded": true,`, "")) == in_full
+    expect run_with("}", loan.replace("true", `"yes"`))
+      == refusal(`"loans[0].net_funded": must be true or false`)
+  })
+}
+
 test "a name that prints as nothing is refused" with scenarios {
   invisible = each(`\u200e`, `\u200b`, ` \ufeff `)
   with_tool(() => {

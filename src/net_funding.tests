@@ -1,0 +1,134 @@
+// Loans whose lenders keep their own fees back from what they send.
+import ./closing { Loan, Sale, settle }
+import ./costs { Fee }
+import ./credits { Credit }
+import ./ledger { Party, Payment }
+import ./money { Amount }
+import ./payoffs { Payoff }
+import ./prairie { amounts, cash, offer }
+
+const bank = "Prairie Bank"
+const lent = "Loan from Prairie Bank"
+const other_payees: List<Text> = ["Valley Appraisal", "Lake Title", "Oak Realty", "Sam"]
+
+fn net_funded_sale() -> Sale {
+  var sale = prairie.sale()
+  sale.loans[0].net_funded = true
+  sale
+}
+
+fn banks_fee(label: Str, amount: Amount) -> Fee {
+  Fee { label, payee: bank, charge: :flat(amount), paid_by: :buyer }
+}
+
+fn banks(amount: Amount, purposes: List<Text>) -> Payment {
+  Payment { name: bank, amount, purposes }
+}
+
+fn names(payments: [Payment]) -> List<Text> { payments.map(payment => payment.name) }
+
+test "a lender keeps its own fee back, and the statement still shows it and the whole loan" {
+  settlement = settle(net_funded_sale())
+  expect settlement.receipts[0] == banks(237_600, [lent, "Less Points"])
+  expect amounts(settlement.payees)
+    == ["Valley Appraisal 600.00", "Lake Title 2000.00", "Oak Realty 3000.00", "Sam 296500.00"]
+  expect settlement.buyer.lines[1..3].map(line => "{line.label} {line.debit} {line.credit}")
+    == ["{lent} 0.00 240000.00", "Points 2400.00 0.00"]
+  expect cash(settlement) == (64_500, 296_500)
+}
+
+test "a fee is kept back whoever's cost it is, and however the lender is capitalized" {
+  var sale = net_funded_sale()
+  sale.loans[0].fees.push(Fee {
+    ..banks_fee("Underwriting", 900),
+    payee: "PRAIRIE BANK",
+    paid_by: :seller_percent(50),
+  })
+
+  settlement = settle(sale)
+  expect settlement.receipts[0] == banks(236_700, [lent, "Less Points", "Less Underwriting"])
+  expect names(settlement.payees) == other_payees
+  expect cash(settlement) == (64_950, 296_050)
+}
+
+test "anything else that's owed to the lender is still one payment" {
+  var sale = net_funded_sale()
+  sale.payoffs.push(Payoff { payee: bank, balance: 150_000 })
+  sale.fees.push(banks_fee("Wire fee", 30))
+  settlement = settle(sale)
+  expect settlement.receipts[0] == banks(237_600, [lent, "Less Points"])
+  expect settlement.payees[0] == banks(150_030, ["Payoff to Prairie Bank", "Wire fee"])
+  expect cash(settlement) == (64_530, 146_500)
+}
+
+test "credits still cover a fee that's kept back, which is the receipt's last purpose" {
+  credit = Credit {
+    label: "Lender's credit",
+    from: :lender(bank),
+    amount: :percent(0.5),
+    covers: [:loan, :title],
+  }
+
+  settlement =
+    settle(Sale { ..net_funded_sale(), credits: [credit], seller_contribution: offer(4000) })
+  expect settlement.credits[0].credited == 1200
+  expect settlement.seller_contribution?.credited == 3300
+  expect settlement.receipts[0] == banks(238_800, [lent, "Lender's credit", "Less Points"])
+  expect cash(settlement) == (60_000, 293_200)
+}
+
+test "a lender is paid its fees on a loan that isn't net funded, or isn't its own" {
+  var sale = net_funded_sale()
+  origination = Fee { ..banks_fee("Origination", 0), charge: :percent(1) }
+  sale.loans.push(Loan { lender: bank, amount: 30_000, fees: [origination] })
+  own = settle(sale)
+  expect amounts(own.receipts) == ["Prairie Bank 267600.00", "Bo 34800.00"]
+  expect own.payees[1] == banks(300, ["Origination"])
+
+  sale.loans[1].lender = "City Fund"
+  sale.loans[1].net_funded = true
+  anothers = settle(sale)
+  expect amounts(anothers.receipts)
+    == ["Prairie Bank 237600.00", "City Fund 30000.00", "Bo 34800.00"]
+  expect anothers.payees == own.payees
+}
+
+test "a fee that was paid before the closing, or is for nothing, isn't kept back" {
+  var sale = net_funded_sale()
+  sale.loans[0].fees[0].paid_before = each(Party.all)
+  sale.loans[0].fees.push(banks_fee("Waived", 0))
+  settlement = settle(sale)
+  expect settlement.receipts[0] == banks(240_000, [lent])
+  expect names(settlement.payees) == other_payees
+}
+
+test "a lender keeps back no more than its one receipt, and is paid the rest" {
+  var sale = net_funded_sale()
+  sale.loans[0].amount = 100
+  sale.loans[0].fees = [banks_fee("Setup", 250)]
+  short = settle(sale)
+  expect names(short.receipts) == ["Bo"]
+  expect short.payees[0] == banks(150, ["Setup"])
+
+  sale.loans.push(Loan { lender: bank, amount: 1000 })
+  enough = settle(sale)
+  expect enough.receipts[0] == banks(850, [lent, "Less Setup"])
+  expect names(enough.payees) == other_payees[1..]
+}
+
+test "a lender's credit as an agent isn't cut because its commission is kept back" {
+  var sale = net_funded_sale()
+  sale.loans[0].fees.push(Fee { ..banks_fee("Broker", 1000), kind: :commission })
+  sale.credits = [
+    Credit { label: "Rebate", from: :agent(bank), amount: :flat(400), covers: [:loan] },
+  ]
+  alone = settle(sale)
+  expect alone.receipts[0] == banks(237_000, [lent, "Less Points", "Less Broker"])
+  expect names(alone.payees) == other_payees
+  expect cash(alone) == (65_100, 296_500)
+
+  sale.fees.push(banks_fee("Survey", 500))
+  with_payment = settle(sale)
+  expect with_payment.receipts[0] == banks(236_600, [lent, "Less Points", "Less Broker"])
+  expect with_payment.payees[3] == banks(100, ["Survey", "Less Rebate"])
+}
