@@ -13,7 +13,7 @@ import ./ledger { CostKind, Line, Party, Payment, Section, Statement }
 import ./money { Amount, TooLarge, Usd }
 import ./payoffs { Payoff }
 import ./report
-import ./samples { Contest, Sample }
+import ./samples { Contest, Sample, Squeeze }
 import ./spread_model { Spread }
 
 fn dollars(cents: i128) -> Amount { Usd.units(Int(cents)) }
@@ -74,6 +74,8 @@ data Model {
   paid_before: List<PaidFee> = [],
   commissions: List<(Text, Amount)> = [],  // Those that the closing pays.
   given: List<(Giver, Amount)> = [],
+  may_keep: List<(Text, Amount)> = [],    // The most that each name can still keep back.
+  kept: List<(Text, Amount, Text)> = [],  // Who kept back how much, and of which fee.
 }
 
 fn Model.debit(edit self, party: Party, section: Section, label: Str, amount: Amount) {
@@ -140,7 +142,17 @@ fn Model.add_share(edit self, bill: Bill, owner: Party, share: Share) {
   }
 }
 
-fn Model.add_fee(edit self, fee: Fee, basis: Usd) {
+// Returns how much of the amount the fee's payee keeps back.
+fn Model.keep_back(edit self, fee: Fee, amount: Amount) -> Amount {
+  edit limit = @may_keep.first_where(((name, _)) => is_same(name, fee.payee)) else return 0
+  kept = min(amount, limit.1)
+  limit.1 -= kept
+  @kept.push((fee.payee, kept, fee.label))
+  kept
+}
+
+// `net_funder` is the lender, if the fee is under a loan that's net funded.
+fn Model.add_fee(edit self, fee: Fee, basis: Usd, net_funder: Text? = none) {
   cents = cents_charged(fee.charge, basis.units)
   sellers: i128 = match fee.paid_by {
     :buyer => 0
@@ -152,8 +164,11 @@ fn Model.add_fee(edit self, fee: Fee, basis: Usd) {
   @buyers_costs.push((fee.kind, dollars(cents - sellers)))
   match fee.paid_before {
     none => {
-      @pay(:buyer, fee.payee, section, fee.label, dollars(cents - sellers))
-      @pay(:seller, fee.payee, section, fee.label, dollars(sellers))
+      @debit(:buyer, section, fee.label, dollars(cents - sellers))
+      @debit(:seller, section, fee.label, dollars(sellers))
+      is_funders = net_funder is some(lender) and is_same(lender, fee.payee)
+      kept: Amount = if is_funders { @keep_back(fee, dollars(cents)) } else { 0 }
+      add_payment(edit @payees, fee.payee, dollars(cents) - kept, fee.label)
       if fee.kind is :commission { @commissions.push((fee.payee, dollars(cents))) }
     }
     some(:buyer) => {
@@ -254,22 +269,22 @@ fn Model.add_credits(edit self, sale: Sale) -> (Contribution?, List<Grant>) {
     match grant.from {
       :lender(name) => add_payment(edit @receipts, name, grant.credited, grant.label)
       :seller => @debit(:seller, :credit, grant.label, grant.credited)
-      :agent(name) => @pay_less(name, grant)
+      :agent(name) => take_off(edit @payees, name, grant.credited, grant.label)
     }
   }
 
   (limited, grants)
 }
 
-fn Model.pay_less(edit self, agent: Str, grant: Grant) {
-  for edit payment in @payees {
-    if grant.credited == 0 or not is_same(payment.name, agent) { continue }
-    payment.amount -= grant.credited
-    payment.purposes.push("Less {grant.label}")
+fn take_off(edit payments: List<Payment>, name: Str, amount: Amount, label: Str) {
+  for edit payment in payments {
+    if amount == 0 or not is_same(payment.name, name) { continue }
+    payment.amount -= amount
+    payment.purposes.push("Less {label}")
     payment.purposes.dedup()
   }
 
-  @payees.retain(payment => payment.amount > 0)
+  payments.retain(payment => payment.amount > 0)
 }
 
 // Adds up a party's lines, and lists their cash as a payment of its own.
@@ -289,8 +304,25 @@ fn Model.close(edit self, party: Party, name: Str) -> Statement {
   statement
 }
 
+// The sale is first settled with nothing kept back, to see what each name would send and be paid.
 fn settled_by_hand(sale: Sale) -> Settlement {
-  var model = Model {}
+  in_full = settled_keeping(sale, [])
+  var may_keep = List<(Text, Amount)>()
+  for receipt in in_full.receipts.filter(is_outsiders) {
+    for payee in in_full.payees.filter(is_outsiders) {
+      if is_same(receipt.name, payee.name) {
+        may_keep.push((receipt.name, min(receipt.amount, payee.amount)))
+      }
+    }
+  }
+
+  settled_keeping(sale, may_keep)
+}
+
+fn is_outsiders(payment: Payment) -> Bool { not payment.purposes[0].starts_with("Cash ") }
+
+fn settled_keeping(sale: Sale, take may_keep: List<(Text, Amount)>) -> Settlement {
+  var model = Model { may_keep }
   model.add_purchase(sale)
   for payoff in sale.payoffs { model.add_payoff(payoff, sale.closing_date) }
 
@@ -301,7 +333,8 @@ fn settled_by_hand(sale: Sale) -> Settlement {
   }
 
   for loan in sale.loans {
-    for fee in loan.fees { model.add_fee(fee, loan.amount) }
+    net_funder: Text? = if loan.net_funded { loan.lender } else { none }
+    for fee in loan.fees { model.add_fee(fee, loan.amount, net_funder) }
   }
 
   for fee in sale.fees { model.add_fee(fee, sale.price) }
@@ -318,6 +351,7 @@ fn settled_by_hand(sale: Sale) -> Settlement {
   }
 
   (seller_contribution, grants) = model.add_credits(sale)
+  for (lender, amount, label) in model.kept { take_off(edit model.receipts, lender, amount, label) }
   buyer = model.close(:buyer, sale.buyer)
   seller = model.close(:seller, sale.seller)
   Settlement {
@@ -341,6 +375,11 @@ test "every line, payment, proration and limit matches the model" (sample: Sampl
 
 test "credits that compete for a few dollars match the model" (contest: Contest) {
   sale = contest.sale()
+  expect closing.settle(sale) == settled_by_hand(sale)
+}
+
+test "lenders with little to keep their fees back from match the model" (squeeze: Squeeze) {
+  sale = squeeze.sale()
   expect closing.settle(sale) == settled_by_hand(sale)
 }
 

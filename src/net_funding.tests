@@ -1,11 +1,12 @@
 // Loans whose lenders keep their own fees back from what they send.
-import ./closing { Loan, Sale, settle }
+import ./closing { Loan, Sale, Settlement, settle }
 import ./costs { Fee }
 import ./credits { Credit }
 import ./ledger { Party, Payment }
 import ./money { Amount }
 import ./payoffs { Payoff }
 import ./prairie { amounts, cash, offer }
+import ./samples { Sample, Squeeze }
 
 const bank = "Prairie Bank"
 const lent = "Loan from Prairie Bank"
@@ -131,4 +132,16 @@ test "a lender's credit as an agent isn't cut because its commission is kept bac
   with_payment = settle(sale)
   expect with_payment.receipts[0] == banks(236_600, [lent, "Less Points", "Less Broker"])
   expect with_payment.payees[3] == banks(100, ["Survey", "Less Rebate"])
+}
+
+test "net funding changes nothing but the receipts and the payees" (
+  sample: Sample,
+  squeeze: Squeeze,
+) {
+  for sale in [sample.sale(), squeeze.sale()] {
+    in_full =
+      settle(Sale { ..sale, loans: sale.loans.map(loan => Loan { ..loan, net_funded: false }) })
+    expect Settlement { ..settle(sale), receipts: in_full.receipts, payees: in_full.payees }
+      == in_full
+  }
 }

@@ -28,7 +28,7 @@ pub data Quote { per_day: Millionths, good_through: Offset, days_to_arrive: u8 }
 
 pub type Item =
   | deposit(Cents, Holder)
-  | loan(Cents, Firm, List<Cost>)
+  | loan(Cents, Firm, List<Cost>, net_funded: Bool)
   | payoff(Cents, Firm, Quote?)
   | fee(Cost)
   | tax(Cost, exempt: Cents)
@@ -93,7 +93,7 @@ pub table Contested | kind: CostKind {
 }
 
 pub fn Contest.sale(self) -> Sale {
-  var items: List<Item> = [:loan(100, :acme, [])]
+  var items: List<Item> = [:loan(100, :acme, [], false)]
   for (dollars, contested, firm, paid_before) in @fees {
     pricing = Pricing.flat(dollars * 100)
     items.push(:fee(Cost { pricing, kind: contested.kind, paid_by: :buyer, paid_before, firm }))
@@ -124,6 +124,45 @@ pub fn Contest.sale(self) -> Sale {
   }.sale()
 }
 
+// A sale whose loans are as small as their fees, and whose lenders are often agents too, so that
+// they often can't keep everything back.
+pub data Squeeze {
+  loans: [(Few, Firm, Bool, [(Few, Contested, Firm, Payer); 4]); 2],
+  gifts: [(u8, Few); 4],
+}
+
+pub fn Squeeze.sale(self) -> Sale {
+  var items = List<Item>()
+  for (lent, lender, net_funded, fees) in @loans {
+    loan_costs = fees.map(((dollars, contested, firm, paid_by)) => Cost {
+      pricing: :flat(dollars * 100),
+      kind: contested.kind,
+      paid_by,
+      paid_before: none,
+      firm,
+    })
+
+    items.push(:loan(lent * 200, lender, loan_costs, net_funded))
+  }
+
+  gifts = @gifts.map(((giver, dollars)) => Gift {
+    giver,
+    is_shouted: false,
+    pricing: :flat(dollars * 50),
+    covers: Contested.all.map(contested => contested.kind),
+  })
+
+  Sample {
+    price: 100_00,
+    closing: 0,
+    day_owner: :buyer,
+    day_count: :actual,
+    items,
+    promise: none,
+    gifts,
+  }.sale()
+}
+
 pub fn givers(sale: Sale, is_shouted: Bool = false) -> List<Giver> {
   var found: List<Giver> = [:seller]
   for loan in sale.loans { found.push(:lender(spelled(loan.lender, is_shouted))) }
@@ -142,9 +181,9 @@ fn add_item(edit sale: Sale, item: Item, label: Str) {
   match item {
     :deposit(cents, held_by) =>
       sale.deposits.push(Deposit { label, amount: amount(cents), held_by })
-    :loan(cents, firm, loan_costs) => {
+    :loan(cents, firm, loan_costs, net_funded) => {
       fees = loan_costs.map(cost => cost.fee("{label}, {cost.kind}"))
-      sale.loans.push(Loan { lender: firm.spelling, amount: amount(cents), fees })
+      sale.loans.push(Loan { lender: firm.spelling, amount: amount(cents), fees, net_funded })
     }
     :payoff(cents, firm, quote) => sale.payoffs.push(Payoff {
       payee: firm.spelling,
