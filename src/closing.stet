@@ -88,12 +88,13 @@ pub fn settle(sale: Sale) -> Settlement fails TooLarge | UnknownGiver {
   claim if succeeds { dues.is_charged_their_part(sale, :buyer, result.buyer) }
   claim if succeeds { dues.is_charged_their_part(sale, :seller, result.seller) }
 
-  // Each name is paid what the sale's items charge for it, less its credits as an agent, and any
-  // cash that it's owed as a party.
+  // Each name is paid what the sale's items charge for it, less its credits as an agent and what it
+  // keeps back as a lender, and any cash that it's owed as a party.
   claim if succeeds {
     every key: Text {
       ledger.total_named(result.payees, key)
         == dues.to_payee(sale, result.credits, key)
+          - dues.kept_back(sale, result.credits, key)
           + ledger.if_named(sale.buyer, key, result.buyer.receives.units)
           + ledger.if_named(sale.seller, key, result.seller.receives.units)
     }
@@ -102,21 +103,42 @@ pub fn settle(sale: Sale) -> Settlement fails TooLarge | UnknownGiver {
   // That comes as one payment, apart from a party's cash.
   claim if succeeds {
     every payee in result.payees {
-      payee.amount.units == dues.to_payee(sale, result.credits, unicode.name_key(payee.name))
+      payee.amount.units
+          == dues.to_payee(sale, result.credits, unicode.name_key(payee.name))
+            - dues.kept_back(sale, result.credits, unicode.name_key(payee.name))
         or payee.name == sale.buyer and payee.amount == result.buyer.receives
         or payee.name == sale.seller and payee.amount == result.seller.receives
     }
   }
 
-  // Each lender sends their loans and credits, the escrow account its deposits, and each party
-  // their cash.
+  // Each lender sends their loans and credits less what they keep back, the escrow account its
+  // deposits, and each party their cash.
   claim if succeeds {
     every key: Text {
       ledger.total_named(result.receipts, key)
-        == dues.of_sale(sale, :sent_by(key))
-          + dues.of_grants(result.credits, :sent_by(key))
+        == dues.from_sender(sale, result.credits, key)
+          - dues.kept_back(sale, result.credits, key)
           + ledger.if_named(sale.buyer, key, result.buyer.brings.units)
           + ledger.if_named(sale.seller, key, result.seller.brings.units)
+    }
+  }
+
+  // Nobody's wire is short by more than their own unpaid fees on their net-funded loans.
+  claim if succeeds {
+    every key: Text {
+      dues.from_sender(sale, result.credits, key) - ledger.total_named(result.receipts, key)
+        <= dues.netted_fees(sale, key)
+    }
+  }
+
+  // Nobody gains or loses a cent by what's kept back.
+  claim if succeeds {
+    every key: Text {
+      ledger.total_named(result.receipts, key) - ledger.total_named(result.payees, key)
+        == dues.from_sender(sale, result.credits, key)
+          - dues.to_payee(sale, result.credits, key)
+          + ledger.if_named(sale.buyer, key, result.buyer.owed())
+          + ledger.if_named(sale.seller, key, result.seller.owed())
     }
   }
 
@@ -199,6 +221,7 @@ pub fn settle(sale: Sale) -> Settlement fails TooLarge | UnknownGiver {
   proof ledger.commissions_are_paid(entries)
   entries = with_credits(entries, seller_contribution, grants)
   proof dues.nothing_is_withheld(sale)
+  proof dues.only_loan_fees_are_netted(sale)
 
   prove every party: Party, section: Section {
     if section is not :proration | :contribution {
@@ -213,6 +236,10 @@ pub fn settle(sale: Sale) -> Settlement fails TooLarge | UnknownGiver {
 
   prove every key: Text {
     ledger.payable(entries, key) == dues.to_payee(sale, grants, key)
+  }
+
+  prove every key: Text {
+    ledger.kept_back(entries, key) == dues.kept_back(sale, grants, key)
   }
 
   books = ledger.balance(entries, sale.buyer, sale.seller)
@@ -381,6 +408,7 @@ fn prorate_bills(sale: Sale) -> (List<Proration>, List<Entry>) {
     ledger.tally(result.1, :paid_to(key)) == dues.bills_to(sale.bills, key)
       and ledger.tally(result.1, :sent_by(key)) == 0
       and ledger.tally(result.1, :withheld_from(key)) == 0
+      and ledger.tally(result.1, :netted_by(key)) == 0
   }
 
   handover = Handover { date: sale.closing_date, day_owner: sale.closing_day_owner }
@@ -391,6 +419,7 @@ fn prorate_bills(sale: Sale) -> (List<Proration>, List<Entry>) {
       ledger.tally(entries, :paid_to(key)) == dues.bills_to(sale.bills[..at], key)
         and ledger.tally(entries, :sent_by(key)) == 0
         and ledger.tally(entries, :withheld_from(key)) == 0
+        and ledger.tally(entries, :netted_by(key)) == 0
     }
 
     proration = bill.prorate(handover, sale.day_count)
@@ -432,20 +461,25 @@ fn cost_entries(sale: Sale) -> List<Entry> fails TooLarge {
 
 // A fee that was paid before the closing is credited to a party, so it's never netted.
 fn loan_fee_entries(loan: Loan) -> List<Entry> fails TooLarge {
-  var entries = fee_entries(loan.fees, loan.amount)
-  if not loan.net_funded { return entries }
-  lender = unicode.name_key(loan.lender)
-  for edit entry in entries {
-    entry.is_netted = entry.credit is :outsider(payee) and unicode.name_key(payee) == lender
+  claim if fails { dues.of_fees_under(loan, :everything) > Int.max_value() }
+  claim if succeeds {
+    every entry in result { entry.section is :cost(_) }
   }
 
-  entries
+  claim if succeeds {
+    every total: Total {
+      ledger.tally(result, total) == dues.of_fees_under(loan, total)
+    }
+  }
+
+  entries = fee_entries(loan.fees, loan.amount)
+  if loan.net_funded { ledger.netted_by(entries, unicode.name_key(loan.lender)) } else { entries }
 }
 
 fn fee_entries(fees: [Fee], basis: Amount) -> List<Entry> fails TooLarge {
   claim if fails { dues.of_fees(fees, basis, :everything) > Int.max_value() }
   claim if succeeds {
-    every entry in result { entry.section is :cost(_) }
+    every entry in result { entry.section is :cost(_) and entry.debit is :party(_) }
   }
 
   claim if succeeds {

@@ -38,7 +38,7 @@ pub fn Fee.entries(self, basis: Amount) -> List<Entry> fails TooLarge {
   }
 
   claim if succeeds {
-    every entry in result { entry.section == :cost(@kind) }
+    every entry in result { entry.section == :cost(@kind) and entry.debit is :party(_) }
   }
 
   // Counting what they've already paid, the fee is charged once between them.

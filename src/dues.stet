@@ -36,6 +36,21 @@ pub spec fn to_payee(sale: Sale, grants: [Grant], key: Text) -> Int {
   of_sale(sale, :paid_to(key)) + bills_to(sale.bills, key) - of_grants(grants, :withheld_from(key))
 }
 
+// All that the outsider whose name has this key owes to the closing.
+pub spec fn from_sender(sale: Sale, grants: [Grant], key: Text) -> Int {
+  of_sale(sale, :sent_by(key)) + of_grants(grants, :sent_by(key))
+}
+
+// A lender keeps back all of its netted fees, unless it owes or is owed less than that.
+pub spec fn kept_back(sale: Sale, grants: [Grant], key: Text) -> Int {
+  min(netted_fees(sale, key), min(from_sender(sale, grants, key), to_payee(sale, grants, key)))
+}
+
+// The unpaid fees to this name that are listed under its own net-funded loans.
+pub spec fn netted_fees(sale: Sale, key: Text) -> Int {
+  sale.loans.sum(loan => of_fees_under(loan, :netted_by(key)))
+}
+
 // The buyer's agreed part of these kinds of cost, whoever paid it.
 pub spec fn buyers_costs(sale: Sale, set: Kinds) -> Int {
   CostKind.all.sum(kind => if coverage.is_in(kind, set) {
@@ -139,11 +154,21 @@ pub spec fn of_costs(sale: Sale, total: Total) -> Int {
     + of_taxes(sale.transfer_taxes, sale.price, total)
 }
 
-// A loan's fees are worked out on that loan, and not on the price.
 pub spec fn of_loan_fees(loans: [Loan], total: Total) -> Int {
   claim if total is :everything { result >= 0 }
 
-  loans.sum(loan => of_fees(loan.fees, loan.amount, total))
+  loans.sum(loan => of_fees_under(loan, total))
+}
+
+// A loan's fees are worked out on that loan, and not on the price.
+pub spec fn of_fees_under(loan: Loan, total: Total) -> Int {
+  claim if total is :everything { result >= 0 }
+
+  if total is :netted_by(key) and loan.net_funded {
+    if_named(loan.lender, key, of_fees(loan.fees, loan.amount, :paid_to(key)))
+  } else {
+    of_fees(loan.fees, loan.amount, total)
+  }
 }
 
 pub spec fn of_fees(fees: [Fee], basis: Amount, total: Total) -> Int {
@@ -260,4 +285,18 @@ pub proof fn nothing_is_withheld(sale: Sale) {
 
 pub proof fn only_loans_are_lent(sale: Sale) {
   claim every key: Text { of_sale(sale, :lent_by(key)) == lent_by(sale, key) }
+}
+
+pub proof fn only_loan_fees_are_netted(sale: Sale) {
+  claim every key: Text { of_sale(sale, :netted_by(key)) == netted_fees(sale, key) }
+}
+
+// Net funding changes none of the totals that the statements and the credits' limits go by.
+pub proof fn net_funding_changes_no_other_total(sale: Sale, loans: List<Loan>, total: Total) {
+  require total is not :netted_by(_), loans.size == sale.loans.size
+  require every at, loan in sale.loans {
+    loans[at] == Loan { ..loan, net_funded: loans[at].net_funded }
+  }
+
+  claim of_sale(Sale { ..sale, loans }, total) == of_sale(sale, total)
 }

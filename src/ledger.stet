@@ -36,7 +36,7 @@ pub data Entry {
   debit: Account,
   credit: Account,
   is_netted: Bool = false,  // Its payee keeps it back from what they send, as far as they can.
-} where credit is not :withheld(_)
+} where credit is not :withheld(_) and (not is_netted or debit is :party(_))
 
 // One of `debit` and `credit` is zero.
 pub data Line { section: Section, label: Text, debit: Amount, credit: Amount }
@@ -108,6 +108,7 @@ pub spec type Total =
   | paid_to(Text)                 // What goes to the outsider whose name has this key.
   | sent_by(Text)
   | withheld_from(Text)
+  | netted_by(Text)
   | lent_by(Text)
   | commission_to(Text)
   | everything
@@ -122,6 +123,7 @@ pub spec fn Entry.toward(self, sum: Total) -> Int {
     :paid_to(key) => @credit is :outsider(name) and unicode.name_key(name) == key
     :sent_by(key) => @debit is :outsider(name) and unicode.name_key(name) == key
     :withheld_from(key) => @debit is :withheld(name) and unicode.name_key(name) == key
+    :netted_by(key) => @is_netted and @credit is :outsider(name) and unicode.name_key(name) == key
     :lent_by(key) =>
       @section is :loan and @debit is :outsider(name) and unicode.name_key(name) == key
     :commission_to(key) => @section is :cost(:commission)
@@ -159,13 +161,19 @@ pub spec fn payable(entries: [Entry], key: Text) -> Int {
   tally(entries, :paid_to(key)) - tally(entries, :withheld_from(key))
 }
 
+pub spec fn kept_back(entries: [Entry], key: Text) -> Int { kept_among(entries, entries, key) }
+
+// What's kept back of `done`, which are the first of the entries.
+spec fn kept_among(done: [Entry], entries: [Entry], key: Text) -> Int {
+  min(tally(done, :netted_by(key)), min(tally(entries, :sent_by(key)), payable(entries, key)))
+}
+
 // No more is withheld from a payee than they're owed.
 pub spec fn can_withhold(entries: [Entry]) -> Bool {
   every key: Text { payable(entries, key) >= 0 }
 }
 
-pub fn balance(take entries: List<Entry>, buyer_name: Name, seller_name: Name) -> Books
-    fails TooLarge {
+pub fn balance(entries: [Entry], buyer_name: Name, seller_name: Name) -> Books fails TooLarge {
   proved require can_withhold(entries)
   claim fails == (tally(entries, :everything) > Int.max_value())
 
@@ -184,11 +192,13 @@ pub fn balance(take entries: List<Entry>, buyer_name: Name, seller_name: Name) -
       and result.seller.shows(entries, :seller)
   }
 
-  // A payee gets the entries in their name less what's withheld, or is a party who is owed that
-  // cash.
+  // A payee gets the entries in their name less what's withheld or kept back, or is a party who is
+  // owed that cash.
   claim if succeeds {
     every payee in result.payees {
-      payee.amount.units == payable(entries, unicode.name_key(payee.name))
+      payee.amount.units
+          == payable(entries, unicode.name_key(payee.name))
+            - kept_back(entries, unicode.name_key(payee.name))
         or payee.name == buyer_name and payee.amount == result.buyer.receives
         or payee.name == seller_name and payee.amount == result.seller.receives
     }
@@ -199,6 +209,7 @@ pub fn balance(take entries: List<Entry>, buyer_name: Name, seller_name: Name) -
     every key: Text {
       total_named(result.payees, key)
         == payable(entries, key)
+          - kept_back(entries, key)
           + if_named(buyer_name, key, result.buyer.receives.units)
           + if_named(seller_name, key, result.seller.receives.units)
     }
@@ -208,6 +219,7 @@ pub fn balance(take entries: List<Entry>, buyer_name: Name, seller_name: Name) -
     every key: Text {
       total_named(result.receipts, key)
         == tally(entries, :sent_by(key))
+          - kept_back(entries, key)
           + if_named(buyer_name, key, result.buyer.brings.units)
           + if_named(seller_name, key, result.seller.brings.units)
     }
@@ -218,12 +230,11 @@ pub fn balance(take entries: List<Entry>, buyer_name: Name, seller_name: Name) -
   check_size(entries)
   buyer = statement(entries, :buyer, buyer_name)
   seller = statement(entries, :seller, seller_name)
-  var sent = payments(entries, :debit)
-  keep_back(edit sent, edit entries)
+  (sent, paid) = net_payments(entries)
   receipts = without_zeros(sent.values())
     + cash(buyer.name, buyer.brings, "Cash from buyer")
     + cash(seller.name, seller.brings, "Cash from seller")
-  payees = without_zeros(payouts(entries).values())
+  payees = without_zeros(paid.values())
     + cash(buyer.name, buyer.receives, "Cash to buyer")
     + cash(seller.name, seller.receives, "Cash to seller")
   Books { buyer, seller, receipts, payees }
@@ -282,6 +293,30 @@ pub fn commissions_by_payee(entries: [Entry]) -> Map<Text, Amount> {
   by_name
 }
 
+// Nets the entries that are paid to the outsider whose name has this key, and no others.
+pub fn netted_by(entries: [Entry], key: Text) -> List<Entry> {
+  proved require every entry in entries { entry.debit is :party(_) }
+  claim every entry in result { entries.any(given => given.section == entry.section) }
+  claim every sum: Total { tally(result, sum) == tally_once_netted(entries, key, sum) }
+
+  var marked = List<Entry>()
+  for at, entry in entries {
+    invariant every sum: Total {
+      tally(marked, sum) == tally_once_netted(entries[..at], key, sum)
+    }
+
+    is_netted = entry.credit is :outsider(name) and unicode.name_key(name) == key
+    marked.push(Entry { ..entry, is_netted })
+  }
+
+  marked
+}
+
+pub spec fn tally_once_netted(entries: [Entry], key: Text, sum: Total) -> Int {
+  :netted_by(asked) = sum else return tally(entries, sum)
+  if asked == key { tally(entries, :paid_to(key)) } else { 0 }
+}
+
 type Side = debit | credit
 
 fn Entry.account(self, side: Side) -> read Account {
@@ -310,6 +345,14 @@ spec fn outside(entries: [Entry], side: Side) -> Int { entries.sum(entry => entr
 
 spec fn withheld(entries: [Entry]) -> Int {
   entries.sum(entry => if entry.debit is :withheld(_) { entry.amount.units } else { 0 })
+}
+
+spec fn Entry.if_paid_to(self, key: Text, cents: Int) -> Int {
+  if @credit is :outsider(name) { if_named(name, key, cents) } else { 0 }
+}
+
+spec fn cents_for(by_name: Map<Text, Payment>, key: Text) -> Int {
+  (by_name.get(key)?.amount else 0).units
 }
 
 spec fn outsider_total(entries: [Entry], side: Side, key: Text) -> Int {
@@ -408,6 +451,8 @@ fn payouts(entries: [Entry]) -> Map<Text, Payment> {
     payment.amount.units == payable(entries, unicode.name_key(payment.name))
   }
 
+  claim every key: Text { cents_for(result, key) == payable(entries, key) }
+
   claim every key: Text { total_named(result.values(), key) == payable(entries, key) }
 
   var by_name = payments(entries, :credit)
@@ -437,24 +482,107 @@ fn payouts(entries: [Entry]) -> Map<Text, Payment> {
   by_name
 }
 
-// Takes each netted entry out of its payee's receipt, and leaves in it only what's still to be
-// paid. Nobody keeps back more than they'd send, or than they'd be paid after what's withheld.
-fn keep_back(edit receipts: Map<Text, Payment>, edit entries: List<Entry>) {
-  if not entries.any(entry => entry.is_netted) { return }
-  var unpaid = payouts(entries)
-  for edit entry in entries {
-    if not entry.is_netted { continue }
-    :outsider(name) = entry.credit else continue
-    key = unicode.name_key(name)
-    edit receipt = receipts.get(key) else continue
-    edit payment = unpaid.get(key) else continue
-    kept = min(entry.amount, min(receipt.amount, payment.amount))
-    if kept == 0 { continue }
-    entry.amount -= kept
-    payment.amount -= kept
-    receipt.amount -= kept
-    receipt.add_purpose("Less {entry.label}")
+// Gathers what each outsider sends and what each is paid, both less what they keep back.
+fn net_payments(entries: [Entry]) -> (Map<Text, Payment>, Map<Text, Payment>) {
+  proved require can_withhold(entries), tally(entries, :everything) <= Int.max_value()
+  claim never panics
+  claim total(result.0.values()) - total(result.1.values())
+    == outside(entries, :debit) - outside(entries, :credit) + withheld(entries)
+  claim every key: Text {
+    total_named(result.0.values(), key) == tally(entries, :sent_by(key)) - kept_back(entries, key)
   }
+
+  claim every key: Text {
+    total_named(result.1.values(), key) == payable(entries, key) - kept_back(entries, key)
+  }
+
+  claim every payment in result.1.values() {
+    payment.amount.units
+      == payable(entries, unicode.name_key(payment.name))
+        - kept_back(entries, unicode.name_key(payment.name))
+  }
+
+  var sent = payments(entries, :debit), paid = payouts(entries)
+  if not entries.any(entry => entry.is_netted) { return (sent, paid) }
+  var left = List<Entry>()
+  for at, entry in entries {
+    invariant tally(left, :everything) <= tally(entries[..at], :everything)
+    invariant withheld(left) == withheld(entries[..at])
+    invariant total(sent.values()) - outside(left, :credit)
+      == outside(entries, :debit) - outside(entries[..at], :credit)
+    invariant every key, receipt in sent { key == unicode.name_key(receipt.name) }
+    invariant every key: Text {
+      payable(left, key) == payable(entries[..at], key) - kept_among(entries[..at], entries, key)
+    }
+
+    invariant every key: Text {
+      cents_for(paid, key) == payable(entries, key) - kept_among(entries[..at], entries, key)
+    }
+
+    invariant every key: Text {
+      cents_for(sent, key)
+        == tally(entries, :sent_by(key)) - kept_among(entries[..at], entries, key)
+    }
+
+    invariant every key: Text {
+      total_named(sent.values(), key)
+        == tally(entries, :sent_by(key)) - kept_among(entries[..at], entries, key)
+    }
+
+    kept = entry.keep_back(edit sent, edit paid)
+    rest = Entry { ..entry, amount: entry.amount - kept }
+    prove every key: Text {
+      kept_among(entries[..at + 1], entries, key)
+        == kept_among(entries[..at], entries, key) + entry.if_paid_to(key, kept.units)
+    }
+
+    left.push(rest)
+  }
+
+  // The payees are gathered again, so that what was kept back isn't among their purposes.
+  (sent, payouts(left))
+}
+
+// Returns how much of the entry its payee keeps back. That's never more than they'd still send, or
+// than they'd still be paid after what's withheld.
+fn Entry.keep_back(self, edit sent: Map<Text, Payment>, edit paid: Map<Text, Payment>) -> Amount {
+  proved require every key, receipt in sent { key == unicode.name_key(receipt.name) }
+  claim never panics
+  claim every key, receipt in sent { key == unicode.name_key(receipt.name) }
+  claim result.units
+    == if @is_netted and @credit is :outsider(payee) {
+      min(
+        @amount.units,
+        min(
+          cents_for(old sent, unicode.name_key(payee)),
+          cents_for(old paid, unicode.name_key(payee)),
+        ),
+      )
+    } else {
+      0
+    }
+
+  claim total(sent.values()) == total((old sent).values()) - result.units
+  claim every key: Text {
+    cents_for(sent, key) == cents_for(old sent, key) - @if_paid_to(key, result.units)
+      and cents_for(paid, key) == cents_for(old paid, key) - @if_paid_to(key, result.units)
+  }
+
+  claim every key: Text {
+    total_named(sent.values(), key)
+      == total_named((old sent).values(), key) - @if_paid_to(key, result.units)
+  }
+
+  if not @is_netted { return 0 }
+  :outsider(name) = @credit else return 0
+  key = unicode.name_key(name)
+  edit receipt = sent.get(key) else return 0
+  edit payment = paid.get(key) else return 0
+  kept = min(@amount, min(receipt.amount, payment.amount))
+  payment.amount -= kept
+  receipt.amount -= kept
+  if kept > 0 { receipt.add_purpose("Less {@label}") }
+  kept
 }
 
 fn without_zeros(take listed: List<Payment>) -> List<Payment> {
