@@ -50,7 +50,7 @@ unknown one is refused. Amounts are dollars with up to two places, and rates hav
 |-|-|
 | `property`, `buyer`, `seller`, `closing_date`, `price` | Three names, a date such as `"2027-06-15"`, and an amount |
 | [`deposits`] | Each has `amount`, [`label`] and [`held_by`]: `"escrow"` (the default) or `"seller"` |
-| [`loans`] | Each has `lender`, `amount` and [`fees`], which are worked out on that loan |
+| [`loans`] | Each has `lender`, `amount`, [`fees`], which are worked out on that loan, and [`net_funded`]. See [Net-funded loans](#net-funded-loans) |
 | [`payoffs`] | Each has `payee`, `balance` and [`interest`]: `good_through`, `per_day` and [`days_to_arrive`] after the closing |
 | [`fees`] | Each has `label`, `payee`, `charge`, `paid_by`, [`kind`] and [`paid_before`], and is worked out on the price |
 | [`transfer_taxes`] | Each has `label`, `payee`, `charge`, `paid_by` and [`exempt`], the part of the price that isn't taxed |
@@ -113,10 +113,29 @@ ones go in the order listed. Each gets as much of its offer as these limits allo
   credits. A cap with no contribution is typed as a contribution of 0:
   `"seller_contribution": {"amount": {"flat": 0}, "covers": [], "cap": {"percent": 3}}`.
 - **`commission`.** An agent's credits together can't pass the `commission` fees that the closing
-  would pay them, so one that was paid before doesn't count.
+  would pay them, so one that was paid before doesn't count. One that they keep back as a lender does.
 
 The settlement's `credits` has each one's `label`, `from`, `offered`, `credited` and `unused`, which
 the giver keeps. If any is unused, `limited_by` names the limit, and the first of those above in a tie.
+
+## Net-funded loans
+
+If a lender keeps its own fees back from its wire, type `"net_funded": true` on the loan. It's false
+if it's left out.
+
+    "loans": [{"lender": "Prairie Bank", "amount": 240000, "net_funded": true, "fees": [
+      {"label": "Points", "payee": "Prairie Bank", "paid_by": "buyer", "charge": {"percent": 1}}]}]
+
+The bank isn't paid its points at the closing, and "Money in" has:
+
+    Prairie Bank  237,600.00  Loan from Prairie Bank; Less Points
+
+- It keeps back the fees under that loan whose payee is that lender, of any kind and whoever's cost
+  they are, unless they were paid before the closing. Names match as payees' do.
+- Anything else that's owed to that name is still one payment.
+- The statements still show the whole loan and each fee, and neither party's cash changes.
+- It can't keep back more than its one receipt would be, and the closing pays it any more. If it gives
+  credits as an agent too, it can't keep back more than they leave of its payment.
 
 ## What's proved
 
@@ -138,8 +157,13 @@ offers add up to more than 64 bits of cents. For every settlement that it return
   debited to them and credited to the payer, whose own part is in neither column. Counting what they
   paid before, each party is charged exactly their agreed part of each kind of cost.
 - **Payees.** Each gets one payment, of exactly the payoffs, unpaid fees, taxes and bills that the
-  sale has in their name, less their credits as an agent. Nobody else is paid, apart from the parties'
-  cash. Each lender sends their loans and credits, and the escrow account the deposits that it holds.
+  sale has in their name, less their credits as an agent and what they keep back as a lender. Nobody
+  else is paid, apart from the parties' cash. Each lender sends their loans and credits less what
+  they keep back, and the escrow account the deposits that it holds.
+- **Net-funded loans.** A lender keeps back exactly the least of its own unpaid fees on its net-funded
+  loans, what it would otherwise send, and what it would otherwise be paid. Nobody else keeps anything
+  back, and what's kept comes off the receipt and the payment alike. None of the amounts or limits
+  that the statements are proved to follow depends on whether a loan is net funded.
 - **Bills.** Every day of a bill is in the share of the party who owns the house that day, and not in
   the other's. The shares add up to the bill, and are in proportion to the days, to the nearest cent.
   The days are counted by the bill's method, or else the sale's, and each method counts them as
@@ -187,7 +211,10 @@ command reports a mistake, and code that builds such a value panics before `sett
   is listed for a zero amount, and that each sender has one receipt. Generated sales, with every
   kind of item and term, are compared in full with a separate, slow model (src/model.tests).
 - The settlement's `paid_before` list, against the same model, and which credit a refusal names.
+- That a sale's statements, cash and credits are the same, line for line, with and without net funding.
+  Generated sales are settled both ways (src/net_funding.tests).
 - That a scale is refused for its steps only if two brackets would share one.
 - Reading JSON, the text and JSON that are printed, the exit codes, and that none of those crashes.
 - Size: a sale with 100,000 fees and 100,000 bills goes through the built program (test/large.sh),
-  and so does one with 90,000 credits (test/many_credits.sh).
+  and so do ones with 90,000 credits (test/many_credits.sh) and 50,000 net-funded loans
+  (test/net_funded.sh).
