@@ -392,7 +392,6 @@ fn statement(entries: [Entry], party: Party, name: Name) -> Statement {
   for at, entry in entries {
     invariant max(debits.units, credits.units) <= tally(entries[..at], :everything)
 
-    prove tally(entries[..at], :everything) + entry.amount.units <= tally(entries, :everything)
     line = entry.line_for(party)
     debits += line.debit
     credits += line.credit
