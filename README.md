@@ -141,7 +141,8 @@ The bank isn't paid its points at the closing, and "Money in" has:
 
 `settle` never panics. It refuses a credit from a lender with no loan or an agent with no commission
 fee. Otherwise it only refuses a sale whose price, deposits, loans, payoffs, fees, taxes, bills and
-offers add up to more than 64 bits of cents. For every settlement that it returns:
+offers add up to more than 64 bits of cents, about $92 quadrillion. For every settlement that it
+returns:
 
 - **The books.** The money in equals the money out, to the cent. Each party's cash is what the lines
   of their statement add up to.
@@ -160,10 +161,10 @@ offers add up to more than 64 bits of cents. For every settlement that it return
   sale has in their name, less their credits as an agent and what they keep back as a lender. Nobody
   else is paid, apart from the parties' cash. Each lender sends their loans and credits less what
   they keep back, and the escrow account the deposits that it holds.
-- **Net-funded loans.** A lender keeps back exactly the least of its own unpaid fees on its net-funded
-  loans, what it would otherwise send, and what it would otherwise be paid. Nobody else keeps anything
-  back, and what's kept comes off the receipt and the payment alike. None of the amounts or limits
-  that the statements are proved to follow depends on whether a loan is net funded.
+- **Net-funded loans.** A lender keeps back its own unpaid fees on its net-funded loans, but never
+  more than it would otherwise send or be paid. The same amount comes off its receipt and its
+  payment, and nobody else keeps anything back. Net funding doesn't change what either party is
+  charged. That their statements are the same line for line is only tested.
 - **Bills.** Every day of a bill is in the share of the party who owns the house that day, and not in
   the other's. The shares add up to the bill, and are in proportion to the days, to the nearest cent.
   The days are counted by the bill's method, or else the sale's, and each method counts them as
@@ -175,25 +176,29 @@ offers add up to more than 64 bits of cents. For every settlement that it return
   is its percent of the price, or of a lower appraisal, rounded down. The rest of the offer is
   reported as unused.
 - **Credits.** Each offer is worked out on the lender's loans or the price, and what's reported as
-  credited goes from its giver to the buyer. Whichever kinds of cost you pick, the credits and the
-  contribution that can cover only those add up to no more than the buyer's part of them. The seller
-  and the agents together never give more than the cap, nor an agent more than their commission. A
-  credit is only cut if its turn leaves nothing of one of those limits, and `limited_by` names the
-  first such limit.
+  credited goes from its giver to the buyer. A credit is only cut if one of these limits runs out at
+  its turn, and `limited_by` names the first that does:
+  - **Costs.** Pick any kinds of cost. The credits and the contribution that may cover only those
+    kinds never add up to more than the buyer's part of them.
+  - **Cap.** The contribution and the seller's and agents' credits together never pass the cap. The
+    seller's own part of a fee or a tax doesn't count toward it.
+  - **Commission.** An agent never gives more than their unpaid commission.
 
 The claims are at the top of `settle`, and src/dues.stet says what they expect of each item.
 src/pools.stet does that for the credits' turns and limits. The claims about a scale's steps and its
-first bracket are on `Charge.on`, in src/charges.stet.
+first bracket are on `Charge.on`, in src/charges.stet, and those about day counts are in src/days.stet.
 
 ### Where the proofs stop
 
-- They're about totals: each column of each section of a statement, with a section for each kind of
-  cost, and each name that's paid. For bills and the contribution, they're about a section's debits
-  less its credits. How a total is broken into lines is only tested.
-- "No dollar is covered twice" is proved as the limit above on every set of kinds. That this holds
-  exactly when the credits can be spread over the costs is Hall's theorem, which is only tested here,
-  against a model that puts every cent on a kind of cost (src/spread_model.tests).
-- They begin at a `Sale` and end at a `Settlement`, so they don't cover the command.
+- They're about totals, and the separate lines are only tested. So a party's title fees are proved to
+  add up to the right amount, but not that each line shows its own fee. The totals are each column of
+  each section of a statement, and what each name sends or is paid. For bills and the contribution,
+  only the section's debits less its credits is proved.
+- What's proved of "no dollar is covered twice" is the limit on costs above. Hall's theorem says that
+  the two are the same. Here that's only tested, against a model that puts every cent of each credit
+  on a kind of cost (src/spread_model.tests).
+- They begin at a `Sale` and end at a `Settlement`, so they don't cover reading the JSON, or what's
+  printed.
 - Two names are one payee if Stet's `unicode.name_key` says so. The proofs take that function's
   answer as given, and assume that it doesn't panic.
 - Running out of memory isn't ruled out.
