@@ -19,6 +19,55 @@ test "a seller who holds the deposit isn't paid it twice" {
   expect amounts(settlement.payees) == ["Sam 291000.00"]
 }
 
+test "a loan from the seller is debited to the seller, and no money comes in for it" {
+  settlement = settled(`
+    "loans": [{"lender": "Sam", "amount": 240000}],
+    "payoffs": [{"payee": "Harbor", "balance": 100000}]
+    `)
+  expect amounts(settlement.receipts) == ["Bo 60000.00", "Sam 40000.00"]
+  expect amounts(settlement.payees) == ["Harbor 100000.00"]
+  expect (settlement.buyer.brings, settlement.seller.brings) == (60_000, 40_000)
+  expect settlement.buyer.lines[1]
+    == ledger.Line { section: :loan, label: "Loan from Sam", debit: 0, credit: 240_000 }
+  expect settlement.seller.lines[1]
+    == ledger.Line { section: :loan, label: "Loan from Sam", debit: 240_000, credit: 0 }
+}
+
+const sellers_second_loan = `
+  "loans": [
+    {"lender": "Bank", "amount": 240000},
+    {"lender": "SAM", "amount": 20000, "fees": [
+      {"label": "Note fee", "payee": "Lake Law", "charge": {"percent": 1}, "paid_by": "buyer"}]}],
+  "fees": [{"label": "Title", "payee": "Lake Title", "kind": "title", "charge": {"flat": 12000},
+    "paid_by": "buyer"}],
+  "seller_contribution": {"amount": {"flat": 9000}, "covers": ["title"], "cap": {"percent": 3}}
+  `
+
+test "the fees on a seller's loan are worked out on it, and paid as usual" {
+  settlement = settled(sellers_second_loan)
+  expect amounts(settlement.receipts) == ["Bank 240000.00", "Bo 43200.00"]
+  expect amounts(settlement.payees) == ["Lake Law 200.00", "Lake Title 12000.00", "Sam 271000.00"]
+}
+
+test "a seller who lends can't give more than the cap" {
+  fields = sellers_second_loan + `
+    , "credits": [
+      {"label": "Gift", "from": "seller", "amount": {"flat": 3000}, "covers": ["title"]}]
+    `
+  grant = settled(fields).credits[0]
+  expect grant.credited == 0 and grant.limited_by == :cap
+  expect settled(fields.replace(`"seller",`, `{"lender": "Sam"},`)) fails UnknownGiver(_)
+}
+
+test "a seller keeps no fee back from their own loan" {
+  settlement = settled(`
+    "loans": [{"lender": "Sam", "amount": 240000, "net_funded": true, "fees": [
+      {"label": "Points", "payee": "Sam", "charge": {"percent": 1}, "paid_by": "buyer"}]}]
+    `)
+  expect amounts(settlement.receipts) == ["Bo 62400.00"]
+  expect amounts(settlement.payees) == ["Sam 2400.00", "Sam 60000.00"]
+}
+
 test "a loan's fees go by that loan, and other fees by the price" {
   settlement = settled(`
     "loans": [

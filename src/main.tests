@@ -138,6 +138,19 @@ test "a credit from a lender with no loan is refused" with scenarios {
   })
 }
 
+test "a credit from the seller as a lender is refused" with scenarios {
+  items = `
+    , "loans": [{"lender": "SAM", "amount": 20000}], "credits": [
+      {"label": "Gift", "from": {"lender": "Sam"}, "amount": {"flat": 3000}, "covers": ["title"]}]}
+    `
+  lender = each("SAM", "Bank")
+  with_tool(() => {
+    expect run_with("}", items.replace("SAM", lender)) == refusal(
+      `"credits[0].from": the lender "Sam" is the seller, so type it as "from": "seller"`
+    )
+  })
+}
+
 test "a credit from an agent with no commission is refused" with scenarios {
   items = `
     , "fees": [{"label": "Title", "payee": "Lake Title", "kind": "title", "paid_by": "buyer",
