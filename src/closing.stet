@@ -123,6 +123,15 @@ pub fn settle(sale: Sale) -> Settlement fails TooLarge | UnknownGiver {
     }
   }
 
+  // No loan or credit comes in under the seller's name, since the seller wires only their cash.
+  spec sellers_key = unicode.name_key(sale.seller)
+  claim if succeeds {
+    ledger.total_named(result.receipts, sellers_key)
+      <= result.seller.brings.units
+        + ledger.if_named(sale.buyer, sellers_key, result.buyer.brings.units)
+        + sale.deposits.sum(deposit => dues.of_deposit(deposit, :sent_by(sellers_key)))
+  }
+
   // Nobody's wire is short by more than their own unpaid fees on their net-funded loans.
   claim if succeeds {
     every key: Text {
@@ -198,11 +207,14 @@ pub fn settle(sale: Sale) -> Settlement fails TooLarge | UnknownGiver {
     }
   }
 
-  // The seller and the agents together never give more than the cap.
+  // The seller and the agents together never give more than the cap, whatever role the seller's
+  // name is given in.
   claim if succeeds and sale.seller_contribution is some(offer) {
     offer.is_within_cap(
       sale.price,
-      result.seller.owed_for(:contribution) + dues.capped(result.credits),
+      result.seller.owed_for(:contribution)
+        + dues.capped(result.credits)
+        + dues.of_grants(result.credits, :sent_by(sellers_key)),
     )
   }
 

@@ -108,7 +108,11 @@ fn Model.add_purchase(edit self, sale: Sale) {
 
   for loan in sale.loans {
     @credit(:buyer, :loan, "Loan from {loan.lender}", loan.amount)
-    add_payment(edit @receipts, loan.lender, loan.amount, "Loan from {loan.lender}")
+    if is_same(loan.lender, sale.seller) {
+      @debit(:seller, :loan, "Loan from {loan.lender}", loan.amount)
+    } else {
+      add_payment(edit @receipts, loan.lender, loan.amount, "Loan from {loan.lender}")
+    }
   }
 }
 
@@ -333,7 +337,8 @@ fn settled_keeping(sale: Sale, take may_keep: List<(Text, Amount)>) -> Settlemen
   }
 
   for loan in sale.loans {
-    net_funder: Text? = if loan.net_funded { loan.lender } else { none }
+    is_netted = loan.net_funded and not is_same(loan.lender, sale.seller)
+    net_funder: Text? = if is_netted { loan.lender } else { none }
     for fee in loan.fees { model.add_fee(fee, loan.amount, net_funder) }
   }
 

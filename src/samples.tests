@@ -14,12 +14,13 @@ import ./payoffs { Interest, Payoff }
 
 pub type Offset = Int where 0 <= it <= 500  // Days from the start of 2028, which is a leap year.
 
-// Two of these are one payee, and one has the buyer's name.
+// Two of these are one payee, and the last two have the buyer's and the seller's names.
 pub table Firm | spelling: Str {
   acme         | "Acme"
   acme_shouted | " ACME "
   zenith       | "Zenith"
   namesake     | "Bo"
+  seller       | "SAM"
 }
 
 pub type Pricing = flat(Cents) | percent(Millionths) | scale(Card)
