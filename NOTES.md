@@ -33,6 +33,8 @@
     our agreed part.
 12. Neither party's statement or cash changes because a loan is net funded.
 13. A lender keeps back only its own fees on a loan that's net funded.
+14. A loan from the seller brings no money into the closing, and never lets the seller give more than
+    the cap.
 
 ## Other rules that a user would notice
 
@@ -62,6 +64,8 @@
   payee an agent even if it's for nothing, is a loan's fee or is the buyer's to pay.
 - A credit from an unknown lender or agent is refused even if it offers nothing. The message names
   the first such credit.
+- A lender's credit in the seller's name gets the message to type it as the seller's, even if they
+  have no loan in the sale.
 - A credit that gets nothing adds no purpose to a receipt or a payment. Two in a row with the same
   label are one purpose, as two such fees are.
 - A credit may cover a fee that the buyer has already paid, even if the buyer then gets cash back.

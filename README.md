@@ -19,7 +19,8 @@ output was lost.
 ## The library
 
 Call `settle` in src/closing.stet. It fails with `TooLarge`, if the amounts don't fit in 64 bits of
-cents, or with `UnknownGiver`, if a credit's lender or agent isn't in the sale. From a file in src/:
+cents, or with `UnknownGiver`, if a credit's lender or agent isn't in the sale or its lender is the
+seller. From a file in src/:
 
 ```stet
 import time
@@ -72,6 +73,10 @@ unknown one is refused. Amounts are dollars with up to two places, and rates hav
 - **Payees** go by spelling, and all that's owed to one name is one payment. For separate payments,
   as for two loans that are paid off to one lender, put the loan number in the name:
   `"Harbor Mortgage, loan 1042"` and `"Harbor Mortgage, loan 2210"`.
+- A **loan from the seller** is one whose `lender` matches the seller's name, as payees' names match.
+  It's credited to the buyer and debited to the seller, and no money comes in for it. Its fees are
+  worked out and paid as usual, and none is kept back. A seller who will really wire the loan needs
+  another spelling as its lender, such as `"Sam (lender)"`, and then counts as any other lender.
 - A **kind** is `loan`, `title`, `recording`, `transfer_tax`, `prepaid`, `commission` or `other`
   (the default).
 - A **charge** is `{"flat": 900}`, `{"percent": 2.5}` or `{"scale": {…}}`, where a scale has:
@@ -101,7 +106,8 @@ isn't refused there, but the charging would begin a dollar late.
 | `{"agent": NAME}` | The price | That name's one payment. The statements still charge the whole commission |
 
 Names match as payees' do. A lender must have a loan in the sale, and an agent must be the payee of a
-`commission` fee, or the sale is refused.
+`commission` fee, or the sale is refused. So is one with a credit from the seller's name as a lender.
+Type that as `"from": "seller"`, which counts toward the cap.
 
 Credits take turns: the lenders', the seller's contribution, the seller's, and then the agents'. Like
 ones go in the order listed. Each gets as much of its offer as these limits allow:
@@ -139,8 +145,8 @@ The bank isn't paid its points at the closing, and "Money in" has:
 
 ## What's proved
 
-`settle` never panics. It refuses a credit from a lender with no loan or an agent with no commission
-fee. Otherwise it only refuses a sale whose price, deposits, loans, payoffs, fees, taxes, bills and
+`settle` never panics. It refuses a credit from a lender with no loan or with the seller's name, or
+from an agent with no commission fee. Otherwise it only refuses a sale whose price, deposits, loans, payoffs, fees, taxes, bills and
 offers add up to more than 64 bits of cents, about $92 quadrillion. For every settlement that it
 returns:
 
@@ -159,8 +165,10 @@ returns:
   paid before, each party is charged exactly their agreed part of each kind of cost.
 - **Payees.** Each gets one payment, of exactly the payoffs, unpaid fees, taxes and bills that the
   sale has in their name, less their credits as an agent and what they keep back as a lender. Nobody
-  else is paid, apart from the parties' cash. Each lender sends their loans and credits less what
-  they keep back, and the escrow account the deposits that it holds.
+  else is paid, apart from the parties' cash. Each lender but the seller sends their loans and
+  credits less what they keep back, and the escrow account the deposits that it holds.
+- **A loan from the seller** is debited to the seller. No loan or credit comes in under their name,
+  and they keep nothing back.
 - **Net-funded loans.** A lender keeps back its own unpaid fees on its net-funded loans, but never
   more than it would otherwise send or be paid. The same amount comes off its receipt and its
   payment, and nobody else keeps anything back. Net funding doesn't change what either party is
@@ -180,8 +188,9 @@ returns:
   its turn, and `limited_by` names the first that does:
   - **Costs.** Pick any kinds of cost. The credits and the contribution that may cover only those
     kinds never add up to more than the buyer's part of them.
-  - **Cap.** The contribution and the seller's and agents' credits together never pass the cap. The
-    seller's own part of a fee or a tax doesn't count toward it.
+  - **Cap.** The contribution and the seller's and agents' credits together never pass the cap, and
+    the seller can't give one as a lender. The seller's own part of a fee or a tax doesn't count
+    toward it.
   - **Commission.** An agent never gives more than their unpaid commission.
 
 The claims are at the top of `settle`, and src/dues.stet says what they expect of each item.

@@ -38,6 +38,7 @@ pub type Holder = escrow | seller
 
 // A new loan to the buyer. Its own fees are worked out on its amount, and all other fees on the
 // price. If it's net funded, the lender keeps back those that it would be paid, and sends the rest.
+// One in the seller's name is the seller's own, so nothing is sent or kept back.
 pub data Loan { lender: Name, amount: Amount, fees: List<Fee> = [], net_funded: Bool = false }
 
 pub data Settlement {
@@ -61,7 +62,8 @@ pub fn settle(sale: Sale) -> Settlement fails TooLarge | UnknownGiver {
   claim if fails TooLarge(_) { dues.gross(sale) > Int.max_value() }
   claim never panics
 
-  // A credit from a lender with no loan, or from an agent with no commission fee, is refused.
+  // A credit from a lender who has no loan or is the seller, or from an agent with no commission
+  // fee, is refused.
   claim (fails UnknownGiver(_)) == not credits.are_givers_known(sale)
 
   // The money that comes in equals the money that goes out.
@@ -123,13 +125,13 @@ pub fn settle(sale: Sale) -> Settlement fails TooLarge | UnknownGiver {
     }
   }
 
-  // No loan or credit comes in under the seller's name, since the seller wires only their cash.
-  spec sellers_key = unicode.name_key(sale.seller)
-  claim if succeeds {
-    ledger.total_named(result.receipts, sellers_key)
+  // No loan or credit comes in under the seller's name, since the seller wires only their cash. The
+  // buyer or the escrow account may have that name too.
+  claim if succeeds and unicode.name_key(sale.seller) returns key {
+    ledger.total_named(result.receipts, key)
       <= result.seller.brings.units
-        + ledger.if_named(sale.buyer, sellers_key, result.buyer.brings.units)
-        + sale.deposits.sum(deposit => dues.of_deposit(deposit, :sent_by(sellers_key)))
+        + ledger.if_named(sale.buyer, key, result.buyer.brings.units)
+        + dues.of_deposits(sale.deposits, :sent_by(key))
   }
 
   // Nobody's wire is short by more than their own unpaid fees on their net-funded loans.
@@ -214,7 +216,7 @@ pub fn settle(sale: Sale) -> Settlement fails TooLarge | UnknownGiver {
       sale.price,
       result.seller.owed_for(:contribution)
         + dues.capped(result.credits)
-        + dues.of_grants(result.credits, :sent_by(sellers_key)),
+        + dues.of_grants(result.credits, :sent_by(unicode.name_key(sale.seller))),
     )
   }
 
@@ -234,6 +236,15 @@ pub fn settle(sale: Sale) -> Settlement fails TooLarge | UnknownGiver {
   entries = with_credits(entries, seller_contribution, grants)
   proof dues.nothing_is_withheld(sale)
   proof dues.only_loan_fees_are_netted(sale)
+  proof dues.seller_sends_no_loan(sale)
+  proof credits.seller_sends_no_credit(sale, grants)
+
+  prove every party: Party, section: Section {
+    if section is not :proration {
+      ledger.tally(bill_entries, :debits(party, section)) == 0
+        and ledger.tally(bill_entries, :credits(party, section)) == 0
+    }
+  }
 
   prove every party: Party, section: Section {
     if section is not :proration | :contribution {
@@ -252,6 +263,11 @@ pub fn settle(sale: Sale) -> Settlement fails TooLarge | UnknownGiver {
 
   prove every key: Text {
     ledger.kept_back(entries, key) == dues.kept_back(sale, grants, key)
+  }
+
+  prove every key: Text { ledger.kept_back(entries, key) >= 0 }
+  prove every key: Text {
+    ledger.tally(entries, :sent_by(key)) == dues.from_sender(sale, grants, key)
   }
 
   books = ledger.balance(entries, sale.buyer, sale.seller)
@@ -350,10 +366,10 @@ fn purchase_entries(sale: Sale) -> List<Entry> {
   }
 
   deposits = sale.deposits.map(deposit => deposit.entry())
-  loans = sale.loans.map(loan => loan.entry())
+  loans = sale.loans.map(loan => loan.entry(sale.seller))
 
   prove every total: Total {
-    ledger.tally(loans, total) == sale.loans.sum(loan => dues.of_loan(loan, total))
+    ledger.tally(loans, total) == sale.loans.sum(loan => dues.of_loan(loan, sale.seller, total))
   }
 
   [price] + deposits + loans
@@ -462,30 +478,34 @@ fn cost_entries(sale: Sale) -> List<Entry> fails TooLarge {
   var entries = List<Entry>()
   for at, loan in sale.loans {
     invariant every total: Total {
-      ledger.tally(entries, total) == dues.of_loan_fees(sale.loans[..at], total)
+      ledger.tally(entries, total) == dues.of_loan_fees(sale.loans[..at], sale.seller, total)
     }
 
-    entries.append(loan_fee_entries(loan))
+    entries.append(loan_fee_entries(loan, sale.seller))
   }
 
   entries + fee_entries(sale.fees, sale.price) + tax_entries(sale.transfer_taxes, sale.price)
 }
 
 // A fee that was paid before the closing is credited to a party, so it's never netted.
-fn loan_fee_entries(loan: Loan) -> List<Entry> fails TooLarge {
-  claim if fails { dues.of_fees_under(loan, :everything) > Int.max_value() }
+fn loan_fee_entries(loan: Loan, seller: Name) -> List<Entry> fails TooLarge {
+  claim if fails {
+    dues.of_fees_under(loan, seller, :everything) > Int.max_value()
+  }
+
   claim if succeeds {
     every entry in result { entry.section is :cost(_) }
   }
 
   claim if succeeds {
     every total: Total {
-      ledger.tally(result, total) == dues.of_fees_under(loan, total)
+      ledger.tally(result, total) == dues.of_fees_under(loan, seller, total)
     }
   }
 
   entries = fee_entries(loan.fees, loan.amount)
-  if loan.net_funded { ledger.netted_by(entries, unicode.name_key(loan.lender)) } else { entries }
+  if not loan.net_funded or ledger.is_same_name(loan.lender, seller) { return entries }
+  ledger.netted_by(entries, unicode.name_key(loan.lender))
 }
 
 fn fee_entries(fees: [Fee], basis: Amount) -> List<Entry> fails TooLarge {
@@ -542,14 +562,15 @@ fn Deposit.entry(self) -> Entry {
   Entry { section: :deposit, label: @label, amount: @amount, debit, credit: :party(:buyer) }
 }
 
-fn Loan.entry(self) -> Entry {
-  claim every total: Total { result.toward(total) == dues.of_loan(self, total) }
+// A seller who lends gets that much less at the closing.
+fn Loan.entry(self, seller: Name) -> Entry {
+  claim every total: Total { result.toward(total) == dues.of_loan(self, seller, total) }
 
   Entry {
     section: :loan,
     label: "Loan from {@lender}",
     amount: @amount,
-    debit: :outsider(@lender),
+    debit: if ledger.is_same_name(@lender, seller) { :party(:seller) } else { :outsider(@lender) },
     credit: :party(:buyer),
   }
 }

@@ -6,6 +6,7 @@ import ./costs { Fee }
 import ./dues
 import ./ledger { CostKind, Entry, Name, Total }
 import ./money { Amount }
+import ./pools
 
 // A lender's is worked out on all of their loans, and any other on the price.
 pub data Credit { label: Name, from: Giver, amount: Charge, covers: List<CostKind> }
@@ -26,7 +27,10 @@ pub data Grant {
 pub type Limit = costs | cap | commission
 
 // `at` is the credit's position in the sale's list.
-pub type UnknownGiver = lender(at: Size, name: Name) | agent(at: Size, name: Name)
+pub type UnknownGiver =
+  | lender(at: Size, name: Name)
+  | agent(at: Size, name: Name)
+  | seller_as_lender(at: Size, name: Name)  // A lender's credit wouldn't count toward the cap.
 
 UnknownGiver is Shown {
   fn text(self) -> LogLine {
@@ -34,6 +38,7 @@ UnknownGiver is Shown {
       :lender(at, name) => "\"credits[{at}].from\": the lender {name} has no loan in the sale"
       :agent(at, name) =>
         "\"credits[{at}].from\": the agent {name} isn't the payee of a commission fee"
+      :seller_as_lender(at, name) => "\"credits[{at}].from\": the lender {name} is the seller, so type it as \"from\": \"seller\""
     }
   }
 }
@@ -44,9 +49,8 @@ pub spec fn are_givers_known(sale: Sale) -> Bool {
 
 spec fn is_known(sale: Sale, giver: Giver) -> Bool {
   match giver {
-    :lender(name) => any loan in sale.loans {
-      unicode.name_key(loan.lender) == unicode.name_key(name)
-    }
+    :lender(name) => unicode.name_key(name) != unicode.name_key(sale.seller)
+      and any loan in sale.loans { unicode.name_key(loan.lender) == unicode.name_key(name) }
     :seller => true
     :agent(name) => has_commission(sale.fees, unicode.name_key(name))
       or any loan in sale.loans { has_commission(loan.fees, unicode.name_key(name)) }
@@ -56,6 +60,13 @@ spec fn is_known(sale: Sale, giver: Giver) -> Bool {
 spec fn has_commission(fees: [Fee], key: Text) -> Bool {
   any fee in fees {
     fee.kind is :commission and unicode.name_key(fee.payee) == key
+  }
+}
+
+pub proof fn seller_sends_no_credit(sale: Sale, grants: [Grant]) {
+  require are_givers_known(sale), pools.are_offered(sale, grants)
+  claim every key: Text {
+    if unicode.name_key(sale.seller) == key { dues.of_grants(grants, :sent_by(key)) == 0 }
   }
 }
 
@@ -76,6 +87,7 @@ pub fn check_givers(sale: Sale) fails UnknownGiver {
   add_agents(edit agents, sale.fees)
   for at, credit in sale.credits {
     match credit.from {
+      :lender(name) if ledger.is_same_name(name, sale.seller) => fail :seller_as_lender(at, name)
       :lender(name) => if not lenders.has(unicode.name_key(name)) { fail :lender(at, name) }
       :seller => {}
       :agent(name) => if not agents.has(unicode.name_key(name)) { fail :agent(at, name) }

@@ -48,7 +48,7 @@ pub spec fn kept_back(sale: Sale, grants: [Grant], key: Text) -> Int {
 
 // The unpaid fees to this name that are listed under its own net-funded loans.
 pub spec fn netted_fees(sale: Sale, key: Text) -> Int {
-  sale.loans.sum(loan => of_fees_under(loan, :netted_by(key)))
+  sale.loans.sum(loan => of_fees_under(loan, sale.seller, :netted_by(key)))
 }
 
 // The buyer's agreed part of these kinds of cost, whoever paid it.
@@ -97,7 +97,7 @@ pub spec fn offered(sale: Sale, credit: Credit) -> Int {
 pub spec fn lent_by(sale: Sale, key: Text) -> Int {
   claim result >= 0
 
-  sale.loans.sum(loan => of_loan(loan, :lent_by(key)))
+  sale.loans.sum(loan => of_loan(loan, sale.seller, :lent_by(key)))
 }
 
 pub spec fn of_grants(grants: [Grant], total: Total) -> Int {
@@ -136,8 +136,12 @@ pub spec fn of_purchase(sale: Sale, total: Total) -> Int {
   claim if total is :everything { result >= 0 }
 
   of_price(sale.price, total)
-    + sale.deposits.sum(deposit => of_deposit(deposit, total))
-    + sale.loans.sum(loan => of_loan(loan, total))
+    + of_deposits(sale.deposits, total)
+    + sale.loans.sum(loan => of_loan(loan, sale.seller, total))
+}
+
+pub spec fn of_deposits(deposits: [Deposit], total: Total) -> Int {
+  deposits.sum(deposit => of_deposit(deposit, total))
 }
 
 pub spec fn of_payoffs(payoffs: [Payoff], closing_date: Date, total: Total) -> Int {
@@ -149,22 +153,22 @@ pub spec fn of_payoffs(payoffs: [Payoff], closing_date: Date, total: Total) -> I
 pub spec fn of_costs(sale: Sale, total: Total) -> Int {
   claim if total is :everything { result >= 0 }
 
-  of_loan_fees(sale.loans, total)
+  of_loan_fees(sale.loans, sale.seller, total)
     + of_fees(sale.fees, sale.price, total)
     + of_taxes(sale.transfer_taxes, sale.price, total)
 }
 
-pub spec fn of_loan_fees(loans: [Loan], total: Total) -> Int {
+pub spec fn of_loan_fees(loans: [Loan], seller: Str, total: Total) -> Int {
   claim if total is :everything { result >= 0 }
 
-  loans.sum(loan => of_fees_under(loan, total))
+  loans.sum(loan => of_fees_under(loan, seller, total))
 }
 
 // A loan's fees are worked out on that loan, and not on the price.
-pub spec fn of_fees_under(loan: Loan, total: Total) -> Int {
+pub spec fn of_fees_under(loan: Loan, seller: Str, total: Total) -> Int {
   claim if total is :everything { result >= 0 }
 
-  if total is :netted_by(key) and loan.net_funded {
+  if total is :netted_by(key) and loan.net_funded and not is_sellers(loan, seller) {
     if_named(loan.lender, key, of_fees(loan.fees, loan.amount, :paid_to(key)))
   } else {
     of_fees(loan.fees, loan.amount, total)
@@ -200,10 +204,16 @@ pub spec fn of_deposit(deposit: Deposit, total: Total) -> Int {
   }
 }
 
-pub spec fn of_loan(loan: Loan, total: Total) -> Int {
+spec fn is_sellers(loan: Loan, seller: Str) -> Bool {
+  unicode.name_key(loan.lender) == unicode.name_key(seller)
+}
+
+pub spec fn of_loan(loan: Loan, seller: Str, total: Total) -> Int {
   match total {
     :credits(:buyer, :loan) | :everything => loan.amount.units
-    :sent_by(key) | :lent_by(key) => if_named(loan.lender, key, loan.amount.units)
+    :debits(:seller, :loan) if is_sellers(loan, seller) => loan.amount.units
+    :sent_by(key) | :lent_by(key) if not is_sellers(loan, seller) =>
+      if_named(loan.lender, key, loan.amount.units)
     else => 0
   }
 }
@@ -285,6 +295,14 @@ pub proof fn nothing_is_withheld(sale: Sale) {
 
 pub proof fn only_loans_are_lent(sale: Sale) {
   claim every key: Text { of_sale(sale, :lent_by(key)) == lent_by(sale, key) }
+}
+
+pub proof fn seller_sends_no_loan(sale: Sale) {
+  claim every key: Text {
+    if unicode.name_key(sale.seller) == key {
+      of_sale(sale, :sent_by(key)) == of_deposits(sale.deposits, :sent_by(key))
+    }
+  }
 }
 
 pub proof fn only_loan_fees_are_netted(sale: Sale) {

@@ -10,6 +10,8 @@ fn is_visible(char: Char) -> Bool {
   unicode.char_width(char) > 0 and not char.is_space() and not unicode.is_default_ignorable(char)
 }
 
+pub fn is_same_name(a: Name, b: Name) -> Bool { unicode.name_key(a) == unicode.name_key(b) }
+
 pub type Party = buyer | seller
 
 // An outsider who is debited sends money to the closing, and one who is credited is a payee.

@@ -145,9 +145,8 @@ test "a credit from the seller as a lender is refused" with scenarios {
     `
   lender = each("SAM", "Bank")
   with_tool(() => {
-    expect run_with("}", items.replace("SAM", lender)) == refusal(
-      `"credits[0].from": the lender "Sam" is the seller, so type it as "from": "seller"`
-    )
+    expect run_with("}", items.replace("SAM", lender))
+      == refusal(`"credits[0].from": the lender Sam is the seller, so type it as "from": "seller"`)
   })
 }
 

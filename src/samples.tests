@@ -166,7 +166,11 @@ pub fn Squeeze.sale(self) -> Sale {
 
 pub fn givers(sale: Sale, is_shouted: Bool = false) -> List<Giver> {
   var found: List<Giver> = [:seller]
-  for loan in sale.loans { found.push(:lender(spelled(loan.lender, is_shouted))) }
+  for loan in sale.loans {
+    if ledger.is_same_name(loan.lender, sale.seller) { continue }
+    found.push(:lender(spelled(loan.lender, is_shouted)))
+  }
+
   for fee in sale.loans.flat_map(loan => loan.fees) + sale.fees {
     if fee.kind is :commission { found.push(:agent(spelled(fee.payee, is_shouted))) }
   }
