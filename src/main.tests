@@ -111,6 +111,34 @@ test "a bill's own day count of 365 needs no quotes" with scenarios {
   })
 }
 
+test "a bill says who has to pay it, in the text and in the JSON" with scenarios {
+  (paid_by, line, brings) = each(
+    (`"seller"`, "The seller pays this bill outside the closing", "303397.26"),
+    (`"buyer"`, "The buyer pays this bill outside the closing", "297197.26"),
+    (`{"closing_to":"County"}`, "The closing pays this bill to County", "303397.26"),
+  )
+  bill = `
+    300000, "bills": [{"label": "2027 tax", "amount": 6200, "paid_by": PAYER,
+      "period": {"first": "2027-01-01", "last": "2027-12-31"}}]
+    `
+  input = sale.replace("300000.50", bill.replace("PAYER", paid_by))
+  with_tool(() => {
+    printed = run_command("", input: input).stdout
+    expect printed.ends_with("""
+      2027 tax: 6,200.00, divided by actual days
+        Seller  2027-01-01 to 2027-06-14  165 days  2,802.74
+        Buyer   2027-06-15 to 2027-12-31  200 days  3,397.26
+        {line}
+
+      """)
+    expect printed.contains("Payees\n  County    6,200.00  ") == paid_by.contains("County")
+
+    as_json = run_command("--json", input: input).stdout.words().list().join("")
+    expect as_json.contains("\"amount\":6200.00,\"paid_by\":{paid_by},")
+    expect as_json.contains("\"brings\":{brings},")
+  })
+}
+
 test "any other day count is refused, on a sale and on a bill" with scenarios {
   count = each("364", `"364"`, "-360", "360.5", `"year_360"`, "true", "[360]")
   bill = `
