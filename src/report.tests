@@ -1,4 +1,5 @@
 import json
+import ./samples { Sample }
 
 fn report_of(sale_json: Str) -> Text {
   text(closing.settle(json.decode_strict<closing.Sale>(sale_json)))
@@ -52,6 +53,29 @@ test "a report shows how each bill was divided" {
       Buyer   2027-06-15 to 2027-06-30  16 days  48.00
 
     """)
+}
+
+test "every bill is printed with whoever has to pay it, even if it's on no statement" (
+  sample: Sample,
+) {
+  drawn = sample.sale()
+  settlement = closing.settle(drawn)
+  printed = text(settlement)
+  sections = printed.split_text("\n\n").filter(section => section.contains(", divided by "))
+  as_json = json.parse(json.encode(settlement))
+  as_typed = json.parse(json.encode(drawn))
+  expect sections.size == drawn.bills.size
+  for at, bill in drawn.bills {
+    payer: Text = match bill.paid_by {
+      :buyer => "The buyer pays this bill outside the closing"
+      :seller => "The seller pays this bill outside the closing"
+      :closing_to(payee) => "The closing pays this bill to {payee.trim_end()}"
+    }
+
+    expect sections[at].lines()[3..] == ["  {payer}"]
+    expect as_json.at("prorations").item(at).at("paid_by").tree()
+      == as_typed.at("bills").item(at).at("paid_by").tree()
+  }
 }
 
 test "a report shows what limited the contribution" {
