@@ -51,6 +51,8 @@
 - A day count is spelled just as it would be in quotes, so `360.0` is refused, as `"360.0"` is.
 - A bill for a single day that its method doesn't count goes whole to that day's owner.
 - A bill may lie wholly before or after the closing, as last year's unpaid tax does.
+- A settlement's JSON from before prorations had `paid_by` can still be read, so in the library that
+  field is optional. It's then none, and the text names no payer. `settle` always fills it in.
 - A bracket includes its `from`, so "over $500,000" in a `whole` scale is `500000.01`. There the
   basis picks its bracket before it's rounded up.
 - `exempt` only lowers the price that a tax is worked out on. So a wholly exempt sale still pays a

@@ -67,7 +67,15 @@ unknown one is refused. Amounts are dollars with up to two places, and rates hav
   party's part is debited to them and credited to the payer. Credits and the contribution may still
   cover the buyer's part. The settlement's `paid_before` has each one's `label`, `payee`, `by` and `amount`.
 - A bill is **paid by** `"buyer"` or `"seller"` if that party has paid or will pay all of it
-  outside the closing. With `{"closing_to": "County"}`, the closing pays it.
+  outside the closing. With `{"closing_to": "County"}`, the closing pays it. Unlike a fee's
+  `paid_by`, this isn't whose cost it is, which goes by the days. The text says who pays each bill in
+  a line after its shares, and each of the settlement's `prorations` has the bill's `paid_by`.
+- An **unpaid tax** is a bill that the closing pays. This one for last year is all debited to the
+  seller, and County is paid. Typed as paid by `"seller"`, it would be on neither statement.
+
+      "bills": [{"label": "2026 tax", "amount": 6200, "paid_by": {"closing_to": "County"},
+        "period": {"first": "2026-01-01", "last": "2026-12-31"}}]
+
 - **`exempt`** only lowers the price that a tax is worked out on, so a flat tax, a base or a minimum
   is still charged. Leave a tax that isn't owed at all out of the sale.
 - **Payees** go by spelling, and all that's owed to one name is one payment. For separate payments,
@@ -176,7 +184,7 @@ returns:
 - **Bills.** Every day of a bill is in the share of the party who owns the house that day, and not in
   the other's. The shares add up to the bill, and are in proportion to the days, to the nearest cent.
   The days are counted by the bill's method, or else the sale's, and each method counts them as
-  this page and NOTES.md say.
+  this page and NOTES.md say. Each proration has its bill's `paid_by`.
 - **Credit for bills.** Counting the bills that they pay outside the closing, each party pays exactly
   the total of their own shares. So whoever pays for the other's days is credited for them.
 - **The seller's contribution** is the same on both statements. It's the least of the offer, the cap,

@@ -44,10 +44,12 @@ Total              422,277.26
 Property tax: 6,200.00, divided by actual days
   Seller  2027-01-01 to 2027-06-14  165 days  2,802.74
   Buyer   2027-06-15 to 2027-12-31  200 days  3,397.26
+  The buyer pays this bill outside the closing
 
 Association dues: 450.00, divided by a 360-day year
   Seller  2027-04-01 to 2027-06-14  74 days  370.00
   Buyer   2027-06-15 to 2027-06-30  16 days   80.00
+  The seller pays this bill outside the closing
 
 Seller's contribution
   Offered                          8,000.00

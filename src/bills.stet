@@ -22,7 +22,14 @@ pub type BillPayer =
 // `days` is what the day-count method makes of `period`.
 pub data Share { period: Period?, days: Int, amount: Amount }
 
-pub data Proration { label: Name, amount: Amount, day_count: DayCount, seller: Share, buyer: Share }
+pub data Proration {
+  label: Name,
+  amount: Amount,
+  paid_by: BillPayer?,  // It's only none if it was read from JSON that an older version printed.
+  day_count: DayCount,
+  seller: Share,
+  buyer: Share,
+}
 
 pub spec fn Proration.divides(self, bill: Bill, handover: Handover) -> Bool {
   // Each of the bill's days is in the share of the party who owns the house that day, and only
@@ -59,7 +66,7 @@ spec fn Share.is_counted_by(self, method: DayCount) -> Bool {
 }
 
 pub fn Bill.prorate(self, handover: Handover, usual_count: DayCount) -> Proration {
-  claim result.label == @label and result.amount == @amount
+  claim result.label == @label and result.amount == @amount and result.paid_by == @paid_by
   claim result.divides(self, handover) and result.is_in_proportion(self, usual_count)
   claim never panics
 
@@ -83,6 +90,7 @@ pub fn Bill.prorate(self, handover: Handover, usual_count: DayCount) -> Proratio
   Proration {
     label: @label,
     amount: @amount,
+    paid_by: @paid_by,
     day_count,
     seller: Share { period: sellers_period, days: sellers_days, amount: sellers_amount },
     buyer: Share { period: buyers_period, days: buyers_days, amount: @amount - sellers_amount },

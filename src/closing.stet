@@ -419,6 +419,7 @@ spec fn Sale.is_prorated_as(self, prorations: [Proration]) -> Bool {
   prorations.size == @bills.size and every i, bill in @bills {
     prorations[i].label == bill.label
       and prorations[i].amount == bill.amount
+      and prorations[i].paid_by == bill.paid_by
       and prorations[i].divides(bill, handover)
       and prorations[i].is_in_proportion(bill, @day_count)
   }

@@ -48,7 +48,14 @@ fn proration_of(bill: Bill, sale: Sale) -> Proration {
   }
 
   buyer.amount = bill.amount - seller.amount
-  Proration { label: bill.label, amount: bill.amount, day_count, seller, buyer }
+  Proration {
+    label: bill.label,
+    amount: bill.amount,
+    paid_by: bill.paid_by,
+    day_count,
+    seller,
+    buyer,
+  }
 }
 
 fn is_same(a: Str, b: Str) -> Bool { a.trim().equals_no_case_ascii(b.trim()) }

@@ -65,8 +65,16 @@ fn proration_section(proration: Proration) -> Text {
   }
 
   rows = [share_row("Seller", proration.seller), share_row("Buyer", proration.buyer)]
+  payer: Text = match proration.paid_by {
+    some(:buyer) => heading("  The buyer pays this bill outside the closing")
+    some(:seller) => heading("  The seller pays this bill outside the closing")
+    some(:closing_to(payee)) => heading("  The closing pays this bill to {payee}")
+    none => ""
+  }
+
   heading("{proration.label}: {dollars(proration.amount)}, divided by {method}")
     + unicode.format_table(rows, [:left, :left, :right, :right])
+    + payer
 }
 
 fn share_row(role: Str, share: Share) -> List<Text> {

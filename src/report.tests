@@ -51,8 +51,29 @@ test "a report shows how each bill was divided" {
     Dues: 90.00, divided by actual days
       Seller  2027-06-01 to 2027-06-14  14 days  42.00
       Buyer   2027-06-15 to 2027-06-30  16 days  48.00
+      The seller pays this bill outside the closing
 
     """)
+}
+
+const unpaid_tax = `
+  "bills": [{"label": "2026 tax", "amount": 6200, "paid_by": {"closing_to": "County"},
+    "period": {"first": "2026-01-01", "last": "2026-12-31"}}], "price"
+  `
+
+test "last year's unpaid tax is debited to the seller and paid, and its payee can't forge a line" {
+  owing = sale.replace(`"price"`, unpaid_tax)
+  printed = report_of(owing)
+  expect printed.contains("  County    6,200.00  2026 tax, 2026-01-01 to 2026-12-31\n")
+  expect printed.contains("  Sam     293,800.00  Cash to seller\n")
+  expect report_of(owing.replace("County", `County\n  Eve`)).lines().size == printed.lines().size
+}
+
+test "a settlement that was printed before bills named their payers is still read, and names none" {
+  settlement = closing.settle(json.decode_strict<closing.Sale>(sale.replace(`"price"`, unpaid_tax)))
+  older = json.encode(settlement).replace(`"paid_by":{"closing_to":"County"},`, "")
+  expect text(json.decode_strict<Settlement>(older)) + "  The closing pays this bill to County\n"
+    == text(settlement)
 }
 
 test "every bill is printed with whoever has to pay it, even if it's on no statement" (
@@ -69,7 +90,7 @@ test "every bill is printed with whoever has to pay it, even if it's on no state
     payer: Text = match bill.paid_by {
       :buyer => "The buyer pays this bill outside the closing"
       :seller => "The seller pays this bill outside the closing"
-      :closing_to(payee) => "The closing pays this bill to {payee.trim_end()}"
+      :closing_to(payee) => "The closing pays this bill to {payee}"
     }
 
     expect sections[at].lines()[3..] == ["  {payer}"]
@@ -135,6 +156,7 @@ test "a report names the 365-day method, and has no dates for a party with no da
     Tax: 730.00, divided by a 365-day year
       Seller  2024-01-01 to 2024-12-31  365 days  730.00
       Buyer                               0 days    0.00
+      The buyer pays this bill outside the closing
 
     """)
 }

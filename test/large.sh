@@ -23,6 +23,7 @@ grep -q '^Buyer brings  *1,101,000.00$' out
 grep -q '^Seller receives  *900,000.00$' out
 test "$(grep -c '^Total  *1,101,000.00$' out)" = 2
 test "$(grep -c '^  Firm ' out)" = 100000
+test "$(grep -c '^  The closing pays this bill to County$' out)" = 100000
 
 "$PROGRAM" --json sale.json > out
 grep -qF '"brings": 1101000.00' out
