@@ -124,14 +124,86 @@ test "a lender's credit as an agent isn't cut because its commission is kept bac
     Credit { label: "Rebate", from: :agent(bank), amount: :flat(400), covers: [:loan] },
   ]
   alone = settle(sale)
-  expect alone.receipts[0] == banks(237_000, [lent, "Less Points", "Less Broker"])
+  expect alone.receipts[0] == banks(237_000, [lent, "Less Points", "Less Broker", "Rebate"])
   expect names(alone.payees) == other_payees
   expect cash(alone) == (65_100, 296_500)
 
   sale.fees.push(banks_fee("Survey", 500))
   with_payment = settle(sale)
-  expect with_payment.receipts[0] == banks(236_600, [lent, "Less Points", "Less Broker"])
-  expect with_payment.payees[3] == banks(100, ["Survey", "Less Rebate"])
+  expect with_payment.receipts[0] == alone.receipts[0]
+  expect with_payment.payees[3] == banks(500, ["Survey"])
+}
+
+const paid_off = "Payoff to Prairie Bank"
+
+fn banks_commission(label: Str, amount: Amount) -> Fee {
+  Fee { ..banks_fee(label, amount), kind: :commission }
+}
+
+fn banks_rebate(label: Str, amount: Amount) -> Credit {
+  Credit { label, from: :agent(bank), amount: :flat(amount), covers: [:loan] }
+}
+
+// The bank keeps back its points and its commission, gives a rebate, and is owed a payoff.
+fn rebated_sale() -> Sale {
+  fees = [Fee { ..banks_fee("Points", 2400), kind: :loan }, banks_commission("Broker", 1000)]
+  Sale {
+    ..prairie.sale(),
+    loans: [Loan { lender: bank, amount: 240_000, fees, net_funded: true }],
+    payoffs: [Payoff { payee: bank, balance: 150_000 }],
+    fees: [],
+    credits: [banks_rebate("Rebate", 400)],
+  }
+}
+
+test "an agent's credit lowers the commission that's kept back, and not a payoff" {
+  settlement = settle(rebated_sale())
+  expect settlement.payees[0] == banks(150_000, [paid_off])
+  expect settlement.receipts[0] == banks(237_000, [lent, "Less Points", "Less Broker", "Rebate"])
+  expect cash(settlement) == (63_000, 150_000)
+
+  without_payoff = settle(Sale { ..rebated_sale(), payoffs: [] })
+  expect without_payoff.receipts[0] == settlement.receipts[0]
+  expect names(without_payoff.payees) == ["Sam"]
+}
+
+test "an agent's credit comes first out of a commission that isn't kept back" {
+  var sale = rebated_sale()
+  sale.fees = [Fee { ..banks_commission("Referral", 300), paid_by: :seller }]
+  both = settle(sale)
+  expect both.payees[0] == banks(150_000, [paid_off, "Referral", "Less Rebate"])
+  expect both.receipts[0] == banks(236_700, [lent, "Less Points", "Less Broker", "Rebate"])
+  expect both.seller.receives == 149_700
+
+  sale.fees[0].charge = :flat(500)
+  enough = settle(sale)
+  expect enough.payees[0] == banks(150_100, [paid_off, "Referral", "Less Rebate"])
+  expect enough.receipts[0] == banks(236_600, [lent, "Less Points", "Less Broker"])
+}
+
+test "each of an agent's credits is named only where some of it comes from" {
+  settlement = settle(Sale {
+    ..rebated_sale(),
+    fees: [banks_commission("Referral", 300)],
+    credits: ["A", "B", "C"].map(label => banks_rebate(label, 200)),
+  })
+
+  expect settlement.payees[0] == banks(150_000, [paid_off, "Referral", "Less A", "Less B"])
+  expect settlement.receipts[0] == banks(236_900, [lent, "Less Points", "Less Broker", "B", "C"])
+}
+
+test "a commission that a small loan has no room for isn't one that would be kept back" {
+  var sale = rebated_sale()
+  sale.loans[0].amount = 3000
+  enough = settle(sale)
+  expect enough.payees[0] == banks(150_000, [paid_off, "Broker", "Less Rebate"])
+  expect names(enough.receipts) == ["Bo"]
+
+  // The commission now comes first, so it's the points that there's no room for.
+  sale.loans[0].fees.reverse()
+  lowered = settle(sale)
+  expect lowered.payees[0] == banks(150_400, [paid_off, "Points"])
+  expect lowered.receipts[0] == banks(400, [lent, "Less Broker", "Less Points", "Rebate"])
 }
 
 test "net funding changes nothing but the receipts and the payees" (
