@@ -113,6 +113,18 @@ pub fn settle(sale: Sale) -> Settlement fails TooLarge | UnknownGiver {
     }
   }
 
+  // A payoff is never sent short, and nor is a bill or a transfer tax.
+  claim if succeeds {
+    every key: Text {
+      ledger.total_named(result.payees, key)
+        >= dues.of_payoffs(sale.payoffs, sale.closing_date, :paid_to(key))
+          + dues.bills_to(sale.bills, key)
+          + dues.of_taxes(sale.transfer_taxes, sale.price, :paid_to(key))
+          + ledger.if_named(sale.buyer, key, result.buyer.receives.units)
+          + ledger.if_named(sale.seller, key, result.seller.receives.units)
+    }
+  }
+
   // Each lender sends their loans and credits less what they keep back, the escrow account its
   // deposits, and each party their cash.
   claim if succeeds {

@@ -80,9 +80,11 @@ data Model {
   buyers_costs: List<(CostKind, Amount)> = [],
   paid_before: List<PaidFee> = [],
   commissions: List<(Text, Amount)> = [],  // Those that the closing pays.
+  unkept: List<(Text, Amount)> = [],       // What's left of those that aren't kept back.
   given: List<(Giver, Amount)> = [],
-  may_keep: List<(Text, Amount)> = [],    // The most that each name can still keep back.
-  kept: List<(Text, Amount, Text)> = [],  // Who kept back how much, and of which fee.
+  may_keep: List<(Text, Amount)> = [],        // The most that each name can still keep back.
+  kept: List<(Text, Amount, Text)> = [],      // Who kept back how much, and of which fee.
+  released: List<(Text, Amount, Text)> = [],  // Who keeps back how much less, and for which credit.
 }
 
 fn Model.debit(edit self, party: Party, section: Section, label: Str, amount: Amount) {
@@ -180,7 +182,10 @@ fn Model.add_fee(edit self, fee: Fee, basis: Usd, net_funder: Text? = none) {
       is_funders = net_funder is some(lender) and is_same(lender, fee.payee)
       kept: Amount = if is_funders { @keep_back(fee, dollars(cents)) } else { 0 }
       add_payment(edit @payees, fee.payee, dollars(cents) - kept, fee.label)
-      if fee.kind is :commission { @commissions.push((fee.payee, dollars(cents))) }
+      if fee.kind is :commission {
+        @commissions.push((fee.payee, dollars(cents)))
+        @unkept.push((fee.payee, dollars(cents) - kept))
+      }
     }
     some(:buyer) => {
       @debit(:seller, section, fee.label, dollars(sellers))
@@ -280,11 +285,25 @@ fn Model.add_credits(edit self, sale: Sale) -> (Contribution?, List<Grant>) {
     match grant.from {
       :lender(name) => add_payment(edit @receipts, name, grant.credited, grant.label)
       :seller => @debit(:seller, :credit, grant.label, grant.credited)
-      :agent(name) => take_off(edit @payees, name, grant.credited, grant.label)
+      :agent(name) => @give_as_agent(name, grant)
     }
   }
 
   (limited, grants)
+}
+
+// A credit comes out of the commissions that aren't kept back, and then out of those that are.
+fn Model.give_as_agent(edit self, name: Str, grant: Grant) {
+  var rest = grant.credited
+  for edit commission in @unkept {
+    if not is_same(commission.0, name) { continue }
+    taken = min(rest, commission.1)
+    commission.1 -= taken
+    rest -= taken
+  }
+
+  take_off(edit @payees, name, grant.credited - rest, grant.label)
+  @released.push((name, rest, grant.label))
 }
 
 fn take_off(edit payments: List<Payment>, name: Str, amount: Amount, label: Str) {
@@ -294,8 +313,6 @@ fn take_off(edit payments: List<Payment>, name: Str, amount: Amount, label: Str)
     payment.purposes.push("Less {label}")
     payment.purposes.dedup()
   }
-
-  payments.retain(payment => payment.amount > 0)
 }
 
 // Adds up a party's lines, and lists their cash as a payment of its own.
@@ -315,19 +332,11 @@ fn Model.close(edit self, party: Party, name: Str) -> Statement {
   statement
 }
 
-// The sale is first settled with nothing kept back, to see what each name would send and be paid.
+// The sale is first settled with nothing kept back, to see what each name would send.
 fn settled_by_hand(sale: Sale) -> Settlement {
   in_full = settled_keeping(sale, [])
-  var may_keep = List<(Text, Amount)>()
-  for receipt in in_full.receipts.filter(is_outsiders) {
-    for payee in in_full.payees.filter(is_outsiders) {
-      if is_same(receipt.name, payee.name) {
-        may_keep.push((receipt.name, min(receipt.amount, payee.amount)))
-      }
-    }
-  }
-
-  settled_keeping(sale, may_keep)
+  wires = in_full.receipts.filter(is_outsiders)
+  settled_keeping(sale, wires.map(receipt => (receipt.name, receipt.amount)))
 }
 
 fn is_outsiders(payment: Payment) -> Bool { not payment.purposes[0].starts_with("Cash ") }
@@ -364,6 +373,12 @@ fn settled_keeping(sale: Sale, take may_keep: List<(Text, Amount)>) -> Settlemen
 
   (seller_contribution, grants) = model.add_credits(sale)
   for (lender, amount, label) in model.kept { take_off(edit model.receipts, lender, amount, label) }
+  for (lender, amount, label) in model.released {
+    add_payment(edit model.receipts, lender, amount, label)
+  }
+
+  model.receipts.retain(receipt => receipt.amount > 0)
+  model.payees.retain(payee => payee.amount > 0)
   buyer = model.close(:buyer, sale.buyer)
   seller = model.close(:seller, sale.seller)
   Settlement {

@@ -126,21 +126,22 @@ pub fn Contest.sale(self) -> Sale {
 }
 
 // A sale whose loans are as small as their fees, and whose lenders are often agents too, so that
-// they often can't keep everything back.
+// they often can't keep everything back. A fee with no firm is the lender's own.
 pub data Squeeze {
-  loans: [(Few, Firm, Bool, [(Few, Contested, Firm, Payer); 4]); 2],
+  loans: [(Few, Firm, Bool, [(Few, Contested, Firm?, Payer); 4]); 2],
+  payoff: (Few, Firm),
   gifts: [(u8, Few); 4],
 }
 
 pub fn Squeeze.sale(self) -> Sale {
-  var items = List<Item>()
+  var items: List<Item> = [:payoff(@payoff.0 * 100, @payoff.1, none)]
   for (lent, lender, net_funded, fees) in @loans {
     loan_costs = fees.map(((dollars, contested, firm, paid_by)) => Cost {
       pricing: :flat(dollars * 100),
       kind: contested.kind,
       paid_by,
       paid_before: none,
-      firm,
+      firm: firm else lender,
     })
 
     items.push(:loan(lent * 200, lender, loan_costs, net_funded))
