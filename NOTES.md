@@ -2,12 +2,7 @@
 
 ## Open questions about the spec
 
-- **What if a net-funded lender's fees come to more than it sends,** as on a credit line with nothing
-  drawn? A wire can't be negative, so for now it keeps back all of its one receipt, its other loans
-  and its credits included, and the closing pays it the rest.
-- **What if that lender also gives a credit as an agent, out of a commission that it would keep
-  back?** Cutting the credit would break rule 12, and a payment can't be negative. So for now the
-  credit comes out of whatever else that name is paid, and the lender keeps back less by any shortfall.
+None.
 
 ## Rules that must always hold
 
@@ -35,6 +30,7 @@
 13. A lender keeps back only its own fees on a loan that's net funded.
 14. A loan from the seller brings no money into the closing, and never lets the seller give more than
     the cap.
+15. A payoff is never sent short. An agent's credits come only out of its commission.
 
 ## Other rules that a user would notice
 
@@ -81,8 +77,16 @@
 - Only its own fees on a net-funded loan are netted against what a lender sends, and a party's cash is
   always a payment of its own.
 - A fee that was paid before the closing isn't kept back, since it would then be paid twice.
+- A wire can't be negative. If a net-funded lender's fees come to more than it sends, as on a credit
+  line with nothing drawn, it keeps back all of its one receipt, its other loans and its credits as a
+  lender included, and the closing pays it the rest.
 - A lender that can't keep back all of its fees keeps them in the statements' order. A fee that's
   kept in part is a purpose of both its receipt and its payment, whichever isn't for nothing.
+- What a lender would keep back is settled before its credits as an agent. So a commission that its
+  receipt has no room for is one that it wouldn't keep back. And if a credit lowers what's kept back,
+  the lender sends that much, even if it had no room for a later fee, which is still paid.
+- An agent's credits draw on its commission in the order listed, and one may be named on both its
+  payment and its receipt. A commission that a credit wholly cancels is still named as kept back.
 - A fee of which nothing is kept back adds no "Less " purpose, and two that are kept back in a row
   with the same label add one.
 - A line or a payment for nothing is left out.

@@ -111,7 +111,7 @@ isn't refused there, but the charging would begin a dollar late.
 |-|-|-|
 | `{"lender": NAME}` | That lender's loans, added together | The lender, in their one receipt |
 | `"seller"` | The price | A debit to the seller |
-| `{"agent": NAME}` | The price | That name's one payment. The statements still charge the whole commission |
+| `{"agent": NAME}` | The price | That name's commission, and nothing else that it's owed. The statements still charge the whole commission |
 
 Names match as payees' do. A lender must have a loan in the sale, and an agent must be the payee of a
 `commission` fee, or the sale is refused. So is one with a credit from the seller's name as a lender.
@@ -148,8 +148,13 @@ The bank isn't paid its points at the closing, and "Money in" has:
   they are, unless they were paid before the closing. Names match as payees' do.
 - Anything else that's owed to that name is still one payment.
 - The statements still show the whole loan and each fee, and neither party's cash changes.
-- It can't keep back more than its one receipt would be, and the closing pays it any more. If it gives
-  credits as an agent too, it can't keep back more than they leave of its payment.
+- It can't keep back more than its one receipt would be, and the closing pays it any more.
+- If it gives credits as an agent too, they come first out of any commission that it wouldn't keep
+  back, and then out of the rest, so that it keeps back that much less. A payoff, or anything else
+  that it's owed, is paid in full. Its payment names a credit only if some of it comes out of that
+  payment. One that lowers what's kept back is named on the receipt, after the fees:
+
+      Prairie Bank  237,000.00  Loan from Prairie Bank; Less Points; Less Broker; Rebate
 
 ## What's proved
 
@@ -177,10 +182,13 @@ returns:
   credits less what they keep back, and the escrow account the deposits that it holds.
 - **A loan from the seller** is debited to the seller. No loan or credit comes in under their name,
   and they keep nothing back.
-- **Net-funded loans.** A lender keeps back its own unpaid fees on its net-funded loans, but never
-  more than it would otherwise send or be paid. The same amount comes off its receipt and its
-  payment, and nobody else keeps anything back. Net funding doesn't change what either party is
-  charged. That their statements are the same line for line is only tested.
+- **Net-funded loans.** A lender keeps back its own unpaid fees on its net-funded loans, in order,
+  but never more than it would otherwise send. It keeps back less by as much of its credits as an
+  agent as is over the commission that it wouldn't keep back. The same amount comes off its receipt
+  and its payment, and nobody else keeps anything back. Net funding doesn't change what either party
+  is charged. That their statements are the same line for line is only tested.
+- **A payoff is never sent short.** Whatever a name keeps back or gives as an agent, its payment is
+  at least the payoffs, with their interest, and the bills and transfer taxes that it's owed.
 - **Bills.** Every day of a bill is in the share of the party who owns the house that day, and not in
   the other's. The shares add up to the bill, and are in proportion to the days, to the nearest cent.
   The days are counted by the bill's method, or else the sale's, and each method counts them as

@@ -9,7 +9,7 @@ import ./coverage { Kinds, set_of }
 import ./credits { Credit, Grant, UnknownGiver }
 import ./days { DayCount, Handover }
 import ./dues
-import ./ledger { CostKind, Entry, Name, Party, Payment, Section, Statement, Total }
+import ./ledger { CostKind, Entry, Name, Party, Payment, Section, Statement, Total, Wire }
 import ./money { Amount, TooLarge }
 import ./payoffs { Payoff }
 import ./pools
@@ -244,8 +244,8 @@ pub fn settle(sale: Sale) -> Settlement fails TooLarge | UnknownGiver {
   var entries = all_entries(sale, bill_entries)
   (seller_contribution, grants) = turns.take_all(sale, entries)
   proof pools.limits_hold(sale, seller_contribution, grants)
-  proof ledger.commissions_are_paid(entries)
   entries = with_credits(entries, seller_contribution, grants)
+  prove keeps_commissions_of(entries, sale.loans, sale.seller)
   proof dues.nothing_is_withheld(sale)
   proof dues.only_loan_fees_are_netted(sale)
   proof dues.seller_sends_no_loan(sale)
@@ -274,13 +274,18 @@ pub fn settle(sale: Sale) -> Settlement fails TooLarge | UnknownGiver {
   }
 
   prove every key: Text {
+    ledger.tally(entries, :sent_by(key)) == dues.from_sender(sale, grants, key)
+      and ledger.tally(entries, :netted_by(key)) == dues.netted_fees(sale, key)
+      and ledger.tally(entries, :commission_to(key)) == dues.of_sale(sale, :commission_to(key))
+      and ledger.tally(entries, :withheld_from(key)) == dues.of_grants(grants, :withheld_from(key))
+  }
+
+  prove every key: Text {
     ledger.kept_back(entries, key) == dues.kept_back(sale, grants, key)
   }
 
   prove every key: Text { ledger.kept_back(entries, key) >= 0 }
-  prove every key: Text {
-    ledger.tally(entries, :sent_by(key)) == dues.from_sender(sale, grants, key)
-  }
+  proof dues.only_fees_are_short(sale, grants)
 
   books = ledger.balance(entries, sale.buyer, sale.seller)
   Settlement {
@@ -300,6 +305,7 @@ pub fn settle(sale: Sale) -> Settlement fails TooLarge | UnknownGiver {
 // Lists everything but the contribution and the credits, in the order of a statement.
 fn all_entries(sale: Sale, bill_entries: [Entry]) -> List<Entry> fails TooLarge {
   proved require every entry in bill_entries { entry.section == :proration }
+  proved require every key: Text { ledger.tally(bill_entries, :netted_by(key)) == 0 }
   claim if fails { dues.of_sale(sale, :everything) > Int.max_value() }
   claim if succeeds {
     every party: Party {
@@ -314,6 +320,7 @@ fn all_entries(sale: Sale, bill_entries: [Entry]) -> List<Entry> fails TooLarge 
     }
   }
 
+  claim if succeeds { keeps_commissions_of(result, sale.loans, sale.seller) }
   claim if succeeds { turns.has_limits_of(result, sale) }
   claim if succeeds {
     every party: Party, kind: CostKind {
@@ -322,7 +329,11 @@ fn all_entries(sale: Sale, bill_entries: [Entry]) -> List<Entry> fails TooLarge 
     }
   }
 
-  entries = purchase_entries(sale) + payoff_entries(sale) + bill_entries + cost_entries(sale)
+  before_costs = purchase_entries(sale) + payoff_entries(sale) + bill_entries
+  charged = cost_entries(sale)
+  prove every key: Text { ledger.tally(before_costs, :netted_by(key)) == 0 }
+  proof ledger.commissions_add(before_costs, charged)
+  entries = before_costs + charged
   proof dues.only_loans_are_lent(sale)
   proof ledger.parts_are_owed_or_paid(entries)
   prove every total: Total {
@@ -332,6 +343,13 @@ fn all_entries(sale: Sale, bill_entries: [Entry]) -> List<Entry> fails TooLarge 
   }
 
   entries
+}
+
+// Says that the entries have the netted fees of these loans in the order listed.
+spec fn keeps_commissions_of(entries: [Entry], loans: [Loan], seller: Str) -> Bool {
+  every wire: Wire {
+    ledger.kept_commission(entries, wire) == dues.kept_commission(loans, seller, wire)
+  }
 }
 
 fn with_credits(take entries: List<Entry>, limited: Contribution?, grants: [Grant]) -> List<Entry> {
@@ -355,12 +373,17 @@ fn with_credits(take entries: List<Entry>, limited: Contribution?, grants: [Gran
   claim ledger.owed_for(result, :buyer, :contribution)
     == ledger.owed_for(old entries, :buyer, :contribution) - contributed
 
+  claim every wire: Wire {
+    ledger.kept_commission(result, wire) == ledger.kept_commission(old entries, wire)
+  }
+
   if limited is some(given) { entries.push(given.entry()) }
   granted = grants.map(grant => grant.entry())
   prove every total: Total {
     ledger.tally(granted, total) == dues.of_grants(grants, total)
   }
 
+  proof ledger.commissions_add(entries, granted)
   entries + granted
 }
 
@@ -488,16 +511,24 @@ fn cost_entries(sale: Sale) -> List<Entry> fails TooLarge {
     every total: Total { ledger.tally(result, total) == dues.of_costs(sale, total) }
   }
 
+  claim if succeeds { keeps_commissions_of(result, sale.loans, sale.seller) }
+
   var entries = List<Entry>()
   for at, loan in sale.loans {
+    invariant keeps_commissions_of(entries, sale.loans[..at], sale.seller)
     invariant every total: Total {
       ledger.tally(entries, total) == dues.of_loan_fees(sale.loans[..at], sale.seller, total)
     }
 
-    entries.append(loan_fee_entries(loan, sale.seller))
+    added = loan_fee_entries(loan, sale.seller)
+    proof ledger.commissions_add(entries, added)
+    entries.append(added)
   }
 
-  entries + fee_entries(sale.fees, sale.price) + tax_entries(sale.transfer_taxes, sale.price)
+  others = fee_entries(sale.fees, sale.price) + tax_entries(sale.transfer_taxes, sale.price)
+  prove every key: Text { ledger.tally(others, :netted_by(key)) == 0 }
+  proof ledger.commissions_add(entries, others)
+  entries + others
 }
 
 // A fee that was paid before the closing is credited to a party, so it's never netted.
@@ -513,6 +544,12 @@ fn loan_fee_entries(loan: Loan, seller: Name) -> List<Entry> fails TooLarge {
   claim if succeeds {
     every total: Total {
       ledger.tally(result, total) == dues.of_fees_under(loan, seller, total)
+    }
+  }
+
+  claim if succeeds {
+    every wire: Wire {
+      ledger.kept_commission(result, wire) == dues.kept_commission_under(loan, seller, wire)
     }
   }
 
@@ -533,9 +570,28 @@ fn fee_entries(fees: [Fee], basis: Amount) -> List<Entry> fails TooLarge {
     }
   }
 
+  claim if succeeds { pays_commissions_of(result, fees, basis) }
+
   var entries = List<Entry>()
-  for fee in fees { entries.append(fee.entries(basis)) }
+  for at, fee in fees {
+    invariant pays_commissions_of(entries, fees[..at], basis)
+    invariant every total: Total {
+      ledger.tally(entries, total) == dues.of_fees(fees[..at], basis, total)
+    }
+
+    added = fee.entries(basis)
+    proof ledger.commissions_add(entries, added)
+    entries.append(added)
+  }
+
   entries
+}
+
+spec fn pays_commissions_of(entries: [Entry], fees: [Fee], basis: Amount) -> Bool {
+  every wire: Wire {
+    ledger.commission_within(entries, :paid_to(wire.key), wire)
+      == dues.commission_within(fees, basis, wire)
+  }
 }
 
 fn tax_entries(taxes: [TransferTax], price: Amount) -> List<Entry> fails TooLarge {

@@ -1,7 +1,7 @@
 // Fees and transfer taxes: what each comes to, and how the parties share it.
 import ./charges { Charge }
 import ./dues
-import ./ledger { CostKind, Entry, Name, Party, Total }
+import ./ledger { CostKind, Entry, Name, Party, Total, Wire }
 import ./money { Amount, Percent, TooLarge }
 
 pub data Fee {
@@ -39,6 +39,13 @@ pub fn Fee.entries(self, basis: Amount) -> List<Entry> fails TooLarge {
 
   claim if succeeds {
     every entry in result { entry.section == :cost(@kind) and entry.debit is :party(_) }
+  }
+
+  claim if succeeds {
+    every wire: Wire {
+      ledger.commission_within(result, :paid_to(wire.key), wire)
+        == dues.commission_of(self, basis, wire)
+    }
   }
 
   // Counting what they've already paid, the fee is charged once between them.

@@ -7,7 +7,7 @@ import ./closing { Deposit, Loan, Sale }
 import ./costs { Fee, Payer, TransferTax }
 import ./coverage { Kinds }
 import ./credits { Credit, Grant }
-import ./ledger { CostKind, Party, Section, Statement, Total, if_named }
+import ./ledger { CostKind, Party, Section, Statement, Total, Wire, if_named }
 import ./money { Amount }
 import ./payoffs { Payoff }
 
@@ -41,9 +41,47 @@ pub spec fn from_sender(sale: Sale, grants: [Grant], key: Text) -> Int {
   of_sale(sale, :sent_by(key)) + of_grants(grants, :sent_by(key))
 }
 
-// A lender keeps back all of its netted fees, unless it owes or is owed less than that.
+// A lender would keep back all of its netted fees, unless it owes less than that. Its credits as an
+// agent come out of the commission that it wouldn't keep back, and it keeps back less by the rest.
 pub spec fn kept_back(sale: Sale, grants: [Grant], key: Text) -> Int {
-  min(netted_fees(sale, key), min(from_sender(sale, grants, key), to_payee(sale, grants, key)))
+  wire = Wire { key, cents: from_sender(sale, grants, key) }
+  unkept = of_sale(sale, :commission_to(key)) - kept_commission(sale.loans, sale.seller, wire)
+  min(netted_fees(sale, key), wire.cents) - max(of_grants(grants, :withheld_from(key)) - unkept, 0)
+}
+
+// The commission that would be kept back from a wire, which takes its sender's fees in order.
+pub spec fn kept_commission(loans: [Loan], seller: Str, wire: Wire) -> Int {
+  claim min(of_loan_fees(loans, seller, :netted_by(wire.key)), wire.cents) - result
+    <= of_loan_fees(loans, seller, :paid_to(wire.key))
+      - of_loan_fees(loans, seller, :commission_to(wire.key))
+
+  last = loans.last() else return 0
+  earlier = loans[..loans.size - 1]
+  left = wire.less(of_loan_fees(earlier, seller, :netted_by(wire.key)))
+  kept_commission(earlier, seller, wire) + kept_commission_under(last, seller, left)
+}
+
+pub spec fn kept_commission_under(loan: Loan, seller: Str, wire: Wire) -> Int {
+  claim min(of_fees_under(loan, seller, :netted_by(wire.key)), max(wire.cents, 0)) - result
+    <= of_fees_under(loan, seller, :paid_to(wire.key))
+      - of_fees_under(loan, seller, :commission_to(wire.key))
+
+  if not loan.net_funded or is_sellers(loan, seller) { return 0 }
+  if_named(loan.lender, wire.key, commission_within(loan.fees, loan.amount, wire))
+}
+
+pub spec fn commission_within(fees: [Fee], basis: Amount, wire: Wire) -> Int {
+  claim min(of_fees(fees, basis, :paid_to(wire.key)), max(wire.cents, 0)) - result
+    <= of_fees(fees, basis, :paid_to(wire.key)) - of_fees(fees, basis, :commission_to(wire.key))
+
+  last = fees.last() else return 0
+  earlier = fees[..fees.size - 1]
+  left = wire.less(of_fees(earlier, basis, :paid_to(wire.key)))
+  commission_within(earlier, basis, wire) + commission_of(last, basis, left)
+}
+
+pub spec fn commission_of(fee: Fee, basis: Amount, wire: Wire) -> Int {
+  min(of_fee(fee, basis, :commission_to(wire.key)), max(wire.cents, 0))
 }
 
 // The unpaid fees to this name that are listed under its own net-funded loans.
@@ -302,6 +340,21 @@ pub proof fn seller_sends_no_loan(sale: Sale) {
     if unicode.name_key(sale.seller) == key {
       of_sale(sale, :sent_by(key)) == of_deposits(sale.deposits, :sent_by(key))
     }
+  }
+}
+
+pub proof fn only_fees_are_short(sale: Sale, grants: [Grant]) {
+  claim every key: Text {
+    to_payee(sale, grants, key) - kept_back(sale, grants, key)
+      >= of_payoffs(sale.payoffs, sale.closing_date, :paid_to(key))
+        + bills_to(sale.bills, key)
+        + of_taxes(sale.transfer_taxes, sale.price, :paid_to(key))
+  }
+
+  prove every key: Text {
+    of_sale(sale, :commission_to(key))
+      <= of_loan_fees(sale.loans, sale.seller, :commission_to(key))
+        + of_fees(sale.fees, sale.price, :paid_to(key))
   }
 }
 

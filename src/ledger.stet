@@ -15,7 +15,7 @@ pub fn is_same_name(a: Name, b: Name) -> Bool { unicode.name_key(a) == unicode.n
 pub type Party = buyer | seller
 
 // An outsider who is debited sends money to the closing, and one who is credited is a payee.
-// What's debited as `withheld` comes out of that payee's payment.
+// What's debited as `withheld` comes out of that payee's commission.
 pub type Account = party(Party) | outsider(Name) | withheld(Name)
 
 pub type Section =
@@ -38,7 +38,10 @@ pub data Entry {
   debit: Account,
   credit: Account,
   is_netted: Bool = false,  // Its payee keeps it back from what they send, as far as they can.
-} where credit is not :withheld(_) and (not is_netted or debit is :party(_))
+}
+  where credit is not :withheld(_)
+    and (debit is not :withheld(_) or credit is :party(_))
+    and (not is_netted or debit is :party(_))
 
 // One of `debit` and `credit` is zero.
 pub data Line { section: Section, label: Text, debit: Amount, credit: Amount }
@@ -163,16 +166,40 @@ pub spec fn payable(entries: [Entry], key: Text) -> Int {
   tally(entries, :paid_to(key)) - tally(entries, :withheld_from(key))
 }
 
-pub spec fn kept_back(entries: [Entry], key: Text) -> Int { kept_among(entries, entries, key) }
-
-// What's kept back of `done`, which are the first of the entries.
-spec fn kept_among(done: [Entry], entries: [Entry], key: Text) -> Int {
-  min(tally(done, :netted_by(key)), min(tally(entries, :sent_by(key)), payable(entries, key)))
+// A sender would keep back their netted entries, as far as their receipt goes. What's withheld from
+// them comes off that once the rest of their commission has run out.
+pub spec fn kept_back(entries: [Entry], key: Text) -> Int {
+  sent = tally(entries, :sent_by(key))
+  unkept = tally(entries, :commission_to(key)) - kept_commission(entries, Wire { key, cents: sent })
+  min(tally(entries, :netted_by(key)), sent) - max(tally(entries, :withheld_from(key)) - unkept, 0)
 }
 
-// No more is withheld from a payee than they're owed.
+// What the name with this key would send, and so can keep its fees back from.
+pub spec data Wire { key: Text, cents: Int }
+
+pub spec fn Wire.less(self, cents: Int) -> Wire { Wire { key: @key, cents: @cents - cents } }
+
+// The commission that would be kept back from a wire, which takes its sender's entries in order.
+pub spec fn kept_commission(entries: [Entry], wire: Wire) -> Int {
+  commission_within(entries, :netted_by(wire.key), wire)
+}
+
+// The sender's commission among the first cents toward a sum, up to the wire's amount.
+pub spec fn commission_within(entries: [Entry], sum: Total, wire: Wire) -> Int {
+  claim 0 <= result <= min(tally(entries, sum), max(wire.cents, 0))
+  claim result <= tally(entries, :commission_to(wire.key))
+
+  last = entries.last() else return 0
+  earlier = entries[..entries.size - 1]
+  within = min(last.toward(sum), max(wire.cents - tally(earlier, sum), 0))
+  commission_within(earlier, sum, wire) + min(within, last.toward(:commission_to(wire.key)))
+}
+
+// No more is withheld from a payee than their commission.
 pub spec fn can_withhold(entries: [Entry]) -> Bool {
-  every key: Text { payable(entries, key) >= 0 }
+  every key: Text {
+    tally(entries, :withheld_from(key)) <= tally(entries, :commission_to(key))
+  }
 }
 
 pub fn balance(entries: [Entry], buyer_name: Name, seller_name: Name) -> Books fails TooLarge {
@@ -300,11 +327,22 @@ pub fn netted_by(entries: [Entry], key: Text) -> List<Entry> {
   proved require every entry in entries { entry.debit is :party(_) }
   claim every entry in result { entries.any(given => given.section == entry.section) }
   claim every sum: Total { tally(result, sum) == tally_once_netted(entries, key, sum) }
+  claim every wire: Wire {
+    if wire.key == key {
+      kept_commission(result, wire) == commission_within(entries, :paid_to(key), wire)
+    }
+  }
 
   var marked = List<Entry>()
   for at, entry in entries {
     invariant every sum: Total {
       tally(marked, sum) == tally_once_netted(entries[..at], key, sum)
+    }
+
+    invariant every wire: Wire {
+      if wire.key == key {
+        kept_commission(marked, wire) == commission_within(entries[..at], :paid_to(key), wire)
+      }
     }
 
     is_netted = entry.credit is :outsider(name) and unicode.name_key(name) == key
@@ -357,6 +395,10 @@ spec fn cents_for(by_name: Map<Text, Payment>, key: Text) -> Int {
   (by_name.get(key)?.amount else 0).units
 }
 
+spec fn is_by_name(by_name: Map<Text, Payment>) -> Bool {
+  every key, payment in by_name { key == unicode.name_key(payment.name) }
+}
+
 spec fn outsider_total(entries: [Entry], side: Side, key: Text) -> Int {
   tally(entries, if side is :debit { :sent_by(key) } else { :paid_to(key) })
 }
@@ -367,10 +409,20 @@ pub proof fn tallies_add(first: [Entry], second: [Entry]) {
   }
 }
 
-pub proof fn commissions_are_paid(entries: [Entry]) {
+proof fn commissions_are_paid(entries: [Entry]) {
   claim every key: Text {
     tally(entries, :commission_to(key)) <= tally(entries, :paid_to(key))
   }
+}
+
+pub proof fn commissions_add(first: [Entry], second: [Entry]) {
+  claim every sum: Total, wire: Wire {
+    commission_within(first + second, sum, wire)
+      == commission_within(first, sum, wire)
+        + commission_within(second, sum, wire.less(tally(first, sum)))
+  }
+
+  if second.size > 0 { commissions_add(first, second[..second.size - 1]) }
 }
 
 pub proof fn parts_are_owed_or_paid(entries: [Entry]) {
@@ -456,6 +508,7 @@ fn payouts(entries: [Entry]) -> Map<Text, Payment> {
 
   claim every key: Text { total_named(result.values(), key) == payable(entries, key) }
 
+  proof commissions_are_paid(entries)
   var by_name = payments(entries, :credit)
   for at, entry in entries {
     invariant total(by_name.values()) == outside(entries, :credit) - withheld(entries[..at])
@@ -503,62 +556,67 @@ fn net_payments(entries: [Entry]) -> (Map<Text, Payment>, Map<Text, Payment>) {
         - kept_back(entries, unicode.name_key(payment.name))
   }
 
-  var sent = payments(entries, :debit), paid = payouts(entries)
-  if not entries.any(entry => entry.is_netted) { return (sent, paid) }
-  var left = List<Entry>()
-  for at, entry in entries {
-    invariant tally(left, :everything) <= tally(entries[..at], :everything)
-    invariant withheld(left) == withheld(entries[..at])
-    invariant total(sent.values()) - outside(left, :credit)
-      == outside(entries, :debit) - outside(entries[..at], :credit)
-    invariant every key, receipt in sent { key == unicode.name_key(receipt.name) }
-    invariant every key: Text {
-      payable(left, key) == payable(entries[..at], key) - kept_among(entries[..at], entries, key)
-    }
-
-    invariant every key: Text {
-      cents_for(paid, key) == payable(entries, key) - kept_among(entries[..at], entries, key)
-    }
-
-    invariant every key: Text {
-      cents_for(sent, key)
-        == tally(entries, :sent_by(key)) - kept_among(entries[..at], entries, key)
-    }
-
-    invariant every key: Text {
-      total_named(sent.values(), key)
-        == tally(entries, :sent_by(key)) - kept_among(entries[..at], entries, key)
-    }
-
-    kept = entry.keep_back(edit sent, edit paid)
-    rest = Entry { ..entry, amount: entry.amount - kept }
-    prove every key: Text {
-      kept_among(entries[..at + 1], entries, key)
-        == kept_among(entries[..at], entries, key) + entry.if_paid_to(key, kept.units)
-    }
-
-    left.push(rest)
+  var sent = payments(entries, :debit)
+  if not entries.any(entry => entry.is_netted) { return (sent, payouts(entries)) }
+  prove every key: Text {
+    tally(entries, :sent_by(key)) + tally(entries, :withheld_from(key))
+      <= tally(entries, :everything)
   }
 
-  // The payees are gathered again, so that what was kept back isn't among their purposes.
+  unkept = keep_fees_back(entries, edit sent)
+  left = release_for_credits(unkept, edit sent)
   (sent, payouts(left))
 }
 
-// Returns how much of the entry its payee keeps back. That's never more than they'd still send, or
-// than they'd still be paid after what's withheld.
-fn Entry.keep_back(self, edit sent: Map<Text, Payment>, edit paid: Map<Text, Payment>) -> Amount {
-  proved require every key, receipt in sent { key == unicode.name_key(receipt.name) }
+// Takes the netted entries out of their payees' receipts, in order, for as long as those last.
+// Returns what's left of each entry.
+fn keep_fees_back(entries: [Entry], edit sent: Map<Text, Payment>) -> List<Entry> {
+  proved require is_by_name(sent)
   claim never panics
-  claim every key, receipt in sent { key == unicode.name_key(receipt.name) }
+  claim is_by_name(sent) and tally(result, :everything) <= tally(entries, :everything)
+  claim total(sent.values()) - outside(result, :credit) + withheld(result)
+    == total((old sent).values()) - outside(entries, :credit) + withheld(entries)
+  claim every key: Text { is_kept_back(key, entries, old sent, result, sent) }
+
+  var left = List<Entry>()
+  for at, entry in entries {
+    invariant is_by_name(sent) and tally(left, :everything) <= tally(entries[..at], :everything)
+    invariant total(sent.values()) - outside(left, :credit) + withheld(left)
+      == total((old sent).values()) - outside(entries[..at], :credit) + withheld(entries[..at])
+    invariant every key: Text { is_kept_back(key, entries[..at], old sent, left, sent) }
+
+    kept = entry.keep_back(edit sent)
+    left.push(Entry { ..entry, amount: entry.amount - kept })
+  }
+
+  left
+}
+
+spec fn is_kept_back(
+  key: Text,
+  entries: [Entry],
+  in_full: Map<Text, Payment>,
+  left: [Entry],
+  sent: Map<Text, Payment>,
+) -> Bool {
+  room = cents_for(in_full, key)
+  kept = min(tally(entries, :netted_by(key)), room)
+  cents_for(sent, key) == room - kept
+    and total_named(sent.values(), key) == total_named(in_full.values(), key) - kept
+    and tally(left, :paid_to(key)) == tally(entries, :paid_to(key)) - kept
+    and tally(left, :withheld_from(key)) == tally(entries, :withheld_from(key))
+    and tally(left, :commission_to(key))
+      == tally(entries, :commission_to(key)) - kept_commission(entries, Wire { key, cents: room })
+}
+
+// Returns how much of the entry its payee keeps back, which is never more than they'd still send.
+fn Entry.keep_back(self, edit sent: Map<Text, Payment>) -> Amount {
+  proved require is_by_name(sent)
+  claim never panics
+  claim is_by_name(sent)
   claim result.units
     == if @is_netted and @credit is :outsider(payee) {
-      min(
-        @amount.units,
-        min(
-          cents_for(old sent, unicode.name_key(payee)),
-          cents_for(old paid, unicode.name_key(payee)),
-        ),
-      )
+      min(@amount.units, cents_for(old sent, unicode.name_key(payee)))
     } else {
       0
     }
@@ -566,7 +624,6 @@ fn Entry.keep_back(self, edit sent: Map<Text, Payment>, edit paid: Map<Text, Pay
   claim total(sent.values()) == total((old sent).values()) - result.units
   claim every key: Text {
     cents_for(sent, key) == cents_for(old sent, key) - @if_paid_to(key, result.units)
-      and cents_for(paid, key) == cents_for(old paid, key) - @if_paid_to(key, result.units)
   }
 
   claim every key: Text {
@@ -576,14 +633,116 @@ fn Entry.keep_back(self, edit sent: Map<Text, Payment>, edit paid: Map<Text, Pay
 
   if not @is_netted { return 0 }
   :outsider(name) = @credit else return 0
-  key = unicode.name_key(name)
-  edit receipt = sent.get(key) else return 0
-  edit payment = paid.get(key) else return 0
-  kept = min(@amount, min(receipt.amount, payment.amount))
-  payment.amount -= kept
+  edit receipt = sent.get(unicode.name_key(name)) else return 0
+  kept = min(@amount, receipt.amount)
   receipt.amount -= kept
   if kept > 0 { receipt.add_purpose("Less {@label}") }
   kept
+}
+
+// Only a commission that's still to be paid can be withheld. The rest of an agent's credits comes
+// out of the commission that they've kept back, so they send it. Returns what's left of each entry.
+fn release_for_credits(entries: [Entry], edit sent: Map<Text, Payment>) -> List<Entry> {
+  proved require is_by_name(sent), tally(entries, :everything) <= Int.max_value()
+  proved require every key: Text {
+    cents_for(sent, key) + tally(entries, :withheld_from(key)) <= Int.max_value()
+  }
+
+  claim never panics
+  claim tally(result, :everything) <= tally(entries, :everything)
+  claim total(sent.values()) - outside(result, :credit) + withheld(result)
+    == total((old sent).values()) - outside(entries, :credit) + withheld(entries)
+  claim every key: Text {
+    is_released(key, tally(entries, :commission_to(key)), entries, old sent, result, sent)
+  }
+
+  var commissions = commissions_by_payee(entries), left = List<Entry>()
+  for at, entry in entries {
+    invariant is_by_name(sent) and tally(left, :everything) <= tally(entries[..at], :everything)
+    invariant total(sent.values()) - outside(left, :credit) + withheld(left)
+      == total((old sent).values()) - outside(entries[..at], :credit) + withheld(entries[..at])
+    invariant every key: Text {
+      (commissions.get(key) else 0).units
+        == max(tally(entries, :commission_to(key)) - tally(entries[..at], :withheld_from(key)), 0)
+    }
+
+    invariant every key: Text {
+      is_released(key, tally(entries, :commission_to(key)), entries[..at], old sent, left, sent)
+    }
+
+    prove every key: Text {
+      tally(entries[..at], :withheld_from(key)) + entry.toward(:withheld_from(key))
+        <= tally(entries, :withheld_from(key))
+    }
+
+    released = entry.release(edit commissions, edit sent)
+    left.push(Entry { ..entry, amount: entry.amount - released })
+  }
+
+  left
+}
+
+spec fn is_released(
+  key: Text,
+  commission: Int,
+  entries: [Entry],
+  short: Map<Text, Payment>,
+  left: [Entry],
+  sent: Map<Text, Payment>,
+) -> Bool {
+  released = max(tally(entries, :withheld_from(key)) - commission, 0)
+  cents_for(sent, key) == cents_for(short, key) + released
+    and total_named(sent.values(), key) == total_named(short.values(), key) + released
+    and tally(left, :paid_to(key)) == tally(entries, :paid_to(key))
+    and tally(left, :withheld_from(key)) == tally(entries, :withheld_from(key)) - released
+    and tally(left, :commission_to(key)) == tally(entries, :commission_to(key))
+}
+
+// Returns how much of the entry is sent, for want of a commission to withhold it from.
+fn Entry.release(
+  self,
+  edit commissions: Map<Text, Amount>,
+  edit sent: Map<Text, Payment>,
+) -> Amount {
+  proved require is_by_name(sent)
+  proved require every key: Text {
+    cents_for(sent, key) + @toward(:withheld_from(key)) <= Int.max_value()
+  }
+
+  claim never panics
+  claim is_by_name(sent)
+  claim result.units
+    == if @debit is :withheld(agent) {
+      max(@amount.units - ((old commissions).get(unicode.name_key(agent)) else 0).units, 0)
+    } else {
+      0
+    }
+
+  claim total(sent.values()) == total((old sent).values()) + result.units
+  claim every key: Text {
+    (commissions.get(key) else 0).units
+      == max(((old commissions).get(key) else 0).units - @toward(:withheld_from(key)), 0)
+  }
+
+  claim every key: Text {
+    cents_for(sent, key)
+      == cents_for(old sent, key) + min(@toward(:withheld_from(key)), result.units)
+  }
+
+  claim every key: Text {
+    total_named(sent.values(), key)
+      == total_named((old sent).values(), key) + min(@toward(:withheld_from(key)), result.units)
+  }
+
+  :withheld(name) = @debit else return 0
+  key = unicode.name_key(name)
+  commission = commissions.get(key) else 0
+  commissions[key] = max(commission - @amount, 0)
+  if @amount <= commission { return 0 }
+  edit receipt = sent.get_or_insert(key, Payment { name, amount: 0, purposes: [] })
+  receipt.amount += @amount - commission
+  receipt.add_purpose(@label)
+  @amount - commission
 }
 
 fn without_zeros(take listed: List<Payment>) -> List<Payment> {

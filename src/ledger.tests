@@ -73,7 +73,7 @@ test "netted entries are kept back in order until the receipt runs out, and the 
 test "what's withheld from a payee can't also be kept back" {
   entries = [
     entry("Loan", 800, :outsider("Bank"), buyer),
-    netted("Commission", 8),
+    Entry { ..netted("Commission", 8), section: :cost(:commission) },
     entry("Rebate", 3, :withheld("Bank"), buyer),
   ]
   books = balance(entries, "Bo", "Sam")
