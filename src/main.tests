@@ -209,6 +209,41 @@ test "`net_funded` is true or false, and false if it's left out" with scenarios 
   })
 }
 
+const net_funded_loans = `
+  300000, "loans": [{"lender": "Aunt", "amount": 0},
+    {"lender": "LENDER", "amount": 240000, "net_funded": true, "fees": [FEES]}]
+  `
+const points = `{"label": "Points", "payee": "PAYEE", "paid_by": "buyer", "charge": {"flat": 2400}}`
+
+fn run_net_funded(lender: Str, fees: Str) -> CommandResult {
+  run_with("300000.50", net_funded_loans.replace("LENDER", lender).replace("FEES", fees))
+}
+
+test "a net-funded loan that lists no fee to its lender is refused" with scenarios {
+  (lender, fees) = each(
+    ("People's Bank", points.replace("PAYEE", "People’s Bank")),
+    ("Yıldız Bank", points.replace("PAYEE", "YILDIZ BANK")),
+    ("First Bank", ""),
+  )
+  reason = "none of this loan's fees has its lender \"{lender}\" as its payee"
+  with_tool(() => {
+    expect run_net_funded(lender, fees)
+      == refusal("\"loans[1].net_funded\": {reason}, so nothing would be kept back")
+  })
+}
+
+test "a net-funded loan's fee counts even if it's for nothing or was paid before" with scenarios {
+  (piece, replacement) = each(("2400", "0"), ("}}", `}, "paid_before": "buyer"}`))
+  fee = points.replace("PAYEE", "BANK").replace(piece, replacement)
+  with_tool(() => {
+    expect run_net_funded("Bank", fee).stdout.contains("""
+      Money in
+        Bank  240,000.00  Loan from Bank
+        Bo     60,000.00  Cash from buyer
+      """)
+  })
+}
+
 test "a name that prints as nothing is refused" with scenarios {
   invisible = each(`\u200e`, `\u200b`, ` \ufeff `)
   with_tool(() => {
