@@ -66,6 +66,9 @@ pub fn settle(sale: Sale) -> Settlement fails TooLarge | UnknownGiver {
   // fee, is refused.
   claim (fails UnknownGiver(_)) == not credits.are_givers_known(sale)
 
+  // No loan is settled as net funded unless it lists a fee to its lender.
+  claim if succeeds { dues.net_funders_have_fees(sale.loans) }
+
   // The money that comes in equals the money that goes out.
   claim if succeeds { ledger.total(result.receipts) == ledger.total(result.payees) }
 

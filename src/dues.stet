@@ -89,6 +89,15 @@ pub spec fn netted_fees(sale: Sale, key: Text) -> Int {
   sale.loans.sum(loan => of_fees_under(loan, sale.seller, :netted_by(key)))
 }
 
+// A fee counts even if it's for nothing, or was paid before the closing.
+pub spec fn net_funders_have_fees(loans: [Loan]) -> Bool {
+  every loan in loans {
+    if loan.net_funded {
+      any fee in loan.fees { unicode.name_key(fee.payee) == unicode.name_key(loan.lender) }
+    }
+  }
+}
+
 // The buyer's agreed part of these kinds of cost, whoever paid it.
 pub spec fn buyers_costs(sale: Sale, set: Kinds) -> Int {
   CostKind.all.sum(kind => if coverage.is_in(kind, set) {
