@@ -73,9 +73,11 @@ None.
 - A seller who is short brings cash, and a buyer who has overpaid gets cash back.
 - Payees go by spelling. Names that differ only in case, or in spaces at either end, get one payment,
   as do namesakes, and "Weiß" and "Weiss". A doubled space, a no-break space or an invisible mark
-  inside a name makes two.
+  inside a name makes two, and so can a Turkish i in another case, or the other apostrophe.
 - Only its own fees on a net-funded loan are netted against what a lender sends, and a party's cash is
   always a payment of its own.
+- A net-funded loan needs a fee to its lender under that same loan, even if the lender is the seller.
+  The message names the first loan without one, and a refused credit is reported before it.
 - A fee that was paid before the closing isn't kept back, since it would then be paid twice.
 - A wire can't be negative. If a net-funded lender's fees come to more than it sends, as on a credit
   line with nothing drawn, it keeps back all of its one receipt, its other loans and its credits as a

@@ -19,8 +19,8 @@ output was lost.
 ## The library
 
 Call `settle` in src/closing.stet. It fails with `TooLarge`, if the amounts don't fit in 64 bits of
-cents, or with `UnknownGiver`, if a credit's lender or agent isn't in the sale or its lender is the
-seller. From a file in src/:
+cents, with `UnknownGiver`, if a credit's lender or agent isn't in the sale or its lender is the
+seller, or with `NoFeeToLender`, if a net-funded loan lists no fee to its lender. From a file in src/:
 
 ```stet
 import time
@@ -146,6 +146,10 @@ The bank isn't paid its points at the closing, and "Money in" has:
 
 - It keeps back the fees under that loan whose payee is that lender, of any kind and whoever's cost
   they are, unless they were paid before the closing. Names match as payees' do.
+- A net-funded loan that lists no fee to its lender is refused. A fee counts even if it's for nothing
+  or was paid before. This has limits. Turkish dotted and dotless i can make two names, as in
+  "Yıldız Bank" and "YILDIZ BANK", and so can the two apostrophes, as in "People's Bank" and
+  "People’s Bank". And one misspelled fee among several isn't caught: it's listed to be paid.
 - Anything else that's owed to that name is still one payment.
 - The statements still show the whole loan and each fee, and neither party's cash changes.
 - It can't keep back more than its one receipt would be, and the closing pays it any more.
@@ -159,7 +163,8 @@ The bank isn't paid its points at the closing, and "Money in" has:
 ## What's proved
 
 `settle` never panics. It refuses a credit from a lender with no loan or with the seller's name, or
-from an agent with no commission fee. Otherwise it only refuses a sale whose price, deposits, loans, payoffs, fees, taxes, bills and
+from an agent with no commission fee, and a net-funded loan that lists no fee to its lender.
+Otherwise it only refuses a sale whose price, deposits, loans, payoffs, fees, taxes, bills and
 offers add up to more than 64 bits of cents, about $92 quadrillion. For every settlement that it
 returns:
 
@@ -240,7 +245,7 @@ command reports a mistake, and code that builds such a value panics before `sett
 - The statements' separate lines, with their labels and order, each payment's purposes, that nothing
   is listed for a zero amount, and that each sender has one receipt. Generated sales, with every
   kind of item and term, are compared in full with a separate, slow model (src/model.tests).
-- The settlement's `paid_before` list, against the same model, and which credit a refusal names.
+- The settlement's `paid_before` list, against the same model, and which credit or loan a refusal names.
 - That a sale's statements, cash and credits are the same, line for line, with and without net funding.
   Generated sales are settled both ways (src/net_funding.tests).
 - That a scale is refused for its steps only if two brackets would share one.

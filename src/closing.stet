@@ -41,6 +41,16 @@ pub type Holder = escrow | seller
 // One in the seller's name is the seller's own, so nothing is sent or kept back.
 pub data Loan { lender: Name, amount: Amount, fees: List<Fee> = [], net_funded: Bool = false }
 
+// A net-funded loan lists no fee to its lender. If that's a misspelling, the fee would be paid
+// twice. `at` is the loan's position in the sale's list.
+pub data NoFeeToLender { at: Size, lender: Name }
+
+NoFeeToLender is Shown {
+  fn text(self) -> LogLine {
+    "\"loans[{@at}].net_funded\": none of this loan's fees has its lender {@lender} as its payee, so nothing would be kept back"
+  }
+}
+
 pub data Settlement {
   property: Name,
   closing_date: time.Date,
@@ -57,7 +67,7 @@ pub data Settlement {
 pub Sale is Json
 pub Settlement is Json
 
-pub fn settle(sale: Sale) -> Settlement fails TooLarge | UnknownGiver {
+pub fn settle(sale: Sale) -> Settlement fails TooLarge | UnknownGiver | NoFeeToLender {
   // A sale is only refused as too large if its amounts add up to more than 64 bits of cents.
   claim if fails TooLarge(_) { dues.gross(sale) > Int.max_value() }
   claim never panics
@@ -66,8 +76,9 @@ pub fn settle(sale: Sale) -> Settlement fails TooLarge | UnknownGiver {
   // fee, is refused.
   claim (fails UnknownGiver(_)) == not credits.are_givers_known(sale)
 
-  // No loan is settled as net funded unless it lists a fee to its lender.
+  // So is a net-funded loan that lists no fee to its lender, and no other loan.
   claim if succeeds { dues.net_funders_have_fees(sale.loans) }
+  claim if fails NoFeeToLender(_) { not dues.net_funders_have_fees(sale.loans) }
 
   // The money that comes in equals the money that goes out.
   claim if succeeds { ledger.total(result.receipts) == ledger.total(result.payees) }
@@ -243,6 +254,7 @@ pub fn settle(sale: Sale) -> Settlement fails TooLarge | UnknownGiver {
   }
 
   credits.check_givers(sale)
+  check_net_funding(sale.loans)
   (prorations, bill_entries) = prorate_bills(sale)
   var entries = all_entries(sale, bill_entries)
   (seller_contribution, grants) = turns.take_all(sale, entries)
@@ -302,6 +314,19 @@ pub fn settle(sale: Sale) -> Settlement fails TooLarge | UnknownGiver {
     seller_contribution,
     credits: grants,
     paid_before: fees_paid_before(sale),
+  }
+}
+
+fn check_net_funding(loans: [Loan]) fails NoFeeToLender {
+  claim never panics
+  claim succeeds == dues.net_funders_have_fees(loans)
+
+  for at, loan in loans {
+    if not loan.net_funded { continue }
+    key = unicode.name_key(loan.lender)
+    if not loan.fees.any(fee => unicode.name_key(fee.payee) == key) {
+      fail NoFeeToLender { at, lender: loan.lender }
+    }
   }
 }
 

@@ -411,9 +411,10 @@ test "lenders with little to keep their fees back from match the model" (squeeze
 }
 
 test "any sale is settled and printed, or is refused as too large" (drawn: Sale) {
-  // A drawn giver would seldom be in the sale, and then nothing else would be tried.
+  // A drawn giver would seldom be in the sale, or a lender among its loan's payees, and then
+  // nothing else would be tried.
   allowed = samples.givers(drawn)
-  var sale = drawn
+  var sale = Sale { ..drawn, loans: drawn.loans.map(samples.with_own_fee) }
   for at in 0..sale.credits.size { sale.credits[at].from = allowed[at % allowed.size] }
   settlement = closing.settle(sale) catch TooLarge(_) { return }
   expect report.text(settlement).starts_with("Closing of ")

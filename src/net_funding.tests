@@ -88,6 +88,9 @@ test "a lender is paid its fees on a loan that isn't net funded, or isn't its ow
 
   sale.loans[1].lender = "City Fund"
   sale.loans[1].net_funded = true
+  expect settle(sale) fails closing.NoFeeToLender { at: 1, lender: "City Fund" }
+
+  sale.loans[1].fees.push(Fee { ..banks_fee("Waived", 0), payee: "City Fund" })
   anothers = settle(sale)
   expect amounts(anothers.receipts)
     == ["Prairie Bank 237600.00", "City Fund 30000.00", "Bo 34800.00"]

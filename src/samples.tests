@@ -179,6 +179,14 @@ pub fn givers(sale: Sale, is_shouted: Bool = false) -> List<Giver> {
   found
 }
 
+// A net-funded loan is refused without a fee to its lender, so this adds one for nothing.
+pub fn with_own_fee(loan: Loan) -> Loan {
+  has_one = loan.fees.any(fee => ledger.is_same_name(fee.payee, loan.lender))
+  if has_one or not loan.net_funded { return loan }
+  waived = Fee { label: "Waived", payee: loan.lender, charge: :flat(0), paid_by: :buyer }
+  Loan { ..loan, fees: loan.fees + [waived] }
+}
+
 fn spelled(name: Str, is_shouted: Bool) -> Text {
   if is_shouted { name.upper_ascii() } else { name }
 }
@@ -189,7 +197,8 @@ fn add_item(edit sale: Sale, item: Item, label: Str) {
       sale.deposits.push(Deposit { label, amount: amount(cents), held_by })
     :loan(cents, firm, loan_costs, net_funded) => {
       fees = loan_costs.map(cost => cost.fee("{label}, {cost.kind}"))
-      sale.loans.push(Loan { lender: firm.spelling, amount: amount(cents), fees, net_funded })
+      loan = Loan { lender: firm.spelling, amount: amount(cents), fees, net_funded }
+      sale.loans.push(with_own_fee(loan))
     }
     :payoff(cents, firm, quote) => sale.payoffs.push(Payoff {
       payee: firm.spelling,
