@@ -1,3 +1,5 @@
+import ./prairie
+
 // Settles a sale for $300,000 on June 15, 2027, with these further JSON fields.
 fn settled(fields: Str) -> Settlement {
   basics = `"property": "1 Elm St", "buyer": "Bo", "seller": "Sam", "closing_date": "2027-06-15"`
@@ -209,6 +211,39 @@ test "a contribution is the least of the offer, the cap and the costs that it ma
   settlement = with_offer(offer)
   expect settlement.buyer.credits.text() == credited
   expect (settlement.seller.debits - 1000).text() == credited
+}
+
+const points = `{"label": "Points", "payee": "Bank", "charge": {"flat": 2400}, "paid_by": "buyer"}`
+
+fn with_loan_offer(loan_fees: Str, own_fees: Str) -> Settlement {
+  fields = `
+    "loans": [{"lender": "Bank", "amount": 240000, "fees": [LOAN]}], "fees": [OWN],
+    "seller_contribution": {"amount": {"flat": 2000}, "covers": ["loan"]}
+    `
+  settled(fields.replace("LOAN", loan_fees).replace("OWN", own_fees))
+}
+
+test "a loan's fee with no kind is a loan cost" {
+  settlement = with_loan_offer(points, "")
+  expect settlement.seller_contribution?.allowed_costs == 2400
+  expect settlement.seller_contribution?.credited == 2000
+  expect cash(settlement) == (60_400, 298_000)
+}
+
+test "a loan's fee may give another kind, and the sale's own fees are `other` if they give none" {
+  other = points.replace(`"charge"`, `"kind": "other", "charge"`)
+  for settlement in [with_loan_offer(other, ""), with_loan_offer("", points)] {
+    expect settlement.buyer.lines[2].section == :cost(:other)
+    expect settlement.seller_contribution?.credited == 0
+    expect cash(settlement) == (62_400, 300_000)
+  }
+}
+
+test "in the library too, a fee with no kind goes by where it's listed" {
+  fee = Fee { label: "Points", payee: "Bank", charge: :flat(2400), paid_by: :buyer }
+  loan = Loan { lender: "Bank", amount: 0, fees: [fee] }
+  settlement = settle(Sale { ..prairie.sale(), loans: [loan], fees: [fee] })
+  expect settlement.buyer.lines[1..].map(line => line.section) == [:cost(:loan), :cost(:other)]
 }
 
 test "the cap goes by the appraisal if that's lower, and is rounded down" {
