@@ -553,7 +553,7 @@ fn cost_entries(sale: Sale) -> List<Entry> fails TooLarge {
     entries.append(added)
   }
 
-  others = fee_entries(sale.fees, sale.price) + tax_entries(sale.transfer_taxes, sale.price)
+  others = fee_entries(sale.fees, sale.price, :other) + tax_entries(sale.transfer_taxes, sale.price)
   prove every key: Text { ledger.tally(others, :netted_by(key)) == 0 }
   proof ledger.commissions_add(entries, others)
   entries + others
@@ -581,33 +581,36 @@ fn loan_fee_entries(loan: Loan, seller: Name) -> List<Entry> fails TooLarge {
     }
   }
 
-  entries = fee_entries(loan.fees, loan.amount)
+  entries = fee_entries(loan.fees, loan.amount, :other)
   if not loan.net_funded or ledger.is_same_name(loan.lender, seller) { return entries }
   ledger.netted_by(entries, unicode.name_key(loan.lender))
 }
 
-fn fee_entries(fees: [Fee], basis: Amount) -> List<Entry> fails TooLarge {
-  claim if fails { dues.of_fees(fees, basis, :everything) > Int.max_value() }
+fn fee_entries(fees: [Fee], basis: Amount, usual_kind: CostKind) -> List<Entry> fails TooLarge {
+  claim if fails {
+    dues.of_fees(fees, basis, usual_kind, :everything) > Int.max_value()
+  }
+
   claim if succeeds {
     every entry in result { entry.section is :cost(_) and entry.debit is :party(_) }
   }
 
   claim if succeeds {
     every total: Total {
-      ledger.tally(result, total) == dues.of_fees(fees, basis, total)
+      ledger.tally(result, total) == dues.of_fees(fees, basis, usual_kind, total)
     }
   }
 
-  claim if succeeds { pays_commissions_of(result, fees, basis) }
+  claim if succeeds { pays_commissions_of(result, fees, basis, usual_kind) }
 
   var entries = List<Entry>()
   for at, fee in fees {
-    invariant pays_commissions_of(entries, fees[..at], basis)
+    invariant pays_commissions_of(entries, fees[..at], basis, usual_kind)
     invariant every total: Total {
-      ledger.tally(entries, total) == dues.of_fees(fees[..at], basis, total)
+      ledger.tally(entries, total) == dues.of_fees(fees[..at], basis, usual_kind, total)
     }
 
-    added = fee.entries(basis)
+    added = fee.entries(basis, usual_kind)
     proof ledger.commissions_add(entries, added)
     entries.append(added)
   }
@@ -615,10 +618,15 @@ fn fee_entries(fees: [Fee], basis: Amount) -> List<Entry> fails TooLarge {
   entries
 }
 
-spec fn pays_commissions_of(entries: [Entry], fees: [Fee], basis: Amount) -> Bool {
+spec fn pays_commissions_of(
+  entries: [Entry],
+  fees: [Fee],
+  basis: Amount,
+  usual_kind: CostKind,
+) -> Bool {
   every wire: Wire {
     ledger.commission_within(entries, :paid_to(wire.key), wire)
-      == dues.commission_within(fees, basis, wire)
+      == dues.commission_within(fees, basis, usual_kind, wire)
   }
 }
 

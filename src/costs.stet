@@ -4,10 +4,11 @@ import ./dues
 import ./ledger { CostKind, Entry, Name, Party, Total, Wire }
 import ./money { Amount, Percent, TooLarge }
 
+// A fee with no `kind` is a `loan` cost if it's listed under a loan, and otherwise `other`.
 pub data Fee {
   label: Name,
   payee: Name,
-  kind: CostKind = :other,
+  kind: CostKind? = none,
   charge: Charge,
   paid_by: Payer,              // Whose cost it is.
   paid_before: Party? = none,  // Who has already paid all of it.
@@ -29,22 +30,27 @@ pub data TransferTax {
 pub type Payer = buyer | seller | seller_percent(Percent)
 
 // Returns the buyer's entry and the seller's, either of which may be for nothing.
-pub fn Fee.entries(self, basis: Amount) -> List<Entry> fails TooLarge {
-  claim if fails { dues.of_fee(self, basis, :everything) > Int.max_value() }
+pub fn Fee.entries(self, basis: Amount, usual_kind: CostKind) -> List<Entry> fails TooLarge {
+  claim if fails {
+    dues.of_fee(self, basis, usual_kind, :everything) > Int.max_value()
+  }
+
   claim if succeeds {
     every total: Total {
-      ledger.tally(result, total) == dues.of_fee(self, basis, total)
+      ledger.tally(result, total) == dues.of_fee(self, basis, usual_kind, total)
     }
   }
 
   claim if succeeds {
-    every entry in result { entry.section == :cost(@kind) and entry.debit is :party(_) }
+    every entry in result {
+      entry.section == :cost(@kind else usual_kind) and entry.debit is :party(_)
+    }
   }
 
   claim if succeeds {
     every wire: Wire {
       ledger.commission_within(result, :paid_to(wire.key), wire)
-        == dues.commission_of(self, basis, wire)
+        == dues.commission_of(self, basis, usual_kind, wire)
     }
   }
 
@@ -71,7 +77,8 @@ pub fn Fee.entries(self, basis: Amount) -> List<Entry> fails TooLarge {
     :seller_percent(percent) => money.percent_of(amount, percent)
   }
 
-  [@entry(:buyer, amount - sellers_part), @entry(:seller, sellers_part)]
+  kind = @kind else usual_kind
+  [@entry(kind, :buyer, amount - sellers_part), @entry(kind, :seller, sellers_part)]
 }
 
 // What a party pays for the fee in all, before the closing and by these entries.
@@ -82,9 +89,9 @@ spec fn Fee.outlay(self, party: Party, basis: Amount, entries: [Entry]) -> Int {
 
 // A party who has already paid the fee takes its payee's place. They owe their own part to
 // themselves, which keeps it a cost of theirs but puts it on no statement.
-fn Fee.entry(self, party: Party, amount: Amount) -> Entry {
+fn Fee.entry(self, kind: CostKind, party: Party, amount: Amount) -> Entry {
   Entry {
-    section: :cost(@kind),
+    section: :cost(kind),
     label: @label,
     amount,
     debit: :party(party),
@@ -93,7 +100,11 @@ fn Fee.entry(self, party: Party, amount: Amount) -> Entry {
 }
 
 pub fn paid_before(fees: [Fee], basis: Amount) -> List<PaidFee> fails TooLarge {
-  claim if fails { dues.of_fees(fees, basis, :everything) > Int.max_value() }
+  claim if fails {
+    every kind: CostKind {
+      dues.of_fees(fees, basis, kind, :everything) > Int.max_value()
+    }
+  }
 
   var paid = List<PaidFee>()
   for fee in fees {
@@ -119,13 +130,6 @@ pub fn TransferTax.entries(self, price: Amount) -> List<Entry> fails TooLarge {
     }
   }
 
-  fee = Fee {
-    label: @label,
-    payee: @payee,
-    kind: :transfer_tax,
-    charge: @charge,
-    paid_by: @paid_by,
-  }
-
-  fee.entries(max(price - @exempt, 0))
+  fee = Fee { label: @label, payee: @payee, charge: @charge, paid_by: @paid_by }
+  fee.entries(max(price - @exempt, 0), :transfer_tax)
 }

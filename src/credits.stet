@@ -59,7 +59,7 @@ spec fn is_known(sale: Sale, giver: Giver) -> Bool {
 
 spec fn has_commission(fees: [Fee], key: Text) -> Bool {
   any fee in fees {
-    fee.kind is :commission and unicode.name_key(fee.payee) == key
+    fee.kind == :commission and unicode.name_key(fee.payee) == key
   }
 }
 
@@ -102,7 +102,7 @@ fn add_agents(edit agents: Set<Text>, fees: [Fee]) {
   }
 
   for fee in fees {
-    if fee.kind is :commission { agents.add(unicode.name_key(fee.payee)) }
+    if fee.kind == :commission { agents.add(unicode.name_key(fee.payee)) }
   }
 }
 

@@ -67,21 +67,22 @@ pub spec fn kept_commission_under(loan: Loan, seller: Str, wire: Wire) -> Int {
       - of_fees_under(loan, seller, :commission_to(wire.key))
 
   if not loan.net_funded or is_sellers(loan, seller) { return 0 }
-  if_named(loan.lender, wire.key, commission_within(loan.fees, loan.amount, wire))
+  if_named(loan.lender, wire.key, commission_within(loan.fees, loan.amount, :loan, wire))
 }
 
-pub spec fn commission_within(fees: [Fee], basis: Amount, wire: Wire) -> Int {
-  claim min(of_fees(fees, basis, :paid_to(wire.key)), max(wire.cents, 0)) - result
-    <= of_fees(fees, basis, :paid_to(wire.key)) - of_fees(fees, basis, :commission_to(wire.key))
+pub spec fn commission_within(fees: [Fee], basis: Amount, usual_kind: CostKind, wire: Wire) -> Int {
+  claim min(of_fees(fees, basis, usual_kind, :paid_to(wire.key)), max(wire.cents, 0)) - result
+    <= of_fees(fees, basis, usual_kind, :paid_to(wire.key))
+      - of_fees(fees, basis, usual_kind, :commission_to(wire.key))
 
   last = fees.last() else return 0
   earlier = fees[..fees.size - 1]
-  left = wire.less(of_fees(earlier, basis, :paid_to(wire.key)))
-  commission_within(earlier, basis, wire) + commission_of(last, basis, left)
+  left = wire.less(of_fees(earlier, basis, usual_kind, :paid_to(wire.key)))
+  commission_within(earlier, basis, usual_kind, wire) + commission_of(last, basis, usual_kind, left)
 }
 
-pub spec fn commission_of(fee: Fee, basis: Amount, wire: Wire) -> Int {
-  min(of_fee(fee, basis, :commission_to(wire.key)), max(wire.cents, 0))
+pub spec fn commission_of(fee: Fee, basis: Amount, usual_kind: CostKind, wire: Wire) -> Int {
+  min(of_fee(fee, basis, usual_kind, :commission_to(wire.key)), max(wire.cents, 0))
 }
 
 // The unpaid fees to this name that are listed under its own net-funded loans.
@@ -201,7 +202,7 @@ pub spec fn of_costs(sale: Sale, total: Total) -> Int {
   claim if total is :everything { result >= 0 }
 
   of_loan_fees(sale.loans, sale.seller, total)
-    + of_fees(sale.fees, sale.price, total)
+    + of_fees(sale.fees, sale.price, :other, total)
     + of_taxes(sale.transfer_taxes, sale.price, total)
 }
 
@@ -211,21 +212,22 @@ pub spec fn of_loan_fees(loans: [Loan], seller: Str, total: Total) -> Int {
   loans.sum(loan => of_fees_under(loan, seller, total))
 }
 
-// A loan's fees are worked out on that loan, and not on the price.
+// A loan's fees are worked out on that loan, and not on the price. They're `loan` costs unless they
+// give another kind.
 pub spec fn of_fees_under(loan: Loan, seller: Str, total: Total) -> Int {
   claim if total is :everything { result >= 0 }
 
   if total is :netted_by(key) and loan.net_funded and not is_sellers(loan, seller) {
-    if_named(loan.lender, key, of_fees(loan.fees, loan.amount, :paid_to(key)))
+    if_named(loan.lender, key, of_fees(loan.fees, loan.amount, :loan, :paid_to(key)))
   } else {
-    of_fees(loan.fees, loan.amount, total)
+    of_fees(loan.fees, loan.amount, :loan, total)
   }
 }
 
-pub spec fn of_fees(fees: [Fee], basis: Amount, total: Total) -> Int {
+pub spec fn of_fees(fees: [Fee], basis: Amount, usual_kind: CostKind, total: Total) -> Int {
   claim if total is :everything { result >= 0 }
 
-  fees.sum(fee => of_fee(fee, basis, total))
+  fees.sum(fee => of_fee(fee, basis, usual_kind, total))
 }
 
 pub spec fn of_taxes(taxes: [TransferTax], price: Amount, total: Total) -> Int {
@@ -284,12 +286,12 @@ spec fn interest_on(payoff: Payoff, closing_date: Date) -> Int {
   money.nearest(interest.per_day.units * late_days, 10_000)
 }
 
-pub spec fn of_fee(fee: Fee, basis: Amount, total: Total) -> Int {
+pub spec fn of_fee(fee: Fee, basis: Amount, usual_kind: CostKind, total: Total) -> Int {
   claim if total is :everything { result >= 0 }
 
   of_cost(
     fee.charge.cents_on(basis.units),
-    fee.kind,
+    fee.kind else usual_kind,
     fee.paid_by,
     fee.paid_before,
     fee.payee,
@@ -363,7 +365,7 @@ pub proof fn only_fees_are_short(sale: Sale, grants: [Grant]) {
   prove every key: Text {
     of_sale(sale, :commission_to(key))
       <= of_loan_fees(sale.loans, sale.seller, :commission_to(key))
-        + of_fees(sale.fees, sale.price, :paid_to(key))
+        + of_fees(sale.fees, sale.price, :other, :paid_to(key))
   }
 }
 

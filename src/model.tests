@@ -173,8 +173,9 @@ fn Model.add_fee(edit self, fee: Fee, basis: Usd, net_funder: Text? = none) {
     :seller_percent(percent) => nearest(cents * percent.units, 100_000_000)
   }
 
-  section = Section.cost(fee.kind)
-  @buyers_costs.push((fee.kind, dollars(cents - sellers)))
+  kind = fee.kind else :other
+  section = Section.cost(kind)
+  @buyers_costs.push((kind, dollars(cents - sellers)))
   match fee.paid_before {
     none => {
       @debit(:buyer, section, fee.label, dollars(cents - sellers))
@@ -182,7 +183,7 @@ fn Model.add_fee(edit self, fee: Fee, basis: Usd, net_funder: Text? = none) {
       is_funders = net_funder is some(lender) and is_same(lender, fee.payee)
       kept: Amount = if is_funders { @keep_back(fee, dollars(cents)) } else { 0 }
       add_payment(edit @payees, fee.payee, dollars(cents) - kept, fee.label)
-      if fee.kind is :commission {
+      if kind is :commission {
         @commissions.push((fee.payee, dollars(cents)))
         @unkept.push((fee.payee, dollars(cents) - kept))
       }
@@ -355,7 +356,9 @@ fn settled_keeping(sale: Sale, take may_keep: List<(Text, Amount)>) -> Settlemen
   for loan in sale.loans {
     is_netted = loan.net_funded and not is_same(loan.lender, sale.seller)
     net_funder: Text? = if is_netted { loan.lender } else { none }
-    for fee in loan.fees { model.add_fee(fee, loan.amount, net_funder) }
+    for fee in loan.fees {
+      model.add_fee(Fee { ..fee, kind: fee.kind else :loan }, loan.amount, net_funder)
+    }
   }
 
   for fee in sale.fees { model.add_fee(fee, sale.price) }

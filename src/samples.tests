@@ -24,7 +24,7 @@ pub table Firm | spelling: Str {
 }
 
 pub type Pricing = flat(Cents) | percent(Millionths) | scale(Card)
-pub data Cost { pricing: Pricing, kind: CostKind, paid_by: Payer, paid_before: Party?, firm: Firm }
+pub data Cost { pricing: Pricing, kind: CostKind?, paid_by: Payer, paid_before: Party?, firm: Firm }
 pub data Quote { per_day: Millionths, good_through: Offset, days_to_arrive: u8 }
 
 pub type Item =
@@ -173,7 +173,7 @@ pub fn givers(sale: Sale, is_shouted: Bool = false) -> List<Giver> {
   }
 
   for fee in sale.loans.flat_map(loan => loan.fees) + sale.fees {
-    if fee.kind is :commission { found.push(:agent(spelled(fee.payee, is_shouted))) }
+    if fee.kind == :commission { found.push(:agent(spelled(fee.payee, is_shouted))) }
   }
 
   found
@@ -196,7 +196,7 @@ fn add_item(edit sale: Sale, item: Item, label: Str) {
     :deposit(cents, held_by) =>
       sale.deposits.push(Deposit { label, amount: amount(cents), held_by })
     :loan(cents, firm, loan_costs, net_funded) => {
-      fees = loan_costs.map(cost => cost.fee("{label}, {cost.kind}"))
+      fees = loan_costs.map(cost => cost.fee("{label}, {cost.kind?.name else "no kind"}"))
       loan = Loan { lender: firm.spelling, amount: amount(cents), fees, net_funded }
       sale.loans.push(with_own_fee(loan))
     }
