@@ -67,6 +67,7 @@ None.
 - A credit that gets nothing adds no purpose to a receipt or a payment. Two in a row with the same
   label are one purpose, as two such fees are.
 - A credit may cover a fee that the buyer has already paid, even if the buyer then gets cash back.
+- A fee's `kind` of `null` is one that's left out, as a bill's `day_count` of `null` is.
 - Only a fee can be paid before the closing, so `paid_before` on a transfer tax is refused.
 - A payoff's interest includes the day that the money arrives. A quote that's good past that day is
   paid in full, and any refund is the lender's to make.

@@ -85,8 +85,8 @@ unknown one is refused. Amounts are dollars with up to two places, and rates hav
   It's credited to the buyer and debited to the seller, and no money comes in for it. Its fees are
   worked out and paid as usual, and none is kept back. A seller who will really wire the loan needs
   another spelling as its lender, such as `"Sam (lender)"`, and then counts as any other lender.
-- A **kind** is `loan`, `title`, `recording`, `transfer_tax`, `prepaid`, `commission` or `other`
-  (the default).
+- A **kind** is `loan`, `title`, `recording`, `transfer_tax`, `prepaid`, `commission` or `other`. A
+  fee that gives none is `loan` if it's listed under a loan, and `other` among the sale's own fees.
 - A **charge** is `{"flat": 900}`, `{"percent": 2.5}` or `{"scale": {…}}`, where a scale has:
 
 | Field | What it holds |
@@ -175,7 +175,7 @@ returns:
   The property, the date and the parties' names are the sale's.
 - **Fees and taxes.** Each is exactly what its amount, percent or scale says, rounded once. It's
   worked out on its loan, the price or the part of the price that's taxed, and each party is charged
-  their agreed part of it, once. Below its first bracket, a scale charges only its base, within its
+  their agreed part of it, once, under its own kind or the default for where it's listed. Below its first bracket, a scale charges only its base, within its
   minimum and maximum. With `round_up`, it charges only for whole steps, each at one rate, and never
   at the rate of a bracket that the amount didn't reach.
 - **Fees paid before the closing.** The closing doesn't pay one again. The other party's part is

@@ -581,7 +581,7 @@ fn loan_fee_entries(loan: Loan, seller: Name) -> List<Entry> fails TooLarge {
     }
   }
 
-  entries = fee_entries(loan.fees, loan.amount, :other)
+  entries = fee_entries(loan.fees, loan.amount, :loan)
   if not loan.net_funded or ledger.is_same_name(loan.lender, seller) { return entries }
   ledger.netted_by(entries, unicode.name_key(loan.lender))
 }

@@ -224,7 +224,8 @@ fn with_loan_offer(loan_fees: Str, own_fees: Str) -> Settlement {
 }
 
 test "a loan's fee with no kind is a loan cost" {
-  settlement = with_loan_offer(points, "")
+  kind = each("", `"kind": null, `)
+  settlement = with_loan_offer(points.replace(`"charge"`, kind + `"charge"`), "")
   expect settlement.seller_contribution?.allowed_costs == 2400
   expect settlement.seller_contribution?.credited == 2000
   expect cash(settlement) == (60_400, 298_000)
