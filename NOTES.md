@@ -2,7 +2,10 @@
 
 ## Open questions about the spec
 
-None.
+- **Should a lender keep back another fee in place of a commission that its credit lowers?** It only
+  matters if its fees come to more than it sends. Say it lends 3,000, with a commission of 1,000 and
+  then points of 2,400, and gives 400 as an agent. For now it "keeps back that much less", so it sends
+  400 and is paid the last 400 of its points. Otherwise it would send nothing and be paid nothing.
 
 ## Rules that must always hold
 
@@ -87,7 +90,7 @@ None.
   kept in part is a purpose of both its receipt and its payment, whichever isn't for nothing.
 - What a lender would keep back is settled before its credits as an agent. So a commission that its
   receipt has no room for is one that it wouldn't keep back. And if a credit lowers what's kept back,
-  the lender sends that much, even if it had no room for a later fee, which is still paid.
+  the lender sends that much, even if it had no room for a later fee (see the open question).
 - An agent's credits draw on its commission in the order listed, and one may be named on both its
   payment and its receipt. A commission that a credit wholly cancels is still named as kept back.
 - A fee of which nothing is kept back adds no "Less " purpose, and two that are kept back in a row

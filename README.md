@@ -20,7 +20,8 @@ output was lost.
 
 Call `settle` in src/closing.stet. It fails with `TooLarge`, if the amounts don't fit in 64 bits of
 cents, with `UnknownGiver`, if a credit's lender or agent isn't in the sale or its lender is the
-seller, or with `NoFeeToLender`, if a net-funded loan lists no fee to its lender. From a file in src/:
+seller, or with `NoFeeToLender`, if a net-funded loan lists no fee to its lender. From a file in
+src/:
 
 ```stet
 import time
@@ -175,9 +176,10 @@ returns:
   The property, the date and the parties' names are the sale's.
 - **Fees and taxes.** Each is exactly what its amount, percent or scale says, rounded once. It's
   worked out on its loan, the price or the part of the price that's taxed, and each party is charged
-  their agreed part of it, once, under its own kind or the default for where it's listed. Below its first bracket, a scale charges only its base, within its
-  minimum and maximum. With `round_up`, it charges only for whole steps, each at one rate, and never
-  at the rate of a bracket that the amount didn't reach.
+  their agreed part of it, once, under its own kind or the default for where it's listed. Below its
+  first bracket, a scale charges only its base, within its minimum and maximum. With `round_up`, it
+  charges only for whole steps, each at one rate, and never at the rate of a bracket that the amount
+  didn't reach.
 - **Fees paid before the closing.** The closing doesn't pay one again. The other party's part is
   debited to them and credited to the payer, whose own part is in neither column. Counting what they
   paid before, each party is charged exactly their agreed part of each kind of cost.

@@ -235,8 +235,8 @@ pub fn settle(sale: Sale) -> Settlement fails TooLarge | UnknownGiver | NoFeeToL
     }
   }
 
-  // The seller and the agents together never give more than the cap, whatever role the seller's
-  // name is given in.
+  // The seller and the agents together never give more than the cap, counting any credit in the
+  // seller's name as a lender.
   claim if succeeds and sale.seller_contribution is some(offer) {
     offer.is_within_cap(
       sale.price,
