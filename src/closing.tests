@@ -1,12 +1,4 @@
-import ./prairie
-
-// Settles a sale for $300,000 on June 15, 2027, with these further JSON fields.
-fn settled(fields: Str) -> Settlement {
-  basics = `"property": "1 Elm St", "buyer": "Bo", "seller": "Sam", "closing_date": "2027-06-15"`
-  settle(json.decode_strict<Sale>("\{{basics}, \"price\": 300000, {fields}}"))
-}
-
-fn amounts(payments: [Payment]) -> List<Text> { payments.map(p => "{p.name} {p.amount}") }
+import ./fixtures { amounts, cash, prairie_sale, settled }
 
 test "deposits and loans count toward the price" {
   settlement =
@@ -139,10 +131,6 @@ fn tax_bill(first: Str, last: Str, paid_by: Str) -> Text {
   "\"bills\": [\{\"label\": \"Tax\", \"amount\": 3650, {period}, \"paid_by\": {paid_by}}]"
 }
 
-fn cash(settlement: Settlement) -> (Amount, Amount) {
-  (settlement.buyer.brings, settlement.seller.receives)
-}
-
 test "whoever pays for the other's days gets the credit" {
   expect cash(settled(tax_bill("2027-01-01", "2027-12-31", `"seller"`))) == (302_000, 302_000)
   expect cash(settled(tax_bill("2027-01-01", "2027-12-31", `"buyer"`))) == (298_350, 298_350)
@@ -243,7 +231,7 @@ test "a loan's fee may give another kind, and the sale's own fees are `other` if
 test "in the library too, a fee with no kind goes by where it's listed" {
   fee = Fee { label: "Points", payee: "Bank", charge: :flat(2400), paid_by: :buyer }
   loan = Loan { lender: "Bank", amount: 0, fees: [fee] }
-  settlement = settle(Sale { ..prairie.sale(), loans: [loan], fees: [fee] })
+  settlement = settle(Sale { ..prairie_sale(), loans: [loan], fees: [fee] })
   expect settlement.buyer.lines[1..].map(line => line.section) == [:cost(:loan), :cost(:other)]
 }
 

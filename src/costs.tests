@@ -1,9 +1,9 @@
 import ./closing
 import ./ledger { Line }
-import ./prairie { amounts, cash, offer }
+import ./fixtures { amounts, cash, offer, prairie_sale }
 
 test "the closing doesn't pay a fee again, and the other party's part goes to whoever paid it" {
-  var sale = prairie.sale()
+  var sale = prairie_sale()
   sale.loans[0].fees[1].paid_before = :buyer
   sale.fees[0].paid_before = :buyer
   settlement = closing.settle(sale)
@@ -26,7 +26,7 @@ test "the closing doesn't pay a fee again, and the other party's part goes to wh
 
 test "a contribution covers the buyer's part of a fee once, whoever paid it" {
   (payer, brings, receives) = each((Party.buyer, 57_400, 292_000), (Party.seller, 60_000, 294_600))
-  var sale = prairie.sale()
+  var sale = prairie_sale()
   sale.loans[0].fees[1].paid_before = payer
   sale.fees[0].paid_before = payer
   sale.seller_contribution = offer(5000)
@@ -36,7 +36,7 @@ test "a contribution covers the buyer's part of a fee once, whoever paid it" {
 }
 
 test "a fee for nothing isn't listed as paid" {
-  var sale = prairie.sale()
+  var sale = prairie_sale()
   sale.fees[0].charge = :flat(0)
   sale.fees[0].paid_before = :seller
   expect closing.settle(sale).paid_before == []

@@ -1,7 +1,7 @@
 import ./closing { Loan, Settlement, settle }
 import ./contribution { Cap, Contribution, Offer }
 import ./ledger { Line, Payment }
-import ./prairie { amounts, cash, offer }
+import ./fixtures { amounts, cash, offer, prairie_sale }
 
 const bank = Giver.lender("Prairie Bank")
 const oak = Giver.agent("Oak Realty")
@@ -17,7 +17,7 @@ fn outcomes(settlement: Settlement) -> List<(Amount, Amount, Limit?)> {
 
 test "a lender sends its credit with its loan, and the contribution covers only what's left" {
   settlement = settle(Sale {
-    ..prairie.sale(),
+    ..prairie_sale(),
     credits: [credit(bank, :percent(0.5))],
     seller_contribution: offer(4000),
   })
@@ -43,7 +43,7 @@ test "an earlier credit is spread to leave a later one the most" {
   banks_kinds: List<CostKind> = each([:loan, :title], [:title, :loan])
   (kind, contributed, brings) = each((CostKind.loan, 2500, 60_000), (CostKind.title, 1500, 61_000))
   settlement = settle(Sale {
-    ..prairie.sale(),
+    ..prairie_sale(),
     credits: [credit(bank, :flat(2000), banks_kinds)],
     seller_contribution: offer(3000, [kind]),
   })
@@ -54,7 +54,7 @@ test "an earlier credit is spread to leave a later one the most" {
 }
 
 test "a lender's credit is worked out on all of its own loans" {
-  var sale = Sale { ..prairie.sale(), credits: [credit(bank, :percent(2), [:loan])] }
+  var sale = Sale { ..prairie_sale(), credits: [credit(bank, :percent(2), [:loan])] }
   sale.loans.push(Loan { lender: "prairie bank", amount: 30_000 })
   sale.loans.push(Loan { lender: "City Fund", amount: 10_000 })
   settlement = settle(sale)
@@ -66,7 +66,7 @@ test "a lender's credit is worked out on all of its own loans" {
 
 test "a contribution of 0 caps the seller's credits, but not a lender's" {
   settlement = settle(Sale {
-    ..prairie.sale(),
+    ..prairie_sale(),
     credits: [credit(:seller, :flat(200)), credit(:seller, :flat(200)), credit(bank, :flat(900))],
     seller_contribution: Offer { ..offer(0, []), cap: Cap { percent: 0.1 } },
   })
@@ -77,7 +77,7 @@ test "a contribution of 0 caps the seller's credits, but not a lender's" {
 
 test "the cap is shared by the contribution, the seller and then the agents" {
   settlement = settle(Sale {
-    ..prairie.sale(),
+    ..prairie_sale(),
     credits: [credit(oak, :flat(1000)), credit(:seller, :flat(600)), credit(bank, :flat(500))],
     seller_contribution: Offer { ..offer(2000), cap: Cap { percent: 1 } },
   })
@@ -93,7 +93,7 @@ test "the cap is shared by the contribution, the seller and then the agents" {
 }
 
 test "an agent gives no more than their commission, however they're spelled" {
-  var sale = prairie.sale()
+  var sale = prairie_sale()
   sale.credits = [credit(oak, :flat(2000)), credit(:agent("OAK REALTY"), :flat(2000))]
   settlement = settle(sale)
   expect outcomes(settlement) == [(2000, 0, none), (1000, 1000, :commission)]
@@ -107,7 +107,7 @@ test "an agent gives no more than their commission, however they're spelled" {
 }
 
 test "an agent who has already been paid has nothing to give" {
-  var sale = Sale { ..prairie.sale(), credits: [credit(oak, :flat(500))] }
+  var sale = Sale { ..prairie_sale(), credits: [credit(oak, :flat(500))] }
   for edit fee in sale.fees { fee.paid_before = :seller }
   settlement = settle(sale)
   expect outcomes(settlement) == [(0, 500, :commission)]
@@ -121,7 +121,7 @@ test "an agent who has already been paid has nothing to give" {
 // The `loan` costs, the cap and the commission are each $3,000.
 test "in a tie, the costs are named before the cap, and the cap before the commission" {
   var sale = Sale {
-    ..prairie.sale(),
+    ..prairie_sale(),
     credits: [credit(oak, :flat(4000), [:loan])],
     seller_contribution: Offer { ..offer(0), cap: Cap { percent: 1 } },
   }
@@ -134,7 +134,7 @@ test "in a tie, the costs are named before the cap, and the cap before the commi
 }
 
 test "a giver who has no loan or no commission in the sale is refused" {
-  var sale = Sale { ..prairie.sale(), credits: [credit(:lender("Prarie Bank"), :flat(1))] }
+  var sale = Sale { ..prairie_sale(), credits: [credit(:lender("Prarie Bank"), :flat(1))] }
   expect settle(sale) fails :lender(0, "Prarie Bank")
   sale.credits[0].from = :agent("Lake Title")
   expect settle(sale) fails :agent(0, "Lake Title")

@@ -1,8 +1,8 @@
+import ./fixtures { amounts }
+
 fn entry(label: Str, amount: Amount, debit: Account, credit: Account) -> Entry {
   Entry { section: :price, label, amount, debit, credit }
 }
-
-fn amounts(payments: [Payment]) -> List<Text> { payments.map(p => "{p.name} {p.amount}") }
 
 const buyer = Account.party(:buyer)
 const seller = Account.party(:seller)

@@ -1,10 +1,10 @@
 // These tests run the real main on a simulated machine.
 import server/scenarios { CommandResult, run_command, start_command }
+import ./fixtures { elm_street_json }
 
-const sale = `
-  {"property": "1 Elm St", "buyer": "Bo", "seller": "Sam",
-   "closing_date": "2027-06-15", "price": 300000.50}
-  `
+// The price has cents, so that they have to survive being read and printed.
+const price_with_cents = "300000.50"
+const sale = elm_street_json(price: price_with_cents)
 
 fn with_tool(scene: fn()) {
   scenarios.run(main, autostart: false, files: [("sale.json", sale)], scene)
@@ -14,9 +14,9 @@ fn refusal(message: Str) -> CommandResult {
   CommandResult { exit_code: 1, stderr: "closing: {message}\n" }
 }
 
-// Runs the command on the sale above, with one piece of its text replaced.
-fn run_with(piece: Str, replacement: Str) -> CommandResult {
-  run_command("", input: sale.replace(piece, replacement))
+// Runs the command on the Elm St sale, with these further fields.
+fn run_with(fields: Str = "", price: Str = price_with_cents) -> CommandResult {
+  run_command("", input: elm_street_json(fields, price))
 }
 
 test "a sale is read from a file or from standard input" with scenarios {
@@ -29,16 +29,16 @@ test "a sale is read from a file or from standard input" with scenarios {
 
 test "a mistake in the sale is named, and nothing is printed" with scenarios {
   with_tool(() => {
-    expect run_with("300000.50", "-1") == refusal(`"price": can't be negative`)
-    expect run_with("300000.50", "1.005")
+    expect run_with(price: "-1") == refusal(`"price": can't be negative`)
+    expect run_with(price: "1.005")
       == refusal(`"price": must have at most 2 digits after the point`)
-    expect run_with("06-15", "02-29")
+    expect run_command("", input: elm_street_json(closing_date: "2027-02-29"))
       == refusal(`"closing_date": must be a date, such as 2026-01-02`)
-    expect run_with("}", `, "day_count": null}`) == refusal(`"day_count": is null`)
-    expect run_with("Bo", " ") == refusal(`"buyer": can't be blank`)
-    expect run_with("}", `, "deposit": 5}`)
+    expect run_with(`"day_count": null`) == refusal(`"day_count": is null`)
+    expect run_command("", input: sale.replace("Bo", " ")) == refusal(`"buyer": can't be blank`)
+    expect run_with(`"deposit": 5`)
       == refusal("line 2: deposit isn't allowed here. Did you mean deposits?")
-    expect run_with("}", `, "deposits": [{"amount": 92233720368547758}]}`)
+    expect run_with(`"deposits": [{"amount": 92233720368547758}]`)
       == refusal("the amounts add up to more than 92,233,720,368,547,758.07")
   })
 }
@@ -51,13 +51,13 @@ fn shared_step_refusal(place: Str) -> CommandResult {
 
 test "a card that's typed as from 100001 is refused" with scenarios {
   tax = `
-    425000, "transfer_taxes": [{"label": "Tax", "payee": "County", "paid_by": "seller",
+    "transfer_taxes": [{"label": "Tax", "payee": "County", "paid_by": "seller",
     "charge": {"scale": {"per": 100, "round_up": true,
       "brackets": [{"rate": 1}, {"from": 100001, "rate": 2}]}}}]
     `
   with_tool(() => {
-    expect run_with("300000.50", tax) == shared_step_refusal("transfer_taxes[0].charge.scale")
-    expect run_with("300000.50", tax.replace("100001", "100000")).stdout.contains(" 7,500.00")
+    expect run_with(tax, "425000") == shared_step_refusal("transfer_taxes[0].charge.scale")
+    expect run_with(tax.replace("100001", "100000"), "425000").stdout.contains(" 7,500.00")
   })
 }
 
@@ -68,24 +68,22 @@ test "a step that two brackets share is refused at any price, wherever the scale
     "brackets": [{"rate": 10}, {"from": 25000, "rate": 20}]}}
     `
   fees = `"fees": [{"label": "Fee", "payee": "Acme", "paid_by": "buyer", "charge": CHARGE}]`
-  price = each(21_000, 15_000)
+  price = each("21000", "15000")
   (field, place) = each(
     (`FEES`, "fees[0].charge.scale"),
     (`"loans": [{"lender": "Bank", "amount": 9000, FEES}]`, "loans[0].fees[0].charge.scale"),
     (`"seller_contribution": {"amount": CHARGE, "covers": []}`, "seller_contribution.amount.scale"),
   )
   item = field.replace("FEES", fees).replace("CHARGE", charge)
-  with_tool(() => {
-    expect run_with("300000.50", "{price}, {item}") == shared_step_refusal(place)
-  })
+  with_tool(() => { expect run_with(item, price) == shared_step_refusal(place) })
 }
 
 test "a day count of 360 needs no quotes" with scenarios {
   bill = `
-    , "day_count": 360, "bills": [{"label": "Dues", "amount": 450, "paid_by": "seller",
-      "period": {"first": "2027-04-01", "last": "2027-06-30"}}]}
+    "day_count": 360, "bills": [{"label": "Dues", "amount": 450, "paid_by": "seller",
+      "period": {"first": "2027-04-01", "last": "2027-06-30"}}]
     `
-  bare = sale.replace("}", bill)
+  bare = elm_street_json(bill, price_with_cents)
   quoted = bare.replace("360", `"360"`)
   with_tool(() => {
     printed = run_command("", input: bare)
@@ -101,11 +99,11 @@ test "a day count of 360 needs no quotes" with scenarios {
 
 test "a bill's own day count of 365 needs no quotes" with scenarios {
   bill = `
-    , "day_count": 360, "bills": [{"label": "Tax", "amount": 3650, "paid_by": "seller",
-      "period": {"first": "2028-01-01", "last": "2028-12-31"}, "day_count": 365}]}
+    "day_count": 360, "bills": [{"label": "Tax", "amount": 3650, "paid_by": "seller",
+      "period": {"first": "2028-01-01", "last": "2028-12-31"}, "day_count": 365}]
     `
   with_tool(() => {
-    printed = run_command("", input: sale.replace("2027-06-15", "2028-03-01").replace("}", bill))
+    printed = run_command("", input: elm_street_json(bill, price_with_cents, "2028-03-01"))
     expect printed.stdout.contains("  Seller  2028-01-01 to 2028-02-29   59 days    590.00\n")
     expect printed.stdout.contains("  Buyer   2028-03-01 to 2028-12-31  306 days  3,060.00\n")
   })
@@ -118,10 +116,10 @@ test "a bill says who has to pay it, in the text and in the JSON" with scenarios
     (`{"closing_to":"County"}`, "The closing pays this bill to County", "303397.26"),
   )
   bill = `
-    300000, "bills": [{"label": "2027 tax", "amount": 6200, "paid_by": PAYER,
+    "bills": [{"label": "2027 tax", "amount": 6200, "paid_by": PAYER,
       "period": {"first": "2027-01-01", "last": "2027-12-31"}}]
     `
-  input = sale.replace("300000.50", bill.replace("PAYER", paid_by))
+  input = elm_street_json(bill.replace("PAYER", paid_by))
   with_tool(() => {
     printed = run_command("", input: input).stdout
     expect printed.ends_with("""
@@ -142,81 +140,80 @@ test "a bill says who has to pay it, in the text and in the JSON" with scenarios
 test "any other day count is refused, on a sale and on a bill" with scenarios {
   count = each("364", `"364"`, "-360", "360.5", `"year_360"`, "true", "[360]")
   bill = `
-    , "bills": [{"label": "Tax", "amount": 1, "paid_by": "seller",
-      "period": {"first": "2027-01-01", "last": "2027-12-31"}, "day_count": COUNT}]}
+    "bills": [{"label": "Tax", "amount": 1, "paid_by": "seller",
+      "period": {"first": "2027-01-01", "last": "2027-12-31"}, "day_count": COUNT}]
     `
   with_tool(() => {
-    expect run_with("}", ", \"day_count\": {count}}")
-      == refusal(`"day_count": must be actual, 365 or 360`)
-    expect run_with("}", bill.replace("COUNT", count))
+    expect run_with("\"day_count\": {count}") == refusal(`"day_count": must be actual, 365 or 360`)
+    expect run_with(bill.replace("COUNT", count))
       == refusal(`"bills[0].day_count": must be actual, 365 or 360`)
   })
 }
 
 test "a credit from a lender with no loan is refused" with scenarios {
   items = `
-    , "loans": [{"lender": "Prairie Bank", "amount": 240000}], "credits": [
+    "loans": [{"lender": "Prairie Bank", "amount": 240000}], "credits": [
       {"label": "Repairs", "from": "seller", "amount": {"flat": 1}, "covers": []},
-      {"label": "Rebate", "from": {"lender": "Prarie Bank"}, "amount": {"flat": 0}, "covers": []}]}
+      {"label": "Rebate", "from": {"lender": "Prarie Bank"}, "amount": {"flat": 0}, "covers": []}]
     `
   with_tool(() => {
-    expect run_with("}", items)
+    expect run_with(items)
       == refusal(`"credits[1].from": the lender "Prarie Bank" has no loan in the sale`)
-    expect run_with("}", items.replace("Prarie", " PRAIRIE").replace("240000", "0")).exit_code == 0
+    expect run_with(items.replace("Prarie", " PRAIRIE").replace("240000", "0")).exit_code == 0
   })
 }
 
 test "a credit from the seller as a lender is refused" with scenarios {
   items = `
-    , "loans": [{"lender": "SAM", "amount": 20000}], "credits": [
-      {"label": "Gift", "from": {"lender": "Sam"}, "amount": {"flat": 3000}, "covers": ["title"]}]}
+    "loans": [{"lender": "SAM", "amount": 20000}], "credits": [
+      {"label": "Gift", "from": {"lender": "Sam"}, "amount": {"flat": 3000}, "covers": ["title"]}]
     `
   lender = each("SAM", "Bank")
   with_tool(() => {
-    expect run_with("}", items.replace("SAM", lender))
+    expect run_with(items.replace("SAM", lender))
       == refusal(`"credits[0].from": the lender Sam is the seller, so type it as "from": "seller"`)
   })
 }
 
 test "a credit from an agent with no commission is refused" with scenarios {
   items = `
-    , "fees": [{"label": "Title", "payee": "Lake Title", "kind": "title", "paid_by": "buyer",
+    "fees": [{"label": "Title", "payee": "Lake Title", "kind": "title", "paid_by": "buyer",
       "charge": {"flat": 2000}}], "credits": [
-      {"label": "Rebate", "from": {"agent": "Lake Title"}, "amount": {"flat": 1}, "covers": []}]}
+      {"label": "Rebate", "from": {"agent": "Lake Title"}, "amount": {"flat": 1}, "covers": []}]
     `
   with_tool(() => {
-    expect run_with("}", items)
+    expect run_with(items)
       == refusal(`"credits[0].from": the agent "Lake Title" isn't the payee of a commission fee`)
   })
 }
 
 test "`net_funded` is true or false, and false if it's left out" with scenarios {
   loan = `
-    , "loans": [{"lender": "Prairie Bank", "amount": 240000, "net_funded": true, "fees": [
-      {"label": "Points", "payee": "Prairie Bank", "paid_by": "buyer", "charge": {"percent": 1}}]}]}
+    "loans": [{"lender": "Prairie Bank", "amount": 240000, "net_funded": true, "fees": [
+      {"label": "Points", "payee": "Prairie Bank", "paid_by": "buyer", "charge": {"percent": 1}}]}]
     `
   with_tool(() => {
-    net = run_with("}", loan).stdout
+    net = run_with(loan).stdout
     expect net.contains("  Prairie Bank  237,600.00  Loan from Prairie Bank; Less Points\n")
     expect net.contains("Payees\n  Sam  300,000.50  Cash to seller\n")
 
-    in_full = run_with("}", loan.replace("true", "false"))
+    in_full = run_with(loan.replace("true", "false"))
     expect in_full.stdout.contains("  Prairie Bank  240,000.00  Loan from Prairie Bank\n")
     expect in_full.stdout.contains("Payees\n  Prairie Bank    2,400.00  Points\n")
-    expect run_with("}", loan.replace(`"net_funded": true,`, "")) == in_full
-    expect run_with("}", loan.replace("true", `"yes"`))
+    expect run_with(loan.replace(`"net_funded": true,`, "")) == in_full
+    expect run_with(loan.replace("true", `"yes"`))
       == refusal(`"loans[0].net_funded": must be true or false`)
   })
 }
 
 const net_funded_loans = `
-  300000, "loans": [{"lender": "Aunt", "amount": 0},
+  "loans": [{"lender": "Aunt", "amount": 0},
     {"lender": "LENDER", "amount": 240000, "net_funded": true, "fees": [FEES]}]
   `
 const points = `{"label": "Points", "payee": "PAYEE", "paid_by": "buyer", "charge": {"flat": 2400}}`
 
 fn run_net_funded(lender: Str, fees: Str) -> CommandResult {
-  run_with("300000.50", net_funded_loans.replace("LENDER", lender).replace("FEES", fees))
+  run_with(net_funded_loans.replace("LENDER", lender).replace("FEES", fees), "300000")
 }
 
 test "a net-funded loan that lists no fee to its lender is refused" with scenarios {
@@ -247,7 +244,8 @@ test "a net-funded loan's fee counts even if it's for nothing or was paid before
 test "a name that prints as nothing is refused" with scenarios {
   invisible = each(`\u200e`, `\u200b`, ` \ufeff `)
   with_tool(() => {
-    expect run_with("Sam", invisible) == refusal(`"seller": can't be blank`)
+    expect run_command("", input: sale.replace("Sam", invisible))
+      == refusal(`"seller": can't be blank`)
   })
 }
 

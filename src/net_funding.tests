@@ -5,7 +5,7 @@ import ./credits { Credit }
 import ./ledger { Party, Payment }
 import ./money { Amount }
 import ./payoffs { Payoff }
-import ./prairie { amounts, cash, offer }
+import ./fixtures { amounts, cash, offer, prairie_sale }
 import ./samples { Sample, Squeeze }
 
 const bank = "Prairie Bank"
@@ -13,7 +13,7 @@ const lent = "Loan from Prairie Bank"
 const other_payees: List<Text> = ["Valley Appraisal", "Lake Title", "Oak Realty", "Sam"]
 
 fn net_funded_sale() -> Sale {
-  var sale = prairie.sale()
+  var sale = prairie_sale()
   sale.loans[0].net_funded = true
   sale
 }
@@ -151,7 +151,7 @@ fn banks_rebate(label: Str, amount: Amount) -> Credit {
 fn rebated_sale() -> Sale {
   fees = [Fee { ..banks_fee("Points", 2400), kind: :loan }, banks_commission("Broker", 1000)]
   Sale {
-    ..prairie.sale(),
+    ..prairie_sale(),
     loans: [Loan { lender: bank, amount: 240_000, fees, net_funded: true }],
     payoffs: [Payoff { payee: bank, balance: 150_000 }],
     fees: [],

@@ -8,6 +8,7 @@ import ./contribution { Cap, Offer }
 import ./costs { Fee, Payer, TransferTax }
 import ./credits { Credit, Giver }
 import ./days { DayCount, Period }
+import ./fixtures
 import ./ledger { CostKind, Party }
 import ./money { Amount, Percent, Precise, Usd }
 import ./payoffs { Interest, Payoff }
@@ -53,9 +54,7 @@ pub data Sample {
 // Each item has a label of its own, so that one can't pass for another.
 pub fn Sample.sale(self) -> Sale {
   var sale = Sale {
-    property: "1 Elm St",
-    buyer: "Bo",
-    seller: "Sam",
+    ..fixtures.elm_street(),
     closing_date: date(@closing),
     price: amount(@price),
     day_count: @day_count,
