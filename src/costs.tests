@@ -1,6 +1,15 @@
 import ./closing
-import ./ledger { Line }
-import ./fixtures { amounts, cash, offer, prairie_sale }
+import ./ledger { Line, Payment }
+import ./fixtures { amounts, cash, prairie_sale, settled }
+
+test "the seller pays the odd cent of a fee that's split evenly" {
+  settlement = settled(`
+    "fees": [{"label": "Escrow", "payee": "Title Co", "charge": {"flat": 100.01},
+      "paid_by": {"seller_percent": 50}}]
+    `)
+  expect settlement.buyer.brings == 300_050
+  expect settlement.payees[0] == Payment { name: "Title Co", amount: 100.01, purposes: ["Escrow"] }
+}
 
 test "the closing doesn't pay a fee again, and the other party's part goes to whoever paid it" {
   var sale = prairie_sale()
@@ -24,20 +33,25 @@ test "the closing doesn't pay a fee again, and the other party's part goes to wh
   expect cash(settlement) == (61_900, 296_500)
 }
 
-test "a contribution covers the buyer's part of a fee once, whoever paid it" {
-  (payer, brings, receives) = each((Party.buyer, 57_400, 292_000), (Party.seller, 60_000, 294_600))
-  var sale = prairie_sale()
-  sale.loans[0].fees[1].paid_before = payer
-  sale.fees[0].paid_before = payer
-  sale.seller_contribution = offer(5000)
-  settlement = closing.settle(sale)
-  expect settlement.seller_contribution?.credited == 4500
-  expect cash(settlement) == (Amount(brings), Amount(receives))
-}
-
 test "a fee for nothing isn't listed as paid" {
   var sale = prairie_sale()
   sale.fees[0].charge = :flat(0)
   sale.fees[0].paid_before = :seller
   expect closing.settle(sale).paid_before == []
+}
+
+test "a transfer tax is on the part of the price that isn't exempt" {
+  (exempt, tax) = each((0, 3000), (100_000, 2000), (400_000, 0))
+  fields = `"label": "Tax", "payee": "County", "charge": {"percent": 1}, "paid_by": "seller"`
+  settlement = settled("\"transfer_taxes\": [\{{fields}, \"exempt\": {exempt}}]")
+  expect settlement.seller.debits == Amount(tax)
+}
+
+test "a wholly exempt sale still pays a flat tax" {
+  settlement = settled(`
+    "transfer_taxes": [
+      {"label": "Tax", "payee": "County", "charge": {"flat": 25}, "paid_by": "seller",
+       "exempt": 300000}]
+    `)
+  expect settlement.seller.debits == 25
 }

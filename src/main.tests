@@ -43,6 +43,31 @@ test "a mistake in the sale is named, and nothing is printed" with scenarios {
   })
 }
 
+test "a name that prints as nothing is refused" with scenarios {
+  invisible = each(`\u200e`, `\u200b`, ` \ufeff `)
+  with_tool(() => {
+    expect run_command("", input: sale.replace("Sam", invisible))
+      == refusal(`"seller": can't be blank`)
+  })
+}
+
+test "a missing file or a wrong option exits with 2" with scenarios {
+  with_tool(() => {
+    expect run_command("x")
+      == CommandResult { exit_code: 2, stderr: "closing: \"x\": no such file or folder\n" }
+    expect run_command("--what").exit_code == 2
+    expect run_command("--help").stdout.contains("usage")
+  })
+}
+
+test "a reader that goes away ends the tool with 141" with scenarios {
+  with_tool(() => {
+    process = start_command("sale.json")
+    process.close_output()
+    expect process.wait_for_exit(1m) == 141
+  })
+}
+
 // The refusal of a scale, at this place in the sale, with a step that two brackets share.
 fn shared_step_refusal(place: Str) -> CommandResult {
   rule = "rounds up, so its brackets must be whole steps apart"
@@ -109,6 +134,19 @@ test "a bill's own day count of 365 needs no quotes" with scenarios {
   })
 }
 
+test "any other day count is refused, on a sale and on a bill" with scenarios {
+  count = each("364", `"364"`, "-360", "360.5", `"year_360"`, "true", "[360]")
+  bill = `
+    "bills": [{"label": "Tax", "amount": 1, "paid_by": "seller",
+      "period": {"first": "2027-01-01", "last": "2027-12-31"}, "day_count": COUNT}]
+    `
+  with_tool(() => {
+    expect run_with("\"day_count\": {count}") == refusal(`"day_count": must be actual, 365 or 360`)
+    expect run_with(bill.replace("COUNT", count))
+      == refusal(`"bills[0].day_count": must be actual, 365 or 360`)
+  })
+}
+
 test "a bill says who has to pay it, in the text and in the JSON" with scenarios {
   (paid_by, line, brings) = each(
     (`"seller"`, "The seller pays this bill outside the closing", "303397.26"),
@@ -134,19 +172,6 @@ test "a bill says who has to pay it, in the text and in the JSON" with scenarios
     as_json = run_command("--json", input: input).stdout.words().list().join("")
     expect as_json.contains("\"amount\":6200.00,\"paid_by\":{paid_by},")
     expect as_json.contains("\"brings\":{brings},")
-  })
-}
-
-test "any other day count is refused, on a sale and on a bill" with scenarios {
-  count = each("364", `"364"`, "-360", "360.5", `"year_360"`, "true", "[360]")
-  bill = `
-    "bills": [{"label": "Tax", "amount": 1, "paid_by": "seller",
-      "period": {"first": "2027-01-01", "last": "2027-12-31"}, "day_count": COUNT}]
-    `
-  with_tool(() => {
-    expect run_with("\"day_count\": {count}") == refusal(`"day_count": must be actual, 365 or 360`)
-    expect run_with(bill.replace("COUNT", count))
-      == refusal(`"bills[0].day_count": must be actual, 365 or 360`)
   })
 }
 
@@ -241,46 +266,31 @@ test "a net-funded loan's fee counts even if it's for nothing or was paid before
   })
 }
 
-test "a name that prints as nothing is refused" with scenarios {
-  invisible = each(`\u200e`, `\u200b`, ` \ufeff `)
-  with_tool(() => {
-    expect run_command("", input: sale.replace("Sam", invisible))
-      == refusal(`"seller": can't be blank`)
-  })
-}
-
-test "a missing file or a wrong option exits with 2" with scenarios {
-  with_tool(() => {
-    expect run_command("x")
-      == CommandResult { exit_code: 2, stderr: "closing: \"x\": no such file or folder\n" }
-    expect run_command("--what").exit_code == 2
-    expect run_command("--help").stdout.contains("usage")
-  })
-}
-
-test "a reader that goes away ends the tool with 141" with scenarios {
-  with_tool(() => {
-    process = start_command("sale.json")
-    process.close_output()
-    expect process.wait_for_exit(1m) == 141
-  })
-}
-
 const example: [u8] = embed "../examples/elm-street.json"
 const example_report: [u8] = embed "../examples/elm-street.txt"
+
+test "the example with no credits and nothing paid before" with scenarios {
+  with_tool(() => {
+    expect run_command("", input: example.utf8_lossy())
+      == CommandResult { stdout: example_report.utf8_lossy() }
+  })
+}
+
+const credits_example: [u8] = embed "../examples/prairie-lane.json"
+const credits_report: [u8] = embed "../examples/prairie-lane.txt"
+
+test "the example with credits and fees paid before the closing" with scenarios {
+  with_tool(() => {
+    expect run_command("", input: credits_example.utf8_lossy())
+      == CommandResult { stdout: credits_report.utf8_lossy() }
+  })
+}
 
 test "--json prints all that the library returns" with scenarios {
   with_tool(() => {
     printed = run_command("--json", input: example.utf8_lossy()).stdout
     expect json.decode_strict<closing.Settlement>(printed)
       == closing.settle(json.decode_strict<closing.Sale>(example))
-  })
-}
-
-test "the example with no credits and nothing paid before" with scenarios {
-  with_tool(() => {
-    expect run_command("", input: example.utf8_lossy())
-      == CommandResult { stdout: example_report.utf8_lossy() }
   })
 }
 
@@ -293,16 +303,6 @@ test "a sale with no credits and nothing paid before has two empty lists" with s
     // A settlement that was printed before there were such lists can still be read.
     expect json.decode_strict<closing.Settlement>(printed.replace(lists, ""))
       == json.decode_strict<closing.Settlement>(printed)
-  })
-}
-
-const credits_example: [u8] = embed "../examples/prairie-lane.json"
-const credits_report: [u8] = embed "../examples/prairie-lane.txt"
-
-test "the example with credits and fees paid before the closing" with scenarios {
-  with_tool(() => {
-    expect run_command("", input: credits_example.utf8_lossy())
-      == CommandResult { stdout: credits_report.utf8_lossy() }
   })
 }
 

@@ -10,6 +10,7 @@ import ./samples { Sample, Squeeze }
 
 const bank = "Prairie Bank"
 const lent = "Loan from Prairie Bank"
+const paid_off = "Payoff to Prairie Bank"
 const other_payees: List<Text> = ["Valley Appraisal", "Lake Title", "Oak Realty", "Sam"]
 
 fn net_funded_sale() -> Sale {
@@ -20,6 +21,14 @@ fn net_funded_sale() -> Sale {
 
 fn banks_fee(label: Str, amount: Amount) -> Fee {
   Fee { label, payee: bank, charge: :flat(amount), paid_by: :buyer }
+}
+
+fn banks_commission(label: Str, amount: Amount) -> Fee {
+  Fee { ..banks_fee(label, amount), kind: :commission }
+}
+
+fn banks_rebate(label: Str, amount: Amount) -> Credit {
+  Credit { label, from: :agent(bank), amount: :flat(amount), covers: [:loan] }
 }
 
 fn banks(amount: Amount, purposes: List<Text>) -> Payment {
@@ -58,7 +67,7 @@ test "anything else that's owed to the lender is still one payment" {
   sale.fees.push(banks_fee("Wire fee", 30))
   settlement = settle(sale)
   expect settlement.receipts[0] == banks(237_600, [lent, "Less Points"])
-  expect settlement.payees[0] == banks(150_030, ["Payoff to Prairie Bank", "Wire fee"])
+  expect settlement.payees[0] == banks(150_030, [paid_off, "Wire fee"])
   expect cash(settlement) == (64_530, 146_500)
 }
 
@@ -122,10 +131,8 @@ test "a lender keeps back no more than its one receipt, and is paid the rest" {
 
 test "a lender's credit as an agent isn't cut because its commission is kept back" {
   var sale = net_funded_sale()
-  sale.loans[0].fees.push(Fee { ..banks_fee("Broker", 1000), kind: :commission })
-  sale.credits = [
-    Credit { label: "Rebate", from: :agent(bank), amount: :flat(400), covers: [:loan] },
-  ]
+  sale.loans[0].fees.push(banks_commission("Broker", 1000))
+  sale.credits = [banks_rebate("Rebate", 400)]
   alone = settle(sale)
   expect alone.receipts[0] == banks(237_000, [lent, "Less Points", "Less Broker", "Rebate"])
   expect names(alone.payees) == other_payees
@@ -135,16 +142,6 @@ test "a lender's credit as an agent isn't cut because its commission is kept bac
   with_payment = settle(sale)
   expect with_payment.receipts[0] == alone.receipts[0]
   expect with_payment.payees[3] == banks(500, ["Survey"])
-}
-
-const paid_off = "Payoff to Prairie Bank"
-
-fn banks_commission(label: Str, amount: Amount) -> Fee {
-  Fee { ..banks_fee(label, amount), kind: :commission }
-}
-
-fn banks_rebate(label: Str, amount: Amount) -> Credit {
-  Credit { label, from: :agent(bank), amount: :flat(amount), covers: [:loan] }
 }
 
 // The bank keeps back its points and its commission, gives a rebate, and is owed a payoff.
