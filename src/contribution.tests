@@ -1,5 +1,5 @@
 import ./closing { Settlement }
-import ./fixtures { cash, offer, prairie_sale, settled }
+import ./fixtures { amounts, cash, offer, prairie_sale, settled }
 import ./ledger { Party }
 
 // The buyer's costs are $4,000 for the loan, half of $2,000 for title, and $3,000 of transfer tax.
@@ -52,4 +52,17 @@ test "a contribution covers the buyer's part of a fee once, whoever paid it" {
   settlement = closing.settle(sale)
   expect settlement.seller_contribution?.credited == 4500
   expect cash(settlement) == (Amount(brings), Amount(receives))
+}
+
+test "a contribution covers a fee that the buyer has paid, even if they then get cash back" {
+  settlement = settled(`
+    "loans": [{"lender": "Bank", "amount": 300000, "fees": [
+      {"label": "Appraisal", "payee": "Valley", "charge": {"flat": 600}, "paid_by": "buyer",
+       "paid_before": "buyer"}]}],
+    "seller_contribution": {"amount": {"flat": 1000}, "covers": ["loan"]}
+    `)
+  expect settlement.seller_contribution
+    == Contribution { offered: 1000, cap: none, allowed_costs: 600, credited: 600, unused: 400 }
+  expect (settlement.buyer.receives, settlement.seller.receives) == (600, 299_400)
+  expect amounts(settlement.receipts) == ["Bank 300000.00"]
 }

@@ -1,6 +1,6 @@
 import ./closing
 import ./ledger { Line, Payment }
-import ./fixtures { amounts, cash, prairie_sale, settled }
+import ./fixtures { amounts, cash, elm_street, prairie_sale, settled }
 
 test "the seller pays the odd cent of a fee that's split evenly" {
   settlement = settled(`
@@ -54,4 +54,18 @@ test "a wholly exempt sale still pays a flat tax" {
        "exempt": 300000}]
     `)
   expect settlement.seller.debits == 25
+}
+
+test "an exemption can take a sale under a mansion tax's threshold" {
+  var sale = elm_street(`
+    "transfer_taxes": [{"label": "Tax", "payee": "State", "paid_by": "buyer", "exempt": 50000,
+      "charge": {"scale": {"method": "whole", "brackets": [{"from": 1000000, "rate": 1}]}}}]
+    `)
+  sale.price = 1_050_000
+  expect amounts(closing.settle(sale).payees) == ["State 10000.00", "Sam 1050000.00"]
+
+  sale.transfer_taxes[0].exempt = 50_000.01
+  untaxed = closing.settle(sale)
+  expect amounts(untaxed.payees) == ["Sam 1050000.00"]
+  expect untaxed.buyer.brings == 1_050_000
 }

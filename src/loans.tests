@@ -90,6 +90,22 @@ test "a seller who lends can't give more than the cap" {
   expect settled(fields.replace(`"seller",`, `{"lender": "Sam"},`)) fails UnknownGiver(_)
 }
 
+test "a seller's loan under another spelling is any other lender's, and so is its credit" {
+  settlement = settled(`
+    "loans": [{"lender": "Sam Smith", "amount": 20000}],
+    "fees": [{"label": "Title", "payee": "Lake Title", "kind": "title", "charge": {"flat": 12000},
+      "paid_by": "buyer"}],
+    "seller_contribution": {"amount": {"flat": 9000}, "covers": ["title"], "cap": {"percent": 3}},
+    "credits": [
+      {"label": "Gift", "from": {"lender": "Sam Smith"}, "amount": {"flat": 3000},
+       "covers": ["title"]}]
+    `)
+  expect settlement.seller_contribution?.credited == 9000
+  expect settlement.credits[0].credited == 3000
+  expect amounts(settlement.receipts) == ["Sam Smith 23000.00", "Bo 280000.00"]
+  expect cash(settlement) == (280_000, 291_000)
+}
+
 test "a seller keeps no fee back from their own loan" {
   settlement = settled(`
     "loans": [{"lender": "Sam", "amount": 240000, "net_funded": true, "fees": [

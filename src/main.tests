@@ -103,6 +103,17 @@ test "a step that two brackets share is refused at any price, wherever the scale
   with_tool(() => { expect run_with(item, price) == shared_step_refusal(place) })
 }
 
+test "a transfer tax can't be paid before the closing" with scenarios {
+  tax = `
+    "transfer_taxes": [{"label": "Tax", "payee": "State", "charge": {"flat": 25}, "paid_by": "buyer",
+      "paid_before": "buyer"}]
+    `
+  reason = "line 3: the name at column 3 isn't allowed here. Did you mean paid_by?"
+  with_tool(() => {
+    expect run_with(tax) == refusal("\"transfer_taxes[0]\": {reason}")
+  })
+}
+
 test "a day count of 360 needs no quotes" with scenarios {
   bill = `
     "day_count": 360, "bills": [{"label": "Dues", "amount": 450, "paid_by": "seller",
@@ -135,7 +146,7 @@ test "a bill's own day count of 365 needs no quotes" with scenarios {
 }
 
 test "any other day count is refused, on a sale and on a bill" with scenarios {
-  count = each("364", `"364"`, "-360", "360.5", `"year_360"`, "true", "[360]")
+  count = each("364", `"364"`, "-360", "360.0", "360.5", `"year_360"`, "true", "[360]")
   bill = `
     "bills": [{"label": "Tax", "amount": 1, "paid_by": "seller",
       "period": {"first": "2027-01-01", "last": "2027-12-31"}, "day_count": COUNT}]
@@ -251,6 +262,25 @@ test "a net-funded loan that lists no fee to its lender is refused" with scenari
   with_tool(() => {
     expect run_net_funded(lender, fees)
       == refusal("\"loans[1].net_funded\": {reason}, so nothing would be kept back")
+  })
+}
+
+test "a refusal names a credit before a loan, and the first loan even if it's the seller's"
+    with scenarios {
+  loans = `
+    "loans": [{"lender": "Sam", "amount": 20000, "net_funded": true},
+      {"lender": "Bank", "amount": 240000, "net_funded": true}]
+    `
+  credits = `
+    "credits": [{"label": "Rebate", "from": {"agent": "Oak Realty"}, "amount": {"flat": 0},
+      "covers": []}]
+    `
+  reason = "none of this loan's fees has its lender Sam as its payee"
+  with_tool(() => {
+    expect run_with(loans)
+      == refusal("\"loans[0].net_funded\": {reason}, so nothing would be kept back")
+    expect run_with("{loans}, {credits}")
+      == refusal(`"credits[0].from": the agent "Oak Realty" isn't the payee of a commission fee`)
   })
 }
 

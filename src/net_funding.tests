@@ -5,7 +5,7 @@ import ./credits { Credit }
 import ./ledger { Party, Payment }
 import ./money { Amount }
 import ./payoffs { Payoff }
-import ./fixtures { amounts, cash, offer, prairie_sale }
+import ./fixtures { amounts, cash, elm_street, offer, prairie_sale }
 import ./samples { Sample, Squeeze }
 
 const bank = "Prairie Bank"
@@ -106,6 +106,19 @@ test "a lender is paid its fees on a loan that isn't net funded, or isn't its ow
   expect anothers.payees == own.payees
 }
 
+test "two like fees in a row are one purpose, and a misspelled one among several is paid" {
+  points = Fee { ..banks_fee("Points", 0), charge: :percent(1) }
+  misspelled = Fee { ..banks_fee("Underwriting", 900), payee: "Bnak" }
+  loans = [
+    Loan { lender: bank, amount: 240_000, fees: [points], net_funded: true },
+    Loan { lender: bank, amount: 30_000, fees: [points, misspelled], net_funded: true },
+  ]
+  settlement = settle(Sale { ..elm_street(), loans })
+  expect settlement.receipts[0] == banks(267_300, [lent, "Less Points"])
+  expect amounts(settlement.payees) == ["Bnak 900.00", "Sam 300000.00"]
+  expect settlement.buyer.brings == 33_600
+}
+
 test "a fee that was paid before the closing, or is for nothing, isn't kept back" {
   var sale = net_funded_sale()
   sale.loans[0].fees[0].paid_before = each(Party.all)
@@ -144,14 +157,26 @@ test "a lender's credit as an agent isn't cut because its commission is kept bac
   expect with_payment.payees[3] == banks(500, ["Survey"])
 }
 
+test "a commission that a credit wholly cancels is still named as kept back" {
+  fees = [banks_commission("Broker", 1000)]
+  settlement = settle(Sale {
+    ..elm_street(),
+    loans: [Loan { lender: bank, amount: 240_000, fees, net_funded: true }],
+    credits: [Credit { ..banks_rebate("Rebate", 1000), covers: [:commission] }],
+  })
+
+  expect settlement.receipts[0] == banks(240_000, [lent, "Less Broker", "Rebate"])
+  expect settlement.buyer.brings == 60_000
+  expect names(settlement.payees) == ["Sam"]
+}
+
 // The bank keeps back its points and its commission, gives a rebate, and is owed a payoff.
 fn rebated_sale() -> Sale {
   fees = [Fee { ..banks_fee("Points", 2400), kind: :loan }, banks_commission("Broker", 1000)]
   Sale {
-    ..prairie_sale(),
+    ..elm_street(),
     loans: [Loan { lender: bank, amount: 240_000, fees, net_funded: true }],
     payoffs: [Payoff { payee: bank, balance: 150_000 }],
-    fees: [],
     credits: [banks_rebate("Rebate", 400)],
   }
 }
