@@ -252,6 +252,6 @@ command reports a mistake, and code that builds such a value panics before `sett
   Generated sales are settled both ways (src/net_funding.tests).
 - That a scale is refused for its steps only if two brackets would share one.
 - Reading JSON, the text and JSON that are printed, the exit codes, and that none of those crashes.
-- Size: a sale with 100,000 fees and 100,000 bills goes through the built program (test/large.sh),
-  and so do ones with 90,000 credits (test/many_credits.sh), 50,000 net-funded loans
-  (test/net_funded.sh), and 30,000 each of rebates, payoffs and seller's loans (test/rebates.sh).
+- Size: a sale with 100,000 fees and 100,000 bills goes through the built program (test/large_fees_and_bills.sh),
+  and so do ones with 90,000 credits (test/large_credits.sh), 50,000 net-funded loans
+  (test/large_net_funding.sh), and 30,000 each of rebates, payoffs and seller's loans (test/large_rebates.sh).

@@ -2,11 +2,11 @@
 # Settles a sale with 30,000 net-funded lenders, who each give a rebate as an agent and are owed a
 # payoff, and as many loans from the seller.
 set -eu
+. "$(dirname "$0")/helpers/large_sale.sh"
 
 awk 'BEGIN {
   n = 30000
-  print "{\"property\": \"1 Elm St\", \"buyer\": \"Bo\", \"seller\": \"Sam\","
-  print "\"closing_date\": \"2027-06-15\", \"price\": 1000000, \"loans\": ["
+  print "\"loans\": ["
   for (i = 1; i <= n; i++) {
     terms = "\"payee\": \"Bank " i "\", \"charge\": {\"flat\": 2}, \"paid_by\": \"buyer\"}"
     printf "{\"lender\": \"SAM\", \"amount\": 5},"
@@ -23,15 +23,12 @@ awk 'BEGIN {
     printf "{\"label\": \"Rebate\", \"from\": {\"agent\": \"Bank %d\"},", i
     printf "\"amount\": {\"flat\": 1}, \"covers\": [\"loan\"]}%s\n", i < n ? "," : ""
   }
-  print "]}"
-}' > sale.json
+  print "]"
+}' | settle_large_sale 2027-06-15
 
-"$PROGRAM" sale.json > out
-grep -q '^Buyer brings  *640,000.00$' out
-grep -q '^Seller receives  *250,000.00$' out
-test "$(grep -c ' 7.00  Loan from Bank [0-9]*; Less Points; Less Broker; Rebate$' out)" = 30000
-test "$(grep -c ' 20.00  Payoff to Bank [0-9]*$' out)" = 30000
-test "$(grep -c '^Total  *850,000.00$' out)" = 2
-
-"$PROGRAM" --json sale.json > out
-grep -qF '"brings": 640000.00' out
+grep -q '^Buyer brings  *640,000.00$' out.txt
+grep -q '^Seller receives  *250,000.00$' out.txt
+test "$(grep -c ' 7.00  Loan from Bank [0-9]*; Less Points; Less Broker; Rebate$' out.txt)" = 30000
+test "$(grep -c ' 20.00  Payoff to Bank [0-9]*$' out.txt)" = 30000
+test "$(grep -c '^Total  *850,000.00$' out.txt)" = 2
+grep -qF '"brings": 640000.00' out.json
