@@ -7,7 +7,7 @@ import ./charge_model { cents_charged, nearest }
 import ./closing { Sale, Settlement }
 import ./contribution { Contribution, Offer }
 import ./costs { Fee, PaidFee }
-import ./credits { Credit, Giver, Grant, Limit }
+import ./credits { Grant, Limit }
 import ./days { DayCount, Period }
 import ./ledger { CostKind, Line, Party, Payment, Section, Statement }
 import ./money { Amount, TooLarge, Usd }
@@ -73,18 +73,31 @@ fn add_payment(edit payments: List<Payment>, name: Str, amount: Amount, purpose:
   payments.push(Payment { name, amount, purposes: [purpose] })
 }
 
+fn take_off(edit payments: List<Payment>, name: Str, amount: Amount, label: Str) {
+  for edit payment in payments {
+    if amount == 0 or not is_same(payment.name, name) { continue }
+    payment.amount -= amount
+    payment.purposes.push("Less {label}")
+    payment.purposes.dedup()
+  }
+}
+
+// What the closing owes to an outsider for one item.
+data Debt {
+  payee: Text,
+  label: Text,
+  amount: Amount,
+  is_commission: Bool = false,
+  is_keepable: Bool = false,  // It's a lender's own fee, under its net-funded loan.
+}
+
+// The items are written down in full, and `payments` then works out what's kept back.
 data Model {
   lines: [List<Line>; 2] = [[], []],  // The buyer's and the seller's.
   receipts: List<Payment> = [],
-  payees: List<Payment> = [],
+  debts: List<Debt> = [],
   buyers_costs: List<(CostKind, Amount)> = [],
   paid_before: List<PaidFee> = [],
-  commissions: List<(Text, Amount)> = [],  // Those that the closing pays.
-  unkept: List<(Text, Amount)> = [],       // What's left of those that aren't kept back.
-  given: List<(Giver, Amount)> = [],
-  may_keep: List<(Text, Amount)> = [],        // The most that each name can still keep back.
-  kept: List<(Text, Amount, Text)> = [],      // Who kept back how much, and of which fee.
-  released: List<(Text, Amount, Text)> = [],  // Who keeps back how much less, and for which credit.
 }
 
 fn Model.debit(edit self, party: Party, section: Section, label: Str, amount: Amount) {
@@ -101,7 +114,7 @@ fn Model.credit(edit self, party: Party, section: Section, label: Str, amount: A
 
 fn Model.pay(edit self, party: Party, payee: Str, section: Section, label: Str, amount: Amount) {
   @debit(party, section, label, amount)
-  add_payment(edit @payees, payee, amount, label)
+  @debts.push(Debt { payee, label, amount })
 }
 
 fn Model.add_purchase(edit self, sale: Sale) {
@@ -155,15 +168,6 @@ fn Model.add_share(edit self, bill: Bill, owner: Party, share: Share) {
   }
 }
 
-// Returns how much of the amount the fee's payee keeps back.
-fn Model.keep_back(edit self, fee: Fee, amount: Amount) -> Amount {
-  edit limit = @may_keep.first_where(((name, _)) => is_same(name, fee.payee)) else return 0
-  kept = min(amount, limit.1)
-  limit.1 -= kept
-  @kept.push((fee.payee, kept, fee.label))
-  kept
-}
-
 // `net_funder` is the lender, if the fee is under a loan that's net funded.
 fn Model.add_fee(edit self, fee: Fee, basis: Usd, net_funder: Text? = none) {
   cents = cents_charged(fee.charge, basis.units)
@@ -180,13 +184,13 @@ fn Model.add_fee(edit self, fee: Fee, basis: Usd, net_funder: Text? = none) {
     none => {
       @debit(:buyer, section, fee.label, dollars(cents - sellers))
       @debit(:seller, section, fee.label, dollars(sellers))
-      is_funders = net_funder is some(lender) and is_same(lender, fee.payee)
-      kept: Amount = if is_funders { @keep_back(fee, dollars(cents)) } else { 0 }
-      add_payment(edit @payees, fee.payee, dollars(cents) - kept, fee.label)
-      if kind is :commission {
-        @commissions.push((fee.payee, dollars(cents)))
-        @unkept.push((fee.payee, dollars(cents) - kept))
-      }
+      @debts.push(Debt {
+        payee: fee.payee,
+        label: fee.label,
+        amount: dollars(cents),
+        is_commission: kind is :commission,
+        is_keepable: net_funder is some(lender) and is_same(lender, fee.payee),
+      })
     }
     some(:buyer) => {
       @debit(:seller, section, fee.label, dollars(sellers))
@@ -204,6 +208,38 @@ fn Model.add_fee(edit self, fee: Fee, basis: Usd, net_funder: Text? = none) {
   }
 }
 
+fn Model.add_costs(edit self, sale: Sale) {
+  for loan in sale.loans {
+    keeps_fees = loan.net_funded and not is_same(loan.lender, sale.seller)
+    net_funder: Text? = if keeps_fees { loan.lender } else { none }
+    for fee in loan.fees {
+      @add_fee(Fee { ..fee, kind: fee.kind else :loan }, loan.amount, net_funder)
+    }
+  }
+
+  for fee in sale.fees { @add_fee(fee, sale.price) }
+  for tax in sale.transfer_taxes {
+    fee = Fee {
+      label: tax.label,
+      payee: tax.payee,
+      kind: :transfer_tax,
+      charge: tax.charge,
+      paid_by: tax.paid_by,
+    }
+
+    @add_fee(fee, max(sale.price - tax.exempt, 0))
+  }
+}
+
+fn commission_to(name: Str, debts: [Debt]) -> Amount {
+  debts.filter(debt => debt.is_commission and is_same(debt.payee, name)).sum(debt => debt.amount)
+}
+
+fn given_by_agent(name: Str, grants: [Grant]) -> Amount {
+  own = grants.filter(grant => grant.from is :agent(agent) and is_same(agent, name))
+  own.sum(grant => grant.credited)
+}
+
 fn cap_of(sale: Sale) -> Amount? {
   limit = try sale.seller_contribution?.cap
   value = if limit.appraised_value is some(appraisal) and appraisal < sale.price {
@@ -215,33 +251,32 @@ fn cap_of(sale: Sale) -> Amount? {
   dollars(value.units * limit.percent.units / 100_000_000)
 }
 
-fn Model.add_offer(edit self, offer: Offer, sale: Sale, edit spread: Spread) -> Contribution {
+// The contribution and the credits, which are each none until their turn.
+data Turns { spread: Spread, contribution: Contribution? = none, grants: List<Grant?> }
+
+fn Turns.granted(self) -> List<Grant> { @grants.filter_map(grant => grant) }
+
+fn Turns.contribute(edit self, offer: Offer, sale: Sale) {
   offered = dollars(cents_charged(offer.amount, sale.price.units))
   cap = cap_of(sale)
-  allowed_costs = spread.room_for(offer.covers)
-  credited = spread.place(offer.covers, min(offered, cap else offered))
-  @given.push((:seller, credited))
-  @debit(:seller, :contribution, "Seller's contribution", credited)
-  @credit(:buyer, :contribution, "Seller's contribution", credited)
-  Contribution { offered, cap, allowed_costs, credited, unused: offered - credited }
+  allowed_costs = @spread.room_for(offer.covers)
+  credited = @spread.place(offer.covers, min(offered, cap else offered))
+  @contribution = Contribution { offered, cap, allowed_costs, credited, unused: offered - credited }
 }
 
-fn Model.take_turn(edit self, credit: Credit, sale: Sale, edit spread: Spread) -> Grant {
+fn Turns.grant(edit self, at: Int, sale: Sale, debts: [Debt]) {
+  credit = sale.credits[at]
   var basis = sale.price
-  var limits: List<(Limit, Amount)> = [(:costs, spread.room_for(credit.covers))]
+  var limits: List<(Limit, Amount)> = [(:costs, @spread.room_for(credit.covers))]
   if credit.from is :lender(name) {
     basis = sale.loans.filter(loan => is_same(loan.lender, name)).sum(loan => loan.amount)
   } else if cap_of(sale) is some(cap) {
-    capped = @given.filter(((from, _)) => from is not :lender(_))
-    limits.push((:cap, cap - capped.sum(((_, amount)) => amount)))
+    capped = @granted().filter(grant => grant.from is not :lender(_)).sum(grant => grant.credited)
+    limits.push((:cap, cap - (@contribution?.credited else 0) - capped))
   }
 
   if credit.from is :agent(name) {
-    earned = @commissions.filter(((payee, _)) => is_same(payee, name))
-    own = @given.filter(((from, _)) => from is :agent(other) and is_same(other, name))
-    limits.push(
-      (:commission, earned.sum(((_, amount)) => amount) - own.sum(((_, amount)) => amount))
-    )
+    limits.push((:commission, commission_to(name, debts) - given_by_agent(name, @granted())))
   }
 
   offered = dollars(cents_charged(credit.amount, basis.units))
@@ -252,9 +287,8 @@ fn Model.take_turn(edit self, credit: Credit, sale: Sale, edit spread: Spread) -
     limited_by = limit
   }
 
-  _ = spread.place(credit.covers, credited)
-  @given.push((credit.from, credited))
-  Grant {
+  _ = @spread.place(credit.covers, credited)
+  @grants[at] = Grant {
     label: credit.label,
     from: credit.from,
     offered,
@@ -264,86 +298,86 @@ fn Model.take_turn(edit self, credit: Credit, sale: Sale, edit spread: Spread) -
   }
 }
 
-fn Model.add_credits(edit self, sale: Sale) -> (Contribution?, List<Grant>) {
-  var spread = Spread.new(@buyers_costs), taken = List<(Int, Grant)>()
+fn Model.take_turns(self, sale: Sale) -> Turns {
+  var turns = Turns { spread: Spread.new(@buyers_costs), grants: sale.credits.map(_ => none) }
   for at, credit in sale.credits {
-    if credit.from is :lender(_) { taken.push((at, @take_turn(credit, sale, edit spread))) }
+    if credit.from is :lender(_) { turns.grant(at, sale, @debts) }
   }
 
-  var limited: Contribution? = none
-  if sale.seller_contribution is some(offer) { limited = @add_offer(offer, sale, edit spread) }
+  if sale.seller_contribution is some(offer) { turns.contribute(offer, sale) }
   for at, credit in sale.credits {
-    if credit.from is :seller { taken.push((at, @take_turn(credit, sale, edit spread))) }
+    if credit.from is :seller { turns.grant(at, sale, @debts) }
   }
 
   for at, credit in sale.credits {
-    if credit.from is :agent(_) { taken.push((at, @take_turn(credit, sale, edit spread))) }
+    if credit.from is :agent(_) { turns.grant(at, sale, @debts) }
   }
 
-  grants = taken.sorted_by(((at, _)) => at).map(((_, grant)) => grant)
-  for grant in grants {
+  turns
+}
+
+fn Model.add_credits(edit self, turns: Turns) {
+  contributed = turns.contribution?.credited else 0
+  @debit(:seller, :contribution, "Seller's contribution", contributed)
+  @credit(:buyer, :contribution, "Seller's contribution", contributed)
+  for grant in turns.granted() {
     @credit(:buyer, :credit, grant.label, grant.credited)
     match grant.from {
       :lender(name) => add_payment(edit @receipts, name, grant.credited, grant.label)
       :seller => @debit(:seller, :credit, grant.label, grant.credited)
-      :agent(name) => @give_as_agent(name, grant)
+      :agent(_) => {}  // `payments` finds where it comes from.
     }
   }
-
-  (limited, grants)
 }
 
-// A credit comes out of the commissions that aren't kept back, and then out of those that are.
-fn Model.give_as_agent(edit self, name: Str, grant: Grant) {
-  var rest = grant.credited
-  for edit commission in @unkept {
-    if not is_same(commission.0, name) { continue }
-    taken = min(rest, commission.1)
-    commission.1 -= taken
-    rest -= taken
+// A lender keeps back as much of this debt as its earlier fees leave of its receipt.
+fn Model.kept_back(self, at: Int) -> Amount {
+  debt = @debts[at]
+  if not debt.is_keepable { return 0 }
+  sent = @receipts.first_where(receipt => is_same(receipt.name, debt.payee))?.amount else 0
+  earlier = @debts[..at].filter(other => other.is_keepable and is_same(other.payee, debt.payee))
+  min(debt.amount, max(sent - earlier.sum(other => other.amount), 0))
+}
+
+// Returns the receipts and the payees, without the parties' cash.
+fn Model.payments(self, grants: [Grant]) -> (List<Payment>, List<Payment>) {
+  var receipts = copy @receipts, payees = List<Payment>(), paid = List<Debt>()
+  for at, debt in @debts {
+    take_off(edit receipts, debt.payee, @kept_back(at), debt.label)
+    paid.push(Debt { ..debt, amount: debt.amount - @kept_back(at) })
   }
 
-  take_off(edit @payees, name, grant.credited - rest, grant.label)
-  @released.push((name, rest, grant.label))
-}
-
-fn take_off(edit payments: List<Payment>, name: Str, amount: Amount, label: Str) {
-  for edit payment in payments {
-    if amount == 0 or not is_same(payment.name, name) { continue }
-    payment.amount -= amount
-    payment.purposes.push("Less {label}")
-    payment.purposes.dedup()
+  for debt in paid {
+    add_payment(edit payees, debt.payee, debt.amount, debt.label)
   }
+
+  // An agent's credits come out of the commission that's paid, and the agent sends the rest.
+  for at, grant in grants {
+    :agent(name) = grant.from else continue
+    commission = max(commission_to(name, paid) - given_by_agent(name, grants[..at]), 0)
+    take_off(edit payees, name, min(grant.credited, commission), grant.label)
+    add_payment(edit receipts, name, max(grant.credited - commission, 0), grant.label)
+  }
+
+  (receipts, payees)
 }
 
-// Adds up a party's lines, and lists their cash as a payment of its own.
-fn Model.close(edit self, party: Party, name: Str) -> Statement {
-  lines = copy @lines[Int(party)]
+fn Model.statement(self, party: Party, name: Str) -> Statement {
+  lines = @lines[Int(party)]
   debits = lines.sum(line => line.debit)
   credits = lines.sum(line => line.credit)
   var statement = Statement { name, lines, debits, credits, brings: 0, receives: 0 }
   if debits > credits {
     statement.brings = debits - credits
-    @receipts.push(Payment { name, amount: statement.brings, purposes: ["Cash from {party}"] })
-  } else if credits > debits {
+  } else {
     statement.receives = credits - debits
-    @payees.push(Payment { name, amount: statement.receives, purposes: ["Cash to {party}"] })
   }
 
   statement
 }
 
-// The sale is first settled with nothing kept back, to see what each name would send.
 fn settled_by_hand(sale: Sale) -> Settlement {
-  in_full = settled_keeping(sale, [])
-  wires = in_full.receipts.filter(is_outsiders)
-  settled_keeping(sale, wires.map(receipt => (receipt.name, receipt.amount)))
-}
-
-fn is_outsiders(payment: Payment) -> Bool { not payment.purposes[0].starts_with("Cash ") }
-
-fn settled_keeping(sale: Sale, take may_keep: List<(Text, Amount)>) -> Settlement {
-  var model = Model { may_keep }
+  var model = Model {}
   model.add_purchase(sale)
   for payoff in sale.payoffs { model.add_payoff(payoff, sale.closing_date) }
 
@@ -353,47 +387,29 @@ fn settled_keeping(sale: Sale, take may_keep: List<(Text, Amount)>) -> Settlemen
     model.add_share(bill, :buyer, prorations[at].buyer)
   }
 
-  for loan in sale.loans {
-    is_netted = loan.net_funded and not is_same(loan.lender, sale.seller)
-    net_funder: Text? = if is_netted { loan.lender } else { none }
-    for fee in loan.fees {
-      model.add_fee(Fee { ..fee, kind: fee.kind else :loan }, loan.amount, net_funder)
-    }
+  model.add_costs(sale)
+  turns = model.take_turns(sale)
+  model.add_credits(turns)
+
+  buyer = model.statement(:buyer, sale.buyer)
+  seller = model.statement(:seller, sale.seller)
+  var (receipts, payees) = model.payments(turns.granted())
+  for (party, statement) in [(Party.buyer, buyer), (Party.seller, seller)] {
+    name = statement.name
+    receipts.push(Payment { name, amount: statement.brings, purposes: ["Cash from {party}"] })
+    payees.push(Payment { name, amount: statement.receives, purposes: ["Cash to {party}"] })
   }
 
-  for fee in sale.fees { model.add_fee(fee, sale.price) }
-  for tax in sale.transfer_taxes {
-    fee = Fee {
-      label: tax.label,
-      payee: tax.payee,
-      kind: :transfer_tax,
-      charge: tax.charge,
-      paid_by: tax.paid_by,
-    }
-
-    model.add_fee(fee, max(sale.price - tax.exempt, 0))
-  }
-
-  (seller_contribution, grants) = model.add_credits(sale)
-  for (lender, amount, label) in model.kept { take_off(edit model.receipts, lender, amount, label) }
-  for (lender, amount, label) in model.released {
-    add_payment(edit model.receipts, lender, amount, label)
-  }
-
-  model.receipts.retain(receipt => receipt.amount > 0)
-  model.payees.retain(payee => payee.amount > 0)
-  buyer = model.close(:buyer, sale.buyer)
-  seller = model.close(:seller, sale.seller)
   Settlement {
     property: sale.property,
     closing_date: sale.closing_date,
     buyer,
     seller,
-    receipts: model.receipts,
-    payees: model.payees,
+    receipts: receipts.filter(receipt => receipt.amount > 0),
+    payees: payees.filter(payee => payee.amount > 0),
     prorations,
-    seller_contribution,
-    credits: grants,
+    seller_contribution: turns.contribution,
+    credits: turns.granted(),
     paid_before: model.paid_before,
   }
 }
