@@ -77,13 +77,6 @@ pub fn Sample.sale(self) -> Sale {
   sale
 }
 
-// A sale with so few dollars and kinds of cost that the credits' limits are often reached, and tie.
-pub data Contest {
-  fees: [(Few, Contested, Firm, Party?); 6],
-  offer: (Few, [Contested; 2], Few?)?,  // The last part is its cap.
-  gifts: [(u8, Few, [Contested; 2]); 5],
-}
-
 pub type Few = Int where 0 <= it <= 6
 
 pub table Contested | kind: CostKind {
@@ -92,27 +85,18 @@ pub table Contested | kind: CostKind {
   commission        | :commission
 }
 
-pub fn Contest.sale(self) -> Sale {
-  var items: List<Item> = [:loan(100, :acme, [], false)]
-  for (dollars, contested, firm, paid_before) in @fees {
-    pricing = Pricing.flat(dollars * 100)
-    items.push(:fee(Cost { pricing, kind: contested.kind, paid_by: :buyer, paid_before, firm }))
-  }
+fn Contested.cost(self, dollars: Few, firm: Firm) -> Cost {
+  Cost { pricing: :flat(dollars * 100), kind: @kind, paid_by: :buyer, paid_before: none, firm }
+}
 
-  promise = @offer.map(((dollars, kinds, cap)) => Promise {
-    pricing: :flat(dollars * 50),
-    covers: kinds.map(contested => contested.kind),
-    cap: cap.map(most => most * 1_000_000),
-    appraisal: none,
-  })
+fn kinds_of(covers: [Contested]) -> List<CostKind> { covers.map(contested => contested.kind) }
 
-  gifts = @gifts.map(((giver, dollars, kinds)) => Gift {
-    giver,
-    is_shouted: false,
-    pricing: :flat(dollars * 100),
-    covers: kinds.map(contested => contested.kind),
-  })
+fn flat_gift(giver: u8, cents: Cents, covers: [Contested]) -> Gift {
+  Gift { giver, is_shouted: false, pricing: :flat(cents), covers: kinds_of(covers) }
+}
 
+// A sale for $100, in which the dates don't matter.
+fn small_sale(items: List<Item>, gifts: List<Gift>, promise: Promise? = none) -> Sale {
   Sample {
     price: 100_00,
     closing: 0,
@@ -122,6 +106,30 @@ pub fn Contest.sale(self) -> Sale {
     promise,
     gifts,
   }.sale()
+}
+
+// A sale with so few dollars and kinds of cost that the credits' limits are often reached, and tie.
+pub data Contest {
+  fees: [(Few, Contested, Firm, Party?); 6],
+  offer: (Few, [Contested; 2], Few?)?,  // The last part is its cap.
+  gifts: [(u8, Few, [Contested; 2]); 5],
+}
+
+pub fn Contest.sale(self) -> Sale {
+  var items: List<Item> = [:loan(100, :acme, [], false)]
+  for (dollars, contested, firm, paid_before) in @fees {
+    items.push(:fee(Cost { ..contested.cost(dollars, firm), paid_before }))
+  }
+
+  promise = @offer.map(((dollars, covers, cap)) => Promise {
+    pricing: :flat(dollars * 50),
+    covers: kinds_of(covers),
+    cap: cap.map(most => most * 1_000_000),
+    appraisal: none,
+  })
+
+  gifts = @gifts.map(((giver, dollars, covers)) => flat_gift(giver, dollars * 100, covers))
+  small_sale(items, gifts, promise)
 }
 
 // A sale whose loans are as small as their fees, and whose lenders are often agents too, so that
@@ -136,32 +144,14 @@ pub fn Squeeze.sale(self) -> Sale {
   var items: List<Item> = [:payoff(@payoff.0 * 100, @payoff.1, none)]
   for (lent, lender, net_funded, fees) in @loans {
     loan_costs = fees.map(((dollars, contested, firm, paid_by)) => Cost {
-      pricing: :flat(dollars * 100),
-      kind: contested.kind,
+      ..contested.cost(dollars, firm else lender),
       paid_by,
-      paid_before: none,
-      firm: firm else lender,
     })
 
     items.push(:loan(lent * 200, lender, loan_costs, net_funded))
   }
 
-  gifts = @gifts.map(((giver, dollars)) => Gift {
-    giver,
-    is_shouted: false,
-    pricing: :flat(dollars * 50),
-    covers: Contested.all.map(contested => contested.kind),
-  })
-
-  Sample {
-    price: 100_00,
-    closing: 0,
-    day_owner: :buyer,
-    day_count: :actual,
-    items,
-    promise: none,
-    gifts,
-  }.sale()
+  small_sale(items, @gifts.map(((giver, dollars)) => flat_gift(giver, dollars * 50, Contested.all)))
 }
 
 pub fn givers(sale: Sale, is_shouted: Bool = false) -> List<Giver> {
