@@ -2,8 +2,9 @@
 import time
 import ./days { DayCount, Handover, Period }
 import ./dues
-import ./ledger { Entry, Name, Party }
+import ./ledger { Entry, Party }
 import ./money { Amount }
+import ./names { Name }
 
 // A bill with no `day_count` goes by the sale's.
 pub data Bill {

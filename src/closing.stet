@@ -9,11 +9,13 @@ import ./coverage { Kinds, set_of }
 import ./credits { Credit, Grant, UnknownGiver }
 import ./days { DayCount, Handover }
 import ./dues
-import ./ledger { CostKind, Entry, Name, Party, Payment, Section, Statement, Total, Wire }
+import ./ledger { CostKind, Entry, Party, Payment, Section, Total, Wire }
 import ./money { Amount, TooLarge }
 import ./payoffs { Payoff }
 import ./pools
 import ./turns
+import ./names { Name, if_named }
+import ./statements { Statement }
 
 pub data Sale {
   property: Name,
@@ -111,8 +113,8 @@ pub fn settle(sale: Sale) -> Settlement fails TooLarge | UnknownGiver | NoFeeToL
       ledger.total_named(result.payees, key)
         == dues.to_payee(sale, result.credits, key)
           - dues.kept_back(sale, result.credits, key)
-          + ledger.if_named(sale.buyer, key, result.buyer.receives.units)
-          + ledger.if_named(sale.seller, key, result.seller.receives.units)
+          + if_named(sale.buyer, key, result.buyer.receives.units)
+          + if_named(sale.seller, key, result.seller.receives.units)
     }
   }
 
@@ -134,8 +136,8 @@ pub fn settle(sale: Sale) -> Settlement fails TooLarge | UnknownGiver | NoFeeToL
         >= dues.of_payoffs(sale.payoffs, sale.closing_date, :paid_to(key))
           + dues.bills_to(sale.bills, key)
           + dues.of_taxes(sale.transfer_taxes, sale.price, :paid_to(key))
-          + ledger.if_named(sale.buyer, key, result.buyer.receives.units)
-          + ledger.if_named(sale.seller, key, result.seller.receives.units)
+          + if_named(sale.buyer, key, result.buyer.receives.units)
+          + if_named(sale.seller, key, result.seller.receives.units)
     }
   }
 
@@ -146,8 +148,8 @@ pub fn settle(sale: Sale) -> Settlement fails TooLarge | UnknownGiver | NoFeeToL
       ledger.total_named(result.receipts, key)
         == dues.from_sender(sale, result.credits, key)
           - dues.kept_back(sale, result.credits, key)
-          + ledger.if_named(sale.buyer, key, result.buyer.brings.units)
-          + ledger.if_named(sale.seller, key, result.seller.brings.units)
+          + if_named(sale.buyer, key, result.buyer.brings.units)
+          + if_named(sale.seller, key, result.seller.brings.units)
     }
   }
 
@@ -156,7 +158,7 @@ pub fn settle(sale: Sale) -> Settlement fails TooLarge | UnknownGiver | NoFeeToL
   claim if succeeds and unicode.name_key(sale.seller) returns key {
     ledger.total_named(result.receipts, key)
       <= result.seller.brings.units
-        + ledger.if_named(sale.buyer, key, result.buyer.brings.units)
+        + if_named(sale.buyer, key, result.buyer.brings.units)
         + dues.of_deposits(sale.deposits, :sent_by(key))
   }
 
@@ -174,8 +176,8 @@ pub fn settle(sale: Sale) -> Settlement fails TooLarge | UnknownGiver | NoFeeToL
       ledger.total_named(result.receipts, key) - ledger.total_named(result.payees, key)
         == dues.from_sender(sale, result.credits, key)
           - dues.to_payee(sale, result.credits, key)
-          + ledger.if_named(sale.buyer, key, result.buyer.owed())
-          + ledger.if_named(sale.seller, key, result.seller.owed())
+          + if_named(sale.buyer, key, result.buyer.owed())
+          + if_named(sale.seller, key, result.seller.owed())
     }
   }
 
@@ -582,7 +584,7 @@ fn loan_fee_entries(loan: Loan, seller: Name) -> List<Entry> fails TooLarge {
   }
 
   entries = fee_entries(loan.fees, loan.amount, :loan)
-  if not loan.net_funded or ledger.is_same_name(loan.lender, seller) { return entries }
+  if not loan.net_funded or names.is_same_name(loan.lender, seller) { return entries }
   ledger.netted_by(entries, unicode.name_key(loan.lender))
 }
 
@@ -675,7 +677,7 @@ fn Loan.entry(self, seller: Name) -> Entry {
     section: :loan,
     label: "Loan from {@lender}",
     amount: @amount,
-    debit: if ledger.is_same_name(@lender, seller) { :party(:seller) } else { :outsider(@lender) },
+    debit: if names.is_same_name(@lender, seller) { :party(:seller) } else { :outsider(@lender) },
     credit: :party(:buyer),
   }
 }

@@ -1,8 +1,9 @@
 // Fees and transfer taxes: what each comes to, and how the parties share it.
 import ./charges { Charge }
 import ./dues
-import ./ledger { CostKind, Entry, Name, Party, Total, Wire }
+import ./ledger { CostKind, Entry, Party, Total, Wire }
 import ./money { Amount, Percent, TooLarge }
+import ./names { Name }
 
 // A fee with no `kind` is a `loan` cost if it's listed under a loan, and otherwise `other`.
 pub data Fee {

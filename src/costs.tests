@@ -1,6 +1,7 @@
 import ./closing
-import ./ledger { Line, Payment }
+import ./ledger { Payment }
 import ./fixtures { amounts, cash, elm_street, prairie_sale, settled }
+import ./statements { Line }
 
 test "the seller pays the odd cent of a fee that's split evenly" {
   settlement = settled(`

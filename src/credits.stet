@@ -4,9 +4,10 @@ import ./charges { Charge }
 import ./closing { Sale }
 import ./costs { Fee }
 import ./dues
-import ./ledger { CostKind, Entry, Name, Total }
+import ./ledger { CostKind, Entry, Total }
 import ./money { Amount }
 import ./pools
+import ./names { Name }
 
 // A lender's is worked out on all of their loans, and any other on the price.
 pub data Credit { label: Name, from: Giver, amount: Charge, covers: List<CostKind> }
@@ -30,7 +31,8 @@ pub type Limit = costs | cap | commission
 pub type UnknownGiver =
   | lender(at: Size, name: Name)
   | agent(at: Size, name: Name)
-  | seller_as_lender(at: Size, name: Name)  // A lender's credit wouldn't count toward the cap.
+  // A lender's credit wouldn't count toward the cap.
+  | seller_as_lender(at: Size, name: Name)
 
 UnknownGiver is Shown {
   fn text(self) -> LogLine {
@@ -87,7 +89,7 @@ pub fn check_givers(sale: Sale) fails UnknownGiver {
   add_agents(edit agents, sale.fees)
   for at, credit in sale.credits {
     match credit.from {
-      :lender(name) if ledger.is_same_name(name, sale.seller) => fail :seller_as_lender(at, name)
+      :lender(name) if names.is_same_name(name, sale.seller) => fail :seller_as_lender(at, name)
       :lender(name) => if not lenders.has(unicode.name_key(name)) { fail :lender(at, name) }
       :seller => {}
       :agent(name) => if not agents.has(unicode.name_key(name)) { fail :agent(at, name) }

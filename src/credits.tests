@@ -1,7 +1,8 @@
 import ./closing { Loan, Settlement, settle }
 import ./contribution { Cap, Contribution, Offer }
-import ./ledger { Line, Payment }
+import ./ledger { Payment }
 import ./fixtures { amounts, cash, offer, prairie_sale }
+import ./statements { Line }
 
 const bank = Giver.lender("Prairie Bank")
 const oak = Giver.agent("Oak Realty")

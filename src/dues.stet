@@ -7,9 +7,11 @@ import ./closing { Deposit, Loan, Sale }
 import ./costs { Fee, Payer, TransferTax }
 import ./coverage { Kinds }
 import ./credits { Credit, Grant }
-import ./ledger { CostKind, Party, Section, Statement, Total, Wire, if_named }
+import ./ledger { CostKind, Party, Section, Total, Wire }
 import ./money { Amount }
 import ./payoffs { Payoff }
+import ./names { if_named }
+import ./statements { Statement }
 
 // Bills and the contribution have claims of their own.
 pub spec fn is_shown(sale: Sale, grants: [Grant], party: Party, statement: Statement) -> Bool {

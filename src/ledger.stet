@@ -2,15 +2,13 @@
 // and credits another. Both statements and the list of payees are read from the same entries.
 import unicode
 import ./money { Amount, TooLarge, Usd }
+import ./names { if_named }
+import ./statements
 
-// The name of a person or a company, or the label of a line.
-pub type Name = Text where it.chars.any(is_visible), "can't be blank"
-
-fn is_visible(char: Char) -> Bool {
-  unicode.char_width(char) > 0 and not char.is_space() and not unicode.is_default_ignorable(char)
-}
-
-pub fn is_same_name(a: Name, b: Name) -> Bool { unicode.name_key(a) == unicode.name_key(b) }
+// Callers of the library may import these from here too.
+pub type Name = names.Name
+pub type Line = statements.Line
+pub type Statement = statements.Statement
 
 pub type Party = buyer | seller
 
@@ -43,19 +41,6 @@ pub data Entry {
     and (debit is not :withheld(_) or credit is :party(_))
     and (not is_netted or debit is :party(_))
 
-// One of `debit` and `credit` is zero.
-pub data Line { section: Section, label: Text, debit: Amount, credit: Amount }
-
-// What a party brings to the closing or leaves with. At least one of the two is zero.
-pub data Statement {
-  name: Name,
-  lines: List<Line>,
-  debits: Amount,
-  credits: Amount,
-  brings: Amount,
-  receives: Amount,
-}
-
 // One check or wire, with the labels of the items that it pays for.
 pub data Payment { name: Name, amount: Amount, purposes: List<Text> }
 
@@ -67,11 +52,6 @@ pub data Books {
 }
 
 pub spec fn total(payments: [Payment]) -> Int { payments.sum(payment => payment.amount.units) }
-
-// `key` is a `unicode.name_key`, which ignores case and the spaces at either end.
-pub spec fn if_named(name: Str, key: Str, cents: Int) -> Int {
-  if unicode.name_key(name) == key { cents } else { 0 }
-}
 
 pub spec fn total_named(payments: [Payment], key: Str) -> Int {
   payments.sum(payment => if_named(payment.name, key, payment.amount.units))
@@ -87,21 +67,8 @@ pub spec fn owed(entries: [Entry], party: Party) -> Int {
   entries.sum(entry => entry.cost_to(party))
 }
 
-pub spec fn Statement.adds_up(self) -> Bool {
-  @debits.units == @lines.sum(line => line.debit.units)
-    and @credits.units == @lines.sum(line => line.credit.units)
-    and @debits.units + @receives.units == @credits.units + @brings.units
-    and (@brings == 0 or @receives == 0)
-}
-
-pub spec fn Statement.owed(self) -> Int { @brings.units - @receives.units }
-
 pub spec fn owed_for(entries: [Entry], party: Party, section: Section) -> Int {
   entries.sum(entry => if entry.section == section { entry.cost_to(party) } else { 0 })
-}
-
-pub spec fn Statement.owed_for(self, section: Section) -> Int {
-  @lines.sum(line => if line.section == section { line.debit.units - line.credit.units } else { 0 })
 }
 
 // One of the sums that can be read from the books. A claim about every Total covers them all.
@@ -141,26 +108,6 @@ pub spec fn Entry.toward(self, sum: Total) -> Int {
 }
 
 pub spec fn tally(entries: [Entry], sum: Total) -> Int { entries.sum(entry => entry.toward(sum)) }
-
-pub spec fn Statement.debits_for(self, section: Section) -> Int {
-  @lines.sum(line => if line.section == section { line.debit.units } else { 0 })
-}
-
-pub spec fn Statement.credits_for(self, section: Section) -> Int {
-  @lines.sum(line => if line.section == section { line.credit.units } else { 0 })
-}
-
-// The statement has this party's entries, each in its own section.
-pub spec fn Statement.shows(self, entries: [Entry], party: Party) -> Bool {
-  @owed() == owed(entries, party)
-    and (every section: Section { @owed_for(section) == owed_for(entries, party, section) })
-    and (every section: Section {
-      @debits_for(section) == tally(entries, :debits(party, section))
-    })
-    and (every section: Section {
-      @credits_for(section) == tally(entries, :credits(party, section))
-    })
-}
 
 pub spec fn payable(entries: [Entry], key: Text) -> Int {
   tally(entries, :paid_to(key)) - tally(entries, :withheld_from(key))
@@ -257,8 +204,8 @@ pub fn balance(entries: [Entry], buyer_name: Name, seller_name: Name) -> Books f
   proof debits_equal_credits(entries)
 
   check_size(entries)
-  buyer = statement(entries, :buyer, buyer_name)
-  seller = statement(entries, :seller, seller_name)
+  buyer = statements.of(entries, :buyer, buyer_name)
+  seller = statements.of(entries, :seller, seller_name)
   (sent, paid) = net_payments(entries)
   receipts = without_zeros(sent.values())
     + cash(buyer.name, buyer.brings, "Cash from buyer")
@@ -366,17 +313,6 @@ fn Entry.account(self, side: Side) -> read Account {
   }
 }
 
-fn Entry.line_for(self, party: Party) -> Line {
-  is_debited = @debit == :party(party)
-  is_credited = @credit == :party(party)
-  Line {
-    section: @section,
-    label: @label,
-    debit: if is_debited and not is_credited { @amount } else { 0 },
-    credit: if is_credited and not is_debited { @amount } else { 0 },
-  }
-}
-
 spec fn Entry.outside(self, side: Side) -> Int {
   if @account(side) is :outsider(_) { @amount.units } else { 0 }
 }
@@ -435,26 +371,6 @@ pub proof fn parts_are_owed_or_paid(entries: [Entry]) {
 proof fn debits_equal_credits(entries: [Entry]) {
   claim owed(entries, :buyer) + owed(entries, :seller) + outside(entries, :debit)
     == outside(entries, :credit) - withheld(entries)
-}
-
-fn statement(entries: [Entry], party: Party, name: Name) -> Statement {
-  proved require tally(entries, :everything) <= Int.max_value()
-  claim never panics
-  claim result.name == name and result.adds_up() and result.shows(entries, party)
-
-  var lines = List<Line>(), debits: Amount = 0, credits: Amount = 0
-  for at, entry in entries {
-    invariant max(debits.units, credits.units) <= tally(entries[..at], :everything)
-
-    line = entry.line_for(party)
-    debits += line.debit
-    credits += line.credit
-    if line.debit > 0 or line.credit > 0 { lines.push(line) }
-  }
-
-  brings = max(debits - credits, 0)
-  receives = max(credits - debits, 0)
-  Statement { name, lines, debits, credits, brings, receives }
 }
 
 // Gathers one payment for each outsider on this side, under the first spelling of their name.

@@ -86,22 +86,3 @@ test "amounts that add up to more than can be counted are refused" {
   expect balance([most], "Bo", "Sam").seller.receives == most.amount
   expect balance([most, entry("Fee", 0.01, buyer, seller)], "Bo", "Sam") fails TooLarge {}
 }
-
-// Every name and label of a sale is a Name. The ranges have all of Unicode's invisible characters.
-test "a name always leaves a mark on the page, and any letter or digit is enough" {
-  (first, end) = each((0, 0x2_0000), (0xe_0000, 0xe_1000))
-  var misjudged = List<Text>()
-  for code in first..end {
-    char = Char.of(u32(code)) else continue
-    is_name = Name.of(" {char} ") is not none
-    is_drawn =
-      unicode.display_width(unicode.trim("{char}")) > 0 and not unicode.is_default_ignorable(char)
-    is_enough = is_drawn and (unicode.is_letter(char) or unicode.is_digit(char))
-    if is_name and not is_drawn or is_enough and not is_name { misjudged.push(code.hex(4)) }
-  }
-
-  expect misjudged == []
-
-  // Persian has a non-joiner inside its words.
-  expect Name.of("علی\u{200c}رضا") is not none
-}

@@ -2,7 +2,7 @@ import ./closing { Loan, Sale, Settlement, settle }
 import ./costs { Fee }
 import ./credits { UnknownGiver }
 import ./fixtures { amounts, cash, prairie_sale, settled }
-import ./ledger { Line }
+import ./statements { Line }
 
 test "a loan's fees go by that loan, and other fees by the price" {
   settlement = settled(`

@@ -9,12 +9,13 @@ import ./contribution { Contribution, Offer }
 import ./costs { Fee, PaidFee }
 import ./credits { Grant, Limit }
 import ./days { DayCount, Period }
-import ./ledger { CostKind, Line, Party, Payment, Section, Statement }
+import ./ledger { CostKind, Party, Payment, Section }
 import ./money { Amount, TooLarge, Usd }
 import ./payoffs { Payoff }
 import ./report
 import ./samples { Contest, Sample, Squeeze }
 import ./spread_model { Spread }
+import ./statements { Line, Statement }
 
 fn dollars(cents: i128) -> Amount { Usd.units(Int(cents)) }
 

@@ -1,8 +1,9 @@
 // The seller's mortgages and liens, which are paid from the proceeds.
 import time
 import ./dues
-import ./ledger { Entry, Name, Total }
+import ./ledger { Entry, Total }
 import ./money { Amount, Rate, TooLarge }
+import ./names { Name }
 
 pub data Payoff { payee: Name, balance: Amount, interest: Interest? = none }
 

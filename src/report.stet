@@ -5,8 +5,9 @@ import ./closing { Settlement }
 import ./contribution { Contribution }
 import ./costs { PaidFee }
 import ./credits { Grant }
-import ./ledger { Payment, Statement }
+import ./ledger { Payment }
 import ./money { Usd }
+import ./statements { Statement }
 
 pub fn text(settlement: Settlement) -> Text {
   var sections: List<Text> = [

@@ -12,6 +12,7 @@ import ./fixtures
 import ./ledger { CostKind, Party }
 import ./money { Amount, Percent, Precise, Usd }
 import ./payoffs { Interest, Payoff }
+import ./names
 
 pub type Offset = Int where 0 <= it <= 500  // Days from the start of 2028, which is a leap year.
 
@@ -157,7 +158,7 @@ pub fn Squeeze.sale(self) -> Sale {
 pub fn givers(sale: Sale, is_shouted: Bool = false) -> List<Giver> {
   var found: List<Giver> = [:seller]
   for loan in sale.loans {
-    if ledger.is_same_name(loan.lender, sale.seller) { continue }
+    if names.is_same_name(loan.lender, sale.seller) { continue }
     found.push(:lender(spelled(loan.lender, is_shouted)))
   }
 
@@ -170,7 +171,7 @@ pub fn givers(sale: Sale, is_shouted: Bool = false) -> List<Giver> {
 
 // A net-funded loan is refused without a fee to its lender, so this adds one for nothing.
 pub fn with_own_fee(loan: Loan) -> Loan {
-  has_one = loan.fees.any(fee => ledger.is_same_name(fee.payee, loan.lender))
+  has_one = loan.fees.any(fee => names.is_same_name(fee.payee, loan.lender))
   if has_one or not loan.net_funded { return loan }
   waived = Fee { label: "Waived", payee: loan.lender, charge: :flat(0), paid_by: :buyer }
   Loan { ..loan, fees: loan.fees + [waived] }
