@@ -120,8 +120,8 @@ pub fn Bill.entries(self, proration: Proration) -> List<Entry> {
   claim every key: Text {
     ledger.tally(result, :paid_to(key)) == dues.bill_to(self, key)
       and ledger.tally(result, :sent_by(key)) == 0
-      and ledger.tally(result, :withheld_from(key)) == 0
-      and ledger.tally(result, :netted_by(key)) == 0
+      and ledger.tally(result, :given_by_agent(key)) == 0
+      and ledger.tally(result, :keepable_by(key)) == 0
   }
 
   match @paid_by {

@@ -166,7 +166,7 @@ pub fn settle(sale: Sale) -> Settlement fails TooLarge | UnknownGiver | NoFeeToL
   claim if succeeds {
     every key: Text {
       dues.from_sender(sale, result.credits, key) - ledger.total_named(result.receipts, key)
-        <= dues.netted_fees(sale, key)
+        <= dues.keepable_fees(sale, key)
     }
   }
 
@@ -251,7 +251,8 @@ pub fn settle(sale: Sale) -> Settlement fails TooLarge | UnknownGiver | NoFeeToL
   // An agent never gives more than the commission that the closing would pay them.
   claim if succeeds {
     every key: Text {
-      dues.of_grants(result.credits, :withheld_from(key)) <= dues.of_sale(sale, :commission_to(key))
+      dues.of_grants(result.credits, :given_by_agent(key))
+        <= dues.of_sale(sale, :commission_to(key))
     }
   }
 
@@ -263,8 +264,8 @@ pub fn settle(sale: Sale) -> Settlement fails TooLarge | UnknownGiver | NoFeeToL
   proof pools.limits_hold(sale, seller_contribution, grants)
   entries = with_credits(entries, seller_contribution, grants)
   prove keeps_commissions_of(entries, sale.loans, sale.seller)
-  proof dues.nothing_is_withheld(sale)
-  proof dues.only_loan_fees_are_netted(sale)
+  proof dues.no_item_is_an_agents_credit(sale)
+  proof dues.only_loan_fees_are_keepable(sale)
   proof dues.seller_sends_no_loan(sale)
   proof credits.seller_sends_no_credit(sale, grants)
 
@@ -292,9 +293,10 @@ pub fn settle(sale: Sale) -> Settlement fails TooLarge | UnknownGiver | NoFeeToL
 
   prove every key: Text {
     ledger.tally(entries, :sent_by(key)) == dues.from_sender(sale, grants, key)
-      and ledger.tally(entries, :netted_by(key)) == dues.netted_fees(sale, key)
+      and ledger.tally(entries, :keepable_by(key)) == dues.keepable_fees(sale, key)
       and ledger.tally(entries, :commission_to(key)) == dues.of_sale(sale, :commission_to(key))
-      and ledger.tally(entries, :withheld_from(key)) == dues.of_grants(grants, :withheld_from(key))
+      and ledger.tally(entries, :given_by_agent(key))
+        == dues.of_grants(grants, :given_by_agent(key))
   }
 
   prove every key: Text {
@@ -335,7 +337,7 @@ fn check_net_funding(loans: [Loan]) fails NoFeeToLender {
 // Lists everything but the contribution and the credits, in the order of a statement.
 fn all_entries(sale: Sale, bill_entries: [Entry]) -> List<Entry> fails TooLarge {
   proved require every entry in bill_entries { entry.section == :proration }
-  proved require every key: Text { ledger.tally(bill_entries, :netted_by(key)) == 0 }
+  proved require every key: Text { ledger.tally(bill_entries, :keepable_by(key)) == 0 }
   claim if fails { dues.of_sale(sale, :everything) > Int.max_value() }
   claim if succeeds {
     every party: Party {
@@ -361,7 +363,7 @@ fn all_entries(sale: Sale, bill_entries: [Entry]) -> List<Entry> fails TooLarge 
 
   before_costs = purchase_entries(sale) + payoff_entries(sale) + bill_entries
   charged = cost_entries(sale)
-  prove every key: Text { ledger.tally(before_costs, :netted_by(key)) == 0 }
+  prove every key: Text { ledger.tally(before_costs, :keepable_by(key)) == 0 }
   proof ledger.commissions_add(before_costs, charged)
   entries = before_costs + charged
   proof dues.only_loans_are_lent(sale)
@@ -375,7 +377,7 @@ fn all_entries(sale: Sale, bill_entries: [Entry]) -> List<Entry> fails TooLarge 
   entries
 }
 
-// Says that the entries have the netted fees of these loans in the order listed.
+// Says that the entries have the keepable fees of these loans in the order listed.
 spec fn keeps_commissions_of(entries: [Entry], loans: [Loan], seller: Str) -> Bool {
   every wire: Wire {
     ledger.kept_commission(entries, wire) == dues.kept_commission(loans, seller, wire)
@@ -501,8 +503,8 @@ fn prorate_bills(sale: Sale) -> (List<Proration>, List<Entry>) {
   claim every key: Text {
     ledger.tally(result.1, :paid_to(key)) == dues.bills_to(sale.bills, key)
       and ledger.tally(result.1, :sent_by(key)) == 0
-      and ledger.tally(result.1, :withheld_from(key)) == 0
-      and ledger.tally(result.1, :netted_by(key)) == 0
+      and ledger.tally(result.1, :given_by_agent(key)) == 0
+      and ledger.tally(result.1, :keepable_by(key)) == 0
   }
 
   handover = Handover { date: sale.closing_date, day_owner: sale.closing_day_owner }
@@ -512,8 +514,8 @@ fn prorate_bills(sale: Sale) -> (List<Proration>, List<Entry>) {
     invariant every key: Text {
       ledger.tally(entries, :paid_to(key)) == dues.bills_to(sale.bills[..at], key)
         and ledger.tally(entries, :sent_by(key)) == 0
-        and ledger.tally(entries, :withheld_from(key)) == 0
-        and ledger.tally(entries, :netted_by(key)) == 0
+        and ledger.tally(entries, :given_by_agent(key)) == 0
+        and ledger.tally(entries, :keepable_by(key)) == 0
     }
 
     proration = bill.prorate(handover, sale.day_count)
@@ -556,12 +558,12 @@ fn cost_entries(sale: Sale) -> List<Entry> fails TooLarge {
   }
 
   others = fee_entries(sale.fees, sale.price, :other) + tax_entries(sale.transfer_taxes, sale.price)
-  prove every key: Text { ledger.tally(others, :netted_by(key)) == 0 }
+  prove every key: Text { ledger.tally(others, :keepable_by(key)) == 0 }
   proof ledger.commissions_add(entries, others)
   entries + others
 }
 
-// A fee that was paid before the closing is credited to a party, so it's never netted.
+// A fee that was paid before the closing is credited to a party, so it's never kept back.
 fn loan_fee_entries(loan: Loan, seller: Name) -> List<Entry> fails TooLarge {
   claim if fails {
     dues.of_fees_under(loan, seller, :everything) > Int.max_value()
@@ -585,7 +587,7 @@ fn loan_fee_entries(loan: Loan, seller: Name) -> List<Entry> fails TooLarge {
 
   entries = fee_entries(loan.fees, loan.amount, :loan)
   if not loan.net_funded or names.is_same_name(loan.lender, seller) { return entries }
-  ledger.netted_by(entries, unicode.name_key(loan.lender))
+  ledger.mark_keepable(entries, unicode.name_key(loan.lender))
 }
 
 fn fee_entries(fees: [Fee], basis: Amount, usual_kind: CostKind) -> List<Entry> fails TooLarge {

@@ -114,7 +114,7 @@ pub fn Grant.entry(self) -> Entry {
   debit: ledger.Account = match @from {
     :lender(name) => :outsider(name)
     :seller => :party(:seller)
-    :agent(name) => :withheld(name)
+    :agent(name) => :agent(name)
   }
 
   Entry { section: :credit, label: @label, amount: @credited, debit, credit: :party(:buyer) }

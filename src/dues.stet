@@ -35,7 +35,7 @@ pub spec fn is_charged_their_part(sale: Sale, party: Party, statement: Statement
 // All that the closing owes to the outsider whose name has this key, less their credits as an
 // agent.
 pub spec fn to_payee(sale: Sale, grants: [Grant], key: Text) -> Int {
-  of_sale(sale, :paid_to(key)) + bills_to(sale.bills, key) - of_grants(grants, :withheld_from(key))
+  of_sale(sale, :paid_to(key)) + bills_to(sale.bills, key) - of_grants(grants, :given_by_agent(key))
 }
 
 // All that the outsider whose name has this key owes to the closing.
@@ -43,28 +43,29 @@ pub spec fn from_sender(sale: Sale, grants: [Grant], key: Text) -> Int {
   of_sale(sale, :sent_by(key)) + of_grants(grants, :sent_by(key))
 }
 
-// A lender would keep back all of its netted fees, unless it owes less than that. Its credits as an
-// agent come out of the commission that it wouldn't keep back, and it keeps back less by the rest.
+// A lender would keep back all of its keepable fees, unless it owes less than that. Its credits as
+// an agent come out of the commission that it wouldn't keep back, and it keeps back less by the
+// rest.
 pub spec fn kept_back(sale: Sale, grants: [Grant], key: Text) -> Int {
   wire = Wire { key, cents: from_sender(sale, grants, key) }
-  unkept = of_sale(sale, :commission_to(key)) - kept_commission(sale.loans, sale.seller, wire)
-  min(netted_fees(sale, key), wire.cents) - max(of_grants(grants, :withheld_from(key)) - unkept, 0)
+  paid = of_sale(sale, :commission_to(key)) - kept_commission(sale.loans, sale.seller, wire)
+  min(keepable_fees(sale, key), wire.cents) - max(of_grants(grants, :given_by_agent(key)) - paid, 0)
 }
 
 // The commission that would be kept back from a wire, which takes its sender's fees in order.
 pub spec fn kept_commission(loans: [Loan], seller: Str, wire: Wire) -> Int {
-  claim min(of_loan_fees(loans, seller, :netted_by(wire.key)), wire.cents) - result
+  claim min(of_loan_fees(loans, seller, :keepable_by(wire.key)), wire.cents) - result
     <= of_loan_fees(loans, seller, :paid_to(wire.key))
       - of_loan_fees(loans, seller, :commission_to(wire.key))
 
   last = loans.last() else return 0
   earlier = loans[..loans.size - 1]
-  left = wire.less(of_loan_fees(earlier, seller, :netted_by(wire.key)))
+  left = wire.less(of_loan_fees(earlier, seller, :keepable_by(wire.key)))
   kept_commission(earlier, seller, wire) + kept_commission_under(last, seller, left)
 }
 
 pub spec fn kept_commission_under(loan: Loan, seller: Str, wire: Wire) -> Int {
-  claim min(of_fees_under(loan, seller, :netted_by(wire.key)), max(wire.cents, 0)) - result
+  claim min(of_fees_under(loan, seller, :keepable_by(wire.key)), max(wire.cents, 0)) - result
     <= of_fees_under(loan, seller, :paid_to(wire.key))
       - of_fees_under(loan, seller, :commission_to(wire.key))
 
@@ -88,8 +89,8 @@ pub spec fn commission_of(fee: Fee, basis: Amount, usual_kind: CostKind, wire: W
 }
 
 // The unpaid fees to this name that are listed under its own net-funded loans.
-pub spec fn netted_fees(sale: Sale, key: Text) -> Int {
-  sale.loans.sum(loan => of_fees_under(loan, sale.seller, :netted_by(key)))
+pub spec fn keepable_fees(sale: Sale, key: Text) -> Int {
+  sale.loans.sum(loan => of_fees_under(loan, sale.seller, :keepable_by(key)))
 }
 
 // A fee counts even if it's for nothing, or was paid before the closing.
@@ -158,7 +159,7 @@ pub spec fn of_grant(grant: Grant, total: Total) -> Int {
   cents = grant.credited.units
   match (total, grant.from) {
     (:credits(:buyer, :credit) | :everything, _) | (:debits(:seller, :credit), :seller) => cents
-    (:sent_by(key), :lender(name)) | (:withheld_from(key), :agent(name)) =>
+    (:sent_by(key), :lender(name)) | (:given_by_agent(key), :agent(name)) =>
       if_named(name, key, cents)
     else => 0
   }
@@ -219,7 +220,7 @@ pub spec fn of_loan_fees(loans: [Loan], seller: Str, total: Total) -> Int {
 pub spec fn of_fees_under(loan: Loan, seller: Str, total: Total) -> Int {
   claim if total is :everything { result >= 0 }
 
-  if total is :netted_by(key) and loan.net_funded and not is_sellers(loan, seller) {
+  if total is :keepable_by(key) and loan.net_funded and not is_sellers(loan, seller) {
     if_named(loan.lender, key, of_fees(loan.fees, loan.amount, :loan, :paid_to(key)))
   } else {
     of_fees(loan.fees, loan.amount, :loan, total)
@@ -340,8 +341,8 @@ spec fn of_cost(
   }
 }
 
-pub proof fn nothing_is_withheld(sale: Sale) {
-  claim every key: Text { of_sale(sale, :withheld_from(key)) == 0 }
+pub proof fn no_item_is_an_agents_credit(sale: Sale) {
+  claim every key: Text { of_sale(sale, :given_by_agent(key)) == 0 }
 }
 
 pub proof fn only_loans_are_lent(sale: Sale) {
@@ -371,13 +372,13 @@ pub proof fn only_fees_are_short(sale: Sale, grants: [Grant]) {
   }
 }
 
-pub proof fn only_loan_fees_are_netted(sale: Sale) {
-  claim every key: Text { of_sale(sale, :netted_by(key)) == netted_fees(sale, key) }
+pub proof fn only_loan_fees_are_keepable(sale: Sale) {
+  claim every key: Text { of_sale(sale, :keepable_by(key)) == keepable_fees(sale, key) }
 }
 
 // Net funding changes none of the totals that the statements and the credits' limits go by.
 pub proof fn net_funding_changes_no_other_total(sale: Sale, loans: List<Loan>, total: Total) {
-  require total is not :netted_by(_), loans.size == sale.loans.size
+  require total is not :keepable_by(_), loans.size == sale.loans.size
   require every at, loan in sale.loans {
     loans[at] == Loan { ..loan, net_funded: loans[at].net_funded }
   }

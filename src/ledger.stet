@@ -12,9 +12,11 @@ pub type Statement = statements.Statement
 
 pub type Party = buyer | seller
 
-// An outsider who is debited sends money to the closing, and one who is credited is a payee.
-// What's debited as `withheld` comes out of that payee's commission.
-pub type Account = party(Party) | outsider(Name) | withheld(Name)
+pub type Account =
+  | party(Party)
+  // One who is debited sends money to the closing, and one who is credited is paid.
+  | outsider(Name)
+  | agent(Name)  // An agent's commission, which is debited for a credit that they give.
 
 pub type Section =
   | price
@@ -35,11 +37,11 @@ pub data Entry {
   amount: Amount,
   debit: Account,
   credit: Account,
-  is_netted: Bool = false,  // Its payee keeps it back from what they send, as far as they can.
+  is_keepable: Bool = false,  // Its payee is a lender, who may keep it back from what it sends.
 }
-  where credit is not :withheld(_)
-    and (debit is not :withheld(_) or credit is :party(_))
-    and (not is_netted or debit is :party(_))
+  where credit is not :agent(_)
+    and (debit is not :agent(_) or credit is :party(_))
+    and (not is_keepable or debit is :party(_))
 
 // One check or wire, with the labels of the items that it pays for.
 pub data Payment { name: Name, amount: Amount, purposes: List<Text> }
@@ -77,12 +79,13 @@ pub spec type Total =
   | credits(Party, Section)
   | part_of(Party, CostKind)      // A party's agreed part of one kind of cost, whoever paid it.
   | paid_before(Party, CostKind)  // What a party paid for one kind before the closing.
-  | paid_to(Text)                 // What goes to the outsider whose name has this key.
-  | sent_by(Text)
-  | withheld_from(Text)
-  | netted_by(Text)
+  // Each of these has the key of an outsider's name.
+  | paid_to(Text)                 // All that they're owed, before anything is kept back or given.
+  | sent_by(Text)                 // All that they owe, likewise.
   | lent_by(Text)
   | commission_to(Text)
+  | keepable_by(Text)     // The fees that they may keep back as a lender.
+  | given_by_agent(Text)  // Their credits as an agent.
   | everything
 
 pub spec fn Entry.toward(self, sum: Total) -> Int {
@@ -94,8 +97,9 @@ pub spec fn Entry.toward(self, sum: Total) -> Int {
     :paid_before(party, kind) => @credit == :party(party) and @section == :cost(kind)
     :paid_to(key) => @credit is :outsider(name) and unicode.name_key(name) == key
     :sent_by(key) => @debit is :outsider(name) and unicode.name_key(name) == key
-    :withheld_from(key) => @debit is :withheld(name) and unicode.name_key(name) == key
-    :netted_by(key) => @is_netted and @credit is :outsider(name) and unicode.name_key(name) == key
+    :given_by_agent(key) => @debit is :agent(name) and unicode.name_key(name) == key
+    :keepable_by(key) =>
+      @is_keepable and @credit is :outsider(name) and unicode.name_key(name) == key
     :lent_by(key) =>
       @section is :loan and @debit is :outsider(name) and unicode.name_key(name) == key
     :commission_to(key) => @section is :cost(:commission)
@@ -110,15 +114,15 @@ pub spec fn Entry.toward(self, sum: Total) -> Int {
 pub spec fn tally(entries: [Entry], sum: Total) -> Int { entries.sum(entry => entry.toward(sum)) }
 
 pub spec fn payable(entries: [Entry], key: Text) -> Int {
-  tally(entries, :paid_to(key)) - tally(entries, :withheld_from(key))
+  tally(entries, :paid_to(key)) - tally(entries, :given_by_agent(key))
 }
 
-// A sender would keep back their netted entries, as far as their receipt goes. What's withheld from
-// them comes off that once the rest of their commission has run out.
+// A lender would keep back its keepable fees, as far as its receipt goes. Its credits as an agent
+// come off that once the commission that it would be paid has run out.
 pub spec fn kept_back(entries: [Entry], key: Text) -> Int {
   sent = tally(entries, :sent_by(key))
-  unkept = tally(entries, :commission_to(key)) - kept_commission(entries, Wire { key, cents: sent })
-  min(tally(entries, :netted_by(key)), sent) - max(tally(entries, :withheld_from(key)) - unkept, 0)
+  paid = tally(entries, :commission_to(key)) - kept_commission(entries, Wire { key, cents: sent })
+  min(tally(entries, :keepable_by(key)), sent) - max(tally(entries, :given_by_agent(key)) - paid, 0)
 }
 
 // What the name with this key would send, and so can keep its fees back from.
@@ -128,7 +132,7 @@ pub spec fn Wire.less(self, cents: Int) -> Wire { Wire { key: @key, cents: @cent
 
 // The commission that would be kept back from a wire, which takes its sender's entries in order.
 pub spec fn kept_commission(entries: [Entry], wire: Wire) -> Int {
-  commission_within(entries, :netted_by(wire.key), wire)
+  commission_within(entries, :keepable_by(wire.key), wire)
 }
 
 // The sender's commission among the first cents toward a sum, up to the wire's amount.
@@ -142,15 +146,15 @@ pub spec fn commission_within(entries: [Entry], sum: Total, wire: Wire) -> Int {
   commission_within(earlier, sum, wire) + min(within, last.toward(:commission_to(wire.key)))
 }
 
-// No more is withheld from a payee than their commission.
-pub spec fn can_withhold(entries: [Entry]) -> Bool {
+// No agent gives more than their commission.
+pub spec fn agents_can_give(entries: [Entry]) -> Bool {
   every key: Text {
-    tally(entries, :withheld_from(key)) <= tally(entries, :commission_to(key))
+    tally(entries, :given_by_agent(key)) <= tally(entries, :commission_to(key))
   }
 }
 
 pub fn balance(entries: [Entry], buyer_name: Name, seller_name: Name) -> Books fails TooLarge {
-  proved require can_withhold(entries)
+  proved require agents_can_give(entries)
   claim fails == (tally(entries, :everything) > Int.max_value())
 
   // The money that comes in equals the money that goes out.
@@ -168,7 +172,7 @@ pub fn balance(entries: [Entry], buyer_name: Name, seller_name: Name) -> Books f
       and result.seller.shows(entries, :seller)
   }
 
-  // A payee gets the entries in their name less what's withheld or kept back, or is a party who is
+  // A payee gets the entries in their name less what they give or keep back, or is a party who is
   // owed that cash.
   claim if succeeds {
     every payee in result.payees {
@@ -270,10 +274,10 @@ pub fn commissions_by_payee(entries: [Entry]) -> Map<Text, Amount> {
 }
 
 // Nets the entries that are paid to the outsider whose name has this key, and no others.
-pub fn netted_by(entries: [Entry], key: Text) -> List<Entry> {
+pub fn mark_keepable(entries: [Entry], key: Text) -> List<Entry> {
   proved require every entry in entries { entry.debit is :party(_) }
   claim every entry in result { entries.any(given => given.section == entry.section) }
-  claim every sum: Total { tally(result, sum) == tally_once_netted(entries, key, sum) }
+  claim every sum: Total { tally(result, sum) == tally_once_marked(entries, key, sum) }
   claim every wire: Wire {
     if wire.key == key {
       kept_commission(result, wire) == commission_within(entries, :paid_to(key), wire)
@@ -283,7 +287,7 @@ pub fn netted_by(entries: [Entry], key: Text) -> List<Entry> {
   var marked = List<Entry>()
   for at, entry in entries {
     invariant every sum: Total {
-      tally(marked, sum) == tally_once_netted(entries[..at], key, sum)
+      tally(marked, sum) == tally_once_marked(entries[..at], key, sum)
     }
 
     invariant every wire: Wire {
@@ -292,15 +296,15 @@ pub fn netted_by(entries: [Entry], key: Text) -> List<Entry> {
       }
     }
 
-    is_netted = entry.credit is :outsider(name) and unicode.name_key(name) == key
-    marked.push(Entry { ..entry, is_netted })
+    is_keepable = entry.credit is :outsider(name) and unicode.name_key(name) == key
+    marked.push(Entry { ..entry, is_keepable })
   }
 
   marked
 }
 
-pub spec fn tally_once_netted(entries: [Entry], key: Text, sum: Total) -> Int {
-  :netted_by(asked) = sum else return tally(entries, sum)
+pub spec fn tally_once_marked(entries: [Entry], key: Text, sum: Total) -> Int {
+  :keepable_by(asked) = sum else return tally(entries, sum)
   if asked == key { tally(entries, :paid_to(key)) } else { 0 }
 }
 
@@ -319,8 +323,8 @@ spec fn Entry.outside(self, side: Side) -> Int {
 
 spec fn outside(entries: [Entry], side: Side) -> Int { entries.sum(entry => entry.outside(side)) }
 
-spec fn withheld(entries: [Entry]) -> Int {
-  entries.sum(entry => if entry.debit is :withheld(_) { entry.amount.units } else { 0 })
+spec fn given_by_agents(entries: [Entry]) -> Int {
+  entries.sum(entry => if entry.debit is :agent(_) { entry.amount.units } else { 0 })
 }
 
 spec fn Entry.if_paid_to(self, key: Text, cents: Int) -> Int {
@@ -370,7 +374,7 @@ pub proof fn parts_are_owed_or_paid(entries: [Entry]) {
 
 proof fn debits_equal_credits(entries: [Entry]) {
   claim owed(entries, :buyer) + owed(entries, :seller) + outside(entries, :debit)
-    == outside(entries, :credit) - withheld(entries)
+    == outside(entries, :credit) - given_by_agents(entries)
 }
 
 // Gathers one payment for each outsider on this side, under the first spelling of their name.
@@ -413,9 +417,9 @@ fn payments(entries: [Entry], side: Side) -> Map<Text, Payment> {
 
 // Gathers one payment for each payee, less what's withheld from them.
 fn payouts(entries: [Entry]) -> Map<Text, Payment> {
-  proved require can_withhold(entries), tally(entries, :everything) <= Int.max_value()
+  proved require agents_can_give(entries), tally(entries, :everything) <= Int.max_value()
   claim never panics
-  claim total(result.values()) == outside(entries, :credit) - withheld(entries)
+  claim total(result.values()) == outside(entries, :credit) - given_by_agents(entries)
   claim every payment in result.values() {
     payment.amount.units == payable(entries, unicode.name_key(payment.name))
   }
@@ -427,21 +431,21 @@ fn payouts(entries: [Entry]) -> Map<Text, Payment> {
   proof commissions_are_paid(entries)
   var by_name = payments(entries, :credit)
   for at, entry in entries {
-    invariant total(by_name.values()) == outside(entries, :credit) - withheld(entries[..at])
+    invariant total(by_name.values()) == outside(entries, :credit) - given_by_agents(entries[..at])
     invariant every key, payment in by_name { key == unicode.name_key(payment.name) }
     invariant every key: Text {
       (by_name.get(key)?.amount else 0).units
-        == tally(entries, :paid_to(key)) - tally(entries[..at], :withheld_from(key))
+        == tally(entries, :paid_to(key)) - tally(entries[..at], :given_by_agent(key))
     }
 
     invariant every key: Text {
       total_named(by_name.values(), key)
-        == tally(entries, :paid_to(key)) - tally(entries[..at], :withheld_from(key))
+        == tally(entries, :paid_to(key)) - tally(entries[..at], :given_by_agent(key))
     }
 
-    :withheld(name) = entry.debit else continue
+    :agent(name) = entry.debit else continue
     if entry.amount == 0 { continue }
-    spec theirs = Total.withheld_from(unicode.name_key(name))
+    spec theirs = Total.given_by_agent(unicode.name_key(name))
     prove tally(entries[..at], theirs) + entry.amount.units <= tally(entries, theirs)
     prove payable(entries, unicode.name_key(name)) >= 0
     edit payment = by_name[unicode.name_key(name)]
@@ -454,10 +458,10 @@ fn payouts(entries: [Entry]) -> Map<Text, Payment> {
 
 // Gathers what each outsider sends and what each is paid, both less what they keep back.
 fn net_payments(entries: [Entry]) -> (Map<Text, Payment>, Map<Text, Payment>) {
-  proved require can_withhold(entries), tally(entries, :everything) <= Int.max_value()
+  proved require agents_can_give(entries), tally(entries, :everything) <= Int.max_value()
   claim never panics
   claim total(result.0.values()) - total(result.1.values())
-    == outside(entries, :debit) - outside(entries, :credit) + withheld(entries)
+    == outside(entries, :debit) - outside(entries, :credit) + given_by_agents(entries)
   claim every key: Text {
     total_named(result.0.values(), key) == tally(entries, :sent_by(key)) - kept_back(entries, key)
   }
@@ -473,9 +477,9 @@ fn net_payments(entries: [Entry]) -> (Map<Text, Payment>, Map<Text, Payment>) {
   }
 
   var sent = payments(entries, :debit)
-  if not entries.any(entry => entry.is_netted) { return (sent, payouts(entries)) }
+  if not entries.any(entry => entry.is_keepable) { return (sent, payouts(entries)) }
   prove every key: Text {
-    tally(entries, :sent_by(key)) + tally(entries, :withheld_from(key))
+    tally(entries, :sent_by(key)) + tally(entries, :given_by_agent(key))
       <= tally(entries, :everything)
   }
 
@@ -490,15 +494,17 @@ fn keep_fees_back(entries: [Entry], edit sent: Map<Text, Payment>) -> List<Entry
   proved require is_by_name(sent)
   claim never panics
   claim is_by_name(sent) and tally(result, :everything) <= tally(entries, :everything)
-  claim total(sent.values()) - outside(result, :credit) + withheld(result)
-    == total((old sent).values()) - outside(entries, :credit) + withheld(entries)
+  claim total(sent.values()) - outside(result, :credit) + given_by_agents(result)
+    == total((old sent).values()) - outside(entries, :credit) + given_by_agents(entries)
   claim every key: Text { is_kept_back(key, entries, old sent, result, sent) }
 
   var left = List<Entry>()
   for at, entry in entries {
     invariant is_by_name(sent) and tally(left, :everything) <= tally(entries[..at], :everything)
-    invariant total(sent.values()) - outside(left, :credit) + withheld(left)
-      == total((old sent).values()) - outside(entries[..at], :credit) + withheld(entries[..at])
+    invariant total(sent.values()) - outside(left, :credit) + given_by_agents(left)
+      == total((old sent).values())
+        - outside(entries[..at], :credit)
+        + given_by_agents(entries[..at])
     invariant every key: Text { is_kept_back(key, entries[..at], old sent, left, sent) }
 
     kept = entry.keep_back(edit sent)
@@ -516,11 +522,11 @@ spec fn is_kept_back(
   sent: Map<Text, Payment>,
 ) -> Bool {
   room = cents_for(in_full, key)
-  kept = min(tally(entries, :netted_by(key)), room)
+  kept = min(tally(entries, :keepable_by(key)), room)
   cents_for(sent, key) == room - kept
     and total_named(sent.values(), key) == total_named(in_full.values(), key) - kept
     and tally(left, :paid_to(key)) == tally(entries, :paid_to(key)) - kept
-    and tally(left, :withheld_from(key)) == tally(entries, :withheld_from(key))
+    and tally(left, :given_by_agent(key)) == tally(entries, :given_by_agent(key))
     and tally(left, :commission_to(key))
       == tally(entries, :commission_to(key)) - kept_commission(entries, Wire { key, cents: room })
 }
@@ -531,7 +537,7 @@ fn Entry.keep_back(self, edit sent: Map<Text, Payment>) -> Amount {
   claim never panics
   claim is_by_name(sent)
   claim result.units
-    == if @is_netted and @credit is :outsider(payee) {
+    == if @is_keepable and @credit is :outsider(payee) {
       min(@amount.units, cents_for(old sent, unicode.name_key(payee)))
     } else {
       0
@@ -547,7 +553,7 @@ fn Entry.keep_back(self, edit sent: Map<Text, Payment>) -> Amount {
       == total_named((old sent).values(), key) - @if_paid_to(key, result.units)
   }
 
-  if not @is_netted { return 0 }
+  if not @is_keepable { return 0 }
   :outsider(name) = @credit else return 0
   edit receipt = sent.get(unicode.name_key(name)) else return 0
   kept = min(@amount, receipt.amount)
@@ -561,13 +567,13 @@ fn Entry.keep_back(self, edit sent: Map<Text, Payment>) -> Amount {
 fn release_for_credits(entries: [Entry], edit sent: Map<Text, Payment>) -> List<Entry> {
   proved require is_by_name(sent), tally(entries, :everything) <= Int.max_value()
   proved require every key: Text {
-    cents_for(sent, key) + tally(entries, :withheld_from(key)) <= Int.max_value()
+    cents_for(sent, key) + tally(entries, :given_by_agent(key)) <= Int.max_value()
   }
 
   claim never panics
   claim tally(result, :everything) <= tally(entries, :everything)
-  claim total(sent.values()) - outside(result, :credit) + withheld(result)
-    == total((old sent).values()) - outside(entries, :credit) + withheld(entries)
+  claim total(sent.values()) - outside(result, :credit) + given_by_agents(result)
+    == total((old sent).values()) - outside(entries, :credit) + given_by_agents(entries)
   claim every key: Text {
     is_released(key, tally(entries, :commission_to(key)), entries, old sent, result, sent)
   }
@@ -575,11 +581,13 @@ fn release_for_credits(entries: [Entry], edit sent: Map<Text, Payment>) -> List<
   var commissions = commissions_by_payee(entries), left = List<Entry>()
   for at, entry in entries {
     invariant is_by_name(sent) and tally(left, :everything) <= tally(entries[..at], :everything)
-    invariant total(sent.values()) - outside(left, :credit) + withheld(left)
-      == total((old sent).values()) - outside(entries[..at], :credit) + withheld(entries[..at])
+    invariant total(sent.values()) - outside(left, :credit) + given_by_agents(left)
+      == total((old sent).values())
+        - outside(entries[..at], :credit)
+        + given_by_agents(entries[..at])
     invariant every key: Text {
       (commissions.get(key) else 0).units
-        == max(tally(entries, :commission_to(key)) - tally(entries[..at], :withheld_from(key)), 0)
+        == max(tally(entries, :commission_to(key)) - tally(entries[..at], :given_by_agent(key)), 0)
     }
 
     invariant every key: Text {
@@ -587,8 +595,8 @@ fn release_for_credits(entries: [Entry], edit sent: Map<Text, Payment>) -> List<
     }
 
     prove every key: Text {
-      tally(entries[..at], :withheld_from(key)) + entry.toward(:withheld_from(key))
-        <= tally(entries, :withheld_from(key))
+      tally(entries[..at], :given_by_agent(key)) + entry.toward(:given_by_agent(key))
+        <= tally(entries, :given_by_agent(key))
     }
 
     released = entry.release(edit commissions, edit sent)
@@ -606,11 +614,11 @@ spec fn is_released(
   left: [Entry],
   sent: Map<Text, Payment>,
 ) -> Bool {
-  released = max(tally(entries, :withheld_from(key)) - commission, 0)
+  released = max(tally(entries, :given_by_agent(key)) - commission, 0)
   cents_for(sent, key) == cents_for(short, key) + released
     and total_named(sent.values(), key) == total_named(short.values(), key) + released
     and tally(left, :paid_to(key)) == tally(entries, :paid_to(key))
-    and tally(left, :withheld_from(key)) == tally(entries, :withheld_from(key)) - released
+    and tally(left, :given_by_agent(key)) == tally(entries, :given_by_agent(key)) - released
     and tally(left, :commission_to(key)) == tally(entries, :commission_to(key))
 }
 
@@ -622,13 +630,13 @@ fn Entry.release(
 ) -> Amount {
   proved require is_by_name(sent)
   proved require every key: Text {
-    cents_for(sent, key) + @toward(:withheld_from(key)) <= Int.max_value()
+    cents_for(sent, key) + @toward(:given_by_agent(key)) <= Int.max_value()
   }
 
   claim never panics
   claim is_by_name(sent)
   claim result.units
-    == if @debit is :withheld(agent) {
+    == if @debit is :agent(agent) {
       max(@amount.units - ((old commissions).get(unicode.name_key(agent)) else 0).units, 0)
     } else {
       0
@@ -637,20 +645,20 @@ fn Entry.release(
   claim total(sent.values()) == total((old sent).values()) + result.units
   claim every key: Text {
     (commissions.get(key) else 0).units
-      == max(((old commissions).get(key) else 0).units - @toward(:withheld_from(key)), 0)
+      == max(((old commissions).get(key) else 0).units - @toward(:given_by_agent(key)), 0)
   }
 
   claim every key: Text {
     cents_for(sent, key)
-      == cents_for(old sent, key) + min(@toward(:withheld_from(key)), result.units)
+      == cents_for(old sent, key) + min(@toward(:given_by_agent(key)), result.units)
   }
 
   claim every key: Text {
     total_named(sent.values(), key)
-      == total_named((old sent).values(), key) + min(@toward(:withheld_from(key)), result.units)
+      == total_named((old sent).values(), key) + min(@toward(:given_by_agent(key)), result.units)
   }
 
-  :withheld(name) = @debit else return 0
+  :agent(name) = @debit else return 0
   key = unicode.name_key(name)
   commission = commissions.get(key) else 0
   commissions[key] = max(commission - @amount, 0)

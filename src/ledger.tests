@@ -41,14 +41,14 @@ test "a payee gets one payment however their name is capitalized, and none for n
   expect books.buyer.lines.size == 1
 }
 
-fn netted(label: Str, amount: Amount) -> Entry {
-  Entry { ..entry(label, amount, buyer, :outsider("BANK")), is_netted: true }
+fn keepable(label: Str, amount: Amount) -> Entry {
+  Entry { ..entry(label, amount, buyer, :outsider("BANK")), is_keepable: true }
 }
 
-test "a netted entry comes out of its payee's receipt, and stays on the statement" {
+test "a keepable entry comes out of its payee's receipt, and stays on the statement" {
   entries = [
     entry("Loan", 800, :outsider("Bank"), buyer),
-    netted("Points", 8),
+    keepable("Points", 8),
     entry("Wire", 3, buyer, :outsider("bank")),
   ]
   books = balance(entries, "Bo", "Sam")
@@ -58,23 +58,23 @@ test "a netted entry comes out of its payee's receipt, and stays on the statemen
   expect books.buyer.lines.map(line => (line.debit, line.credit)) == [(0, 800), (8, 0), (3, 0)]
 }
 
-test "netted entries are kept back in order until the receipt runs out, and the rest is paid" {
+test "keepable entries are kept back in order until the receipt runs out, and the rest is paid" {
   entries = [
     entry("Loan", 10, :outsider("Bank"), buyer),
-    netted("Points", 8),
-    netted("Review", 5),
-    netted("Wire", 3),
+    keepable("Points", 8),
+    keepable("Review", 5),
+    keepable("Wire", 3),
   ]
   books = balance(entries, "Bo", "Sam")
   expect amounts(books.receipts) == ["Bo 6.00"]
   expect books.payees == [Payment { name: "BANK", amount: 6, purposes: ["Review", "Wire"] }]
 }
 
-test "what's withheld from a payee can't also be kept back" {
+test "what an agent gives can't also be kept back" {
   entries = [
     entry("Loan", 800, :outsider("Bank"), buyer),
-    Entry { ..netted("Commission", 8), section: :cost(:commission) },
-    entry("Rebate", 3, :withheld("Bank"), buyer),
+    Entry { ..keepable("Commission", 8), section: :cost(:commission) },
+    entry("Rebate", 3, :agent("Bank"), buyer),
   ]
   books = balance(entries, "Bo", "Sam")
   expect amounts(books.receipts) == ["Bank 795.00"]

@@ -128,7 +128,7 @@ pub proof fn limits_hold(sale: Sale, limited: Contribution?, grants: [Grant]) {
   }
 
   claim every key: Text {
-    dues.of_grants(grants, :withheld_from(key)) <= dues.of_sale(sale, :commission_to(key))
+    dues.of_grants(grants, :given_by_agent(key)) <= dues.of_sale(sale, :commission_to(key))
   } by {
     draws_add_up(sale, grants, key, grants.size)
     prove drawn_in_all(sale, limited, grants, :commission(key)) <= size(sale, :commission(key))
@@ -146,7 +146,7 @@ proof fn draws_add_up(sale: Sale, grants: [Grant], key: Text, count: Int) {
   require are_offered(sale, grants), 0 <= count <= grants.size
   claim dues.of_grants(grants[..count], :everything)
     <= sale.credits[..count].sum(credit => dues.offered(sale, credit))
-  claim dues.of_grants(grants[..count], :withheld_from(key))
+  claim dues.of_grants(grants[..count], :given_by_agent(key))
     == range_list(0, count).sum(at => drawn(sale, grants, at, :commission(key)))
   claim if has_cap(sale) {
     dues.capped(grants[..count]) == range_list(0, count).sum(at => drawn(sale, grants, at, :cap))
