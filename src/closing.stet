@@ -9,8 +9,10 @@ import ./coverage { Kinds, set_of }
 import ./credits { Credit, Grant, UnknownGiver }
 import ./days { DayCount, Handover }
 import ./dues
-import ./ledger { CostKind, Entry, Party, Payment, Section, Total, Wire }
+import ./ledger { CostKind, Entry, Party, Section, Total, Wire }
 import ./money { Amount, TooLarge }
+import ./outsiders
+import ./payments { Payment }
 import ./payoffs { Payoff }
 import ./pools
 import ./turns
@@ -83,7 +85,9 @@ pub fn settle(sale: Sale) -> Settlement fails TooLarge | UnknownGiver | NoFeeToL
   claim if fails NoFeeToLender(_) { not dues.net_funders_have_fees(sale.loans) }
 
   // The money that comes in equals the money that goes out.
-  claim if succeeds { ledger.total(result.receipts) == ledger.total(result.payees) }
+  claim if succeeds {
+    payments.total(result.receipts) == payments.total(result.payees)
+  }
 
   // The settlement is headed with the sale's property and date.
   claim if succeeds {
@@ -110,7 +114,7 @@ pub fn settle(sale: Sale) -> Settlement fails TooLarge | UnknownGiver | NoFeeToL
   // keeps back as a lender, and any cash that it's owed as a party.
   claim if succeeds {
     every key: Text {
-      ledger.total_named(result.payees, key)
+      payments.total_named(result.payees, key)
         == dues.to_payee(sale, result.credits, key)
           - dues.kept_back(sale, result.credits, key)
           + if_named(sale.buyer, key, result.buyer.receives.units)
@@ -132,7 +136,7 @@ pub fn settle(sale: Sale) -> Settlement fails TooLarge | UnknownGiver | NoFeeToL
   // A payoff is never sent short, and nor is a bill or a transfer tax.
   claim if succeeds {
     every key: Text {
-      ledger.total_named(result.payees, key)
+      payments.total_named(result.payees, key)
         >= dues.of_payoffs(sale.payoffs, sale.closing_date, :paid_to(key))
           + dues.bills_to(sale.bills, key)
           + dues.of_taxes(sale.transfer_taxes, sale.price, :paid_to(key))
@@ -145,7 +149,7 @@ pub fn settle(sale: Sale) -> Settlement fails TooLarge | UnknownGiver | NoFeeToL
   // deposits, and each party their cash.
   claim if succeeds {
     every key: Text {
-      ledger.total_named(result.receipts, key)
+      payments.total_named(result.receipts, key)
         == dues.from_sender(sale, result.credits, key)
           - dues.kept_back(sale, result.credits, key)
           + if_named(sale.buyer, key, result.buyer.brings.units)
@@ -156,7 +160,7 @@ pub fn settle(sale: Sale) -> Settlement fails TooLarge | UnknownGiver | NoFeeToL
   // No loan or credit comes in under the seller's name, since the seller wires only their cash. The
   // buyer or the escrow account may have that name too.
   claim if succeeds and unicode.name_key(sale.seller) returns key {
-    ledger.total_named(result.receipts, key)
+    payments.total_named(result.receipts, key)
       <= result.seller.brings.units
         + if_named(sale.buyer, key, result.buyer.brings.units)
         + dues.of_deposits(sale.deposits, :sent_by(key))
@@ -165,7 +169,7 @@ pub fn settle(sale: Sale) -> Settlement fails TooLarge | UnknownGiver | NoFeeToL
   // Nobody's wire is short by more than their own unpaid fees on their net-funded loans.
   claim if succeeds {
     every key: Text {
-      dues.from_sender(sale, result.credits, key) - ledger.total_named(result.receipts, key)
+      dues.from_sender(sale, result.credits, key) - payments.total_named(result.receipts, key)
         <= dues.keepable_fees(sale, key)
     }
   }
@@ -173,7 +177,7 @@ pub fn settle(sale: Sale) -> Settlement fails TooLarge | UnknownGiver | NoFeeToL
   // Nobody gains or loses a cent by what's kept back.
   claim if succeeds {
     every key: Text {
-      ledger.total_named(result.receipts, key) - ledger.total_named(result.payees, key)
+      payments.total_named(result.receipts, key) - payments.total_named(result.payees, key)
         == dues.from_sender(sale, result.credits, key)
           - dues.to_payee(sale, result.credits, key)
           + if_named(sale.buyer, key, result.buyer.owed())
@@ -288,7 +292,7 @@ pub fn settle(sale: Sale) -> Settlement fails TooLarge | UnknownGiver | NoFeeToL
   }
 
   prove every key: Text {
-    ledger.payable(entries, key) == dues.to_payee(sale, grants, key)
+    outsiders.payable(entries, key) == dues.to_payee(sale, grants, key)
   }
 
   prove every key: Text {
@@ -300,10 +304,10 @@ pub fn settle(sale: Sale) -> Settlement fails TooLarge | UnknownGiver | NoFeeToL
   }
 
   prove every key: Text {
-    ledger.kept_back(entries, key) == dues.kept_back(sale, grants, key)
+    outsiders.kept_back(entries, key) == dues.kept_back(sale, grants, key)
   }
 
-  prove every key: Text { ledger.kept_back(entries, key) >= 0 }
+  prove every key: Text { outsiders.kept_back(entries, key) >= 0 }
   proof dues.only_fees_are_short(sale, grants)
 
   books = ledger.balance(entries, sale.buyer, sale.seller)

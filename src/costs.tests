@@ -1,6 +1,6 @@
 import ./closing
-import ./ledger { Payment }
 import ./fixtures { amounts, cash, elm_street, prairie_sale, settled }
+import ./payments { Payment }
 import ./statements { Line }
 
 test "the seller pays the odd cent of a fee that's split evenly" {

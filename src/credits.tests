@@ -1,7 +1,7 @@
 import ./closing { Loan, Settlement, settle }
 import ./contribution { Cap, Contribution, Offer }
-import ./ledger { Payment }
 import ./fixtures { amounts, cash, offer, prairie_sale }
+import ./payments { Payment }
 import ./statements { Line }
 
 const bank = Giver.lender("Prairie Bank")

@@ -2,8 +2,9 @@
 import json
 import ./closing { Sale, Settlement }
 import ./contribution { Offer }
-import ./ledger { CostKind, Payment }
+import ./ledger { CostKind }
 import ./money { Amount }
+import ./payments { Payment }
 
 // Bo buys 1 Elm St from Sam. `fields` is the rest of the sale as JSON, with no braces around it.
 pub fn elm_street_json(

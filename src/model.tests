@@ -9,8 +9,9 @@ import ./contribution { Contribution, Offer }
 import ./costs { Fee, PaidFee }
 import ./credits { Grant, Limit }
 import ./days { DayCount, Period }
-import ./ledger { CostKind, Party, Payment, Section }
+import ./ledger { CostKind, Party, Section }
 import ./money { Amount, TooLarge, Usd }
+import ./payments { Payment }
 import ./payoffs { Payoff }
 import ./report
 import ./samples { Contest, Sample, Squeeze }

@@ -25,6 +25,11 @@ pub fn from_cents(cents: i128) -> Amount fails TooLarge {
   Usd.units(Int.of(cents) else fail TooLarge {})
 }
 
+// A key that isn't there has nothing.
+pub spec fn cents_at(amounts: Map<Text, Amount>, key: Text) -> Int {
+  (amounts.get(key) else 0).units
+}
+
 // Says that `cents` is the whole number nearest to the fraction, and that a half goes up.
 pub spec fn is_rounded(cents: Int, numerator: Int, denominator: Int) -> Bool {
   (2 * cents - 1) * denominator <= 2 * numerator < (2 * cents + 1) * denominator

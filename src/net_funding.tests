@@ -2,8 +2,9 @@
 import ./closing { Loan, Sale, Settlement, settle }
 import ./costs { Fee }
 import ./credits { Credit }
-import ./ledger { Party, Payment }
+import ./ledger { Party }
 import ./money { Amount }
+import ./payments { Payment }
 import ./payoffs { Payoff }
 import ./fixtures { amounts, cash, elm_street, offer, prairie_sale }
 import ./samples { Sample, Squeeze }

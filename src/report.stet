@@ -5,8 +5,8 @@ import ./closing { Settlement }
 import ./contribution { Contribution }
 import ./costs { PaidFee }
 import ./credits { Grant }
-import ./ledger { Payment }
 import ./money { Usd }
+import ./payments { Payment }
 import ./statements { Statement }
 
 pub fn text(settlement: Settlement) -> Text {

@@ -1,0 +1,159 @@
+// What each outsider sends to the closing, and what each is paid.
+//
+// That's their own entries, with two exceptions. A lender keeps its keepable fees back from its
+// receipt, and so isn't paid them. An agent's credits come out of the commission that they're paid,
+// and if they kept the rest of it back, they send the difference.
+import unicode
+import ./ledger { Entry, Wire, kept_commission, tally }
+import ./money { Amount, cents_at }
+import ./payments { Payments }
+
+pub data Outsiders {
+  receipts: Payments,
+  payees: Payments,
+  commissions: Map<Text, Amount>,  // How much of each payee's payment is commission.
+}
+
+pub fn of(entries: [Entry]) -> Outsiders {
+  proved require tally(entries, :everything) <= Int.max_value()
+  claim never panics
+  claim result.surplus() == sent_in_all(entries) - paid_in_all(entries) + given_in_all(entries)
+  claim every key: Text {
+    result.receipts.cents_for(key) == tally(entries, :sent_by(key)) - kept_back(entries, key)
+      and result.payees.cents_for(key) == payable(entries, key) - kept_back(entries, key)
+  }
+
+  var outsiders = pay(entries, receipts_in_full(entries))
+  outsiders.take_agents_credits(entries)
+  outsiders
+}
+
+fn receipts_in_full(entries: [Entry]) -> Payments {
+  proved require tally(entries, :everything) <= Int.max_value()
+  claim never panics
+  claim result.total() == sent_in_all(entries)
+  claim every key: Text { result.cents_for(key) == tally(entries, :sent_by(key)) }
+
+  var receipts = Payments.new()
+  for at, entry in entries {
+    invariant receipts.total() == sent_in_all(entries[..at])
+    invariant every key: Text {
+      receipts.cents_for(key) == tally(entries[..at], :sent_by(key))
+    }
+
+    if entry.debit is :outsider(name) { receipts.add(name, entry.amount, entry.label) }
+  }
+
+  receipts
+}
+
+// Pays each outsider what they're owed, in order, apart from what they keep back from `in_full`.
+fn pay(entries: [Entry], take in_full: Payments) -> Outsiders {
+  proved require tally(entries, :everything) <= Int.max_value()
+  claim never panics
+  claim result.surplus() == (old in_full).total() - paid_in_all(entries)
+  claim every key: Text {
+    result.has_paid(entries, Wire { key, cents: (old in_full).cents_for(key) })
+  }
+
+  var outsiders = Outsiders { receipts: in_full, payees: Payments.new(), commissions: Map() }
+  for at, entry in entries {
+    invariant outsiders.surplus() == (old in_full).total() - paid_in_all(entries[..at])
+    invariant every key: Text {
+      outsiders.has_paid(entries[..at], Wire { key, cents: (old in_full).cents_for(key) })
+    }
+
+    :outsider(name) = entry.credit else continue
+    var paid = entry.amount
+    if entry.is_keepable {
+      paid -= outsiders.receipts.deduct(unicode.name_key(name), entry.amount, entry.label)
+    }
+
+    outsiders.payees.add(name, paid, entry.label)
+    if entry.section is :cost(:commission) and paid > 0 {
+      outsiders.commissions.get_or_insert(unicode.name_key(name), 0) += paid
+    }
+  }
+
+  outsiders
+}
+
+// Only an agent's commission is drawn on, so a payoff in the same payment is never sent short.
+fn Outsiders.take_agents_credits(edit self, entries: [Entry]) {
+  proved require every key: Text {
+    cents_at(@commissions, key) <= @payees.cents_for(key)
+      and @receipts.cents_for(key) + tally(entries, :given_by_agent(key)) <= Int.max_value()
+  }
+
+  claim never panics
+  claim @surplus() == (old self).surplus() + given_in_all(entries)
+  claim every key: Text {
+    @has_taken(old self, key, tally(entries, :given_by_agent(key)))
+  }
+
+  for at, entry in entries {
+    invariant @surplus() == (old self).surplus() + given_in_all(entries[..at])
+    invariant every key: Text {
+      @has_taken(old self, key, tally(entries[..at], :given_by_agent(key)))
+    }
+
+    :agent(name) = entry.debit else continue
+    key = unicode.name_key(name)
+    commission = @commissions.get(key) else 0
+    deducted = @payees.deduct(key, min(entry.amount, commission), entry.label)
+    @commissions[key] = commission - deducted
+    @receipts.add(name, entry.amount - deducted, entry.label)
+  }
+}
+
+// All that's owed to the outsider whose name has this key, less their credits as an agent.
+pub spec fn payable(entries: [Entry], key: Text) -> Int {
+  tally(entries, :paid_to(key)) - tally(entries, :given_by_agent(key))
+}
+
+// A lender would keep back its keepable fees, as far as its receipt goes. Its credits as an agent
+// come off that once the commission that it would be paid has run out.
+pub spec fn kept_back(entries: [Entry], key: Text) -> Int {
+  sent = tally(entries, :sent_by(key))
+  paid = tally(entries, :commission_to(key)) - kept_commission(entries, Wire { key, cents: sent })
+  min(tally(entries, :keepable_by(key)), sent) - max(tally(entries, :given_by_agent(key)) - paid, 0)
+}
+
+// How much more the outsiders send than they're paid.
+pub spec fn Outsiders.surplus(self) -> Int { @receipts.total() - @payees.total() }
+
+// Says that the wire's sender has been paid these entries, apart from what it has kept back.
+spec fn Outsiders.has_paid(self, entries: [Entry], wire: Wire) -> Bool {
+  kept = min(tally(entries, :keepable_by(wire.key)), wire.cents)
+  commission = cents_at(@commissions, wire.key)
+  @receipts.cents_for(wire.key) == wire.cents - kept
+    and @payees.cents_for(wire.key) == tally(entries, :paid_to(wire.key)) - kept
+    and commission == tally(entries, :commission_to(wire.key)) - kept_commission(entries, wire)
+    and commission <= @payees.cents_for(wire.key)
+}
+
+// Says that this much has been taken from an agent since `before`, out of their commission first.
+spec fn Outsiders.has_taken(self, before: Outsiders, key: Text, cents: Int) -> Bool {
+  deducted = min(cents, cents_at(before.commissions, key))
+  cents_at(@commissions, key) == cents_at(before.commissions, key) - deducted
+    and @payees.cents_for(key) == before.payees.cents_for(key) - deducted
+    and @receipts.cents_for(key) == before.receipts.cents_for(key) + cents - deducted
+}
+
+spec fn sent_in_all(entries: [Entry]) -> Int {
+  entries.sum(entry => if entry.debit is :outsider(_) { entry.amount.units } else { 0 })
+}
+
+spec fn paid_in_all(entries: [Entry]) -> Int {
+  entries.sum(entry => if entry.credit is :outsider(_) { entry.amount.units } else { 0 })
+}
+
+spec fn given_in_all(entries: [Entry]) -> Int {
+  entries.sum(entry => if entry.debit is :agent(_) { entry.amount.units } else { 0 })
+}
+
+// What the outsiders leave over is what the parties are owed.
+pub proof fn debits_equal_credits(entries: [Entry]) {
+  claim ledger.owed(entries, :buyer) + ledger.owed(entries, :seller) + sent_in_all(entries)
+    == paid_in_all(entries) - given_in_all(entries)
+}
