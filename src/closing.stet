@@ -3,6 +3,7 @@ import json { Json }
 import time
 import unicode
 import ./bills { Bill, Proration }
+import ./books
 import ./contribution { Contribution, Offer }
 import ./costs { Fee, PaidFee, TransferTax }
 import ./coverage { Kinds, set_of }
@@ -310,14 +311,14 @@ pub fn settle(sale: Sale) -> Settlement fails TooLarge | UnknownGiver | NoFeeToL
   prove every key: Text { outsiders.kept_back(entries, key) >= 0 }
   proof dues.only_fees_are_short(sale, grants)
 
-  books = ledger.balance(entries, sale.buyer, sale.seller)
+  balanced = books.balance(entries, sale.buyer, sale.seller)
   Settlement {
     property: sale.property,
     closing_date: sale.closing_date,
-    buyer: books.buyer,
-    seller: books.seller,
-    receipts: books.receipts,
-    payees: books.payees,
+    buyer: balanced.buyer,
+    seller: balanced.seller,
+    receipts: balanced.receipts,
+    payees: balanced.payees,
     prorations,
     seller_contribution,
     credits: grants,

@@ -1,10 +1,9 @@
 // Double-entry bookkeeping for a closing. Each item of a sale is an entry that debits one account
 // and credits another. Both statements and the list of payees are read from the same entries.
 import unicode
-import ./money { Amount, TooLarge, Usd }
+import ./money { Amount, TooLarge, Usd, cents_at }
 import ./names { if_named }
-import ./outsiders { kept_back, payable }
-import ./payments { total, total_named }
+import ./payments
 import ./statements
 
 // Callers of the library may import these from here too.
@@ -45,13 +44,6 @@ pub data Entry {
   where credit is not :agent(_)
     and (debit is not :agent(_) or credit is :party(_))
     and (not is_keepable or debit is :party(_))
-
-pub data Books {
-  buyer: Statement,
-  seller: Statement,
-  receipts: List<Payment>,
-  payees: List<Payment>,
-}
 
 // The cents that an entry adds to what this party owes, which are negative for a credit.
 pub spec fn Entry.cost_to(self, party: Party) -> Int {
@@ -128,80 +120,6 @@ pub spec fn commission_within(entries: [Entry], sum: Total, wire: Wire) -> Int {
   commission_within(earlier, sum, wire) + min(within, last.toward(:commission_to(wire.key)))
 }
 
-// No agent gives more than their commission.
-pub spec fn agents_can_give(entries: [Entry]) -> Bool {
-  every key: Text {
-    tally(entries, :given_by_agent(key)) <= tally(entries, :commission_to(key))
-  }
-}
-
-pub fn balance(entries: [Entry], buyer_name: Name, seller_name: Name) -> Books fails TooLarge {
-  proved require agents_can_give(entries)
-  claim fails == (tally(entries, :everything) > Int.max_value())
-
-  // The money that comes in equals the money that goes out.
-  claim if succeeds { total(result.receipts) == total(result.payees) }
-
-  claim if succeeds {
-    result.buyer.name == buyer_name and result.seller.name == seller_name
-  }
-
-  // Each party's cash settles their own entries, and is what their statement adds up to.
-  claim if succeeds {
-    result.buyer.adds_up()
-      and result.buyer.shows(entries, :buyer)
-      and result.seller.adds_up()
-      and result.seller.shows(entries, :seller)
-  }
-
-  // A payee gets the entries in their name less what they give or keep back, or is a party who is
-  // owed that cash.
-  claim if succeeds {
-    every payee in result.payees {
-      payee.amount.units
-          == payable(entries, unicode.name_key(payee.name))
-            - kept_back(entries, unicode.name_key(payee.name))
-        or payee.name == buyer_name and payee.amount == result.buyer.receives
-        or payee.name == seller_name and payee.amount == result.seller.receives
-    }
-  }
-
-  // Nobody is left out or listed twice, among the payees or among those who send money.
-  claim if succeeds {
-    every key: Text {
-      total_named(result.payees, key)
-        == payable(entries, key)
-          - kept_back(entries, key)
-          + if_named(buyer_name, key, result.buyer.receives.units)
-          + if_named(seller_name, key, result.seller.receives.units)
-    }
-  }
-
-  claim if succeeds {
-    every key: Text {
-      total_named(result.receipts, key)
-        == tally(entries, :sent_by(key))
-          - kept_back(entries, key)
-          + if_named(buyer_name, key, result.buyer.brings.units)
-          + if_named(seller_name, key, result.seller.brings.units)
-    }
-  }
-
-  proof outsiders.debits_equal_credits(entries)
-
-  check_size(entries)
-  buyer = statements.of(entries, :buyer, buyer_name)
-  seller = statements.of(entries, :seller, seller_name)
-  others = outsiders.of(entries)
-  receipts = others.receipts.list()
-    + cash(buyer.name, buyer.brings, "Cash from buyer")
-    + cash(seller.name, seller.brings, "Cash from seller")
-  payees = others.payees.list()
-    + cash(buyer.name, buyer.receives, "Cash to buyer")
-    + cash(seller.name, seller.receives, "Cash to seller")
-  Books { buyer, seller, receipts, payees }
-}
-
 // Every other total of the entries is a part of this one, so then none of them can overflow.
 pub fn check_size(entries: [Entry]) fails TooLarge {
   claim fails == (tally(entries, :everything) > Int.max_value())
@@ -209,50 +127,43 @@ pub fn check_size(entries: [Entry]) fails TooLarge {
   _ = money.from_cents(entries.sum(entry => i128(entry.amount.units)))
 }
 
-// Its keys are from `unicode.name_key`.
-pub fn loans_by_lender(entries: [Entry]) -> Map<Text, Amount> {
-  proved require tally(entries, :everything) <= Int.max_value()
-  claim never panics
-  claim every key: Text {
-    (result.get(key) else 0).units == tally(entries, :lent_by(key))
+// The dealings with an outsider that their credits depend on.
+pub type Dealing = loans | commission
+
+spec fn Dealing.total_for(self, key: Text) -> Total {
+  match self {
+    :loans => :lent_by(key)
+    :commission => :commission_to(key)
   }
-
-  var by_name = Map<Text, Amount>()
-  for at, entry in entries {
-    invariant every key: Text {
-      (by_name.get(key) else 0).units <= tally(entries[..at], :everything)
-    }
-
-    prove tally(entries[..at], :everything) + entry.amount.units <= tally(entries, :everything)
-    if entry.section is :loan and entry.debit is :outsider(name) {
-      by_name.get_or_insert(unicode.name_key(name), 0) += entry.amount
-    }
-  }
-
-  by_name
 }
 
-// The commissions that the closing pays, before anything is withheld.
-pub fn commissions_by_payee(entries: [Entry]) -> Map<Text, Amount> {
+// Adds up each lender's loans or each agent's commission, by the keys of their names.
+pub fn totals_by_name(entries: [Entry], dealing: Dealing) -> Map<Text, Amount> {
   proved require tally(entries, :everything) <= Int.max_value()
   claim never panics
   claim every key: Text {
-    (result.get(key) else 0).units == tally(entries, :commission_to(key))
+    cents_at(result, key) == tally(entries, dealing.total_for(key))
   }
 
-  var by_name = Map<Text, Amount>()
+  var totals = Map<Text, Amount>()
   for at, entry in entries {
     invariant every key: Text {
-      (by_name.get(key) else 0).units <= tally(entries[..at], :everything)
+      cents_at(totals, key) == tally(entries[..at], dealing.total_for(key))
     }
 
-    prove tally(entries[..at], :everything) + entry.amount.units <= tally(entries, :everything)
-    if entry.section is :cost(:commission) and entry.credit is :outsider(name) {
-      by_name.get_or_insert(unicode.name_key(name), 0) += entry.amount
-    }
+    name = entry.outsider_in(dealing) else continue
+    totals.get_or_insert(unicode.name_key(name), 0) += entry.amount
   }
 
-  by_name
+  totals
+}
+
+fn Entry.outsider_in(self, dealing: Dealing) -> read Name? {
+  match dealing {
+    :loans if @section is :loan and @debit is :outsider(lender) => lender
+    :commission if @section is :cost(:commission) and @credit is :outsider(agent) => agent
+    else => none
+  }
 }
 
 // Nets the entries that are paid to the outsider whose name has this key, and no others.
@@ -311,8 +222,4 @@ pub proof fn parts_are_owed_or_paid(entries: [Entry]) {
     owed_for(entries, party, :cost(kind)) + tally(entries, :paid_before(party, kind))
       == tally(entries, :part_of(party, kind))
   }
-}
-
-fn cash(name: Name, amount: Amount, purpose: Str) -> List<Payment> {
-  if amount > 0 { [Payment { name, amount, purposes: [purpose] }] } else { [] }
 }

@@ -6,7 +6,7 @@ import ./coverage { Coverage, Kinds, is_confined }
 import ./credits { Credit, Giver, Grant, Limit }
 import ./dues
 import ./ledger { CostKind, Entry }
-import ./money { Amount, TooLarge }
+import ./money { Amount, TooLarge, cents_at }
 import ./pools { Pool }
 
 // Each round has the credits of one sort of giver, in the order listed.
@@ -56,7 +56,7 @@ pub fn take_all(sale: Sale, entries: [Entry]) -> (Contribution?, List<Grant>) fa
   claim if succeeds { pools.none_is_overdrawn(sale, result.0, result.1) }
 
   ledger.check_size(entries)
-  var grants = offers(sale, ledger.loans_by_lender(entries))
+  var grants = offers(sale, ledger.totals_by_name(entries, :loans))
   var room = Room.new(sale, entries)
   var limited: Contribution? = none
 
@@ -79,7 +79,7 @@ pub fn take_all(sale: Sale, entries: [Entry]) -> (Contribution?, List<Grant>) fa
 
 // Each credit has nothing until its turn.
 fn offers(sale: Sale, loans: Map<Text, Amount>) -> List<Grant> fails TooLarge {
-  proved require every key: Text { (loans.get(key) else 0).units == dues.lent_by(sale, key) }
+  proved require every key: Text { cents_at(loans, key) == dues.lent_by(sale, key) }
   claim never panics
   claim if fails {
     sale.credits.sum(credit => dues.offered(sale, credit)) > Int.max_value()
@@ -125,7 +125,7 @@ fn Room.new(sale: Sale, entries: [Entry]) -> Room {
   Room {
     costs: Coverage.new(entries),
     cap: sale.seller_contribution?.cap.map(cap => cap.on(sale.price)),
-    commissions: ledger.commissions_by_payee(entries),
+    commissions: ledger.totals_by_name(entries, :commission),
   }
 }
 
@@ -269,7 +269,7 @@ spec fn Room.left_of(self, pool: Pool) -> Int {
   match pool {
     :costs(set) => @costs.left_of(set)
     :cap => (@cap else 0).units
-    :commission(key) => (@commissions.get(key) else 0).units
+    :commission(key) => cents_at(@commissions, key)
   }
 }
 

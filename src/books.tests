@@ -1,4 +1,6 @@
 import ./fixtures { amounts }
+import ./ledger { Account }
+import ./money { Usd }
 
 fn entry(label: Str, amount: Amount, debit: Account, credit: Account) -> Entry {
   Entry { section: :price, label, amount, debit, credit }
