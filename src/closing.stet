@@ -10,7 +10,8 @@ import ./coverage { Kinds, set_of }
 import ./credits { Credit, Grant, UnknownGiver }
 import ./days { DayCount, Handover }
 import ./dues
-import ./ledger { CostKind, Entry, Party, Section, Total, Wire }
+import ./ledger { CostKind, Entry, Party, Section, Total }
+import ./loans
 import ./money { Amount, TooLarge }
 import ./outsiders
 import ./payments { Payment }
@@ -19,6 +20,7 @@ import ./pools
 import ./turns
 import ./names { Name, if_named }
 import ./statements { Statement }
+import ./wires { Wire }
 
 pub data Sale {
   property: Name,
@@ -41,20 +43,9 @@ pub data Sale {
 pub data Deposit { label: Name = "Deposit", amount: Amount, held_by: Holder = :escrow }
 pub type Holder = escrow | seller
 
-// A new loan to the buyer. Its own fees are worked out on its amount, and all other fees on the
-// price. If it's net funded, the lender keeps back those that it would be paid, and sends the rest.
-// One in the seller's name is the seller's own, so nothing is sent or kept back.
-pub data Loan { lender: Name, amount: Amount, fees: List<Fee> = [], net_funded: Bool = false }
-
-// A net-funded loan lists no fee to its lender. If that's a misspelling, the fee would be paid
-// twice. `at` is the loan's position in the sale's list.
-pub data NoFeeToLender { at: Size, lender: Name }
-
-NoFeeToLender is Shown {
-  fn text(self) -> LogLine {
-    "\"loans[{@at}].net_funded\": none of this loan's fees has its lender {@lender} as its payee, so nothing would be kept back"
-  }
-}
+// Callers of the library may import these from here too.
+pub type Loan = loans.Loan
+pub type NoFeeToLender = loans.NoFeeToLender
 
 pub data Settlement {
   property: Name,
@@ -262,13 +253,13 @@ pub fn settle(sale: Sale) -> Settlement fails TooLarge | UnknownGiver | NoFeeToL
   }
 
   credits.check_givers(sale)
-  check_net_funding(sale.loans)
+  loans.check_net_funding(sale.loans)
   (prorations, bill_entries) = prorate_bills(sale)
   var entries = all_entries(sale, bill_entries)
   (seller_contribution, grants) = turns.take_all(sale, entries)
   proof pools.limits_hold(sale, seller_contribution, grants)
   entries = with_credits(entries, seller_contribution, grants)
-  prove keeps_commissions_of(entries, sale.loans, sale.seller)
+  prove wires.keeps_in_order(entries, sale.loans, sale.seller)
   proof dues.no_item_is_an_agents_credit(sale)
   proof dues.only_loan_fees_are_keepable(sale)
   proof dues.seller_sends_no_loan(sale)
@@ -326,19 +317,6 @@ pub fn settle(sale: Sale) -> Settlement fails TooLarge | UnknownGiver | NoFeeToL
   }
 }
 
-fn check_net_funding(loans: [Loan]) fails NoFeeToLender {
-  claim never panics
-  claim succeeds == dues.net_funders_have_fees(loans)
-
-  for at, loan in loans {
-    if not loan.net_funded { continue }
-    key = unicode.name_key(loan.lender)
-    if not loan.fees.any(fee => unicode.name_key(fee.payee) == key) {
-      fail NoFeeToLender { at, lender: loan.lender }
-    }
-  }
-}
-
 // Lists everything but the contribution and the credits, in the order of a statement.
 fn all_entries(sale: Sale, bill_entries: [Entry]) -> List<Entry> fails TooLarge {
   proved require every entry in bill_entries { entry.section == :proration }
@@ -357,7 +335,7 @@ fn all_entries(sale: Sale, bill_entries: [Entry]) -> List<Entry> fails TooLarge 
     }
   }
 
-  claim if succeeds { keeps_commissions_of(result, sale.loans, sale.seller) }
+  claim if succeeds { wires.keeps_in_order(result, sale.loans, sale.seller) }
   claim if succeeds { turns.has_limits_of(result, sale) }
   claim if succeeds {
     every party: Party, kind: CostKind {
@@ -369,7 +347,7 @@ fn all_entries(sale: Sale, bill_entries: [Entry]) -> List<Entry> fails TooLarge 
   before_costs = purchase_entries(sale) + payoff_entries(sale) + bill_entries
   charged = cost_entries(sale)
   prove every key: Text { ledger.tally(before_costs, :keepable_by(key)) == 0 }
-  proof ledger.commissions_add(before_costs, charged)
+  proof wires.commissions_add(before_costs, charged)
   entries = before_costs + charged
   proof dues.only_loans_are_lent(sale)
   proof ledger.parts_are_owed_or_paid(entries)
@@ -380,13 +358,6 @@ fn all_entries(sale: Sale, bill_entries: [Entry]) -> List<Entry> fails TooLarge 
   }
 
   entries
-}
-
-// Says that the entries have the keepable fees of these loans in the order listed.
-spec fn keeps_commissions_of(entries: [Entry], loans: [Loan], seller: Str) -> Bool {
-  every wire: Wire {
-    ledger.kept_commission(entries, wire) == dues.kept_commission(loans, seller, wire)
-  }
 }
 
 fn with_credits(take entries: List<Entry>, limited: Contribution?, grants: [Grant]) -> List<Entry> {
@@ -411,7 +382,7 @@ fn with_credits(take entries: List<Entry>, limited: Contribution?, grants: [Gran
     == ledger.owed_for(old entries, :buyer, :contribution) - contributed
 
   claim every wire: Wire {
-    ledger.kept_commission(result, wire) == ledger.kept_commission(old entries, wire)
+    wires.kept_commission(result, wire) == wires.kept_commission(old entries, wire)
   }
 
   if limited is some(given) { entries.push(given.entry()) }
@@ -420,7 +391,7 @@ fn with_credits(take entries: List<Entry>, limited: Contribution?, grants: [Gran
     ledger.tally(granted, total) == dues.of_grants(grants, total)
   }
 
-  proof ledger.commissions_add(entries, granted)
+  proof wires.commissions_add(entries, granted)
   entries + granted
 }
 
@@ -438,13 +409,13 @@ fn purchase_entries(sale: Sale) -> List<Entry> {
   }
 
   deposits = sale.deposits.map(deposit => deposit.entry())
-  loans = sale.loans.map(loan => loan.entry(sale.seller))
+  lent = sale.loans.map(loan => loan.entry(sale.seller))
 
   prove every total: Total {
-    ledger.tally(loans, total) == sale.loans.sum(loan => dues.of_loan(loan, sale.seller, total))
+    ledger.tally(lent, total) == sale.loans.sum(loan => dues.of_loan(loan, sale.seller, total))
   }
 
-  [price] + deposits + loans
+  [price] + deposits + lent
 }
 
 fn payoff_entries(sale: Sale) -> List<Entry> fails TooLarge {
@@ -548,112 +519,14 @@ fn cost_entries(sale: Sale) -> List<Entry> fails TooLarge {
     every total: Total { ledger.tally(result, total) == dues.of_costs(sale, total) }
   }
 
-  claim if succeeds { keeps_commissions_of(result, sale.loans, sale.seller) }
+  claim if succeeds { wires.keeps_in_order(result, sale.loans, sale.seller) }
 
-  var entries = List<Entry>()
-  for at, loan in sale.loans {
-    invariant keeps_commissions_of(entries, sale.loans[..at], sale.seller)
-    invariant every total: Total {
-      ledger.tally(entries, total) == dues.of_loan_fees(sale.loans[..at], sale.seller, total)
-    }
-
-    added = loan_fee_entries(loan, sale.seller)
-    proof ledger.commissions_add(entries, added)
-    entries.append(added)
-  }
-
-  others = fee_entries(sale.fees, sale.price, :other) + tax_entries(sale.transfer_taxes, sale.price)
+  entries = loans.fee_entries(sale.loans, sale.seller)
+  others = costs.fee_entries(sale.fees, sale.price, :other)
+    + costs.tax_entries(sale.transfer_taxes, sale.price)
   prove every key: Text { ledger.tally(others, :keepable_by(key)) == 0 }
-  proof ledger.commissions_add(entries, others)
+  proof wires.commissions_add(entries, others)
   entries + others
-}
-
-// A fee that was paid before the closing is credited to a party, so it's never kept back.
-fn loan_fee_entries(loan: Loan, seller: Name) -> List<Entry> fails TooLarge {
-  claim if fails {
-    dues.of_fees_under(loan, seller, :everything) > Int.max_value()
-  }
-
-  claim if succeeds {
-    every entry in result { entry.section is :cost(_) }
-  }
-
-  claim if succeeds {
-    every total: Total {
-      ledger.tally(result, total) == dues.of_fees_under(loan, seller, total)
-    }
-  }
-
-  claim if succeeds {
-    every wire: Wire {
-      ledger.kept_commission(result, wire) == dues.kept_commission_under(loan, seller, wire)
-    }
-  }
-
-  entries = fee_entries(loan.fees, loan.amount, :loan)
-  if not loan.net_funded or names.is_same_name(loan.lender, seller) { return entries }
-  ledger.mark_keepable(entries, unicode.name_key(loan.lender))
-}
-
-fn fee_entries(fees: [Fee], basis: Amount, usual_kind: CostKind) -> List<Entry> fails TooLarge {
-  claim if fails {
-    dues.of_fees(fees, basis, usual_kind, :everything) > Int.max_value()
-  }
-
-  claim if succeeds {
-    every entry in result { entry.section is :cost(_) and entry.debit is :party(_) }
-  }
-
-  claim if succeeds {
-    every total: Total {
-      ledger.tally(result, total) == dues.of_fees(fees, basis, usual_kind, total)
-    }
-  }
-
-  claim if succeeds { pays_commissions_of(result, fees, basis, usual_kind) }
-
-  var entries = List<Entry>()
-  for at, fee in fees {
-    invariant pays_commissions_of(entries, fees[..at], basis, usual_kind)
-    invariant every total: Total {
-      ledger.tally(entries, total) == dues.of_fees(fees[..at], basis, usual_kind, total)
-    }
-
-    added = fee.entries(basis, usual_kind)
-    proof ledger.commissions_add(entries, added)
-    entries.append(added)
-  }
-
-  entries
-}
-
-spec fn pays_commissions_of(
-  entries: [Entry],
-  fees: [Fee],
-  basis: Amount,
-  usual_kind: CostKind,
-) -> Bool {
-  every wire: Wire {
-    ledger.commission_within(entries, :paid_to(wire.key), wire)
-      == dues.commission_within(fees, basis, usual_kind, wire)
-  }
-}
-
-fn tax_entries(taxes: [TransferTax], price: Amount) -> List<Entry> fails TooLarge {
-  claim if fails { dues.of_taxes(taxes, price, :everything) > Int.max_value() }
-  claim if succeeds {
-    every entry in result { entry.section is :cost(_) }
-  }
-
-  claim if succeeds {
-    every total: Total {
-      ledger.tally(result, total) == dues.of_taxes(taxes, price, total)
-    }
-  }
-
-  var entries = List<Entry>()
-  for tax in taxes { entries.append(tax.entries(price)) }
-  entries
 }
 
 fn fees_paid_before(sale: Sale) -> List<PaidFee> fails TooLarge {
@@ -674,17 +547,4 @@ fn Deposit.entry(self) -> Entry {
   }
 
   Entry { section: :deposit, label: @label, amount: @amount, debit, credit: :party(:buyer) }
-}
-
-// A seller who lends gets that much less at the closing.
-fn Loan.entry(self, seller: Name) -> Entry {
-  claim every total: Total { result.toward(total) == dues.of_loan(self, seller, total) }
-
-  Entry {
-    section: :loan,
-    label: "Loan from {@lender}",
-    amount: @amount,
-    debit: if names.is_same_name(@lender, seller) { :party(:seller) } else { :outsider(@lender) },
-    credit: :party(:buyer),
-  }
 }

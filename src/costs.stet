@@ -1,7 +1,7 @@
 // Fees and transfer taxes: what each comes to, and how the parties share it.
 import ./charges { Charge }
 import ./dues
-import ./ledger { CostKind, Entry, Party, Total, Wire }
+import ./ledger { CostKind, Entry, Party, Total }
 import ./money { Amount, Percent, TooLarge }
 import ./names { Name }
 
@@ -30,6 +30,34 @@ pub data TransferTax {
 // With `seller_percent`, the buyer pays the rest.
 pub type Payer = buyer | seller | seller_percent(Percent)
 
+// `usual_kind` is for the fees that give none.
+pub fn fee_entries(fees: [Fee], basis: Amount, usual_kind: CostKind) -> List<Entry> fails TooLarge {
+  claim if fails {
+    dues.of_fees(fees, basis, usual_kind, :everything) > Int.max_value()
+  }
+
+  claim if succeeds {
+    every entry in result { entry.section is :cost(_) }
+  }
+
+  claim if succeeds {
+    every total: Total {
+      ledger.tally(result, total) == dues.of_fees(fees, basis, usual_kind, total)
+    }
+  }
+
+  var entries = List<Entry>()
+  for at, fee in fees {
+    invariant every total: Total {
+      ledger.tally(entries, total) == dues.of_fees(fees[..at], basis, usual_kind, total)
+    }
+
+    entries.append(fee.entries(basis, usual_kind))
+  }
+
+  entries
+}
+
 // Returns the buyer's entry and the seller's, either of which may be for nothing.
 pub fn Fee.entries(self, basis: Amount, usual_kind: CostKind) -> List<Entry> fails TooLarge {
   claim if fails {
@@ -45,13 +73,6 @@ pub fn Fee.entries(self, basis: Amount, usual_kind: CostKind) -> List<Entry> fai
   claim if succeeds {
     every entry in result {
       entry.section == :cost(@kind else usual_kind) and entry.debit is :party(_)
-    }
-  }
-
-  claim if succeeds {
-    every wire: Wire {
-      ledger.commission_within(result, :paid_to(wire.key), wire)
-        == dues.commission_of(self, basis, usual_kind, wire)
     }
   }
 
@@ -119,7 +140,24 @@ pub fn paid_before(fees: [Fee], basis: Amount) -> List<PaidFee> fails TooLarge {
   paid
 }
 
-pub fn TransferTax.entries(self, price: Amount) -> List<Entry> fails TooLarge {
+pub fn tax_entries(taxes: [TransferTax], price: Amount) -> List<Entry> fails TooLarge {
+  claim if fails { dues.of_taxes(taxes, price, :everything) > Int.max_value() }
+  claim if succeeds {
+    every entry in result { entry.section is :cost(_) }
+  }
+
+  claim if succeeds {
+    every total: Total {
+      ledger.tally(result, total) == dues.of_taxes(taxes, price, total)
+    }
+  }
+
+  var entries = List<Entry>()
+  for tax in taxes { entries.append(tax.entries(price)) }
+  entries
+}
+
+fn TransferTax.entries(self, price: Amount) -> List<Entry> fails TooLarge {
   claim if fails { dues.of_tax(self, price, :everything) > Int.max_value() }
   claim if succeeds {
     every entry in result { entry.section == :cost(:transfer_tax) }

@@ -1,6 +1,7 @@
-import ./closing { Loan, Settlement, settle }
+import ./closing { Settlement, settle }
 import ./contribution { Cap, Contribution, Offer }
 import ./fixtures { amounts, cash, offer, prairie_sale }
+import ./loans { Loan }
 import ./payments { Payment }
 import ./statements { Line }
 

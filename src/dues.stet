@@ -3,15 +3,17 @@
 import time { Date, epoch_day }
 import unicode
 import ./bills { Bill }
-import ./closing { Deposit, Loan, Sale }
+import ./closing { Deposit, Sale }
 import ./costs { Fee, Payer, TransferTax }
 import ./coverage { Kinds }
 import ./credits { Credit, Grant }
-import ./ledger { CostKind, Party, Section, Total, Wire }
+import ./ledger { CostKind, Party, Section, Total }
+import ./loans { Loan }
 import ./money { Amount }
 import ./payoffs { Payoff }
 import ./names { if_named }
 import ./statements { Statement }
+import ./wires { Wire }
 
 // Bills and the contribution have claims of their own.
 pub spec fn is_shown(sale: Sale, grants: [Grant], party: Party, statement: Statement) -> Bool {
@@ -52,7 +54,9 @@ pub spec fn kept_back(sale: Sale, grants: [Grant], key: Text) -> Int {
   min(keepable_fees(sale, key), wire.cents) - max(of_grants(grants, :given_by_agent(key)) - paid, 0)
 }
 
-// The commission that would be kept back from a wire, which takes its sender's fees in order.
+// The commission that would be kept back from a wire, which takes its sender's fees in order (see
+// src/wires.stet). The next three functions give the same for one loan, a list of fees and one fee.
+// Their claims say that whatever else is kept back is some other fee, and so never a payoff.
 pub spec fn kept_commission(loans: [Loan], seller: Str, wire: Wire) -> Int {
   claim min(of_loan_fees(loans, seller, :keepable_by(wire.key)), wire.cents) - result
     <= of_loan_fees(loans, seller, :paid_to(wire.key))
@@ -70,22 +74,22 @@ pub spec fn kept_commission_under(loan: Loan, seller: Str, wire: Wire) -> Int {
       - of_fees_under(loan, seller, :commission_to(wire.key))
 
   if not loan.net_funded or is_sellers(loan, seller) { return 0 }
-  if_named(loan.lender, wire.key, commission_within(loan.fees, loan.amount, :loan, wire))
+  if_named(loan.lender, wire.key, kept_commission_among(loan.fees, loan.amount, wire))
 }
 
-pub spec fn commission_within(fees: [Fee], basis: Amount, usual_kind: CostKind, wire: Wire) -> Int {
-  claim min(of_fees(fees, basis, usual_kind, :paid_to(wire.key)), max(wire.cents, 0)) - result
-    <= of_fees(fees, basis, usual_kind, :paid_to(wire.key))
-      - of_fees(fees, basis, usual_kind, :commission_to(wire.key))
+pub spec fn kept_commission_among(fees: [Fee], basis: Amount, wire: Wire) -> Int {
+  claim min(of_fees(fees, basis, :loan, :paid_to(wire.key)), max(wire.cents, 0)) - result
+    <= of_fees(fees, basis, :loan, :paid_to(wire.key))
+      - of_fees(fees, basis, :loan, :commission_to(wire.key))
 
   last = fees.last() else return 0
   earlier = fees[..fees.size - 1]
-  left = wire.less(of_fees(earlier, basis, usual_kind, :paid_to(wire.key)))
-  commission_within(earlier, basis, usual_kind, wire) + commission_of(last, basis, usual_kind, left)
+  left = wire.less(of_fees(earlier, basis, :loan, :paid_to(wire.key)))
+  kept_commission_among(earlier, basis, wire) + kept_commission_of(last, basis, left)
 }
 
-pub spec fn commission_of(fee: Fee, basis: Amount, usual_kind: CostKind, wire: Wire) -> Int {
-  min(of_fee(fee, basis, usual_kind, :commission_to(wire.key)), max(wire.cents, 0))
+pub spec fn kept_commission_of(fee: Fee, basis: Amount, wire: Wire) -> Int {
+  min(of_fee(fee, basis, :loan, :commission_to(wire.key)), max(wire.cents, 0))
 }
 
 // The unpaid fees to this name that are listed under its own net-funded loans.

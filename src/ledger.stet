@@ -1,8 +1,8 @@
 // Double-entry bookkeeping for a closing. Each item of a sale is an entry that debits one account
 // and credits another. Both statements and the list of payees are read from the same entries.
 import unicode
-import ./money { Amount, TooLarge, Usd, cents_at }
-import ./names { if_named }
+import ./money { Amount, TooLarge, cents_at }
+import ./names
 import ./payments
 import ./statements
 
@@ -99,27 +99,6 @@ pub spec fn Entry.toward(self, sum: Total) -> Int {
 
 pub spec fn tally(entries: [Entry], sum: Total) -> Int { entries.sum(entry => entry.toward(sum)) }
 
-// What the name with this key would send, and so can keep its fees back from.
-pub spec data Wire { key: Text, cents: Int }
-
-pub spec fn Wire.less(self, cents: Int) -> Wire { Wire { key: @key, cents: @cents - cents } }
-
-// The commission that would be kept back from a wire, which takes its sender's entries in order.
-pub spec fn kept_commission(entries: [Entry], wire: Wire) -> Int {
-  commission_within(entries, :keepable_by(wire.key), wire)
-}
-
-// The sender's commission among the first cents toward a sum, up to the wire's amount.
-pub spec fn commission_within(entries: [Entry], sum: Total, wire: Wire) -> Int {
-  claim 0 <= result <= min(tally(entries, sum), max(wire.cents, 0))
-  claim result <= tally(entries, :commission_to(wire.key))
-
-  last = entries.last() else return 0
-  earlier = entries[..entries.size - 1]
-  within = min(last.toward(sum), max(wire.cents - tally(earlier, sum), 0))
-  commission_within(earlier, sum, wire) + min(within, last.toward(:commission_to(wire.key)))
-}
-
 // Every other total of the entries is a part of this one, so then none of them can overflow.
 pub fn check_size(entries: [Entry]) fails TooLarge {
   claim fails == (tally(entries, :everything) > Int.max_value())
@@ -166,55 +145,10 @@ fn Entry.outsider_in(self, dealing: Dealing) -> read Name? {
   }
 }
 
-// Nets the entries that are paid to the outsider whose name has this key, and no others.
-pub fn mark_keepable(entries: [Entry], key: Text) -> List<Entry> {
-  proved require every entry in entries { entry.debit is :party(_) }
-  claim every entry in result { entries.any(given => given.section == entry.section) }
-  claim every sum: Total { tally(result, sum) == tally_once_marked(entries, key, sum) }
-  claim every wire: Wire {
-    if wire.key == key {
-      kept_commission(result, wire) == commission_within(entries, :paid_to(key), wire)
-    }
-  }
-
-  var marked = List<Entry>()
-  for at, entry in entries {
-    invariant every sum: Total {
-      tally(marked, sum) == tally_once_marked(entries[..at], key, sum)
-    }
-
-    invariant every wire: Wire {
-      if wire.key == key {
-        kept_commission(marked, wire) == commission_within(entries[..at], :paid_to(key), wire)
-      }
-    }
-
-    is_keepable = entry.credit is :outsider(name) and unicode.name_key(name) == key
-    marked.push(Entry { ..entry, is_keepable })
-  }
-
-  marked
-}
-
-pub spec fn tally_once_marked(entries: [Entry], key: Text, sum: Total) -> Int {
-  :keepable_by(asked) = sum else return tally(entries, sum)
-  if asked == key { tally(entries, :paid_to(key)) } else { 0 }
-}
-
 pub proof fn tallies_add(first: [Entry], second: [Entry]) {
   claim every sum: Total {
     tally(first + second, sum) == tally(first, sum) + tally(second, sum)
   }
-}
-
-pub proof fn commissions_add(first: [Entry], second: [Entry]) {
-  claim every sum: Total, wire: Wire {
-    commission_within(first + second, sum, wire)
-      == commission_within(first, sum, wire)
-        + commission_within(second, sum, wire.less(tally(first, sum)))
-  }
-
-  if second.size > 0 { commissions_add(first, second[..second.size - 1]) }
 }
 
 pub proof fn parts_are_owed_or_paid(entries: [Entry]) {

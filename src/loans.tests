@@ -1,5 +1,4 @@
-import ./closing { Loan, Sale, Settlement, settle }
-import ./costs { Fee }
+import ./closing { Sale, Settlement, settle }
 import ./credits { UnknownGiver }
 import ./fixtures { amounts, cash, prairie_sale, settled }
 import ./statements { Line }

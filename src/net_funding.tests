@@ -1,8 +1,9 @@
 // Loans whose lenders keep their own fees back from what they send.
-import ./closing { Loan, Sale, Settlement, settle }
+import ./closing { Sale, Settlement, settle }
 import ./costs { Fee }
 import ./credits { Credit }
 import ./ledger { Party }
+import ./loans { Loan, NoFeeToLender }
 import ./money { Amount }
 import ./payments { Payment }
 import ./payoffs { Payoff }
@@ -98,7 +99,7 @@ test "a lender is paid its fees on a loan that isn't net funded, or isn't its ow
 
   sale.loans[1].lender = "City Fund"
   sale.loans[1].net_funded = true
-  expect settle(sale) fails closing.NoFeeToLender { at: 1, lender: "City Fund" }
+  expect settle(sale) fails NoFeeToLender { at: 1, lender: "City Fund" }
 
   sale.loans[1].fees.push(Fee { ..banks_fee("Waived", 0), payee: "City Fund" })
   anothers = settle(sale)

@@ -4,9 +4,10 @@
 // receipt, and so isn't paid them. An agent's credits come out of the commission that they're paid,
 // and if they kept the rest of it back, they send the difference.
 import unicode
-import ./ledger { Entry, Wire, kept_commission, tally }
+import ./ledger { Entry, tally }
 import ./money { Amount, cents_at }
 import ./payments { Payments }
+import ./wires { Wire, kept_commission }
 
 pub data Outsiders {
   receipts: Payments,

@@ -3,13 +3,14 @@ import time { Date }
 import ./bills { Bill, BillPayer }
 import ./charge_model { Card, Cents, Millionths }
 import ./charges { Charge }
-import ./closing { Deposit, Holder, Loan, Sale }
+import ./closing { Deposit, Holder, Sale }
 import ./contribution { Cap, Offer }
 import ./costs { Fee, Payer, TransferTax }
 import ./credits { Credit, Giver }
 import ./days { DayCount, Period }
 import ./fixtures
 import ./ledger { CostKind, Party }
+import ./loans { Loan }
 import ./money { Amount, Percent, Precise, Usd }
 import ./payoffs { Interest, Payoff }
 import ./names
