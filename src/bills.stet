@@ -1,5 +1,6 @@
 // Bills that cover a run of days, such as property tax, and how the parties share them.
 import time
+import ./closing { Sale }
 import ./days { DayCount, Handover, Period }
 import ./dues
 import ./ledger { Entry, Party }
@@ -32,7 +33,73 @@ pub data Proration {
   buyer: Share,
 }
 
-pub spec fn Proration.divides(self, bill: Bill, handover: Handover) -> Bool {
+// Returns each bill's proration, and the entries that charge the parties for their shares.
+pub fn prorate_all(sale: Sale) -> (List<Proration>, List<Entry>) {
+  claim are_prorated(sale, result.0)
+  claim every entry in result.1 { entry.section == :proration }
+  claim ledger.owed(result.1, :buyer) + paid_directly(sale.bills, :buyer)
+    == shares(result.0, :buyer)
+  claim ledger.owed(result.1, :seller) + paid_directly(sale.bills, :seller)
+    == shares(result.0, :seller)
+  claim ledger.tally(result.1, :everything) <= dues.billed(sale.bills)
+  claim every key: Text {
+    ledger.tally(result.1, :paid_to(key)) == dues.bills_to(sale.bills, key)
+      and ledger.tally(result.1, :sent_by(key)) == 0
+      and ledger.tally(result.1, :given_by_agent(key)) == 0
+      and ledger.tally(result.1, :keepable_by(key)) == 0
+  }
+
+  handover = Handover { date: sale.closing_date, day_owner: sale.closing_day_owner }
+  var prorations = List<Proration>(), entries = List<Entry>()
+  for at, bill in sale.bills {
+    invariant ledger.tally(entries, :everything) <= dues.billed(sale.bills[..at])
+    invariant every key: Text {
+      ledger.tally(entries, :paid_to(key)) == dues.bills_to(sale.bills[..at], key)
+        and ledger.tally(entries, :sent_by(key)) == 0
+        and ledger.tally(entries, :given_by_agent(key)) == 0
+        and ledger.tally(entries, :keepable_by(key)) == 0
+    }
+
+    proration = bill.prorate(handover, sale.day_count)
+    added = bill.entries(proration)
+    proof ledger.tallies_add(entries, added)
+    entries.append(added)
+    prove every key: Text {
+      dues.bills_to(sale.bills[..at + 1], key)
+        == dues.bills_to(sale.bills[..at], key) + dues.bill_to(bill, key)
+    }
+
+    prorations.push(proration)
+  }
+
+  (prorations, entries)
+}
+
+// There's one proration for each of the sale's bills, in order.
+pub spec fn are_prorated(sale: Sale, prorations: [Proration]) -> Bool {
+  handover = Handover { date: sale.closing_date, day_owner: sale.closing_day_owner }
+  prorations.size == sale.bills.size and every i, bill in sale.bills {
+    prorations[i].label == bill.label
+      and prorations[i].amount == bill.amount
+      and prorations[i].paid_by == bill.paid_by
+      and prorations[i].divides(bill, handover)
+      and prorations[i].is_in_proportion(bill, sale.day_count)
+  }
+}
+
+pub spec fn paid_directly(bills: [Bill], party: Party) -> Int {
+  bills.sum(bill => bill.paid_directly_by(party))
+}
+
+pub spec fn shares(prorations: [Proration], party: Party) -> Int {
+  prorations.sum(each => if party is :buyer {
+    each.buyer.amount.units
+  } else {
+    each.seller.amount.units
+  })
+}
+
+spec fn Proration.divides(self, bill: Bill, handover: Handover) -> Bool {
   // Each of the bill's days is in the share of the party who owns the house that day, and only
   // there.
   (every day: time.Date {
@@ -48,7 +115,7 @@ pub spec fn Proration.divides(self, bill: Bill, handover: Handover) -> Bool {
 
 // The days are counted by the bill's method, or else the sale's, and the seller's share is in
 // proportion to their count, to the nearest cent.
-pub spec fn Proration.is_in_proportion(self, bill: Bill, usual_count: DayCount) -> Bool {
+spec fn Proration.is_in_proportion(self, bill: Bill, usual_count: DayCount) -> Bool {
   @day_count == (bill.day_count else usual_count)
     and @seller.is_counted_by(@day_count)
     and @buyer.is_counted_by(@day_count)
@@ -66,7 +133,7 @@ spec fn Share.is_counted_by(self, method: DayCount) -> Bool {
   @days == if @period is some(period) { method.count(period) } else { 0 }
 }
 
-pub fn Bill.prorate(self, handover: Handover, usual_count: DayCount) -> Proration {
+fn Bill.prorate(self, handover: Handover, usual_count: DayCount) -> Proration {
   claim result.label == @label and result.amount == @amount and result.paid_by == @paid_by
   claim result.divides(self, handover) and result.is_in_proportion(self, usual_count)
   claim never panics
@@ -99,7 +166,7 @@ pub fn Bill.prorate(self, handover: Handover, usual_count: DayCount) -> Proratio
 }
 
 // The cents of this bill that a party pays outside the closing.
-pub spec fn Bill.paid_directly_by(self, party: Party) -> Int {
+spec fn Bill.paid_directly_by(self, party: Party) -> Int {
   if @paid_by is :buyer and party is :buyer or @paid_by is :seller and party is :seller {
     @amount.units
   } else {
@@ -107,7 +174,7 @@ pub spec fn Bill.paid_directly_by(self, party: Party) -> Int {
   }
 }
 
-pub fn Bill.entries(self, proration: Proration) -> List<Entry> {
+fn Bill.entries(self, proration: Proration) -> List<Entry> {
   require proration.seller.amount == @amount - proration.buyer.amount
 
   // Counting what they pay outside the closing, each party ends up paying for just their own days.

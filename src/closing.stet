@@ -10,6 +10,7 @@ import ./coverage { Kinds, set_of }
 import ./credits { Credit, Grant, UnknownGiver }
 import ./days { DayCount, Handover }
 import ./dues
+import ./journal
 import ./ledger { CostKind, Entry, Party, Section, Total }
 import ./loans
 import ./money { Amount, TooLarge }
@@ -179,14 +180,14 @@ pub fn settle(sale: Sale) -> Settlement fails TooLarge | UnknownGiver | NoFeeToL
 
   // Each bill's days and dollars are divided between the parties, with none lost or shared, by the
   // day count that was chosen.
-  claim if succeeds { sale.is_prorated_as(result.prorations) }
+  claim if succeeds { bills.are_prorated(sale, result.prorations) }
 
   // Counting the bills that they pay outside the closing, each party pays for just their own days.
   claim if succeeds {
-    result.buyer.owed_for(:proration) + paid_directly(sale.bills, :buyer)
-        == shares(result.prorations, :buyer)
-      and result.seller.owed_for(:proration) + paid_directly(sale.bills, :seller)
-        == shares(result.prorations, :seller)
+    result.buyer.owed_for(:proration) + bills.paid_directly(sale.bills, :buyer)
+        == bills.shares(result.prorations, :buyer)
+      and result.seller.owed_for(:proration) + bills.paid_directly(sale.bills, :seller)
+        == bills.shares(result.prorations, :seller)
   }
 
   // Both statements show the contribution that's reported, and none if none was offered.
@@ -254,11 +255,11 @@ pub fn settle(sale: Sale) -> Settlement fails TooLarge | UnknownGiver | NoFeeToL
 
   credits.check_givers(sale)
   loans.check_net_funding(sale.loans)
-  (prorations, bill_entries) = prorate_bills(sale)
-  var entries = all_entries(sale, bill_entries)
+  (prorations, bill_entries) = bills.prorate_all(sale)
+  var entries = journal.of_items(sale, bill_entries)
   (seller_contribution, grants) = turns.take_all(sale, entries)
   proof pools.limits_hold(sale, seller_contribution, grants)
-  entries = with_credits(entries, seller_contribution, grants)
+  entries = journal.with_credits(entries, seller_contribution, grants)
   prove wires.keeps_in_order(entries, sale.loans, sale.seller)
   proof dues.no_item_is_an_agents_credit(sale)
   proof dues.only_loan_fees_are_keepable(sale)
@@ -317,234 +318,10 @@ pub fn settle(sale: Sale) -> Settlement fails TooLarge | UnknownGiver | NoFeeToL
   }
 }
 
-// Lists everything but the contribution and the credits, in the order of a statement.
-fn all_entries(sale: Sale, bill_entries: [Entry]) -> List<Entry> fails TooLarge {
-  proved require every entry in bill_entries { entry.section == :proration }
-  proved require every key: Text { ledger.tally(bill_entries, :keepable_by(key)) == 0 }
-  claim if fails { dues.of_sale(sale, :everything) > Int.max_value() }
-  claim if succeeds {
-    every party: Party {
-      ledger.owed_for(result, party, :proration) == ledger.owed(bill_entries, party)
-        and ledger.owed_for(result, party, :contribution) == 0
-    }
-  }
-
-  claim if succeeds {
-    every total: Total {
-      ledger.tally(result, total) == dues.of_sale(sale, total) + ledger.tally(bill_entries, total)
-    }
-  }
-
-  claim if succeeds { wires.keeps_in_order(result, sale.loans, sale.seller) }
-  claim if succeeds { turns.has_limits_of(result, sale) }
-  claim if succeeds {
-    every party: Party, kind: CostKind {
-      ledger.owed_for(result, party, :cost(kind)) + dues.of_sale(sale, :paid_before(party, kind))
-        == dues.of_sale(sale, :part_of(party, kind))
-    }
-  }
-
-  before_costs = purchase_entries(sale) + payoff_entries(sale) + bill_entries
-  charged = cost_entries(sale)
-  prove every key: Text { ledger.tally(before_costs, :keepable_by(key)) == 0 }
-  proof wires.commissions_add(before_costs, charged)
-  entries = before_costs + charged
-  proof dues.only_loans_are_lent(sale)
-  proof ledger.parts_are_owed_or_paid(entries)
-  prove every total: Total {
-    if total is :part_of(_, _) | :paid_before(_, _) | :lent_by(_) | :commission_to(_) {
-      ledger.tally(bill_entries, total) == 0
-    }
-  }
-
-  entries
-}
-
-fn with_credits(take entries: List<Entry>, limited: Contribution?, grants: [Grant]) -> List<Entry> {
-  spec contributed = (limited?.credited else 0).units
-
-  claim every total: Total {
-    ledger.tally(result, total)
-      == ledger.tally(old entries, total)
-        + dues.of_grants(grants, total)
-        + if limited is some(given) { given.entry().toward(total) } else { 0 }
-  }
-
-  claim every party: Party, section: Section {
-    if section is not :contribution | :credit {
-      ledger.owed_for(result, party, section) == ledger.owed_for(old entries, party, section)
-    }
-  }
-
-  claim ledger.owed_for(result, :seller, :contribution)
-    == ledger.owed_for(old entries, :seller, :contribution) + contributed
-  claim ledger.owed_for(result, :buyer, :contribution)
-    == ledger.owed_for(old entries, :buyer, :contribution) - contributed
-
-  claim every wire: Wire {
-    wires.kept_commission(result, wire) == wires.kept_commission(old entries, wire)
-  }
-
-  if limited is some(given) { entries.push(given.entry()) }
-  granted = grants.map(grant => grant.entry())
-  prove every total: Total {
-    ledger.tally(granted, total) == dues.of_grants(grants, total)
-  }
-
-  proof wires.commissions_add(entries, granted)
-  entries + granted
-}
-
-// The price, and the money that has been put toward it.
-fn purchase_entries(sale: Sale) -> List<Entry> {
-  claim every entry in result { entry.section is :price | :deposit | :loan }
-  claim every total: Total { ledger.tally(result, total) == dues.of_purchase(sale, total) }
-
-  price = Entry {
-    section: :price,
-    label: "Sale price",
-    amount: sale.price,
-    debit: :party(:buyer),
-    credit: :party(:seller),
-  }
-
-  deposits = sale.deposits.map(deposit => deposit.entry())
-  lent = sale.loans.map(loan => loan.entry(sale.seller))
-
-  prove every total: Total {
-    ledger.tally(lent, total) == sale.loans.sum(loan => dues.of_loan(loan, sale.seller, total))
-  }
-
-  [price] + deposits + lent
-}
-
-fn payoff_entries(sale: Sale) -> List<Entry> fails TooLarge {
-  claim if fails {
-    dues.of_payoffs(sale.payoffs, sale.closing_date, :everything) > Int.max_value()
-  }
-
-  claim if succeeds {
-    every entry in result { entry.section == :payoff }
-  }
-
-  claim if succeeds {
-    every total: Total {
-      ledger.tally(result, total) == dues.of_payoffs(sale.payoffs, sale.closing_date, total)
-    }
-  }
-
-  var entries = List<Entry>()
-  for at, payoff in sale.payoffs {
-    invariant every total: Total {
-      ledger.tally(entries, total) == dues.of_payoffs(sale.payoffs[..at], sale.closing_date, total)
-    }
-
-    entries.append(payoff.entries(sale.closing_date))
-  }
-
-  entries
-}
-
-spec fn paid_directly(bills: [Bill], party: Party) -> Int {
-  bills.sum(bill => bill.paid_directly_by(party))
-}
-
-spec fn shares(prorations: [Proration], party: Party) -> Int {
-  prorations.sum(each => if party is :buyer {
-    each.buyer.amount.units
-  } else {
-    each.seller.amount.units
-  })
-}
-
-spec fn Sale.is_prorated_as(self, prorations: [Proration]) -> Bool {
-  handover = Handover { date: @closing_date, day_owner: @closing_day_owner }
-  prorations.size == @bills.size and every i, bill in @bills {
-    prorations[i].label == bill.label
-      and prorations[i].amount == bill.amount
-      and prorations[i].paid_by == bill.paid_by
-      and prorations[i].divides(bill, handover)
-      and prorations[i].is_in_proportion(bill, @day_count)
-  }
-}
-
-fn prorate_bills(sale: Sale) -> (List<Proration>, List<Entry>) {
-  claim sale.is_prorated_as(result.0)
-  claim every entry in result.1 { entry.section == :proration }
-  claim ledger.owed(result.1, :buyer) + paid_directly(sale.bills, :buyer)
-    == shares(result.0, :buyer)
-  claim ledger.owed(result.1, :seller) + paid_directly(sale.bills, :seller)
-    == shares(result.0, :seller)
-  claim ledger.tally(result.1, :everything) <= dues.billed(sale.bills)
-  claim every key: Text {
-    ledger.tally(result.1, :paid_to(key)) == dues.bills_to(sale.bills, key)
-      and ledger.tally(result.1, :sent_by(key)) == 0
-      and ledger.tally(result.1, :given_by_agent(key)) == 0
-      and ledger.tally(result.1, :keepable_by(key)) == 0
-  }
-
-  handover = Handover { date: sale.closing_date, day_owner: sale.closing_day_owner }
-  var prorations = List<Proration>(), entries = List<Entry>()
-  for at, bill in sale.bills {
-    invariant ledger.tally(entries, :everything) <= dues.billed(sale.bills[..at])
-    invariant every key: Text {
-      ledger.tally(entries, :paid_to(key)) == dues.bills_to(sale.bills[..at], key)
-        and ledger.tally(entries, :sent_by(key)) == 0
-        and ledger.tally(entries, :given_by_agent(key)) == 0
-        and ledger.tally(entries, :keepable_by(key)) == 0
-    }
-
-    proration = bill.prorate(handover, sale.day_count)
-    added = bill.entries(proration)
-    proof ledger.tallies_add(entries, added)
-    entries.append(added)
-    prove every key: Text {
-      dues.bills_to(sale.bills[..at + 1], key)
-        == dues.bills_to(sale.bills[..at], key) + dues.bill_to(bill, key)
-    }
-
-    prorations.push(proration)
-  }
-
-  (prorations, entries)
-}
-
-fn cost_entries(sale: Sale) -> List<Entry> fails TooLarge {
-  claim if fails { dues.of_costs(sale, :everything) > Int.max_value() }
-  claim if succeeds {
-    every entry in result { entry.section is :cost(_) }
-  }
-
-  claim if succeeds {
-    every total: Total { ledger.tally(result, total) == dues.of_costs(sale, total) }
-  }
-
-  claim if succeeds { wires.keeps_in_order(result, sale.loans, sale.seller) }
-
-  entries = loans.fee_entries(sale.loans, sale.seller)
-  others = costs.fee_entries(sale.fees, sale.price, :other)
-    + costs.tax_entries(sale.transfer_taxes, sale.price)
-  prove every key: Text { ledger.tally(others, :keepable_by(key)) == 0 }
-  proof wires.commissions_add(entries, others)
-  entries + others
-}
-
 fn fees_paid_before(sale: Sale) -> List<PaidFee> fails TooLarge {
   claim if fails { dues.of_sale(sale, :everything) > Int.max_value() }
 
   var paid = List<PaidFee>()
   for loan in sale.loans { paid.append(costs.paid_before(loan.fees, loan.amount)) }
   paid + costs.paid_before(sale.fees, sale.price)
-}
-
-// A seller who already has the deposit gets that much less at the closing.
-fn Deposit.entry(self) -> Entry {
-  claim every total: Total { result.toward(total) == dues.of_deposit(self, total) }
-
-  debit: ledger.Account = match @held_by {
-    :escrow => :outsider("Escrow account")
-    :seller => :party(:seller)
-  }
-
-  Entry { section: :deposit, label: @label, amount: @amount, debit, credit: :party(:buyer) }
 }

@@ -11,7 +11,34 @@ pub data Payoff { payee: Name, balance: Amount, interest: Interest? = none }
 // day adds `per_day`, until the money arrives `days_to_arrive` after the closing.
 pub data Interest { good_through: time.Date, per_day: Rate, days_to_arrive: Size = 0 }
 
-pub fn Payoff.entries(self, closing_date: time.Date) -> List<Entry> fails TooLarge {
+pub fn entries(payoffs: [Payoff], closing_date: time.Date) -> List<Entry> fails TooLarge {
+  claim if fails {
+    dues.of_payoffs(payoffs, closing_date, :everything) > Int.max_value()
+  }
+
+  claim if succeeds {
+    every entry in result { entry.section == :payoff }
+  }
+
+  claim if succeeds {
+    every total: Total {
+      ledger.tally(result, total) == dues.of_payoffs(payoffs, closing_date, total)
+    }
+  }
+
+  var listed = List<Entry>()
+  for at, payoff in payoffs {
+    invariant every total: Total {
+      ledger.tally(listed, total) == dues.of_payoffs(payoffs[..at], closing_date, total)
+    }
+
+    listed.append(payoff.entries(closing_date))
+  }
+
+  listed
+}
+
+fn Payoff.entries(self, closing_date: time.Date) -> List<Entry> fails TooLarge {
   claim if fails {
     dues.of_payoff(self, closing_date, :everything) > Int.max_value()
   }
