@@ -36,29 +36,16 @@ pub data Proration {
 // Returns each bill's proration, and the entries that charge the parties for their shares.
 pub fn prorate_all(sale: Sale) -> (List<Proration>, List<Entry>) {
   claim are_prorated(sale, result.0)
-  claim every entry in result.1 { entry.section == :proration }
   claim ledger.owed(result.1, :buyer) + paid_directly(sale.bills, :buyer)
     == shares(result.0, :buyer)
   claim ledger.owed(result.1, :seller) + paid_directly(sale.bills, :seller)
     == shares(result.0, :seller)
-  claim ledger.tally(result.1, :everything) <= dues.billed(sale.bills)
-  claim every key: Text {
-    ledger.tally(result.1, :paid_to(key)) == dues.bills_to(sale.bills, key)
-      and ledger.tally(result.1, :sent_by(key)) == 0
-      and ledger.tally(result.1, :given_by_agent(key)) == 0
-      and ledger.tally(result.1, :keepable_by(key)) == 0
-  }
+  claim are_entries_of(result.1, sale.bills)
 
   handover = Handover { date: sale.closing_date, day_owner: sale.closing_day_owner }
   var prorations = List<Proration>(), entries = List<Entry>()
   for at, bill in sale.bills {
-    invariant ledger.tally(entries, :everything) <= dues.billed(sale.bills[..at])
-    invariant every key: Text {
-      ledger.tally(entries, :paid_to(key)) == dues.bills_to(sale.bills[..at], key)
-        and ledger.tally(entries, :sent_by(key)) == 0
-        and ledger.tally(entries, :given_by_agent(key)) == 0
-        and ledger.tally(entries, :keepable_by(key)) == 0
-    }
+    invariant are_entries_of(entries, sale.bills[..at])
 
     proration = bill.prorate(handover, sale.day_count)
     added = bill.entries(proration)
@@ -85,6 +72,18 @@ pub spec fn are_prorated(sale: Sale, prorations: [Proration]) -> Bool {
       and prorations[i].divides(bill, handover)
       and prorations[i].is_in_proportion(bill, sale.day_count)
   }
+}
+
+// Says that the entries stay in their own section, and involve no outsider but these bills' payees.
+pub spec fn are_entries_of(entries: [Entry], bills: [Bill]) -> Bool {
+  (every entry in entries { entry.section == :proration })
+    and ledger.tally(entries, :everything) <= dues.billed(bills)
+    and every key: Text {
+      ledger.tally(entries, :paid_to(key)) == dues.bills_to(bills, key)
+        and ledger.tally(entries, :sent_by(key)) == 0
+        and ledger.tally(entries, :given_by_agent(key)) == 0
+        and ledger.tally(entries, :keepable_by(key)) == 0
+    }
 }
 
 pub spec fn paid_directly(bills: [Bill], party: Party) -> Int {

@@ -1,4 +1,5 @@
 // Writes a sale as the ledger's entries, in the order of a statement.
+import ./bills
 import ./closing { Deposit, Sale }
 import ./contribution { Contribution }
 import ./costs
@@ -13,8 +14,7 @@ import ./wires { Wire }
 
 // Lists everything but the contribution and the credits, which are limited by these.
 pub fn of_items(sale: Sale, bill_entries: [Entry]) -> List<Entry> fails TooLarge {
-  proved require every entry in bill_entries { entry.section == :proration }
-  proved require every key: Text { ledger.tally(bill_entries, :keepable_by(key)) == 0 }
+  proved require bills.are_entries_of(bill_entries, sale.bills)
   claim if fails { dues.of_sale(sale, :everything) > Int.max_value() }
   claim if succeeds {
     every party: Party {

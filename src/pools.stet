@@ -132,6 +132,15 @@ pub spec fn names_its_limit(
   }
 }
 
+// There's a contribution just if one was offered, and it's the least of its limits.
+pub spec fn is_contributed(sale: Sale, limited: Contribution?, grants: [Grant]) -> Bool {
+  offer = sale.seller_contribution else return limited is none
+  limited is some(given)
+    and given.follows(offer, sale.price)
+    and given.offered.units == offer.amount.cents_on(sale.price.units)
+    and has_allowed_costs(sale, offer, given, grants)
+}
+
 // The contribution's `allowed_costs` is the least that the lenders left in any of its pools of
 // costs.
 pub spec fn has_allowed_costs(

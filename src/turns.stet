@@ -41,13 +41,7 @@ pub fn take_all(sale: Sale, entries: [Entry]) -> (Contribution?, List<Grant>) fa
     max(ledger.tally(entries, :everything), dues.gross(sale)) > Int.max_value()
   }
 
-  claim if succeeds { (result.0 is none) == (sale.seller_contribution is none) }
-  claim if succeeds and (sale.seller_contribution, result.0) is (some(offer), some(limited)) {
-    limited.follows(offer, sale.price)
-      and limited.offered == offer.amount.on(sale.price)
-      and pools.has_allowed_costs(sale, offer, limited, result.1)
-  }
-
+  claim if succeeds { pools.is_contributed(sale, result.0, result.1) }
   claim if succeeds { pools.are_offered(sale, result.1) }
   claim if succeeds {
     every at in 0..sale.credits.size { pools.is_cut_fairly(sale, result.0, result.1, at) }

@@ -123,7 +123,6 @@ pub proof fn limits_hold(sale: Sale, limited: Contribution?, grants: [Grant]) {
 
   claim if sale.seller_contribution is some(offer) {
     given <= dues.buyers_costs(sale, coverage.set_of(offer.covers))
-      and offer.is_within_cap(sale.price, given)
       and offer.is_within_cap(sale.price, given + dues.capped(grants))
   }
 
