@@ -1,7 +1,7 @@
 // The seller's contribution toward the buyer's costs.
 import ./charges { Charge }
 import ./ledger { CostKind, Entry }
-import ./money { Amount, Percent, TooLarge }
+import ./money { Amount, Percent }
 
 // What the contract offers. A percent or a scale is worked out on the price.
 pub data Offer { amount: Charge, covers: List<CostKind>, cap: Cap? = none }
@@ -48,22 +48,6 @@ pub spec fn Contribution.follows(self, offer: Offer, price: Amount) -> Bool {
     and @credited.units
       == min(min(@offered.units, @allowed_costs.units), (@cap else @offered).units)
     and @credited.units + @unused.units == @offered.units
-}
-
-pub fn Offer.limit(self, price: Amount, allowed_costs: Amount) -> Contribution fails TooLarge {
-  claim if fails { @amount.cents_on(price.units) > Int.max_value() }
-  claim if succeeds {
-    result.follows(self, price)
-      and result.offered == @amount.on(price)
-      and result.allowed_costs == allowed_costs
-  }
-
-  claim if succeeds { @is_within_cap(price, result.credited.units) }
-
-  offered = @amount.on(price)
-  cap = @cap.map(cap => cap.on(price))
-  credited = min(min(offered, allowed_costs), cap else offered)
-  Contribution { offered, cap, allowed_costs, credited, unused: offered - credited }
 }
 
 // This rounds down, since a lender's limit can't be passed by even part of a cent.

@@ -57,16 +57,16 @@ pub fn of_items(sale: Sale, bill_entries: [Entry]) -> List<Entry> fails TooLarge
 
 pub fn with_credits(
   take entries: List<Entry>,
-  limited: Contribution?,
+  contribution: Contribution?,
   grants: [Grant],
 ) -> List<Entry> {
-  spec contributed = (limited?.credited else 0).units
+  spec contributed = (contribution?.credited else 0).units
 
   claim every total: Total {
     ledger.tally(result, total)
       == ledger.tally(old entries, total)
         + dues.of_grants(grants, total)
-        + if limited is some(given) { given.entry().toward(total) } else { 0 }
+        + if contribution is some(made) { made.entry().toward(total) } else { 0 }
   }
 
   claim every party: Party, section: Section {
@@ -84,7 +84,7 @@ pub fn with_credits(
     wires.kept_commission(result, wire) == wires.kept_commission(old entries, wire)
   }
 
-  if limited is some(given) { entries.push(given.entry()) }
+  if contribution is some(made) { entries.push(made.entry()) }
   granted = grants.map(grant => grant.entry())
   prove every total: Total {
     ledger.tally(granted, total) == dues.of_grants(grants, total)

@@ -18,8 +18,8 @@ pub fn text(settlement: Settlement) -> Text {
     payments_section("Payees", settlement.payees),
   ]
   for proration in settlement.prorations { sections.push(proration_section(proration)) }
-  if settlement.seller_contribution is some(limited) {
-    sections.push(contribution_section(limited))
+  if settlement.seller_contribution is some(contribution) {
+    sections.push(contribution_section(contribution))
   }
 
   if not settlement.credits.is_empty() { sections.push(credits_section(settlement.credits)) }
@@ -83,12 +83,12 @@ fn share_row(role: Str, share: Share) -> List<Text> {
   ["  {role}", dates, share.days.with_noun("day", "days"), dollars(share.amount)]
 }
 
-fn contribution_section(limited: Contribution) -> Text {
-  var rows: List<List<Text>> = [["  Offered", dollars(limited.offered)]]
-  if limited.cap is some(cap) { rows.push(["  Cap", dollars(cap)]) }
-  rows.push(["  Costs that it may cover", dollars(limited.allowed_costs)])
-  rows.push(["  Credited to the buyer", dollars(limited.credited)])
-  rows.push(["  Unused, and kept by the seller", dollars(limited.unused)])
+fn contribution_section(contribution: Contribution) -> Text {
+  var rows: List<List<Text>> = [["  Offered", dollars(contribution.offered)]]
+  if contribution.cap is some(cap) { rows.push(["  Cap", dollars(cap)]) }
+  rows.push(["  Costs that it may cover", dollars(contribution.allowed_costs)])
+  rows.push(["  Credited to the buyer", dollars(contribution.credited)])
+  rows.push(["  Unused, and kept by the seller", dollars(contribution.unused)])
   heading("Seller's contribution") + unicode.format_table(rows, [:left, :right])
 }
 

@@ -10,7 +10,7 @@ import ./money { Amount, TooLarge, cents_at }
 import ./pools { Pool }
 
 // Each round has the credits of one sort of giver, in the order listed.
-type Round = lenders | seller | agents
+pub type Round = lenders | seller | agents
 
 table round_of(giver: Giver) -> Round {
   :lender(_) => :lenders
@@ -20,6 +20,9 @@ table round_of(giver: Giver) -> Round {
 
 // What's left of each limit.
 type Room { costs: Coverage, cap: Amount?, commissions: Map<Text, Amount> }
+
+// What one turn got of its offer. `allowed_costs` is what the limit on costs alone would allow.
+data Draw { credited: Amount, limited_by: Limit?, allowed_costs: Amount }
 
 // Says that the entries have all of the sale's loans and costs.
 pub spec fn has_limits_of(entries: [Entry], sale: Sale) -> Bool {
@@ -50,29 +53,28 @@ pub fn take_all(sale: Sale, entries: [Entry]) -> (Contribution?, List<Grant>) fa
   claim if succeeds { pools.none_is_overdrawn(sale, result.0, result.1) }
 
   ledger.check_size(entries)
-  var grants = offers(sale, ledger.totals_by_name(entries, :loans))
+  var grants = unfilled_grants(sale, ledger.totals_by_name(entries, :loans))
   var room = Room.new(sale, entries)
-  var limited: Contribution? = none
+  var contribution: Contribution? = none
 
   proof pools.begin_full(sale, grants)
-  room.take_round(:lenders, sale, proof_only(limited), edit grants)
-  spec lenders = grants
+  room.take_round(:lenders, sale, proof_only(contribution), edit grants)
+  spec after_lenders = grants
   if sale.seller_contribution is some(offer) {
-    given = room.contribute(sale, offer)
-    prove pools.has_allowed_costs(sale, offer, given, lenders)
-    limited = given
+    contribution = room.contribute(sale, offer)
+    prove pools.is_contributed(sale, contribution, after_lenders)
   }
 
-  proof pools.contribution_takes_its_turn(sale, limited, grants)
-  room.take_round(:seller, sale, proof_only(limited), edit grants)
-  room.take_round(:agents, sale, proof_only(limited), edit grants)
-  proof pools.allowed_costs_stay(sale, limited, lenders, grants)
-  proof pools.all_have_drawn(sale, limited, grants)
-  (limited, grants)
+  proof pools.contribution_takes_its_turn(sale, contribution, grants)
+  room.take_round(:seller, sale, proof_only(contribution), edit grants)
+  room.take_round(:agents, sale, proof_only(contribution), edit grants)
+  proof pools.allowed_costs_stay(sale, contribution, after_lenders, grants)
+  proof pools.all_have_drawn(sale, contribution, grants)
+  (contribution, grants)
 }
 
-// Each credit has nothing until its turn.
-fn offers(sale: Sale, loans: Map<Text, Amount>) -> List<Grant> fails TooLarge {
+// Works out what each credit offers. None of it is credited until its turn.
+fn unfilled_grants(sale: Sale, loans: Map<Text, Amount>) -> List<Grant> fails TooLarge {
   proved require every key: Text { cents_at(loans, key) == dues.lent_by(sale, key) }
   claim never panics
   claim if fails {
@@ -127,54 +129,70 @@ fn Room.take_round(
   edit self,
   round: Round,
   sale: Sale,
-  limited: ProofOnly<Contribution?>,
+  contribution: ProofOnly<Contribution?>,
   edit grants: List<Grant>,
 ) {
-  spec first = first_turn(sale, round)
+  spec first = pools.first_turn(sale, round)
 
-  proved require @is_at(first, sale, limited, grants)
+  proved require @is_at(first, sale, contribution, grants)
   claim never panics
-  claim @is_at(first + sale.credits.size, sale, limited, grants)
+  claim @is_at(pools.turn_after(sale, round), sale, contribution, grants)
   claim pools.agree_before(sale, old grants, grants, first)
 
   for at, credit in sale.credits {
-    invariant @is_at(first + at, sale, limited, grants)
+    invariant @is_at(first + at, sale, contribution, grants)
     invariant pools.agree_before(sale, old grants, grants, first)
 
     spec before = grants
     if round_of(credit.from) == round {
-      grants[at] = @grant(proof_only(sale), credit, grants[at].offered)
+      edit grant = grants[at]
+      draw = @draw(proof_only(sale), credit.from, credit.covers, grant.offered)
+      grant.credited = draw.credited
+      grant.unused = grant.offered - draw.credited
+      grant.limited_by = draw.limited_by
     }
 
-    proof pools.earlier_turns_stand(sale, limited, before, grants, first + at)
-    proof pools.credit_takes_its_turn(sale, limited, grants, first, at)
+    proof pools.earlier_turns_stand(sale, contribution, before, grants, first + at)
+    proof pools.credit_takes_its_turn(sale, contribution, grants, round, at)
     prove every pool: Pool {
-      @left_of(pool) == pools.left(sale, limited, grants, pool, first + at + 1)
+      @left_of(pool) == pools.left(sale, contribution, grants, pool, first + at + 1)
     }
 
-    prove if round_of(credit.from) == round { pools.is_cut_fairly(sale, limited, grants, at) } by {
-      explains_fairly(self, sale, limited, grants, at)
+    prove if round_of(credit.from) == round {
+      pools.is_cut_fairly(sale, contribution, grants, at)
+    } by {
+      explains_fairly(self, sale, contribution, grants, at)
     }
   }
 }
 
-fn Room.grant(edit self, sale: ProofOnly<Sale>, credit: Credit, offered: Amount) -> Grant {
-  proved require @is_for(sale), offered.units == dues.offered(sale, credit)
+// Takes one turn, for a credit or for the contribution. It gets as much of its offer as all of its
+// limits have left, and takes that from each of them.
+fn Room.draw(
+  edit self,
+  sale: ProofOnly<Sale>,
+  from: Giver,
+  covers: [CostKind],
+  offered: Amount,
+) -> Draw {
+  proved require @is_for(sale)
   claim never panics
-  claim @is_for(sale) and pools.is_offered(sale, credit, result) and @explains(credit, result)
+  claim @is_for(sale) and result.credited <= offered
+  claim @explains(from, covers, offered.units - result.credited.units, result.limited_by)
   claim every pool: Pool {
     @left_of(pool)
       == (old self).left_of(pool)
-        - if pools.draws_on(sale, credit.from, credit.covers, pool) {
-          result.credited.units
-        } else {
-          0
-        }
+        - if pools.draws_on(sale, from, covers, pool) { result.credited.units } else { 0 }
   }
 
-  costs = @costs.room_for(credit.covers)
-  cap: Amount? = if credit.from is :lender(_) { none } else { @cap }
-  commission: Amount? = if credit.from is :agent(name) {
+  claim (old self).allows(covers, result.allowed_costs)
+  claim if from is :seller {
+    result.credited == min(min(offered, result.allowed_costs), (old @cap) else offered)
+  }
+
+  costs = @costs.room_for(covers)
+  cap: Amount? = if from is :lender(_) { none } else { @cap }
+  commission: Amount? = if from is :agent(name) {
     @commissions.get(unicode.name_key(name)) else 0
   } else {
     none
@@ -191,23 +209,17 @@ fn Room.grant(edit self, sale: ProofOnly<Sale>, credit: Credit, offered: Amount)
     :commission
   }
 
-  @costs.cover(credit.covers, credited)
+  @costs.cover(covers, credited)
   if cap is some(left) { @cap = left - credited }
-  if credit.from is :agent(name) and commission is some(left) {
+  if from is :agent(name) and commission is some(left) {
     @commissions[unicode.name_key(name)] = left - credited
   }
 
-  Grant {
-    label: credit.label,
-    from: credit.from,
-    offered,
-    credited,
-    unused: offered - credited,
-    limited_by,
-  }
+  Draw { credited, limited_by, allowed_costs: costs }
 }
 
-// The contribution is the first to count toward the cap, so it has all of it.
+// The contribution draws as a seller's credit does. It's the first to count toward the cap, so
+// what's left of the cap is still all of it.
 fn Room.contribute(edit self, sale: Sale, offer: Offer) -> Contribution fails TooLarge {
   proved require sale.seller_contribution == offer,
     @is_for(sale),
@@ -217,22 +229,8 @@ fn Room.contribute(edit self, sale: Sale, offer: Offer) -> Contribution fails To
   claim if succeeds {
     @is_for(sale)
       and result.follows(offer, sale.price)
-      and result.offered == offer.amount.on(sale.price)
-  }
-
-  claim if succeeds {
-    every set: Kinds {
-      if is_confined(offer.covers, set) {
-        result.allowed_costs.units <= (old self).left_of(:costs(set))
-      }
-    }
-  }
-
-  claim if succeeds {
-    any set: Kinds {
-      is_confined(offer.covers, set)
-        and result.allowed_costs.units == (old self).left_of(:costs(set))
-    }
+      and result.offered.units == offer.amount.cents_on(sale.price.units)
+      and (old self).allows(offer.covers, result.allowed_costs)
   }
 
   claim if succeeds {
@@ -241,18 +239,10 @@ fn Room.contribute(edit self, sale: Sale, offer: Offer) -> Contribution fails To
     }
   }
 
-  limited = offer.limit(sale.price, @costs.room_for(offer.covers))
-  @costs.cover(offer.covers, limited.credited)
-  if @cap is some(left) { @cap = left - limited.credited }
-  limited
-}
-
-spec fn first_turn(sale: Sale, round: Round) -> Int {
-  match round {
-    :lenders => 0
-    :seller => sale.credits.size + 1
-    :agents => 2 * sale.credits.size + 1
-  }
+  offered = offer.amount.on(sale.price)
+  cap = @cap
+  Draw { credited, allowed_costs, .. } = @draw(proof_only(sale), :seller, offer.covers, offered)
+  Contribution { offered, cap, allowed_costs, credited, unused: offered - credited }
 }
 
 spec fn Room.is_for(self, sale: Sale) -> Bool { (@cap is not none) == pools.has_cap(sale) }
@@ -267,36 +257,69 @@ spec fn Room.left_of(self, pool: Pool) -> Int {
   }
 }
 
+// Says that this is the least that's left of any pool of costs that these kinds draw on.
+spec fn Room.allows(self, covers: [CostKind], costs: Amount) -> Bool {
+  (every set: Kinds {
+    if is_confined(covers, set) { costs.units <= @left_of(:costs(set)) }
+  })
+    and (any set: Kinds {
+      is_confined(covers, set) and costs.units == @left_of(:costs(set))
+    })
+}
+
 // Says that every turn before this one has been taken fairly, and that this is what they left.
-spec fn Room.is_at(self, turn: Int, sale: Sale, limited: Contribution?, grants: [Grant]) -> Bool {
+spec fn Room.is_at(
+  self,
+  turn: Int,
+  sale: Sale,
+  contribution: Contribution?,
+  grants: [Grant],
+) -> Bool {
   @is_for(sale)
     and pools.are_offered(sale, grants)
-    and pools.is_fair_before(sale, limited, grants, turn)
+    and pools.is_fair_before(sale, contribution, grants, turn)
     and every pool: Pool {
-      @left_of(pool) == pools.left(sale, limited, grants, pool, turn)
+      @left_of(pool) == pools.left(sale, contribution, grants, pool, turn)
     }
 }
 
-// Says that the grant names the first of its limits that has nothing left.
-spec fn Room.explains(self, credit: Credit, grant: Grant) -> Bool {
+// Says that a turn that was cut names the first of its limits that has nothing left.
+spec fn Room.explains(
+  self,
+  from: Giver,
+  covers: [CostKind],
+  unused: Int,
+  limited_by: Limit?,
+) -> Bool {
   opaque
 
   pools.names_its_limit(
-    grant,
-    any set: Kinds {
-      is_confined(credit.covers, set) and @left_of(:costs(set)) == 0
-    },
-    credit.from is not :lender(_) and @cap == 0,
-    credit.from is :agent(name) and @left_of(:commission(unicode.name_key(name))) == 0,
+    unused,
+    limited_by,
+    any set: Kinds { is_confined(covers, set) and @left_of(:costs(set)) == 0 },
+    from is not :lender(_) and @cap == 0,
+    from is :agent(name) and @left_of(:commission(unicode.name_key(name))) == 0,
   )
 }
 
-proof fn explains_fairly(room: Room, sale: Sale, limited: Contribution?, grants: [Grant], at: Int) {
+proof fn explains_fairly(
+  room: Room,
+  sale: Sale,
+  contribution: Contribution?,
+  grants: [Grant],
+  at: Int,
+) {
   require 0 <= at < sale.credits.size, grants.size == sale.credits.size
-  require room.is_for(sale), room.explains(sale.credits[at], grants[at])
+  require room.is_for(sale)
+  require room.explains(
+    sale.credits[at].from,
+    sale.credits[at].covers,
+    grants[at].unused.units,
+    grants[at].limited_by,
+  )
   require every pool: Pool {
-    room.left_of(pool) == pools.left(sale, limited, grants, pool, pools.turn_of(sale, at) + 1)
+    room.left_of(pool) == pools.left(sale, contribution, grants, pool, pools.turn_of(sale, at) + 1)
   }
 
-  claim pools.is_cut_fairly(sale, limited, grants, at)
+  claim pools.is_cut_fairly(sale, contribution, grants, at)
 }

@@ -15,7 +15,7 @@ proof fn entries_match_the_sale(
       == dues.of_sale(sale, total)
         + ledger.tally(bill_entries, total)
         + dues.of_grants(grants, total)
-        + if contribution is some(credited) { credited.entry().toward(total) } else { 0 }
+        + if contribution is some(made) { made.entry().toward(total) } else { 0 }
   }
 
   // Bills and the contribution stay in their own sections, so they add nothing to the others.
