@@ -3,7 +3,7 @@ import unicode
 import ./ledger { Entry, tally }
 import ./money { Amount, TooLarge }
 import ./names { Name, if_named }
-import ./outsiders { kept_back, payable }
+import ./outsiders { Outsiders, kept_back, payable }
 import ./payments { Payment, total, total_named }
 import ./statements { Statement }
 
@@ -71,11 +71,11 @@ pub fn balance(entries: [Entry], buyer_name: Name, seller_name: Name) -> Books f
   ledger.check_size(entries)
   buyer = statements.of(entries, :buyer, buyer_name)
   seller = statements.of(entries, :seller, seller_name)
-  others = outsiders.of(entries)
-  receipts = others.receipts.list()
+  Outsiders { receipts: sent, payees: paid, .. } = outsiders.of(entries)
+  receipts = sent.into_list()
     + cash(buyer.name, buyer.brings, "Cash from buyer")
     + cash(seller.name, seller.brings, "Cash from seller")
-  payees = others.payees.list()
+  payees = paid.into_list()
     + cash(buyer.name, buyer.receives, "Cash to buyer")
     + cash(seller.name, seller.receives, "Cash to seller")
   Books { buyer, seller, receipts, payees }

@@ -131,6 +131,7 @@ pub fn totals_by_name(entries: [Entry], dealing: Dealing) -> Map<Text, Amount> {
     }
 
     name = entry.outsider_in(dealing) else continue
+    if entry.amount == 0 { continue }
     totals.get_or_insert(unicode.name_key(name), 0) += entry.amount
   }
 

@@ -12,7 +12,8 @@ import ./wires { Wire, kept_commission }
 pub data Outsiders {
   receipts: Payments,
   payees: Payments,
-  commissions: Map<Text, Amount>,  // How much of each payee's payment is commission.
+  // For each agent who gives a credit, how much of their payment is commission.
+  commissions: Map<Text, Amount>,
 }
 
 pub fn of(entries: [Entry]) -> Outsiders {
@@ -42,7 +43,8 @@ fn receipts_in_full(entries: [Entry]) -> Payments {
       receipts.cents_for(key) == tally(entries[..at], :sent_by(key))
     }
 
-    if entry.debit is :outsider(name) { receipts.add(name, entry.amount, entry.label) }
+    :outsider(name) = entry.debit else continue
+    receipts.add(unicode.name_key(name), name, entry.amount, entry.label)
   }
 
   receipts
@@ -57,7 +59,16 @@ fn pay(entries: [Entry], take in_full: Payments) -> Outsiders {
     result.has_paid(entries, Wire { key, cents: (old in_full).cents_for(key) })
   }
 
-  var outsiders = Outsiders { receipts: in_full, payees: Payments.new(), commissions: Map() }
+  claim every key: Text {
+    result.commissions.has(key) or tally(entries, :given_by_agent(key)) == 0
+  }
+
+  var outsiders = Outsiders {
+    receipts: in_full,
+    payees: Payments.new(),
+    commissions: agents_who_give(entries),
+  }
+
   for at, entry in entries {
     invariant outsiders.surplus() == (old in_full).total() - paid_in_all(entries[..at])
     invariant every key: Text {
@@ -65,18 +76,35 @@ fn pay(entries: [Entry], take in_full: Payments) -> Outsiders {
     }
 
     :outsider(name) = entry.credit else continue
+    if entry.amount == 0 { continue }
+    key = unicode.name_key(name)
     var paid = entry.amount
     if entry.is_keepable {
-      paid -= outsiders.receipts.deduct(unicode.name_key(name), entry.amount, entry.label)
+      paid -= outsiders.receipts.deduct(key, entry.amount, entry.label)
     }
 
-    outsiders.payees.add(name, paid, entry.label)
-    if entry.section is :cost(:commission) and paid > 0 {
-      outsiders.commissions.get_or_insert(unicode.name_key(name), 0) += paid
+    outsiders.payees.add(key, name, paid, entry.label)
+    if entry.section is :cost(:commission)
+        and edit outsiders.commissions.get(key) is some(commission) {
+      commission += paid
     }
   }
 
   outsiders
+}
+
+// Each has no commission yet.
+fn agents_who_give(entries: [Entry]) -> Map<Text, Amount> {
+  claim never panics
+  claim every key: Text { cents_at(result, key) == 0 }
+  claim every key: Text { result.has(key) or tally(entries, :given_by_agent(key)) == 0 }
+
+  var agents = Map<Text, Amount>()
+  for entry in entries {
+    if entry.debit is :agent(name) and entry.amount > 0 { agents[unicode.name_key(name)] = 0 }
+  }
+
+  agents
 }
 
 // Only an agent's commission is drawn on, so a payoff in the same payment is never sent short.
@@ -99,11 +127,12 @@ fn Outsiders.take_agents_credits(edit self, entries: [Entry]) {
     }
 
     :agent(name) = entry.debit else continue
+    if entry.amount == 0 { continue }
     key = unicode.name_key(name)
-    commission = @commissions.get(key) else 0
+    edit commission = @commissions.get_or_insert(key, 0)
     deducted = @payees.deduct(key, min(entry.amount, commission), entry.label)
-    @commissions[key] = commission - deducted
-    @receipts.add(name, entry.amount - deducted, entry.label)
+    commission -= deducted
+    @receipts.add(key, name, entry.amount - deducted, entry.label)
   }
 }
 
@@ -129,8 +158,9 @@ spec fn Outsiders.has_paid(self, entries: [Entry], wire: Wire) -> Bool {
   commission = cents_at(@commissions, wire.key)
   @receipts.cents_for(wire.key) == wire.cents - kept
     and @payees.cents_for(wire.key) == tally(entries, :paid_to(wire.key)) - kept
-    and commission == tally(entries, :commission_to(wire.key)) - kept_commission(entries, wire)
     and commission <= @payees.cents_for(wire.key)
+    and (not @commissions.has(wire.key)
+      or commission == tally(entries, :commission_to(wire.key)) - kept_commission(entries, wire))
 }
 
 // Says that this much has been taken from an agent since `before`, out of their commission first.

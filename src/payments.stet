@@ -31,20 +31,17 @@ pub fn Payments.new() -> Payments {
   Payments { by_key: Map() }
 }
 
-pub fn Payments.add(edit self, name: Name, amount: Amount, purpose: Str) {
-  proved require every key: Text {
-    @cents_for(key) + if_named(name, key, amount.units) <= Int.max_value()
-  }
-
+// The caller passes the name's key too, since it's slow to work out and they may need it again.
+pub fn Payments.add(edit self, key: Text, name: Name, amount: Amount, purpose: Str) {
+  proved require key == unicode.name_key(name), @cents_for(key) + amount.units <= Int.max_value()
   claim never panics
   claim @total() == (old self).total() + amount.units
-  claim every key: Text {
-    @cents_for(key) == (old self).cents_for(key) + if_named(name, key, amount.units)
+  claim every other: Text {
+    @cents_for(other) == (old self).cents_for(other) + if other == key { amount.units } else { 0 }
   }
 
   if amount == 0 { return }
-  edit payment =
-    @by_key.get_or_insert(unicode.name_key(name), Payment { name, amount: 0, purposes: [] })
+  edit payment = @by_key.get_or_insert_by(key, () => Payment { name, amount: 0, purposes: [] })
   payment.amount += amount
   payment.add_purpose(purpose)
 }
@@ -66,15 +63,18 @@ pub fn Payments.deduct(edit self, key: Text, amount: Amount, label: Str) -> Amou
 }
 
 // Leaves out those that have come to nothing.
-pub fn Payments.list(self) -> List<Payment> {
-  claim total(result) == @total()
-  claim every key: Text { total_named(result, key) == @cents_for(key) }
+pub fn Payments.into_list(take self) -> List<Payment> {
+  claim total(result) == (old self).total()
+  claim every key: Text { total_named(result, key) == (old self).cents_for(key) }
   claim every payment in result {
-    payment.amount.units == @cents_for(unicode.name_key(payment.name))
+    payment.amount.units == (old self).cents_for(unicode.name_key(payment.name))
   }
 
-  var listed = @by_key.values()
-  listed.retain(payment => payment.amount > 0)
+  var listed = List<Payment>()
+  for _, payment in take @by_key {
+    if payment.amount > 0 { listed.push(payment) }
+  }
+
   listed
 }
 
