@@ -3,6 +3,7 @@ part proofs/closing
 
 import json { Json }
 import time
+import unicode { name_key }
 import ./bills { Bill, Proration }
 import ./books
 import ./contribution { Contribution, Offer }
@@ -96,7 +97,10 @@ pub fn settle(sale: Sale) -> Settlement fails TooLarge | UnknownGiver | NoFeeToL
   claim if succeeds { promises.no_payoff_is_short(sale, result) }
 
   // Loans.
-  claim if succeeds { promises.seller_sends_only_cash(sale, result) }
+  claim if succeeds and name_key(sale.seller) returns sellers_key {
+    promises.seller_sends_only_cash(sale, result, sellers_key)
+  }
+
   claim if succeeds { promises.only_own_fees_are_kept_back(sale, result) }
   claim if succeeds { promises.keeping_back_costs_nobody(sale, result) }
 
@@ -109,7 +113,10 @@ pub fn settle(sale: Sale) -> Settlement fails TooLarge | UnknownGiver | NoFeeToL
   claim if succeeds { promises.contribution_gets_all_that_fits(sale, result) }
   claim if succeeds { promises.each_credit_gets_all_that_fits(sale, result) }
   claim if succeeds { promises.no_cost_is_covered_twice(sale, result) }
-  claim if succeeds { promises.seller_and_agents_keep_to_the_cap(sale, result) }
+  claim if succeeds {
+    promises.seller_and_agents_keep_to_the_cap(sale, result, name_key(sale.seller))
+  }
+
   claim if succeeds { promises.agents_keep_to_their_commission(sale, result) }
 
   credits.check_givers(sale)

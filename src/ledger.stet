@@ -132,6 +132,8 @@ pub fn totals_by_name(entries: [Entry], dealing: Dealing) -> Map<Text, Amount> {
 
     name = entry.outsider_in(dealing) else continue
     if entry.amount == 0 { continue }
+    proof running_totals_fit(entries, at)
+    prove entry.toward(dealing.total_for(unicode.name_key(name))) == entry.amount.units
     totals.get_or_insert(unicode.name_key(name), 0) += entry.amount
   }
 
@@ -143,6 +145,16 @@ fn Entry.outsider_in(self, dealing: Dealing) -> read Name? {
     :loans if @section is :loan and @debit is :outsider(lender) => lender
     :commission if @section is :cost(:commission) and @credit is :outsider(agent) => agent
     else => none
+  }
+}
+
+// A running total stays within the whole of its kind, and so within what `check_size` allows.
+pub proof fn running_totals_fit(entries: [Entry], at: Int) {
+  require 0 <= at < entries.size
+  claim every sum: Total {
+    tally(entries[..at], sum) + entries[at].toward(sum)
+      <= tally(entries, sum)
+      <= tally(entries, :everything)
   }
 }
 

@@ -25,6 +25,12 @@ pub fn of(entries: [Entry]) -> Outsiders {
       and result.payees.cents_for(key) == payable(entries, key) - kept_back(entries, key)
   }
 
+  // No entry is in both of these, so a receipt still fits once an agent's credits are added to it.
+  prove every key: Text {
+    tally(entries, :sent_by(key)) + tally(entries, :given_by_agent(key))
+      <= tally(entries, :everything)
+  }
+
   var outsiders = pay(entries, receipts_in_full(entries))
   outsiders.take_agents_credits(entries)
   outsiders
@@ -44,6 +50,7 @@ fn receipts_in_full(entries: [Entry]) -> Payments {
     }
 
     :outsider(name) = entry.debit else continue
+    proof ledger.running_totals_fit(entries, at)
     receipts.add(unicode.name_key(name), name, entry.amount, entry.label)
   }
 
@@ -78,6 +85,7 @@ fn pay(entries: [Entry], take in_full: Payments) -> Outsiders {
     :outsider(name) = entry.credit else continue
     if entry.amount == 0 { continue }
     key = unicode.name_key(name)
+    proof ledger.running_totals_fit(entries, at)
     var paid = entry.amount
     if entry.is_keepable {
       paid -= outsiders.receipts.deduct(key, entry.amount, entry.label)
@@ -129,6 +137,7 @@ fn Outsiders.take_agents_credits(edit self, entries: [Entry]) {
     :agent(name) = entry.debit else continue
     if entry.amount == 0 { continue }
     key = unicode.name_key(name)
+    proof ledger.running_totals_fit(entries, at)
     edit commission = @commissions.get_or_insert(key, 0)
     deducted = @payees.deduct(key, min(entry.amount, commission), entry.label)
     commission -= deducted

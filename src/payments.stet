@@ -71,10 +71,9 @@ pub fn Payments.into_list(take self) -> List<Payment> {
   }
 
   var listed = List<Payment>()
-  for _, payment in take @by_key {
-    if payment.amount > 0 { listed.push(payment) }
-  }
-
+  for _, payment in take @by_key { listed.push(payment) }
+  prove listed == (old @by_key).values()
+  listed.retain(payment => payment.amount > 0)
   listed
 }
 

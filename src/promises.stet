@@ -91,12 +91,8 @@ pub spec fn each_sender_sends_their_due(sale: Sale, settled: Settlement) -> Bool
 }
 
 // No loan or credit comes in under the seller's name. The escrow account may have that name too.
-pub spec fn seller_sends_only_cash(sale: Sale, settled: Settlement) -> Bool {
-  every key: Text {
-    if unicode.name_key(sale.seller) == key {
-      sent_by(sale, settled, key) <= dues.of_deposits(sale.deposits, :sent_by(key))
-    }
-  }
+pub spec fn seller_sends_only_cash(sale: Sale, settled: Settlement, sellers_key: Text) -> Bool {
+  sent_by(sale, settled, sellers_key) <= dues.of_deposits(sale.deposits, :sent_by(sellers_key))
 }
 
 // Nobody's wire is short by more than their own unpaid fees on their net-funded loans.
@@ -153,13 +149,17 @@ pub spec fn no_cost_is_covered_twice(sale: Sale, settled: Settlement) -> Bool {
 }
 
 // This counts the contribution, and any credit in the seller's name as a lender.
-pub spec fn seller_and_agents_keep_to_the_cap(sale: Sale, settled: Settlement) -> Bool {
+pub spec fn seller_and_agents_keep_to_the_cap(
+  sale: Sale,
+  settled: Settlement,
+  sellers_key: Text,
+) -> Bool {
   offer = sale.seller_contribution else return true
   offer.is_within_cap(
     sale.price,
     settled.seller.owed_for(:contribution)
       + dues.capped(settled.credits)
-      + dues.of_grants(settled.credits, :sent_by(unicode.name_key(sale.seller))),
+      + dues.of_grants(settled.credits, :sent_by(sellers_key)),
   )
 }
 

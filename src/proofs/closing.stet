@@ -9,6 +9,10 @@ proof fn entries_match_the_sale(
   entries: [Entry],
 ) {
   require bills.are_entries_of(bill_entries, sale.bills)
+  require every key: Text {
+    dues.of_grants(grants, :given_by_agent(key)) <= dues.of_sale(sale, :commission_to(key))
+  }
+
   require wires.keeps_in_order(entries, sale.loans, sale.seller)
   require every total: Total {
     ledger.tally(entries, total)
@@ -47,8 +51,12 @@ proof fn entries_match_the_sale(
     outsiders.kept_back(entries, key) == dues.kept_back(sale, grants, key)
   }
 
+  // An agent gives no more than their commission, so no credit takes what's kept back below zero.
+  claim every key: Text { dues.kept_back(sale, grants, key) >= 0 }
+
   dues.no_item_is_an_agents_credit(sale)
   dues.only_loan_fees_are_keepable(sale)
+  prove every key: Text { outsiders.kept_back(entries, key) >= 0 }
   prove every party: Party, section: Section {
     if section is not :proration {
       ledger.tally(bill_entries, :debits(party, section)) == 0
