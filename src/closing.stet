@@ -8,23 +8,22 @@ import ./bills { Bill, Proration }
 import ./books
 import ./contribution { Contribution, Offer }
 import ./costs { Fee, PaidFee, TransferTax }
-import ./coverage { Kinds, set_of }
 import ./credits { Credit, Grant, UnknownGiver }
-import ./days { DayCount, Handover }
+import ./days { DayCount }
 import ./dues
 import ./journal
-import ./ledger { CostKind, Entry, Party, Section, Total }
+import ./ledger { Entry, Party, Section, Total }
 import ./loans
 import ./money { Amount, TooLarge }
+import ./names { Name }
 import ./outsiders
 import ./payments { Payment }
 import ./payoffs { Payoff }
 import ./pools
 import ./promises
-import ./turns
-import ./names { Name, if_named }
 import ./statements { Statement }
-import ./wires { Wire }
+import ./turns
+import ./wires
 
 pub data Sale {
   property: Name,

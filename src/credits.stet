@@ -6,8 +6,8 @@ import ./costs { Fee }
 import ./dues
 import ./ledger { CostKind, Entry, Total }
 import ./money { Amount }
-import ./pools
 import ./names { Name }
+import ./pools
 
 // A lender's is worked out on all of their loans, and any other on the price.
 pub data Credit { label: Name, from: Giver, amount: Charge, covers: List<CostKind> }

@@ -10,8 +10,8 @@ import ./credits { Credit, Grant }
 import ./ledger { CostKind, Party, Section, Total }
 import ./loans { Loan }
 import ./money { Amount }
-import ./payoffs { Payoff }
 import ./names { if_named }
+import ./payoffs { Payoff }
 import ./statements { Statement }
 import ./wires { Wire }
 

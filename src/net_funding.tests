@@ -2,12 +2,12 @@
 import ./closing { Sale, Settlement, settle }
 import ./costs { Fee }
 import ./credits { Credit }
+import ./fixtures { amounts, cash, elm_street, offer, prairie_sale }
 import ./ledger { Party }
 import ./loans { Loan, NoFeeToLender }
 import ./money { Amount }
 import ./payments { Payment }
 import ./payoffs { Payoff }
-import ./fixtures { amounts, cash, elm_street, offer, prairie_sale }
 import ./samples { Sample, Squeeze }
 
 const bank = "Prairie Bank"

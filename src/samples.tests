@@ -8,12 +8,12 @@ import ./contribution { Cap, Offer }
 import ./costs { Fee, Payer, TransferTax }
 import ./credits { Credit, Giver }
 import ./days { DayCount, Period }
-import ./fixtures
 import ./ledger { CostKind, Party }
 import ./loans { Loan }
 import ./money { Amount, Percent, Precise, Usd }
-import ./payoffs { Interest, Payoff }
 import ./names
+import ./payoffs { Interest, Payoff }
+import ./fixtures
 
 pub type Offset = Int where 0 <= it <= 500  // Days from the start of 2028, which is a leap year.
 

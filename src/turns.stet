@@ -3,7 +3,7 @@ import unicode
 import ./closing { Sale }
 import ./contribution { Contribution, Offer }
 import ./coverage { Coverage, Kinds, is_confined }
-import ./credits { Credit, Giver, Grant, Limit }
+import ./credits { Giver, Grant, Limit }
 import ./dues
 import ./ledger { CostKind, Entry }
 import ./money { Amount, TooLarge, cents_at }
