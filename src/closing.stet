@@ -66,7 +66,8 @@ pub data Settlement {
 pub Sale is Json
 pub Settlement is Json
 
-// The claims are the rules that must always hold. src/promises.stet spells out the longer ones.
+// Works out both statements, the money in and the payees. src/promises.stet spells out the longer
+// claims, and those about a scale's brackets and steps are on `Charge.on`.
 pub fn settle(sale: Sale) -> Settlement fails TooLarge | UnknownGiver | NoFeeToLender {
   // Refusals.
   claim never panics

@@ -101,7 +101,7 @@ fn pay(entries: [Entry], take in_full: Payments) -> Outsiders {
   outsiders
 }
 
-// Each has no commission yet.
+// Lists the agents whose commission has to be followed, with none paid to them yet.
 fn agents_who_give(entries: [Entry]) -> Map<Text, Amount> {
   claim never panics
   claim every key: Text { cents_at(result, key) == 0 }

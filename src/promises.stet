@@ -23,13 +23,13 @@ pub spec fn shows_each_item_once(sale: Sale, settled: Settlement) -> Bool {
     and dues.is_shown(sale, settled.credits, :seller, settled.seller)
 }
 
-// This counts what they paid before the closing.
+// Counting what they paid before the closing, each party is charged just their agreed part.
 pub spec fn each_pays_their_agreed_part(sale: Sale, settled: Settlement) -> Bool {
   dues.is_charged_their_part(sale, :buyer, settled.buyer)
     and dues.is_charged_their_part(sale, :seller, settled.seller)
 }
 
-// This counts the bills that they pay outside the closing.
+// Counting the bills that they pay outside the closing, each party pays for just their own days.
 pub spec fn each_pays_for_their_own_days(sale: Sale, settled: Settlement) -> Bool {
   settled.buyer.owed_for(:proration) + bills.paid_directly(sale.bills, :buyer)
       == bills.shares(settled.prorations, :buyer)
@@ -71,7 +71,7 @@ pub spec fn each_payee_gets_one_payment(sale: Sale, settled: Settlement) -> Bool
   }
 }
 
-// Nor is a bill or a transfer tax.
+// Whatever a name keeps back or gives, it's paid all of its payoffs, bills and transfer taxes.
 pub spec fn no_payoff_is_short(sale: Sale, settled: Settlement) -> Bool {
   every key: Text {
     paid_to(sale, settled, key)
@@ -127,7 +127,8 @@ pub spec fn contribution_is_within_offer_and_costs(sale: Sale, settled: Settleme
     and contributed <= dues.buyers_costs(sale, set_of(offer.covers))
 }
 
-// It's the least of the offer, the cap and what the lenders' credits leave of the costs.
+// The contribution is the least of the offer, the cap and what the lenders' credits leave of the
+// costs.
 pub spec fn contribution_gets_all_that_fits(sale: Sale, settled: Settlement) -> Bool {
   pools.is_contributed(sale, settled.seller_contribution, settled.credits)
 }
@@ -148,7 +149,8 @@ pub spec fn no_cost_is_covered_twice(sale: Sale, settled: Settlement) -> Bool {
   }
 }
 
-// This counts the contribution, and any credit in the seller's name as a lender.
+// The seller and the agents together never give more than the cap, counting the contribution and
+// any credit in the seller's name as a lender.
 pub spec fn seller_and_agents_keep_to_the_cap(
   sale: Sale,
   settled: Settlement,
@@ -163,7 +165,7 @@ pub spec fn seller_and_agents_keep_to_the_cap(
   )
 }
 
-// That's the commission that the closing would pay them, if they kept none back.
+// An agent never gives more than the commission that the closing would pay if none were kept back.
 pub spec fn agents_keep_to_their_commission(sale: Sale, settled: Settlement) -> Bool {
   every key: Text {
     dues.of_grants(settled.credits, :given_by_agent(key)) <= dues.of_sale(sale, :commission_to(key))

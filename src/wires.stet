@@ -1,5 +1,4 @@
-// Which commission a lender keeps back from its wire. This is only for claims, and no code calls
-// it.
+// Which commission a lender keeps back from its wire. Only claims use this.
 //
 // Most of what `settle` claims follows from the entries' totals, in whatever order they come. This
 // doesn't. A wire that's too small for all of a lender's fees takes them in order, so the order
