@@ -49,7 +49,7 @@
 ### The contribution and the credits
 
 - They can cover only fees and transfer taxes, and never the price or the buyer's share of a bill.
-- They may cover a fee that the buyer has already paid even if the buyer then gets cash back.
+- They may cover a fee that the buyer has already paid, even if the buyer then gets cash back.
 - The seller keeps any of the contribution that's unused, and the settlement says how much that was.
 - The seller's own part of a fee or a tax doesn't count toward the cap.
 - A loan for nothing makes its lender one who may give a credit. A `commission` fee makes its payee

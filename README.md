@@ -1,32 +1,87 @@
 # Home sale closing statement
 
-A library that turns a sale's price, deposits, loans, payoffs, fees, transfer taxes, shared bills and
-credits into the buyer's statement, the seller's statement and a list of payees. A small command
-drives it.
+Before a house changes hands, a closing agent has to account for every dollar on both sides. This
+program does that arithmetic. The agent enters the price, deposits, loans, payoffs, fees, transfer
+taxes, shared bills and credits. The program works out the buyer's statement, the seller's statement,
+who sends money to the closing and who is paid from it.
 
-## The command
+It's a library, for programmers who write software for closing agents in Stet. It comes with a small
+command, which settles a sale that's typed as JSON.
 
-    stet build
-    tmp/main examples/elm-street.json
-    tmp/main --json < examples/elm-street.json
+## Settle a sale
 
-[That sale](examples/elm-street.json) has most kinds of item, and
-[this](examples/elm-street.txt) is what it prints. [Another](examples/prairie-lane.json) has credits
-and fees paid before the closing, and prints [this](examples/prairie-lane.txt). The command exits
-with 1 for a mistake in the sale, 2 for a wrong option or a file that can't be read, and 3 if the
-output was lost.
+In this folder, build the command and give it a sale:
 
-## The library
+```sh
+stet build
+tmp/main <<'END'
+{"property": "1 Elm St", "buyer": "Bo", "seller": "Sam", "closing_date": "2027-06-15",
+ "price": 300000,
+ "deposits": [{"amount": 9000}],
+ "loans": [{"lender": "Bank", "amount": 240000}],
+ "fees": [{"label": "Commission", "payee": "Oak Realty", "kind": "commission",
+   "charge": {"percent": 5}, "paid_by": "seller"}]}
+END
+```
 
-Call `settle` in src/closing.stet. It fails with `TooLarge`, if the amounts don't fit in 64 bits of
-cents, with `UnknownGiver`, if a credit's lender or agent isn't in the sale or its lender is the
-seller, or with `NoFeeToLender`, if a net-funded loan lists no fee to its lender. From a file in
-src/:
+It prints this:
+
+```text
+Closing of 1 Elm St on 2027-06-15
+
+Buyer's statement: Bo       Debit      Credit
+  Sale price           300,000.00
+  Deposit                            9,000.00
+  Loan from Bank                   240,000.00
+Totals                 300,000.00  249,000.00
+Buyer brings                        51,000.00
+
+Seller's statement: Sam       Debit      Credit
+  Sale price                         300,000.00
+  Commission              15,000.00
+Totals                    15,000.00  300,000.00
+Seller receives          285,000.00
+
+Money in
+  Escrow account    9,000.00  Deposit
+  Bank            240,000.00  Loan from Bank
+  Bo               51,000.00  Cash from buyer
+Total             300,000.00
+
+Payees
+  Oak Realty   15,000.00  Commission
+  Sam         285,000.00  Cash to seller
+Total         300,000.00
+```
+
+The command also reads a sale from a file, as in `tmp/main examples/elm-street.json`, and `--json`
+makes it print JSON. It exits with 1 for a mistake in the sale, 2 for a wrong option or a file that
+can't be read, and 3 if the output was lost.
+
+There are two larger examples. [One](examples/elm-street.json) has most kinds of item, and prints
+[this](examples/elm-street.txt). [The other](examples/prairie-lane.json) has credits and fees paid
+before the closing, and prints [this](examples/prairie-lane.txt).
+
+## Use the library from another project
+
+The library isn't a package that `stet add` can add, so copy its sources into your project. You need
+every `.stet` file in src/ but main.stet, and the folder src/proofs too, since the library doesn't
+compile without it. Run this at the top of your project, where `$CLOSING` is this folder:
+
+```sh
+mkdir src/closing
+cp "$CLOSING"/src/*.stet src/closing/
+cp -R "$CLOSING"/src/proofs src/closing/
+rm src/closing/main.stet
+```
+
+Then build a `Sale` and call `settle`. With this as your src/main.stet, `stet run src/main.stet`
+prints what the buyer brings, and then the whole settlement:
 
 ```stet
 import time
-import ./closing { Deposit, Sale }
-import ./report
+import ./closing/closing { Deposit, Sale }
+import ./closing/report
 
 fn main() {
   sale = Sale {
@@ -37,16 +92,61 @@ fn main() {
     price: 300_000,
     deposits: [Deposit { amount: 9000 }],
   }
+
   settlement = closing.settle(sale)
   Console.print("Bo brings {settlement.buyer.brings}")  // Bo brings 291000.00
   Console.print(report.text(settlement))
 }
 ```
 
+`settle` can fail in three ways. It fails with `UnknownGiver` if a credit's lender or agent isn't in
+the sale, or its lender is the seller. It fails with `NoFeeToLender` if a net-funded loan lists no fee
+to its lender. It fails with `TooLarge` if the amounts don't fit in 64 bits of cents, which hold about
+$92 quadrillion.
+
+## What's proved and what's only tested
+
+Stet proves that `settle` never panics, and that it refuses a sale only for one of those three
+reasons. It also proves these things of every settlement that `settle` returns:
+
+- The money in equals the money out, to the cent, and each party's cash is what their statement adds
+  up to.
+- The price, deposits, loans, payoffs, fees and taxes are each counted once, for the right party and
+  at the amount that the rules give.
+- Each day of a bill belongs to exactly one party, and each party pays for just their own days, as
+  the chosen method counts them.
+- The contribution and the credits never pass their limits, and are only cut when a limit runs out.
+- Each name sends and is paid exactly what it should, and a payoff is never sent short. A lender keeps
+  back only its own fees, and a seller's loan brings no money in.
+
+The claims are at the top of `settle` in src/closing.stet. They're about totals, such as all of a
+party's title fees, or all that one name is paid. They take Stet's `unicode.name_key` on trust to say
+which names are the same and not to panic, and they don't rule out running out of memory.
+
+These things are only tested:
+
+- Generated sales are compared in full with a slow model (src/model.tests). That checks the separate
+  lines with their labels and order, the payments' purposes, that each sender has one receipt, and the
+  list of fees paid before the closing.
+- It's proved that the credits for any set of kinds never pass those costs. That this leaves no dollar
+  covered twice is Hall's theorem, which is only tested here (src/spread_model.tests).
+- Generated sales are settled with and without net funding, to see that the statements are the same
+  line for line.
+- Tests cover reading the JSON, what's printed, which item a refusal names, when a scale is refused and
+  the exit codes. Scripts in test/ run sales of up to 200,000 items through the built program.
+
+Run `stet prove` to check the proofs, and `stet test --scripts` to run the tests. The rest of this page
+is the reference, and [NOTES.md](NOTES.md) has the finer rules.
+
 ## A sale
 
 The JSON and the library's records have the same fields. Those in brackets may be left out, and an
 unknown one is refused. Amounts are dollars with up to two places, and rates have up to six.
+
+A sale's own limits are checked when it's built or read: no blank name or negative amount, no percent
+over 100, no period that ends before it begins, brackets in rising order, a `per` above 0, no
+minimum above its maximum, and brackets whole steps apart in a marginal scale with `round_up`. The
+command reports a mistake, and code that builds such a value panics before `settle` is called.
 
 | Field | What it holds |
 |-|-|
@@ -85,7 +185,8 @@ unknown one is refused. Amounts are dollars with up to two places, and rates hav
 - A **loan from the seller** is one whose `lender` matches the seller's name, as payees' names match.
   It's credited to the buyer and debited to the seller, and no money comes in for it. Its fees are
   worked out and paid as usual, and none is kept back. A seller who will really wire the loan needs
-  another spelling as its lender, such as `"Sam (lender)"`, and then counts as any other lender.
+  another spelling as its lender, such as `"Sam Smith"` for the seller `"Sam"`, and then counts as
+  any other lender.
 - A **kind** is `loan`, `title`, `recording`, `transfer_tax`, `prepaid`, `commission` or `other`. A
   fee that gives none is `loan` if it's listed under a loan, and `other` among the sale's own fees.
 - A **charge** is `{"flat": 900}`, `{"percent": 2.5}` or `{"scale": {…}}`, where a scale has:
@@ -160,98 +261,3 @@ The bank isn't paid its points at the closing, and "Money in" has:
   payment. One that lowers what's kept back is named on the receipt, after the fees:
 
       Prairie Bank  237,000.00  Loan from Prairie Bank; Less Points; Less Broker; Rebate
-
-## What's proved
-
-`settle` never panics. It refuses a credit from a lender with no loan or with the seller's name, or
-from an agent with no commission fee, and a net-funded loan that lists no fee to its lender.
-Otherwise it only refuses a sale whose price, deposits, loans, payoffs, fees, taxes, bills and
-offers add up to more than 64 bits of cents, about $92 quadrillion. For every settlement that it
-returns:
-
-- **The books.** The money in equals the money out, to the cent. Each party's cash is what the lines
-  of their statement add up to.
-- **The statements.** The price and each deposit, loan and payoff is counted once, on the right
-  statement and in the right column. A payoff includes its interest up to the day that it arrives.
-  The property, the date and the parties' names are the sale's.
-- **Fees and taxes.** Each is exactly what its amount, percent or scale says, rounded once. It's
-  worked out on its loan, the price or the part of the price that's taxed, and each party is charged
-  their agreed part of it, once, under its own kind or the default for where it's listed. Below its
-  first bracket, a scale charges only its base, within its minimum and maximum. With `round_up`, it
-  charges only for whole steps, each at one rate, and never at the rate of a bracket that the amount
-  didn't reach.
-- **Fees paid before the closing.** The closing doesn't pay one again. The other party's part is
-  debited to them and credited to the payer, whose own part is in neither column. Counting what they
-  paid before, each party is charged exactly their agreed part of each kind of cost.
-- **Payees.** Each gets one payment, of exactly the payoffs, unpaid fees, taxes and bills that the
-  sale has in their name, less their credits as an agent and what they keep back as a lender. Nobody
-  else is paid, apart from the parties' cash. Each lender but the seller sends their loans and
-  credits less what they keep back, and the escrow account the deposits that it holds.
-- **A loan from the seller** is debited to the seller. No loan or credit comes in under their name,
-  and they keep nothing back.
-- **Net-funded loans.** A lender keeps back its own unpaid fees on its net-funded loans, in order,
-  but never more than it would otherwise send. It keeps back less by as much of its credits as an
-  agent as is over the commission that it wouldn't keep back. The same amount comes off its receipt
-  and its payment, and nobody else keeps anything back. Net funding doesn't change what either party
-  is charged. That their statements are the same line for line is only tested.
-- **A payoff is never sent short.** Whatever a name keeps back or gives as an agent, its payment is
-  at least the payoffs, with their interest, and the bills and transfer taxes that it's owed.
-- **Bills.** Every day of a bill is in the share of the party who owns the house that day, and not in
-  the other's. The shares add up to the bill, and are in proportion to the days, to the nearest cent.
-  The days are counted by the bill's method, or else the sale's, and each method counts them as
-  this page and NOTES.md say. Each proration has its bill's `paid_by`.
-- **Credit for bills.** Counting the bills that they pay outside the closing, each party pays exactly
-  the total of their own shares. So whoever pays for the other's days is credited for them.
-- **The seller's contribution** is the same on both statements. It's the least of the offer, the cap,
-  and what the lenders' credits leave of the buyer's part of the kinds of cost that it covers. The cap
-  is its percent of the price, or of a lower appraisal, rounded down. The rest of the offer is
-  reported as unused.
-- **Credits.** Each offer is worked out on the lender's loans or the price, and what's reported as
-  credited goes from its giver to the buyer. A credit is only cut if one of these limits runs out at
-  its turn, and `limited_by` names the first that does:
-  - **Costs.** Pick any kinds of cost. The credits and the contribution that may cover only those
-    kinds never add up to more than the buyer's part of them.
-  - **Cap.** The contribution and the seller's and agents' credits together never pass the cap, and
-    the seller can't give one as a lender. The seller's own part of a fee or a tax doesn't count
-    toward it.
-  - **Commission.** An agent never gives more than their unpaid commission.
-
-The claims are at the top of `settle`, and src/dues.stet says what they expect of each item.
-src/pools.stet does that for the credits' turns and limits. The claims about a scale's steps and its
-first bracket are on `Charge.on`, in src/charges.stet, and those about day counts are in src/days.stet.
-
-### Where the proofs stop
-
-- They're about totals, and the separate lines are only tested. So a party's title fees are proved to
-  add up to the right amount, but not that each line shows its own fee. The totals are each column of
-  each section of a statement, and what each name sends or is paid. For bills and the contribution,
-  only the section's debits less its credits is proved.
-- What's proved of "no dollar is covered twice" is the limit on costs above. Hall's theorem says that
-  the two are the same. Here that's only tested, against a model that puts every cent of each credit
-  on a kind of cost (src/spread_model.tests).
-- They begin at a `Sale` and end at a `Settlement`, so they don't cover reading the JSON, or what's
-  printed.
-- Two names are one payee if Stet's `unicode.name_key` says so. The proofs take that function's
-  answer as given, and assume that it doesn't panic.
-- Running out of memory isn't ruled out.
-
-## What's checked at run time
-
-A sale's own limits are checked when it's built or read: no blank name or negative amount, no percent
-over 100, no period that ends before it begins, brackets in rising order, a `per` above 0, no
-minimum above its maximum, and brackets whole steps apart in a marginal scale with `round_up`. The
-command reports a mistake, and code that builds such a value panics before `settle` is called.
-
-## What's only tested
-
-- The statements' separate lines, with their labels and order, each payment's purposes, that nothing
-  is listed for a zero amount, and that each sender has one receipt. Generated sales, with every
-  kind of item and term, are compared in full with a separate, slow model (src/model.tests).
-- The settlement's `paid_before` list, against the same model, and which credit or loan a refusal names.
-- That a sale's statements, cash and credits are the same, line for line, with and without net funding.
-  Generated sales are settled both ways (src/net_funding.tests).
-- That a scale is refused for its steps only if two brackets would share one.
-- Reading JSON, the text and JSON that are printed, the exit codes, and that none of those crashes.
-- Size: a sale with 100,000 fees and 100,000 bills goes through the built program (test/large_fees_and_bills.sh),
-  and so do ones with 90,000 credits (test/large_credits.sh), 50,000 net-funded loans
-  (test/large_net_funding.sh), and 30,000 each of rebates, payoffs and seller's loans (test/large_rebates.sh).

@@ -296,6 +296,21 @@ test "a net-funded loan's fee counts even if it's for nothing or was paid before
   })
 }
 
+const readme: [u8] = embed "../README.md"
+
+// The text of README.md between the first `start` and the `end` that follows it.
+fn readme_between(start: Str, end: Str) -> Text {
+  (_, some(rest)) = readme.utf8_lossy().cut_text(start) else panic("README.md has that")
+  rest.cut_text(end).0
+}
+
+test "README.md's small sale prints what it shows" with scenarios {
+  with_tool(() => {
+    expect run_command("", input: readme_between("<<'END'\n", "END\n"))
+      == CommandResult { stdout: readme_between("```text\n", "```") }
+  })
+}
+
 const example: [u8] = embed "../examples/elm-street.json"
 const example_report: [u8] = embed "../examples/elm-street.txt"
 
